@@ -1,0 +1,3 @@
+// Puzzles, and the series that they're queued in.
+
+pub data Series {}

@@ -1,0 +1,18 @@
+// Why a request was rejected. A rejected request changes nothing.
+pub type Rejection =
+  | unknown     // There's no such command, or none that this caller may use.
+  | denied      // The token is wrong, or has been replaced.
+  | bad(Text)   // An argument is malformed or out of range.
+  | full(Text)  // One of the server's quotas is used up.
+
+pub fn Rejection.reply(self) -> Text {
+  match self {
+    :unknown => "ERR unknown"
+    :denied => "ERR denied"
+    :bad(reason) => "ERR bad {reason}"
+    :full(what) => "ERR full {what}"
+  }
+}
+
+// After `unknown`, the client may be speaking another protocol, so its later lines mustn't run.
+pub fn Rejection.ends_connection(self) -> Bool { self is :unknown | :denied }

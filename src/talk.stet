@@ -1,0 +1,51 @@
+// Handles one connection: it signs the caller in, and then answers each of their lines.
+import error
+import net
+import server/auth_throttle
+import server/config
+import server/listener
+import ./editor_session
+import ./protocol
+import ./rejection { Rejection }
+
+const max_sign_in_size = 512
+
+pub const options: listener.Options = listener.Options {
+  files_per_connection: 0,
+  idle_timeout: 5m,
+  read_timeout: 30s,
+  request_read_timeout: 1m,
+  shutdown_timeout: 4s,
+}
+
+pub fn handle_connection(edit connection: listener.Connection, editors: config.Tokens) {
+  serve(edit connection, editors) catch e {
+    match e {
+      listener.EndReason(reason) => fail reason
+      Rejection(reason) => connection.send("{reason.reply()}\n")
+      error.Error(failure) => {
+        Log.line("can't save a change: {failure}")
+        connection.send("ERR down\n")
+      }
+    }
+  }
+}
+
+fn serve(edit connection: listener.Connection, editors: config.Tokens) {
+  connection.mark_idle()
+  match protocol.parse_sign_in(connection.read_line(max_sign_in_size)) {
+    :editor(token) => {
+      outcome = auth_throttle.verify_token_text(connection.socket, token, editors)
+      if outcome is not :valid(_) { fail Rejection.denied }
+      editor_session.serve(edit connection)
+    }
+  }
+}
+
+pub fn send_goodbye(socket: net.Conn, reason: listener.EndReason) {
+  match reason {
+    :full => _ = Net.write(socket, "ERR busy\n")
+    :too_long => _ = Net.write(socket, "ERR too_long\n")
+    :draining | :idle | :stopped(_) | :closed | :aborted => {}
+  }
+}
