@@ -1,12 +1,42 @@
 // What editors do. Each change edits a draft of the State, which is discarded if it's rejected.
+import json { Json }
+import sha256
+import time
 import ./names { Name }
-import ./puzzles { Series }
+import ./puzzles { Content, Difficulty, Edition, Entry, Number, Puzzle, Series }
 import ./rejection { Rejection }
-import ./state { max_series, State }
+import ./state { max_series, PuzzleId, State }
 
 // Does nothing if the series exists, so it's safe to repeat.
 pub fn add_series(edit state: State, name: Name) {
   if state.series.has(name) { return }
   if state.series.size() >= max_series { fail Rejection.full("series") }
-  state.series.insert(name, Series {})
+  state.series.insert(name, Series.new())
+}
+
+pub data Submission is Json {
+  difficulty: Difficulty,
+  holiday: time.Date? = none,
+  body: Content,
+  solution: Content,
+}
+
+// A puzzle that was queued twice would reach each paper twice, under two numbers. So a body that
+// the desk already has is refused, which also makes it safe to repeat a request after a lost reply.
+pub fn queue(edit state: State, name: Name, submission: Submission) -> Number {
+  var series = state.series_named(name)
+  fingerprint = sha256.sha256(submission.body)
+  if state.fingerprints.get(fingerprint) is some(first) {
+    fail Rejection.duplicate(first.series, first.number)
+  }
+
+  number = series.add(Entry { difficulty: submission.difficulty, holiday: submission.holiday })
+  state.series.put(name, series)
+  state.fingerprints.insert(fingerprint, PuzzleId { series: name, number })
+  state.puzzles.insert((name, number), Puzzle {
+    body: Edition { text: submission.body },
+    solution: Edition { text: submission.solution },
+  })
+
+  number
 }

@@ -2,11 +2,14 @@
 import server/listener
 import server/rules
 import ./desk
+import ./messages
 import ./protocol { EditorRequest }
+import ./puzzles
 import ./rejection { Rejection }
 import ./state { database }
 
-const max_line_size = 512
+// A line has room for a body and a solution, even if JSON spends six bytes on each of theirs.
+const max_line_size = 2 * 6 * puzzles.max_content_size + 4_096
 
 pub fn serve(edit connection: listener.Connection) {
   connection.send("OK\n")
@@ -29,5 +32,11 @@ fn respond(request: EditorRequest) -> Text {
       database.change(rules.no_caller(), (state, _) => desk.add_series(edit state, name))
       "OK"
     }
+    :queue(series, submission) => {
+      number =
+        database.change(rules.no_caller(), (state, _) => desk.queue(edit state, series, submission))
+      "OK {number}"
+    }
+    :show(series, number) => "OK {messages.puzzle(database.state(), series, number)}"
   }
 }

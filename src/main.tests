@@ -1,5 +1,6 @@
 // These tests run the real main on a simulated network, disk and clock.
-import server/scenarios { checkpoint, send_sigterm, write_bytes }
+import tasks
+import server/scenarios { checkpoint, power_loss, send_sigterm, start, write_bytes }
 
 with scenarios
 
@@ -53,5 +54,62 @@ test "a shutdown doesn't wait for an idle client" {
     send_sigterm()
     expect since.exit_codes() == [0]
     expect checkpoint().at - since.at < 1000
+  })
+}
+
+// ## Queuing
+
+// Queues an easy puzzle whose body is `name` and whose solution is `name` with a "!".
+fn queue(connection: Str, name: Str) -> Text {
+  send(
+    connection,
+    `QUEUE crossword {"difficulty":1,"body":"` + name + `","solution":"` + name + `!"}`,
+  )
+}
+
+test "puzzles are numbered in the order that they're queued, and survive a power failure" {
+  with_server(() => {
+    expect queue("desk", "A") == "ERR missing series"
+    expect send("desk", "SERIES crossword") == "OK"
+    expect queue("desk", "A") == "OK 1"
+    yule = `{"difficulty":5,"holiday":"2030-12-25","body":"é\n#","solution":"B!"}`
+    expect send("desk", "QUEUE crossword {yule}") == "OK 2"
+
+    power_loss()
+    start([])
+    sign_in_editor("after")
+    expect send("after", "SHOW crossword 2")
+      == `OK {"difficulty":5,"holiday":"2030-12-25","body":{"text":"é\n#","version":1},`
+        + `"solution":{"text":"B!","version":1}}`
+    expect send("after", "SHOW crossword 3") == "ERR missing puzzle"
+  })
+}
+
+test "a malformed puzzle is refused with one line" {
+  with_server(() => {
+    expect send("desk", "SERIES crossword") == "OK"
+    for object in [
+      "",
+      `{"difficulty":6,"body":"A","solution":"a"}`,
+      `{"difficulty":1,"body":"A"}`,
+      `{"difficulty":1,"body":" ","solution":"a"}`,
+      `{"difficulty":1,"body":"A\u001b","solution":"a"}`,
+      `{"difficulty":1,"body":"A","solution":"a","holiday":"2030-02-30"}`,
+      `{"difficulty":1,"body":"A","solution":"a","holi\nday":"2030-12-25"}`,
+    ] {
+      reply = send("desk", "QUEUE crossword {object}")
+      expect reply.starts_with("ERR bad json ") and reply.lines().size == 1
+    }
+
+    expect send("desk", "SHOW crossword 1") == "ERR missing puzzle"
+  })
+}
+
+test "when two editors queue the same puzzle at once, it's queued once" {
+  with_server(() => {
+    sign_in_editor("other")
+    expect send("desk", "SERIES crossword") == "OK"
+    replies = simulate(only: [], () => tasks.map(["desk", "other"], editor => queue(editor, "A")))
+    expect replies.sorted() == ["ERR duplicate crossword 1", "OK 1"]
   })
 }

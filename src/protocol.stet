@@ -1,33 +1,59 @@
 // Parses a line into a request. Each kind of caller has its own type of request, so one can't be
 // given another's commands.
+import json { Json }
+import ./desk { Submission }
 import ./names { Name }
+import ./puzzles { Number }
 import ./rejection { Rejection }
 
 pub type SignIn = editor(token: Text)
 
-pub type EditorRequest = ping | add_series(name: Name)
+pub type EditorRequest =
+  | ping
+  | add_series(name: Name)
+  | queue(series: Name, submission: Submission)
+  | show(series: Name, number: Number)
 
 pub fn parse_sign_in(line: [u8]) -> SignIn {
-  match split(line).words[..] {
+  match parse_text(line).words().list()[..] {
     ["EDITOR", token] => :editor(token)
     else => fail Rejection.unknown
   }
 }
 
 pub fn parse_editor_request(line: [u8]) -> EditorRequest {
-  match split(line).words[..] {
-    ["PING"] => :ping
-    ["SERIES", name] => :add_series(parse_name(name))
-    ["PING" | "SERIES", ..] => fail Rejection.bad("arguments")
+  Line { words, object } = split(line)
+  is_plain = object.is_empty()
+  match words[..] {
+    ["PING"] if is_plain => :ping
+    ["SERIES", name] if is_plain => :add_series(parse_name(name))
+    ["QUEUE", series] => :queue(parse_name(series), parse_json<Submission>(object))
+    ["SHOW", series, number] if is_plain => :show(parse_name(series), parse_number(number))
+    ["PING" | "SERIES" | "QUEUE" | "SHOW", ..] => fail Rejection.bad("arguments")
     else => fail Rejection.unknown
   }
 }
 
-data Line { words: List<Str> }
+// Some words, and then perhaps a JSON object.
+data Line { words: List<Str>, object: Str }
 
 fn split(line: [u8]) -> Line {
-  text = line.utf8() else fail Rejection.unknown
-  Line { words: text.words().list() }
+  text = parse_text(line)
+  (head, _) = text.cut('{')
+  Line { words: head.words().list(), object: text[head.size..] }
 }
 
+fn parse_text(line: [u8]) -> Str { line.utf8() else fail Rejection.unknown }
+
 fn parse_name(word: Str) -> Name { Name.of(word) else fail Rejection.bad("name") }
+
+fn parse_number(word: Str) -> Number {
+  Number.of(parse_digits(word)) else fail Rejection.bad("number")
+}
+
+fn parse_digits(word: Str) -> Int { word.parse_digits(10) else fail Rejection.bad("number") }
+
+// An unknown field is refused, since a misspelled "holiday" would run a puzzle on the wrong day.
+fn parse_json<T: Json + Owned>(object: Str) -> T {
+  json.decode_strict<T>(object) catch e { fail Rejection.bad("json {e}") }
+}

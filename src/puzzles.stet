@@ -1,3 +1,46 @@
 // Puzzles, and the series that they're queued in.
+import json { Json }
+import time
+import server/store
+import ./rejection { Rejection }
 
-pub data Series {}
+pub const max_puzzles_per_series = 20_000  // That's over 50 years of daily puzzles.
+pub const max_content_size = 32 << 10
+
+// A puzzle's place in its series.
+pub type Number = Int where 1 <= it <= max_puzzles_per_series
+pub type Difficulty = Int where 1 <= it <= 5
+
+// The text of a puzzle or a solution, in whatever format the desk and its papers use.
+pub type Content = Text where is_content(it), "must be 1 to 32768 bytes of printable text"
+
+fn is_content(text: Str) -> Bool {
+  not text.is_blank()
+    and text.size <= max_content_size
+    and text.bytes.all(c => c >= ' ' or c is '\n' | '\r' | '\t')
+}
+
+// All that decides when a puzzle runs. It's kept apart from the text, so that choosing is cheap.
+pub data Entry { difficulty: Difficulty, holiday: time.Date? = none }
+
+// Puzzle n is at `queue[n - 1]`. An entry never changes or moves once it's queued.
+pub type Series { pub readonly queue: List<Entry> = [] } where queue.size <= max_puzzles_per_series
+pub Series is store.Row
+
+pub fn Series.new() -> Series { Series {} }
+
+pub fn Series.add(edit self, entry: Entry) -> Number {
+  claim succeeds == (old @queue.size < max_puzzles_per_series)
+  claim if succeeds { @queue == old @queue + [entry] and result == @queue.size }
+
+  if @queue.size >= max_puzzles_per_series { fail Rejection.full("puzzles") }
+  @queue.push(entry)
+  @queue.size
+}
+
+pub fn Series.entry(self, number: Number) -> Entry { @queue[number - 1] }
+
+// The current text of one part of a puzzle.
+pub data Edition is Json { text: Content, version: Int = 1 }
+
+pub data Puzzle { body: Edition, solution: Edition }

@@ -1,8 +1,10 @@
 // Why a request was rejected. A rejected request changes nothing.
 pub type Rejection =
-  | unknown     // There's no such command, or none that this caller may use.
-  | denied      // The token is wrong, or has been replaced.
-  | bad(Text)   // An argument is malformed or out of range.
+  | unknown  // There's no such command, or none that this caller may use.
+  | denied  // The token is wrong, or has been replaced.
+  | bad(Text)  // An argument is malformed or out of range.
+  | missing(Text)  // There's no such series or puzzle.
+  | duplicate(series: Text, number: Int)  // That puzzle has been queued already.
   | full(Text)  // One of the server's quotas is used up.
 
 pub fn Rejection.reply(self) -> Text {
@@ -10,6 +12,8 @@ pub fn Rejection.reply(self) -> Text {
     :unknown => "ERR unknown"
     :denied => "ERR denied"
     :bad(reason) => "ERR bad {reason}"
+    :missing(what) => "ERR missing {what}"
+    :duplicate(series, number) => "ERR duplicate {series} {number}"
     :full(what) => "ERR full {what}"
   }
 }

@@ -2,11 +2,19 @@
 import server/saved_state
 import server/store
 import ./names { Name }
-import ./puzzles { Series }
+import ./puzzles { Number, Puzzle, Series }
+import ./rejection { Rejection }
 
 pub const max_series = 200
 
-pub data State { series: store.Table<Name, Series> = store.Table() }
+pub data PuzzleId { series: Name, number: Number }
+
+pub data State {
+  series: store.Table<Name, Series> = store.Table(),
+  puzzles: store.Table<(Name, Number), Puzzle> = store.Table(),
+  // The SHA-256 of every body that a puzzle has had, so that none is queued a second time.
+  fingerprints: store.Table<[u8; 32], PuzzleId> = store.Table(),
+}
 
 pub State is store.Tables
 
@@ -14,4 +22,8 @@ pub const database = saved_state.Database<State>.new()
 
 pub State is saved_state.Stored {
   fn rules(_before: State, _after: State, edit _tx: saved_state.Tx) {}
+}
+
+pub fn State.series_named(self, name: Name) -> Series {
+  @series.get(name) else fail Rejection.missing("series")
 }
