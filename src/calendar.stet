@@ -1,0 +1,46 @@
+// When a paper publishes, and when each issue's puzzles are released to it.
+//
+// An issue goes to press as its day begins in the paper's time zone. Its release time is the
+// paper's lead time before that, in elapsed hours.
+import json { Json }
+import time { Date }
+import tzdata
+import zone { Zone }
+
+pub type Weekday is Json = mon | tue | wed | thu | fri | sat | sun
+pub type Weekdays = List<Weekday> where 1 <= it.size <= 7, "must have 1 to 7 days"
+pub type ZoneName = Text where tzdata.load(it) is not none, "must be an IANA time zone"
+pub type LeadHours = Int where 1 <= it <= 90 * 24
+
+pub data Calendar is Json { zone: ZoneName, days: Weekdays, lead_hours: LeadHours }
+
+fn Calendar.clocks(self) -> Zone { tzdata.load(@zone) else panic("a ZoneName names a zone") }
+
+pub fn Calendar.publishes_on(self, date: Date) -> Bool {
+  @days.any(day => Int(day) + 1 == date.weekday())
+}
+
+pub fn Calendar.press_time(self, issue: Date) -> Moment { @clocks().start_of_day(issue) }
+
+pub fn Calendar.release_time(self, issue: Date) -> Moment { @press_time(issue) - 1h * @lead_hours }
+
+pub fn Calendar.today(self, now: Moment) -> Date { @clocks().to_local(now).date }
+
+// The issues that have been released and haven't gone to press, earliest first.
+pub fn Calendar.released_issues(self, now: Moment) -> List<Date> {
+  claim every issue in result {
+    @publishes_on(issue) and @release_time(issue) <= now and now < @press_time(issue)
+  }
+
+  // The extra day allows for clocks that are set back across midnight.
+  last = days_after(@today(now + 1h * @lead_hours), 1)
+  @today(now)
+    .through(last)
+    .filter(
+      issue => @publishes_on(issue) and @release_time(issue) <= now and now < @press_time(issue)
+    )
+}
+
+pub fn days_after(date: Date, days: Int) -> Date {
+  date.plus_days(days) else panic("the clock is long before the year 9999")
+}
