@@ -3,9 +3,10 @@ import json { Json }
 import sha256
 import time
 import ./names { Name }
+import ./papers { Paper, Terms, TokenHash }
 import ./puzzles { Content, Difficulty, Edition, Entry, Number, Puzzle, Series }
 import ./rejection { Rejection }
-import ./state { max_series, PuzzleId, State }
+import ./state { max_papers, max_series, PuzzleId, State }
 
 // Does nothing if the series exists, so it's safe to repeat.
 pub fn add_series(edit state: State, name: Name) {
@@ -39,4 +40,19 @@ pub fn queue(edit state: State, name: Name, submission: Submission) -> Number {
   })
 
   number
+}
+
+// Adds a paper, or replaces its terms. What it has been sent still stands.
+pub fn enroll(edit state: State, name: Name, terms: Terms) {
+  for series, _ in terms.series {
+    if not state.series.has(series) { fail Rejection.missing("series") }
+  }
+
+  if state.papers.update(name, paper => { paper.terms = terms }) { return }
+  if state.papers.size() >= max_papers { fail Rejection.full("papers") }
+  state.papers.insert(name, Paper { terms })
+}
+
+pub fn replace_token(edit state: State, name: Name, hash: TokenHash) {
+  state.papers.put(name, Paper { ..state.paper_named(name), token_hash: hash })
 }

@@ -1,8 +1,11 @@
 // An editor's connection, after sign-in. A change gets its reply only once it's on disk.
+import codec
+import json
 import server/listener
 import server/rules
 import ./desk
 import ./messages
+import ./papers
 import ./protocol { EditorRequest }
 import ./puzzles
 import ./rejection { Rejection }
@@ -38,5 +41,17 @@ fn respond(request: EditorRequest) -> Text {
       "OK {number}"
     }
     :show(series, number) => "OK {messages.puzzle(database.state(), series, number)}"
+    :enroll(paper, terms) => {
+      database.change(rules.no_caller(), (state, _) => desk.enroll(edit state, paper, terms))
+      "OK"
+    }
+    :new_token(paper) => {
+      token = codec.hex(Random.bytes(16))
+      hash = papers.hash_token(token)
+      database.change(rules.no_caller(), (state, _) => desk.replace_token(edit state, paper, hash))
+      "OK {token}"
+    }
+    :list_papers => "OK {json.encode(database.state().papers.all().keys())}"
+    :status(paper) => "OK {messages.status(database.state(), paper)}"
   }
 }

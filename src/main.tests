@@ -113,3 +113,67 @@ test "when two editors queue the same puzzle at once, it's queued once" {
     expect replies.sorted() == ["ERR duplicate crossword 1", "OK 1"]
   })
 }
+
+// ## Papers
+
+const every_day = `["mon","tue","wed","thu","fri","sat","sun"]`
+
+fn terms(lead_hours: Int, days: Str = every_day) -> Text {
+  `{"calendar":{"zone":"UTC","days":`
+    + days
+    + `,"lead_hours":`
+    + "{lead_hours}"
+    + `},"series":{"crossword":{"easiest":1,"hardest":5}}}`
+}
+
+// Enrolls a daily paper, signs it in on a connection with its own name, and returns its token.
+fn enroll(paper: Str, lead_hours: Int) -> Text {
+  expect send("desk", "SERIES crossword") == "OK"
+  expect send("desk", "ENROLL {paper} {terms(lead_hours)}") == "OK"
+  token: Text = send("desk", "TOKEN {paper}").trim_prefix("OK ")
+  expect send(paper, "PAPER {paper} {token}") == "OK"
+  token
+}
+
+test "a paper signs in with its own token alone, and can't act as an editor" {
+  with_server(() => {
+    token = enroll("times", 24)
+    _ = enroll("post", 24)
+    expect send("desk", "ENROLL globe {terms(24)}") == "OK"
+    expect send("desk", "PAPERS") == `OK ["globe","post","times"]`
+    expect_cut_off("a", "PAPER post {token}", "ERR denied")
+    expect_cut_off("b", "PAPER globe {token}", "ERR denied")
+    expect_cut_off("c", "PAPER nobody {token}", "ERR denied")
+    expect_cut_off("d", "EDITOR {token}", "ERR denied")
+    expect send("times", "STATUS post") == "ERR bad arguments"
+    expect_cut_off("times", "SHOW crossword 1", "ERR unknown")
+  })
+}
+
+test "new terms keep a paper signed in, and a new token cuts it off" {
+  with_server(() => {
+    _ = enroll("times", 24)
+    expect send("desk", "ENROLL times {terms(48, `["sun"]`)}") == "OK"
+    expect send("times", "STATUS").contains(terms(48, `["sun"]`))
+    expect send("desk", "TOKEN times").starts_with("OK ")
+    expect_cut_off("times", "STATUS", "ERR denied")
+  })
+}
+
+test "terms that can't be met are refused" {
+  with_server(() => {
+    expect send("desk", "ENROLL times {terms(24)}") == "ERR missing series"
+    expect send("desk", "SERIES crossword") == "OK"
+    for object in [
+      terms(0),
+      terms(2161),
+      terms(24, "[]"),
+      terms(24).replace("UTC", "Mars/Olympus"),
+      terms(24).replace(`"easiest":1,"hardest":5`, `"easiest":3,"hardest":2`),
+    ] {
+      expect send("desk", "ENROLL times {object}").starts_with("ERR bad json ")
+    }
+
+    expect send("desk", "TOKEN times") == "ERR missing paper"
+  })
+}

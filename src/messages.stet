@@ -2,6 +2,7 @@
 import json { Json }
 import time
 import ./names { Name }
+import ./papers { Terms }
 import ./puzzles { Difficulty, Edition, Number }
 import ./rejection { Rejection }
 import ./state { State }
@@ -23,4 +24,10 @@ pub fn puzzle(state: State, name: Name, number: Number) -> Text {
     body: found.body,
     solution: found.solution,
   })
+}
+
+data StatusView is Json { terms: Terms }
+
+pub fn status(state: State, name: Name) -> Text {
+  json.encode(StatusView { terms: state.paper_named(name).terms })
 }

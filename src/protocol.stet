@@ -3,20 +3,28 @@
 import json { Json }
 import ./desk { Submission }
 import ./names { Name }
+import ./papers { Terms }
 import ./puzzles { Number }
 import ./rejection { Rejection }
 
-pub type SignIn = editor(token: Text)
+pub type SignIn = editor(token: Text) | paper(name: Name, token: Text)
 
 pub type EditorRequest =
   | ping
   | add_series(name: Name)
   | queue(series: Name, submission: Submission)
   | show(series: Name, number: Number)
+  | enroll(paper: Name, terms: Terms)
+  | new_token(paper: Name)
+  | list_papers
+  | status(paper: Name)
+
+pub type PaperRequest = ping | status
 
 pub fn parse_sign_in(line: [u8]) -> SignIn {
   match parse_text(line).words().list()[..] {
     ["EDITOR", token] => :editor(token)
+    ["PAPER", name, token] => :paper(Name.of(name) else fail Rejection.denied, token)
     else => fail Rejection.unknown
   }
 }
@@ -29,7 +37,21 @@ pub fn parse_editor_request(line: [u8]) -> EditorRequest {
     ["SERIES", name] if is_plain => :add_series(parse_name(name))
     ["QUEUE", series] => :queue(parse_name(series), parse_json<Submission>(object))
     ["SHOW", series, number] if is_plain => :show(parse_name(series), parse_number(number))
-    ["PING" | "SERIES" | "QUEUE" | "SHOW", ..] => fail Rejection.bad("arguments")
+    ["ENROLL", paper] => :enroll(parse_name(paper), parse_json<Terms>(object))
+    ["TOKEN", paper] if is_plain => :new_token(parse_name(paper))
+    ["PAPERS"] if is_plain => :list_papers
+    ["STATUS", paper] if is_plain => :status(parse_name(paper))
+    ["PING" | "SERIES" | "QUEUE" | "SHOW" | "ENROLL" | "TOKEN" | "PAPERS" | "STATUS", ..] =>
+      fail Rejection.bad("arguments")
+    else => fail Rejection.unknown
+  }
+}
+
+pub fn parse_paper_request(line: [u8]) -> PaperRequest {
+  match parse_text(line).words().list()[..] {
+    ["PING"] => :ping
+    ["STATUS"] => :status
+    ["PING" | "STATUS", ..] => fail Rejection.bad("arguments")
     else => fail Rejection.unknown
   }
 }

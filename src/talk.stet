@@ -5,6 +5,7 @@ import server/auth_throttle
 import server/config
 import server/listener
 import ./editor_session
+import ./paper_session
 import ./protocol
 import ./rejection { Rejection }
 
@@ -39,6 +40,7 @@ fn serve(edit connection: listener.Connection, editors: config.Tokens) {
       if outcome is not :valid(_) { fail Rejection.denied }
       editor_session.serve(edit connection)
     }
+    :paper(name, token) => paper_session.serve(edit connection, name, token)
   }
 }
 

@@ -1,0 +1,26 @@
+// One newspaper: what it takes from the desk, and how it signs in.
+import json { Json }
+import sha256
+import ./calendar { Calendar }
+import ./names { Name }
+import ./puzzles { Difficulty }
+
+pub const max_subscriptions = 20
+
+// The puzzles that a paper takes from one series.
+pub data Subscription is Json { easiest: Difficulty = 1, hardest: Difficulty = 5 }
+  where easiest <= hardest, "easiest can't be above hardest"
+
+pub data Terms is Json { calendar: Calendar, series: Map<Name, Subscription> }
+  where series.size <= max_subscriptions, "can't have more than 20 series"
+
+// Tokens are random, so a fast hash is enough to keep a copy of the data from signing anyone in.
+pub type TokenHash = [u8; 32]
+
+pub fn hash_token(token: Str) -> TokenHash { sha256.sha256(token) }
+
+pub data Paper { terms: Terms, token_hash: TokenHash? = none }
+
+pub fn Paper.accepts(self, given: TokenHash) -> Bool {
+  @token_hash is some(hash) and sha256.constant_time_eq(hash, given)
+}
