@@ -1,0 +1,144 @@
+// One paper's run of one series: what each of its issues carries, and what comes next.
+import time { Date }
+import server/store
+import ./papers { Subscription }
+import ./puzzles { Entry, max_puzzles_per_series, Number, Series }
+
+type Position = Int where 0 <= it <= max_puzzles_per_series
+
+// What one issue carries of the series.
+pub data Slot {
+  issue: Date,
+  puzzle: Number?,     // This is none if the series has run dry, or the paper has dropped it.
+  solution: Number?,   // The puzzle whose solution is printed.
+  position: Position,  // The latest ordinary puzzle up to this issue. A holiday leaves it alone.
+}
+
+// The slots are those that have been sent, and still stand.
+pub type Run { pub readonly slots: List<Slot> = [] }
+  // An issue has one slot at most.
+  claim every i in 1..@slots.size { @slots[i - 1].issue < @slots[i].issue }
+
+  // **Solutions.** Each issue carries the solution to the puzzle before it, and no other.
+  claim @slots.is_empty() or @slots[0].solution is none
+  claim every i in 1..@slots.size { @slots[i].solution == @slots[i - 1].puzzle }
+
+  // **No repeats.** This is a claim on each method, since one on the value would be tested for
+  // every pair of slots at each start.
+  claim every method {
+    if has_no_repeats((old self).slots) { has_no_repeats(@slots) }
+  }
+
+pub Run is store.Row
+
+spec fn has_no_repeats(slots: [Slot]) -> Bool {
+  every j in 0..slots.size {
+    every i in 0..j {
+      slots[i].puzzle is none or slots[i].puzzle != slots[j].puzzle
+    }
+  }
+}
+
+pub fn Run.new() -> Run {
+  claim has_no_repeats(result.slots)
+
+  Run {}
+}
+
+fn Run.position(self) -> Position { @slots.last()?.position else 0 }
+
+fn Run.has_run(self, number: Int) -> Bool {
+  @slots.any(slot => slot.puzzle is some(n) and n == number)
+}
+
+// Whether the paper could be given this puzzle, as the one for a holiday or as an ordinary one.
+fn Run.can_take(self, entry: Entry, number: Int, wanted: Subscription, holiday: Date?) -> Bool {
+  entry.holiday == holiday
+    and wanted.easiest <= entry.difficulty <= wanted.hardest
+    and not @has_run(number)
+}
+
+// Finds the first puzzle after `position` that the paper can take.
+fn Run.first_after(
+  self,
+  position: Position,
+  series: Series,
+  wanted: Subscription,
+  holiday: Date?,
+) -> Number? {
+  claim if result is some(n) {
+    position < n <= series.queue.size and @can_take(series.queue[n - 1], n, wanted, holiday)
+  }
+
+  claim every i in position..series.queue.size {
+    if @can_take(series.queue[i], i + 1, wanted, holiday) { result is some(n) and n <= i + 1 }
+  }
+
+  for i in position..series.queue.size {
+    if @can_take(series.queue[i], i + 1, wanted, holiday) { return i + 1 }
+  }
+
+  none
+}
+
+// What an issue would carry, or none if there's nothing for it. A puzzle for that very day comes
+// before the ordinary ones. `wanted` is none if the paper no longer takes the series.
+pub fn Run.next_slot(self, series: Series, wanted: Subscription?, issue: Date) -> Slot? {
+  claim if result is some(slot) {
+    slot.issue == issue and slot.solution == @slots.last()?.puzzle
+  }
+
+  // A solution that's owed is never left out.
+  claim if @slots.last()?.puzzle is not none { result is not none }
+
+  // A paper gets only what it asked for, and a holiday's puzzle only on that day.
+  claim if result?.puzzle is some(n) {
+    n <= series.queue.size
+      and not @has_run(n)
+      and wanted is some(range)
+      and range.easiest <= series.queue[n - 1].difficulty <= range.hardest
+      and (series.queue[n - 1].holiday is none or series.queue[n - 1].holiday == issue)
+  }
+
+  // **No gaps.** Unless it's a holiday, it gets the next ordinary puzzle that suits it.
+  claim if wanted is some(range) {
+    every i in @position()..series.queue.size {
+      if @can_take(series.queue[i], i + 1, range, none) {
+        result?.puzzle is some(n) and (series.queue[n - 1].holiday == issue or n <= i + 1)
+      }
+    }
+  }
+
+  // Only an ordinary puzzle moves the paper on, so a holiday doesn't cost it one.
+  claim if result is some(slot) {
+    if slot.puzzle is some(n) and series.queue[n - 1].holiday is none {
+      slot.position == n and n > @position()
+    } else {
+      slot.position == @position()
+    }
+  }
+
+  solution = @slots.last()?.puzzle
+  position = @position()
+  if wanted is some(range) {
+    if @first_after(0, series, range, issue) is some(number) {
+      return Slot { issue, puzzle: number, solution, position }
+    }
+
+    if @first_after(position, series, range, none) is some(number) {
+      return Slot { issue, puzzle: number, solution, position: number }
+    }
+  }
+
+  if solution is none { none } else { Slot { issue, puzzle: none, solution, position } }
+}
+
+pub fn Run.assign(edit self, series: Series, wanted: Subscription?, issue: Date) -> Slot? {
+  require @slots.last()?.issue is none or @slots[@slots.size - 1].issue < issue
+  claim result == (old self).next_slot(series, wanted, issue)
+  claim @slots == if result is some(slot) { old @slots + [slot] } else { old @slots }
+
+  slot = try @next_slot(series, wanted, issue)
+  @slots.push(slot)
+  slot
+}
