@@ -1,7 +1,9 @@
-// One newspaper: what it takes from the desk, and how it signs in.
+// One newspaper: what it takes from the desk, how it signs in, and how far its feed has got.
 import json { Json }
 import sha256
+import time { Date }
 import ./calendar { Calendar }
+import ./deliveries { DeliveryId }
 import ./names { Name }
 import ./puzzles { Difficulty }
 
@@ -19,8 +21,22 @@ pub type TokenHash = [u8; 32]
 
 pub fn hash_token(token: Str) -> TokenHash { sha256.sha256(token) }
 
-pub data Paper { terms: Terms, token_hash: TokenHash? = none }
+pub data Paper {
+  terms: Terms,
+  token_hash: TokenHash? = none,
+  sent_through: Date? = none,  // No issue up to this day gets another package.
+  last_delivery: DeliveryId = 0,
+}
 
 pub fn Paper.accepts(self, given: TokenHash) -> Bool {
   @token_hash is some(hash) and sha256.constant_time_eq(hash, given)
+}
+
+// The issues that could be sent a package now, earliest first.
+pub fn Paper.open_issues(self, now: Moment) -> List<Date> {
+  @terms.calendar.released_issues(now).filter(issue => @is_unsent(issue))
+}
+
+fn Paper.is_unsent(self, issue: Date) -> Bool {
+  not (@sent_through is some(last) and issue <= last)
 }

@@ -3,7 +3,7 @@ pub type Rejection =
   | unknown  // There's no such command, or none that this caller may use.
   | denied  // The token is wrong, or has been replaced.
   | bad(Text)  // An argument is malformed or out of range.
-  | missing(Text)  // There's no such series, puzzle or paper.
+  | missing(Text)  // There's no such series, puzzle, paper or delivery.
   | duplicate(series: Text, number: Int)  // That puzzle has been queued already.
   | full(Text)  // One of the server's quotas is used up.
 

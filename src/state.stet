@@ -1,10 +1,12 @@
 // The stored data, and the rules that every change to it has to follow.
 import server/saved_state
 import server/store
+import ./deliveries { Delivery, DeliveryId }
 import ./names { Name }
 import ./papers { Paper }
 import ./puzzles { Number, Puzzle, Series }
 import ./rejection { Rejection }
+import ./runs { Run }
 
 pub const max_series = 200
 pub const max_papers = 5_000
@@ -17,6 +19,8 @@ pub data State {
   // The SHA-256 of every body that a puzzle has had, so that none is queued a second time.
   fingerprints: store.Table<[u8; 32], PuzzleId> = store.Table(),
   papers: store.Table<Name, Paper> = store.Table(),
+  runs: store.Table<(Name, Name), Run> = store.Table(),  // by paper, and then by series
+  outbox: store.Table<(Name, DeliveryId), Delivery> = store.Table(),
 }
 
 pub State is store.Tables
@@ -33,4 +37,21 @@ pub fn State.series_named(self, name: Name) -> Series {
 
 pub fn State.paper_named(self, name: Name) -> Paper {
   @papers.get(name) else fail Rejection.missing("paper")
+}
+
+// For a name that came from the State itself.
+pub fn State.known_series(self, name: Name) -> Series {
+  @series.get(name) else panic("a series is never removed")
+}
+
+pub fn State.run(self, paper: Name, series: Name) -> Run {
+  @runs.get((paper, series)) else Run.new()
+}
+
+// Adds to the end of a paper's outbox.
+pub fn State.deliver(edit self, name: Name, delivery: Delivery) {
+  var paper = @papers.get(name) else panic("a paper is never removed")
+  paper.last_delivery += 1
+  @outbox.insert((name, paper.last_delivery), delivery)
+  @papers.put(name, paper)
 }

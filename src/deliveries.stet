@@ -1,0 +1,14 @@
+// What waits in a paper's outbox until the paper confirms it. A delivery names puzzles and holds
+// none of their text, which is looked up as it's sent.
+import time { Date }
+import ./names { Name }
+import ./puzzles { Number }
+
+// Each paper's deliveries count from 1.
+pub type DeliveryId = Int
+
+pub type Delivery = package(Package)
+
+// All that one issue carries.
+pub data Package { issue: Date, items: List<Item> }
+pub data Item { series: Name, puzzle: Number?, solution: Number? }

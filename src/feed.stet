@@ -1,0 +1,58 @@
+// Assembles a paper's packages, and holds each until it's confirmed.
+//
+// Nothing is assembled until the paper is there to be sent it. So the puzzles in a paper's runs are
+// those that it may have, and an issue that goes to press while it's away costs it none.
+import time { Date }
+import ./deliveries { DeliveryId, Item, Package }
+import ./names { Name }
+import ./papers { Paper }
+import ./rejection { Rejection }
+import ./state { State }
+
+// The issue whose package can be sent now. That waits until the paper has confirmed all that came
+// before, and passes over an issue that would be empty.
+pub fn due_issue(state: State, name: Name, now: Moment) -> Date? {
+  paper = try state.papers.get(name)
+  if state.outbox.count_under(name) > 0 { return none }
+  for issue in paper.open_issues(now) {
+    for series in series_for(state, name, paper) {
+      wanted = paper.terms.series.get(series)
+      if state.run(name, series).next_slot(state.known_series(series), wanted, issue) is not none {
+        return issue
+      }
+    }
+  }
+
+  none
+}
+
+// Puts the package that's due, if there is one, in the paper's outbox.
+pub fn release(edit state: State, name: Name, now: Moment) {
+  issue = due_issue(state, name, now) else return
+  paper = state.paper_named(name)
+  var items = List<Item>()
+  for series in series_for(state, name, paper) {
+    var run = state.run(name, series)
+    wanted = paper.terms.series.get(series)
+    slot = run.assign(state.known_series(series), wanted, issue) else continue
+    state.runs.put((name, series), run)
+    items.push(Item { series, puzzle: slot.puzzle, solution: slot.solution })
+  }
+
+  state.papers.put(name, Paper { ..paper, sent_through: issue })
+  state.deliver(name, :package(Package { issue, items }))
+}
+
+// The series that the paper takes, and those that it has dropped, which may owe it a solution.
+fn series_for(state: State, name: Name, paper: Paper) -> List<Name> {
+  var all = paper.terms.series.keys()
+  for (_, series) in state.runs.all().under(name).keys() { all.push_unique(series) }
+
+  all.sorted()
+}
+
+// It's safe to confirm a delivery twice.
+pub fn confirm(edit state: State, name: Name, id: DeliveryId) {
+  if not (1 <= id <= state.paper_named(name).last_delivery) { fail Rejection.missing("delivery") }
+  state.outbox.remove((name, id))
+}
