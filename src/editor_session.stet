@@ -52,6 +52,6 @@ fn respond(request: EditorRequest) -> Text {
       "OK {token}"
     }
     :list_papers => "OK {json.encode(database.state().papers.all().keys())}"
-    :status(paper) => "OK {messages.status(database.state(), paper)}"
+    :status(paper) => "OK {messages.status(database.state(), paper, Clock.now())}"
   }
 }

@@ -1,18 +1,28 @@
 // These tests run the real main on a simulated network, disk and clock.
 import tasks
-import server/scenarios { checkpoint, power_loss, send_sigterm, start, write_bytes }
+import time
+import server/scenarios {
+  checkpoint, close, move_clock, power_loss, send_sigterm, set_disk_fault, start, wait, write_bytes,
+}
 
 with scenarios
 
 const editor_token = "an-editors-test-token"
 
-// Runs `scenario` against a new server, with an editor signed in on the connection "desk".
+// Runs `scenario` against a new server, at noon on 2030-01-01, with an editor signed in on the
+// connection "desk".
 fn with_server(scenario: fn()) {
   settings = ["--listen", "127.0.0.1:8090", "EDITOR_TOKENS=eve:{editor_token}"]
   scenarios.run(main, settings: settings, () => {
+    set_clock("2030-01-01T12:00:00Z")
     sign_in_editor("desk")
     scenario()
   })
+}
+
+fn set_clock(to: Str) {
+  moment = time.parse(to) else panic("not a time")
+  move_clock(moment - Moment.from_ms(checkpoint().at))
 }
 
 fn sign_in_editor(connection: Str) { expect send(connection, "EDITOR {editor_token}") == "OK" }
@@ -20,6 +30,10 @@ fn sign_in_editor(connection: Str) { expect send(connection, "EDITOR {editor_tok
 // Sends a line on the named connection, which stays open, and returns the lines that come back.
 fn send(connection: Str, request: Str) -> Text {
   write_bytes(connection, "{request}\n", 10s).bytes().utf8_lossy().trim_end()
+}
+
+fn receive(connection: Str) -> Text {
+  write_bytes(connection, "", 1s).bytes().utf8_lossy().trim_end()
 }
 
 // Expects one last reply, after which the server closes the connection and runs no more lines.
@@ -175,5 +189,114 @@ test "terms that can't be met are refused" {
     }
 
     expect send("desk", "TOKEN times") == "ERR missing paper"
+  })
+}
+
+// ## Following
+
+const first_package = `PACKAGE 1 {"issue":"2030-01-02","late":false,"items":[{"series":"crossword",`
+  + `"puzzle":{"number":1,"version":1,"difficulty":1,"text":"A"}}]}`
+
+const second_package =
+  `PACKAGE 2 {"issue":"2030-01-03","late":false,"items":[{"series":"crossword",`
+    + `"puzzle":{"number":2,"version":1,"difficulty":1,"text":"B"},`
+    + `"solution":{"number":1,"version":1,"text":"A!"}}]}`
+
+// Enrolls "times", queues the puzzles A, B and C, and returns the paper's token.
+fn set_up(lead_hours: Int) -> Text {
+  token = enroll("times", lead_hours)
+  for name in ["A", "B", "C"] { expect queue("desk", name).starts_with("OK ") }
+
+  token
+}
+
+// Signs "times" in on a new connection, and returns what it's sent when it follows.
+fn follow_again(connection: Str, token: Str) -> Text {
+  expect send(connection, "PAPER times {token}") == "OK"
+  reply = send(connection, "FOLLOW")
+  expect reply.starts_with("OK")
+  reply.trim_prefix("OK").trim_start()
+}
+
+test "a waiting paper is sent its package at the release time, and not before" {
+  with_server(() => {
+    _ = set_up(lead_hours: 11)
+    expect send("times", "STATUS").ends_with(
+      `"next_issue":"2030-01-02","release_time":"2030-01-01T13:00:00Z","unconfirmed":[]}`
+    )
+    set_clock("2030-01-01T12:49:30Z")
+    expect send("times", "FOLLOW") == "OK"
+    wait(10m + 27s)  // That's longer than a connection that isn't following may be idle.
+    expect receive("times") == ""
+    wait(2s)
+    expect receive("times") == first_package
+    expect send("times", "STATUS").ends_with(`"2030-01-02T13:00:00Z","unconfirmed":[1]}`)
+  })
+}
+
+test "a puzzle that's queued after the release time is sent at once" {
+  with_server(() => {
+    _ = enroll("times", 24)
+    expect send("times", "FOLLOW") == "OK"
+    expect queue("desk", "A") == "OK 1"
+    expect receive("times") == first_package
+  })
+}
+
+test "a package is sent again on each new connection until it's confirmed" {
+  with_server(() => {
+    token = set_up(lead_hours: 48)
+    expect send("times", "FOLLOW") == "OK\n{first_package}"
+    close("times")
+    expect follow_again("second", token) == first_package
+    power_loss()
+    start([])
+    expect follow_again("third", token) == first_package
+    expect send("third", "CONFIRM 2") == "ERR missing delivery"
+    expect send("third", "CONFIRM 1\nPING") == "OK\n{second_package}\nOK"
+    expect send("third", "CONFIRM 2") == "OK"
+    expect follow_again("fourth", token) == ""
+  })
+}
+
+test "a package that's still unconfirmed at press time is marked late" {
+  with_server(() => {
+    token = set_up(lead_hours: 24)
+    expect send("times", "FOLLOW") == "OK\n{first_package}"
+    set_clock("2030-01-02T00:00:00Z")
+    expect follow_again("again", token) == first_package.replace("false", "true")
+  })
+}
+
+test "two connections of one paper share one feed" {
+  with_server(() => {
+    token = set_up(lead_hours: 48)
+    expect send("backup", "PAPER times {token}") == "OK"
+    simulate(only: [], () => {
+      replies = tasks.map(["times", "backup"], connection => send(connection, "FOLLOW"))
+      expect replies.all(reply => reply == "OK\n{first_package}")
+      confirmed = tasks.map(["times", "backup"], connection => send(connection, "CONFIRM 1"))
+      expect confirmed.all(reply => reply.lines().sorted() == ["OK", second_package])
+    })
+  })
+}
+
+test "a follower whose token is replaced is cut off without another package" {
+  with_server(() => {
+    _ = enroll("times", 24)
+    expect send("times", "FOLLOW") == "OK"
+    expect send("desk", "TOKEN times").starts_with("OK ")
+    expect queue("desk", "A") == "OK 1"
+    expect receive("times") == "ERR denied"
+  })
+}
+
+test "a package that can't be saved isn't sent" {
+  with_server(() => {
+    token = set_up(lead_hours: 24)
+    set_disk_fault(:full)
+    expect send("times", "FOLLOW") == "OK\nERR down"
+    set_disk_fault(:ok)
+    expect follow_again("again", token) == first_package
   })
 }

@@ -1,9 +1,10 @@
 // The JSON that the server sends.
 import json { Json }
 import time
+import ./deliveries { Delivery, DeliveryId, Item }
 import ./names { Name }
 import ./papers { Terms }
-import ./puzzles { Difficulty, Edition, Number }
+import ./puzzles { Content, Difficulty, Edition, max_content_size, Number }
 import ./rejection { Rejection }
 import ./state { State }
 
@@ -26,8 +27,68 @@ pub fn puzzle(state: State, name: Name, number: Number) -> Text {
   })
 }
 
-data StatusView is Json { terms: Terms }
+data StatusView is Json {
+  terms: Terms,
+  next_issue: time.Date,
+  release_time: time.Timestamp,
+  unconfirmed: List<DeliveryId>,
+}
 
-pub fn status(state: State, name: Name) -> Text {
-  json.encode(StatusView { terms: state.paper_named(name).terms })
+// Where a paper's feed stands. It says nothing of puzzles, since the paper can ask for it.
+pub fn status(state: State, name: Name, now: Moment) -> Text {
+  paper = state.paper_named(name)
+  next_issue = paper.next_issue(now)
+  json.encode(StatusView {
+    terms: paper.terms,
+    next_issue,
+    release_time: time.Timestamp.of(paper.terms.calendar.release_time(next_issue)),
+    unconfirmed: state.outbox.all().under(name).keys().map(((_, id)) => id),
+  })
+}
+
+// ## Deliveries
+
+data PackageView is Json { issue: time.Date, late: Bool, items: List<ItemView> }
+data ItemView is Json { series: Name, puzzle: BodyView?, solution: SolutionView? }
+data BodyView is Json { number: Number, version: Int, difficulty: Difficulty, text: Content }
+data SolutionView is Json { number: Number, version: Int, text: Content }
+
+// The line that gives a paper one of its deliveries.
+pub fn delivery(state: State, name: Name, id: DeliveryId, held: Delivery, now: Moment) -> Text {
+  match held {
+    :package(package) => {
+      view = PackageView {
+        issue: package.issue,
+        late: now >= state.paper_named(name).terms.calendar.press_time(package.issue),
+        items: package.items.map(item => item_view(state, item)),
+      }
+
+      "PACKAGE {id} {json.encode(view)}"
+    }
+  }
+}
+
+fn item_view(state: State, item: Item) -> ItemView {
+  ItemView {
+    series: item.series,
+    puzzle: item.puzzle.map(number => {
+      body = state.known_puzzle(item.series, number).body
+      difficulty = state.known_series(item.series).entry(number).difficulty
+      BodyView { number, version: body.version, difficulty, text: body.text }
+    }),
+    solution: item.solution.map(number => {
+      solution = state.known_puzzle(item.series, number).solution
+      SolutionView { number, version: solution.version, text: solution.text }
+    }),
+  }
+}
+
+// Roughly the most memory that it takes to send a delivery. JSON may double a text's size, and the
+// line is copied as it's built.
+pub fn memory_for(held: Delivery) -> Int {
+  texts = match held {
+    :package(package) => 2 * package.items.size
+  }
+
+  texts * 5 * max_content_size
 }

@@ -1,5 +1,8 @@
 // A paper's connection, after sign-in. A change gets its reply only once it's on disk.
 import server/listener
+import server/rules
+import ./deliveries { Delivery, DeliveryId }
+import ./feed
 import ./messages
 import ./names { Name }
 import ./papers { TokenHash }
@@ -23,14 +26,21 @@ fn Caller.paper(self, state: State) -> Name {
   @name
 }
 
+data Session {
+  caller: Caller,
+  is_following: Bool = false,
+  last_sent: DeliveryId = 0,  // A new connection starts again from the oldest that's unconfirmed.
+}
+
 pub fn serve(edit connection: listener.Connection, name: Name, token: Str) {
-  caller = Caller { name, token_hash: papers.hash_token(token) }
-  _ = caller.paper(database.state())
+  var session = Session { caller: Caller { name, token_hash: papers.hash_token(token) } }
+  _ = session.caller.paper(database.state())
   connection.send("OK\n")
   loop {
+    if session.is_following { session.push_until_input(edit connection) }
     connection.mark_idle()
     line = connection.read_line(max_line_size)
-    reply = respond(caller, protocol.parse_paper_request(line)) catch Rejection(reason) {
+    reply = session.respond(protocol.parse_paper_request(line)) catch Rejection(reason) {
       if reason.ends_connection() { fail reason }
       reason.reply()
     }
@@ -39,11 +49,69 @@ pub fn serve(edit connection: listener.Connection, name: Name, token: Str) {
   }
 }
 
-fn respond(caller: Caller, request: PaperRequest) -> Text {
-  state = database.state()
-  name = caller.paper(state)
+fn Session.respond(edit self, request: PaperRequest) -> Text {
+  caller = @caller
+  name = caller.paper(database.state())
   match request {
-    :ping => "OK"
-    :status => "OK {messages.status(state, name)}"
+    :ping => {}
+    :status => return "OK {messages.status(database.state(), name, Clock.now())}"
+    :follow => @is_following = true
+    :confirm(id) => database.change(rules.no_caller(), (state, _) => {
+      feed.confirm(edit state, caller.paper(state), id)
+    })
+  }
+
+  "OK"
+}
+
+// ## Following
+
+// All that's due is sent before the next request is read, so the reply to a PING tells a paper that
+// it has everything.
+fn Session.push_until_input(edit self, edit connection: listener.Connection) {
+  loop {
+    now = Clock.now()
+    @release_if_due(now)
+    @send_outbox(edit connection)
+
+    // Release times fall on whole minutes. Waking for each also catches a clock that has been set.
+    next_minute = now.round_down(1m) + 1m
+    news = database.watch(state => @has_news(state, now))
+    connection.mark_idle()
+    woken_by =
+      connection.wait_for_input_or(news.key, next_minute - Clock.now(), () => news.is_due())
+    if woken_by is :input and not news.is_due() { return }
+  }
+}
+
+fn Session.has_news(self, state: State, now: Moment) -> Bool {
+  not @caller.is_valid(state)
+    or @next_unsent(state) is not none
+    or feed.due_issue(state, @caller.name, now) is not none
+}
+
+// A package is saved before it's sent, so the desk never forgets what a paper may have seen.
+fn Session.release_if_due(self, now: Moment) {
+  if feed.due_issue(database.state(), @caller.name, now) is none { return }
+  database.change(rules.no_caller(), (state, tx) => {
+    feed.release(edit state, @caller.paper(state), tx.now)
+  })
+}
+
+fn Session.next_unsent(self, state: State) -> (DeliveryId, Delivery)? {
+  var unsent = state.outbox.all().under(@caller.name).after((@caller.name, @last_sent))
+  row = try unsent.next()
+  (row.key().1, row.value())
+}
+
+// A send may wait, so each delivery is read from the latest state.
+fn Session.send_outbox(edit self, edit connection: listener.Connection) {
+  loop {
+    state = database.state()
+    name = @caller.paper(state)
+    (id, delivery) = @next_unsent(state) else return
+    connection.reserve_memory(messages.memory_for(delivery))
+    connection.send("{messages.delivery(state, name, id, delivery, Clock.now())}\n")
+    @last_sent = id
   }
 }

@@ -2,7 +2,7 @@
 import json { Json }
 import sha256
 import time { Date }
-import ./calendar { Calendar }
+import ./calendar { Calendar, days_after }
 import ./deliveries { DeliveryId }
 import ./names { Name }
 import ./puzzles { Difficulty }
@@ -35,6 +35,16 @@ pub fn Paper.accepts(self, given: TokenHash) -> Bool {
 // The issues that could be sent a package now, earliest first.
 pub fn Paper.open_issues(self, now: Moment) -> List<Date> {
   @terms.calendar.released_issues(now).filter(issue => @is_unsent(issue))
+}
+
+// The first issue that hasn't been sent or gone to press, whether or not it has been released.
+pub fn Paper.next_issue(self, now: Moment) -> Date {
+  var issue = days_after(@terms.calendar.today(now), 1)
+  while not (@terms.calendar.publishes_on(issue) and @is_unsent(issue)) {
+    issue = days_after(issue, 1)
+  }
+
+  issue
 }
 
 fn Paper.is_unsent(self, issue: Date) -> Bool {

@@ -1,6 +1,7 @@
 // Parses a line into a request. Each kind of caller has its own type of request, so one can't be
 // given another's commands.
 import json { Json }
+import ./deliveries { DeliveryId }
 import ./desk { Submission }
 import ./names { Name }
 import ./papers { Terms }
@@ -19,7 +20,7 @@ pub type EditorRequest =
   | list_papers
   | status(paper: Name)
 
-pub type PaperRequest = ping | status
+pub type PaperRequest = ping | status | follow | confirm(id: DeliveryId)
 
 pub fn parse_sign_in(line: [u8]) -> SignIn {
   match parse_text(line).words().list()[..] {
@@ -51,7 +52,9 @@ pub fn parse_paper_request(line: [u8]) -> PaperRequest {
   match parse_text(line).words().list()[..] {
     ["PING"] => :ping
     ["STATUS"] => :status
-    ["PING" | "STATUS", ..] => fail Rejection.bad("arguments")
+    ["FOLLOW"] => :follow
+    ["CONFIRM", id] => :confirm(parse_digits(id))
+    ["PING" | "STATUS" | "FOLLOW" | "CONFIRM", ..] => fail Rejection.bad("arguments")
     else => fail Rejection.unknown
   }
 }

@@ -44,6 +44,10 @@ pub fn State.known_series(self, name: Name) -> Series {
   @series.get(name) else panic("a series is never removed")
 }
 
+pub fn State.known_puzzle(self, series: Name, number: Number) -> Puzzle {
+  @puzzles.get((series, number)) else panic("a puzzle is never removed")
+}
+
 pub fn State.run(self, paper: Name, series: Name) -> Run {
   @runs.get((paper, series)) else Run.new()
 }
