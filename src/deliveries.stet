@@ -7,7 +7,9 @@ import ./puzzles { Number }
 // Each paper's deliveries count from 1.
 pub type DeliveryId = Int
 
-pub type Delivery = package(Package)
+pub type Delivery =
+  | package(Package)
+  | withdrawal(issues: List<Date>)  // The packages that were sent for these issues are void.
 
 // All that one issue carries.
 pub data Package { issue: Date, items: List<Item> }

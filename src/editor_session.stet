@@ -3,6 +3,7 @@ import codec
 import json
 import server/listener
 import server/rules
+import ./cancellations
 import ./desk
 import ./messages
 import ./papers
@@ -53,5 +54,12 @@ fn respond(request: EditorRequest) -> Text {
     }
     :list_papers => "OK {json.encode(database.state().papers.all().keys())}"
     :status(paper) => "OK {messages.status(database.state(), paper, Clock.now())}"
+    :cancel(paper, issue) => {
+      database.change(rules.no_caller(), (state, tx) => {
+        cancellations.cancel(edit state, paper, issue, :editor, tx.now)
+      })
+
+      "OK"
+    }
   }
 }

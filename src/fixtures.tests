@@ -63,5 +63,6 @@ fn describe(delivery: Delivery) -> Text {
       items = package.items.map(it => "{it.series} {it.puzzle else 0}/{it.solution else 0}")
       "{package.issue.day}: {items.join(", ")}"
     }
+    :withdrawal(issues) => "withdraw {issues.map(issue => "{issue.day}").join(" ")}"
   }
 }

@@ -300,3 +300,36 @@ test "a package that can't be saved isn't sent" {
     expect follow_again("again", token) == first_package
   })
 }
+
+// ## Canceling
+
+test "a paper is told which packages a cancellation makes void, and then gets the new ones" {
+  with_server(() => {
+    _ = set_up(lead_hours: 48)
+    expect send("times", "FOLLOW\nCONFIRM 1") == "OK\n{first_package}\nOK\n{second_package}"
+    expect send("desk", "CANCEL times 2030-01-02") == "ERR ask_paper"
+    expect send("times", "CANCEL 2030-01-02")
+      == "OK\n" + `WITHDRAWN 3 {"issues":["2030-01-02","2030-01-03"]}`
+    expect send("times", "CONFIRM 2") == "OK"
+    shifted = first_package.replace("PACKAGE 1", "PACKAGE 4").replace("01-02", "01-03")
+    expect send("times", "CONFIRM 3") == "OK\n{shifted}"
+
+    expect send("desk", "CANCEL times 2030-01-04") == "OK"
+    expect send("desk", "STATUS times")
+      .contains(`"canceled":["2030-01-02","2030-01-04"],"next_issue":"2030-01-05"`)
+  })
+}
+
+test "a cancellation that races a release leaves no package for the issue" {
+  with_server(() => {
+    token = set_up(lead_hours: 24)
+    simulate(only: [], () => {
+      (feed, reply) =
+        tasks.all(() => send("times", "FOLLOW"), () => send("desk", "CANCEL times 2030-01-02"))
+      expect reply == "OK"
+      withdrawal = `WITHDRAWN 2 {"issues":["2030-01-02"]}`
+      held = follow_again("again", token)
+      expect held == withdrawal or (held == "" and feed == "OK")
+    })
+  })
+}

@@ -29,6 +29,7 @@ pub fn puzzle(state: State, name: Name, number: Number) -> Text {
 
 data StatusView is Json {
   terms: Terms,
+  canceled: List<time.Date>,  // only those to come
   next_issue: time.Date,
   release_time: time.Timestamp,
   unconfirmed: List<DeliveryId>,
@@ -37,9 +38,11 @@ data StatusView is Json {
 // Where a paper's feed stands. It says nothing of puzzles, since the paper can ask for it.
 pub fn status(state: State, name: Name, now: Moment) -> Text {
   paper = state.paper_named(name)
+  today = paper.terms.calendar.today(now)
   next_issue = paper.next_issue(now)
   json.encode(StatusView {
     terms: paper.terms,
+    canceled: paper.canceled.keys().filter(issue => issue > today).sorted(),
     next_issue,
     release_time: time.Timestamp.of(paper.terms.calendar.release_time(next_issue)),
     unconfirmed: state.outbox.all().under(name).keys().map(((_, id)) => id),
@@ -52,6 +55,7 @@ data PackageView is Json { issue: time.Date, late: Bool, items: List<ItemView> }
 data ItemView is Json { series: Name, puzzle: BodyView?, solution: SolutionView? }
 data BodyView is Json { number: Number, version: Int, difficulty: Difficulty, text: Content }
 data SolutionView is Json { number: Number, version: Int, text: Content }
+data WithdrawalView is Json { issues: List<time.Date> }
 
 // The line that gives a paper one of its deliveries.
 pub fn delivery(state: State, name: Name, id: DeliveryId, held: Delivery, now: Moment) -> Text {
@@ -65,6 +69,7 @@ pub fn delivery(state: State, name: Name, id: DeliveryId, held: Delivery, now: M
 
       "PACKAGE {id} {json.encode(view)}"
     }
+    :withdrawal(issues) => "WITHDRAWN {id} {json.encode(WithdrawalView { issues })}"
   }
 }
 
@@ -88,6 +93,7 @@ fn item_view(state: State, item: Item) -> ItemView {
 pub fn memory_for(held: Delivery) -> Int {
   texts = match held {
     :package(package) => 2 * package.items.size
+    :withdrawal(_) => 0
   }
 
   texts * 5 * max_content_size

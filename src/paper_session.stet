@@ -1,6 +1,7 @@
 // A paper's connection, after sign-in. A change gets its reply only once it's on disk.
 import server/listener
 import server/rules
+import ./cancellations
 import ./deliveries { Delivery, DeliveryId }
 import ./feed
 import ./messages
@@ -58,6 +59,9 @@ fn Session.respond(edit self, request: PaperRequest) -> Text {
     :follow => @is_following = true
     :confirm(id) => database.change(rules.no_caller(), (state, _) => {
       feed.confirm(edit state, caller.paper(state), id)
+    })
+    :cancel(issue) => database.change(rules.no_caller(), (state, tx) => {
+      cancellations.cancel(edit state, caller.paper(state), issue, :paper, tx.now)
     })
   }
 

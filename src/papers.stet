@@ -24,7 +24,8 @@ pub fn hash_token(token: Str) -> TokenHash { sha256.sha256(token) }
 pub data Paper {
   terms: Terms,
   token_hash: TokenHash? = none,
-  sent_through: Date? = none,  // No issue up to this day gets another package.
+  canceled: Set<Date> = Set(),
+  sent_through: Date? = none,  // The latest issue whose package stands.
   last_delivery: DeliveryId = 0,
 }
 
@@ -34,19 +35,19 @@ pub fn Paper.accepts(self, given: TokenHash) -> Bool {
 
 // The issues that could be sent a package now, earliest first.
 pub fn Paper.open_issues(self, now: Moment) -> List<Date> {
-  @terms.calendar.released_issues(now).filter(issue => @is_unsent(issue))
+  @terms.calendar.released_issues(now).filter(issue => @needs_package(issue))
 }
 
-// The first issue that hasn't been sent or gone to press, whether or not it has been released.
+// The first issue that needs a package and hasn't gone to press, even if it isn't released yet.
 pub fn Paper.next_issue(self, now: Moment) -> Date {
   var issue = days_after(@terms.calendar.today(now), 1)
-  while not (@terms.calendar.publishes_on(issue) and @is_unsent(issue)) {
+  while not (@terms.calendar.publishes_on(issue) and @needs_package(issue)) {
     issue = days_after(issue, 1)
   }
 
   issue
 }
 
-fn Paper.is_unsent(self, issue: Date) -> Bool {
-  not (@sent_through is some(last) and issue <= last)
+fn Paper.needs_package(self, issue: Date) -> Bool {
+  not @canceled.has(issue) and not (@sent_through is some(last) and issue <= last)
 }

@@ -1,6 +1,7 @@
 // Parses a line into a request. Each kind of caller has its own type of request, so one can't be
 // given another's commands.
 import json { Json }
+import time { Date }
 import ./deliveries { DeliveryId }
 import ./desk { Submission }
 import ./names { Name }
@@ -19,8 +20,9 @@ pub type EditorRequest =
   | new_token(paper: Name)
   | list_papers
   | status(paper: Name)
+  | cancel(paper: Name, issue: Date)
 
-pub type PaperRequest = ping | status | follow | confirm(id: DeliveryId)
+pub type PaperRequest = ping | status | follow | confirm(id: DeliveryId) | cancel(issue: Date)
 
 pub fn parse_sign_in(line: [u8]) -> SignIn {
   match parse_text(line).words().list()[..] {
@@ -42,10 +44,14 @@ pub fn parse_editor_request(line: [u8]) -> EditorRequest {
     ["TOKEN", paper] if is_plain => :new_token(parse_name(paper))
     ["PAPERS"] if is_plain => :list_papers
     ["STATUS", paper] if is_plain => :status(parse_name(paper))
-    ["PING" | "SERIES" | "QUEUE" | "SHOW" | "ENROLL" | "TOKEN" | "PAPERS" | "STATUS", ..] =>
-      fail Rejection.bad("arguments")
+    ["CANCEL", paper, issue] if is_plain => :cancel(parse_name(paper), parse_date(issue))
+    [word, ..] if is_editor_command(word) => fail Rejection.bad("arguments")
     else => fail Rejection.unknown
   }
+}
+
+fn is_editor_command(word: Str) -> Bool {
+  word is "PING" | "SERIES" | "QUEUE" | "SHOW" | "ENROLL" | "TOKEN" | "PAPERS" | "STATUS" | "CANCEL"
 }
 
 pub fn parse_paper_request(line: [u8]) -> PaperRequest {
@@ -54,7 +60,8 @@ pub fn parse_paper_request(line: [u8]) -> PaperRequest {
     ["STATUS"] => :status
     ["FOLLOW"] => :follow
     ["CONFIRM", id] => :confirm(parse_digits(id))
-    ["PING" | "STATUS" | "FOLLOW" | "CONFIRM", ..] => fail Rejection.bad("arguments")
+    ["CANCEL", issue] => :cancel(parse_date(issue))
+    ["PING" | "STATUS" | "FOLLOW" | "CONFIRM" | "CANCEL", ..] => fail Rejection.bad("arguments")
     else => fail Rejection.unknown
   }
 }
@@ -75,6 +82,8 @@ fn parse_name(word: Str) -> Name { Name.of(word) else fail Rejection.bad("name")
 fn parse_number(word: Str) -> Number {
   Number.of(parse_digits(word)) else fail Rejection.bad("number")
 }
+
+fn parse_date(word: Str) -> Date { Date.parse(word) else fail Rejection.bad("date") }
 
 fn parse_digits(word: Str) -> Int { word.parse_digits(10) else fail Rejection.bad("number") }
 

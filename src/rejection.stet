@@ -3,8 +3,10 @@ pub type Rejection =
   | unknown  // There's no such command, or none that this caller may use.
   | denied  // The token is wrong, or has been replaced.
   | bad(Text)  // An argument is malformed or out of range.
-  | missing(Text)  // There's no such series, puzzle, paper or delivery.
+  | missing(Text)  // There's no such series, puzzle, paper, issue or delivery.
   | duplicate(series: Text, number: Int)  // That puzzle has been queued already.
+  | too_late  // The issue, or one that canceling it would shift, has gone to press.
+  | ask_paper  // The paper has later packages, so it has to cancel this issue itself.
   | full(Text)  // One of the server's quotas is used up.
 
 pub fn Rejection.reply(self) -> Text {
@@ -14,6 +16,8 @@ pub fn Rejection.reply(self) -> Text {
     :bad(reason) => "ERR bad {reason}"
     :missing(what) => "ERR missing {what}"
     :duplicate(series, number) => "ERR duplicate {series} {number}"
+    :too_late => "ERR too_late"
+    :ask_paper => "ERR ask_paper"
     :full(what) => "ERR full {what}"
   }
 }

@@ -142,3 +142,14 @@ pub fn Run.assign(edit self, series: Series, wanted: Subscription?, issue: Date)
   @slots.push(slot)
   slot
 }
+
+// Takes back the slots of this issue and the later ones. What comes next depends only on the slots
+// that stand, so the paper's sequence goes on as if those had never been sent.
+pub fn Run.withdraw_from(edit self, issue: Date) {
+  claim @slots.size <= old @slots.size and @slots == (old @slots)[..@slots.size]
+  claim every slot in @slots { slot.issue < issue }
+  claim every i in @slots.size..old @slots.size { (old @slots)[i].issue >= issue }
+
+  first = @slots.find_where(slot => slot.issue >= issue) else return
+  @slots.truncate(first)
+}
