@@ -4,6 +4,7 @@ import json
 import server/listener
 import server/rules
 import ./cancellations
+import ./corrections
 import ./desk
 import ./messages
 import ./papers
@@ -42,6 +43,13 @@ fn respond(request: EditorRequest) -> Text {
       "OK {number}"
     }
     :show(series, number) => "OK {messages.puzzle(database.state(), series, number)}"
+    :correct(series, number, correction) => {
+      notified = database.change(rules.no_caller(), (state, _) => {
+        corrections.correct(edit state, series, number, correction)
+      })
+
+      "OK {notified}"
+    }
     :enroll(paper, terms) => {
       database.change(rules.no_caller(), (state, _) => desk.enroll(edit state, paper, terms))
       "OK"

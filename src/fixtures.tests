@@ -64,5 +64,6 @@ fn describe(delivery: Delivery) -> Text {
       "{package.issue.day}: {items.join(", ")}"
     }
     :withdrawal(issues) => "withdraw {issues.map(issue => "{issue.day}").join(" ")}"
+    :correction(notice) => "fix {notice.series} {notice.number} {notice.part.name}"
   }
 }

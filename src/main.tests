@@ -333,3 +333,51 @@ test "a cancellation that races a release leaves no package for the issue" {
     })
   })
 }
+
+// ## Correcting
+
+const notice =
+  `CORRECTION 2 {"series":"crossword","number":1,"part":"body","version":2,"text":"A2"}`
+
+fn with_corrected_body(package: Str) -> Text {
+  package.replace(`"version":1,"difficulty":1,"text":"A"`, `"version":2,"difficulty":1,"text":"A2"`)
+}
+
+test "a correction replaces what's waiting, and follows what was sent" {
+  with_server(() => {
+    token = set_up(lead_hours: 48)
+    expect send("times", "FOLLOW") == "OK\n{first_package}"
+    expect send("desk", `CORRECT crossword 1 {"body":"A2","solution":"A2!"}`) == "OK 1"
+    expect receive("times") == notice
+    expect follow_again("again", token) == "{with_corrected_body(first_package)}\n{notice}"
+
+    expect send("again", "CONFIRM 1") == "OK"
+    expect send("again", "CONFIRM 2")
+      .ends_with(`"solution":{"number":1,"version":2,"text":"A2!"}}]}`)
+    expect send("desk", `CORRECT crossword 1 {"solution":"A3!","note":"See 1 Down."}`) == "OK 1"
+    expect receive("again")
+      == `CORRECTION 4 {"series":"crossword","number":1,"part":"solution","version":3,`
+        + `"text":"A3!","note":"See 1 Down."}`
+    expect send("desk", `CORRECT crossword 1 {"note":"Oops."}`).starts_with("ERR bad json ")
+  })
+}
+
+test "a correction that races a release reaches the paper one way or the other" {
+  with_server(() => {
+    _ = set_up(lead_hours: 24)
+    simulate(only: [], () => {
+      (feed, reply) = tasks.all(
+        () => send("times", "FOLLOW"),
+        () => send("desk", `CORRECT crossword 1 {"body":"A2"}`),
+      )
+      lines = "{feed}\n{receive("times")}"
+      corrected = with_corrected_body(first_package)
+      if reply == "OK 0" {
+        expect lines.trim_end() == "OK\n{corrected}"
+      } else {
+        expect reply == "OK 1"
+        expect lines.trim_end().replace(corrected, first_package) == "OK\n{first_package}\n{notice}"
+      }
+    })
+  })
+}

@@ -1,10 +1,10 @@
 // The JSON that the server sends.
 import json { Json }
 import time
-import ./deliveries { Delivery, DeliveryId, Item }
+import ./deliveries { Delivery, DeliveryId, Item, Notice }
 import ./names { Name }
 import ./papers { Terms }
-import ./puzzles { Content, Difficulty, Edition, max_content_size, Number }
+import ./puzzles { Content, Difficulty, Edition, max_content_size, Note, Number, Part }
 import ./rejection { Rejection }
 import ./state { State }
 
@@ -57,6 +57,15 @@ data BodyView is Json { number: Number, version: Int, difficulty: Difficulty, te
 data SolutionView is Json { number: Number, version: Int, text: Content }
 data WithdrawalView is Json { issues: List<time.Date> }
 
+data CorrectionView is Json {
+  series: Name,
+  number: Number,
+  part: Part,
+  version: Int,
+  text: Content,
+  note: Note?,
+}
+
 // The line that gives a paper one of its deliveries.
 pub fn delivery(state: State, name: Name, id: DeliveryId, held: Delivery, now: Moment) -> Text {
   match held {
@@ -70,6 +79,11 @@ pub fn delivery(state: State, name: Name, id: DeliveryId, held: Delivery, now: M
       "PACKAGE {id} {json.encode(view)}"
     }
     :withdrawal(issues) => "WITHDRAWN {id} {json.encode(WithdrawalView { issues })}"
+    :correction(Notice { series, number, part }) => {
+      Edition { text, version, note } = state.known_puzzle(series, number).edition(part)
+      view = CorrectionView { series, number, part, version, text, note }
+      "CORRECTION {id} {json.encode(view)}"
+    }
   }
 }
 
@@ -94,6 +108,7 @@ pub fn memory_for(held: Delivery) -> Int {
   texts = match held {
     :package(package) => 2 * package.items.size
     :withdrawal(_) => 0
+    :correction(_) => 1
   }
 
   texts * 5 * max_content_size

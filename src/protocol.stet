@@ -2,6 +2,7 @@
 // given another's commands.
 import json { Json }
 import time { Date }
+import ./corrections { Correction }
 import ./deliveries { DeliveryId }
 import ./desk { Submission }
 import ./names { Name }
@@ -16,6 +17,7 @@ pub type EditorRequest =
   | add_series(name: Name)
   | queue(series: Name, submission: Submission)
   | show(series: Name, number: Number)
+  | correct(series: Name, number: Number, correction: Correction)
   | enroll(paper: Name, terms: Terms)
   | new_token(paper: Name)
   | list_papers
@@ -40,6 +42,8 @@ pub fn parse_editor_request(line: [u8]) -> EditorRequest {
     ["SERIES", name] if is_plain => :add_series(parse_name(name))
     ["QUEUE", series] => :queue(parse_name(series), parse_json<Submission>(object))
     ["SHOW", series, number] if is_plain => :show(parse_name(series), parse_number(number))
+    ["CORRECT", series, number] =>
+      :correct(parse_name(series), parse_number(number), parse_json<Correction>(object))
     ["ENROLL", paper] => :enroll(parse_name(paper), parse_json<Terms>(object))
     ["TOKEN", paper] if is_plain => :new_token(parse_name(paper))
     ["PAPERS"] if is_plain => :list_papers
@@ -51,7 +55,8 @@ pub fn parse_editor_request(line: [u8]) -> EditorRequest {
 }
 
 fn is_editor_command(word: Str) -> Bool {
-  word is "PING" | "SERIES" | "QUEUE" | "SHOW" | "ENROLL" | "TOKEN" | "PAPERS" | "STATUS" | "CANCEL"
+  word is "PING" | "SERIES" | "QUEUE" | "SHOW" | "CORRECT" | "ENROLL" | "TOKEN" | "PAPERS"
+    | "STATUS" | "CANCEL"
 }
 
 pub fn parse_paper_request(line: [u8]) -> PaperRequest {

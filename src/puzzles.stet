@@ -14,6 +14,10 @@ pub type Difficulty = Int where 1 <= it <= 5
 // The text of a puzzle or a solution, in whatever format the desk and its papers use.
 pub type Content = Text where is_content(it), "must be 1 to 32768 bytes of printable text"
 
+// What an editor says about a correction.
+pub type Note = Text
+  where is_content(it) and it.size <= 500, "must be 1 to 500 bytes of printable text"
+
 fn is_content(text: Str) -> Bool {
   not text.is_blank()
     and text.size <= max_content_size
@@ -40,7 +44,16 @@ pub fn Series.add(edit self, entry: Entry) -> Number {
 
 pub fn Series.entry(self, number: Number) -> Entry { @queue[number - 1] }
 
-// The current text of one part of a puzzle.
-pub data Edition is Json { text: Content, version: Int = 1 }
+pub type Part is Json = body | solution
+
+// The current text of one part of a puzzle. A faulty text isn't kept, so it can't be sent again.
+pub data Edition is Json { text: Content, version: Int = 1, note: Note? = none }
 
 pub data Puzzle { body: Edition, solution: Edition }
+
+pub fn Puzzle.edition(self, part: Part) -> edit Edition {
+  match part {
+    :body => @body
+    :solution => @solution
+  }
+}

@@ -2,7 +2,7 @@
 import time { Date }
 import server/store
 import ./papers { Subscription }
-import ./puzzles { Entry, max_puzzles_per_series, Number, Series }
+import ./puzzles { Entry, max_puzzles_per_series, Number, Part, Series }
 
 type Position = Int where 0 <= it <= max_puzzles_per_series
 
@@ -14,8 +14,17 @@ pub data Slot {
   position: Position,  // The latest ordinary puzzle up to this issue. A holiday leaves it alone.
 }
 
-// The slots are those that have been sent, and still stand.
-pub type Run { pub readonly slots: List<Slot> = [] }
+fn Slot.carries(self, number: Number, part: Part) -> Bool {
+  match part {
+    :body => @puzzle == number
+    :solution => @solution == number
+  }
+}
+
+pub type Run {
+  pub readonly slots: List<Slot> = [],  // those that have been sent, and still stand
+  withdrawn: List<Slot> = [],  // those that were taken back, though the paper may have seen them
+}
   // An issue has one slot at most.
   claim every i in 1..@slots.size { @slots[i - 1].issue < @slots[i].issue }
 
@@ -27,6 +36,15 @@ pub type Run { pub readonly slots: List<Slot> = [] }
   // every pair of slots at each start.
   claim every method {
     if has_no_repeats((old self).slots) { has_no_repeats(@slots) }
+  }
+
+  // **Corrections.** Whatever was sent is remembered, so that its correction can follow.
+  claim every method {
+    every number: Number {
+      every part: Part {
+        if (old self).was_sent(number, part) { @was_sent(number, part) }
+      }
+    }
   }
 
 pub Run is store.Row
@@ -43,6 +61,11 @@ pub fn Run.new() -> Run {
   claim has_no_repeats(result.slots)
 
   Run {}
+}
+
+pub fn Run.was_sent(self, number: Number, part: Part) -> Bool {
+  @slots.any(slot => slot.carries(number, part))
+    or @withdrawn.any(slot => slot.carries(number, part))
 }
 
 fn Run.position(self) -> Position { @slots.last()?.position else 0 }
@@ -151,5 +174,5 @@ pub fn Run.withdraw_from(edit self, issue: Date) {
   claim every i in @slots.size..old @slots.size { (old @slots)[i].issue >= issue }
 
   first = @slots.find_where(slot => slot.issue >= issue) else return
-  @slots.truncate(first)
+  @withdrawn.append(@slots.split_off(first))
 }

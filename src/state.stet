@@ -1,7 +1,7 @@
 // The stored data, and the rules that every change to it has to follow.
 import server/saved_state
 import server/store
-import ./deliveries { Delivery, DeliveryId }
+import ./deliveries { Delivery, DeliveryId, NoticeKey }
 import ./names { Name }
 import ./papers { Paper }
 import ./puzzles { Number, Puzzle, Series }
@@ -13,6 +13,14 @@ pub const max_papers = 5_000
 
 pub data PuzzleId { series: Name, number: Number }
 
+pub data OutboxIndexes { notices: store.Index<NoticeKey> }
+
+pub OutboxIndexes is store.Indexes<(Name, DeliveryId), Delivery> {
+  fn add_keys(edit self, key: (Name, DeliveryId), delivery: Delivery) {
+    if delivery is :correction(notice) { @notices.add_unique(notice.key_for(key.0)) }
+  }
+}
+
 pub data State {
   series: store.Table<Name, Series> = store.Table(),
   puzzles: store.Table<(Name, Number), Puzzle> = store.Table(),
@@ -20,7 +28,7 @@ pub data State {
   fingerprints: store.Table<[u8; 32], PuzzleId> = store.Table(),
   papers: store.Table<Name, Paper> = store.Table(),
   runs: store.Table<(Name, Name), Run> = store.Table(),  // by paper, and then by series
-  outbox: store.Table<(Name, DeliveryId), Delivery> = store.Table(),
+  outbox: store.Table<(Name, DeliveryId), Delivery, store.InMemory, OutboxIndexes> = store.Table(),
 }
 
 pub State is store.Tables

@@ -1,0 +1,67 @@
+import ./cancellations
+import ./desk
+import ./feed
+import ./fixtures { day, drain, enroll, noon, one_paper, peek, queue }
+
+const both_parts = Correction { body: "new body", solution: "new solution" }
+
+test "each paper gets a notice of just the parts that it was sent" {
+  var state = one_paper(lead_hours: 48)
+  for paper in ["post", "globe"] { enroll(edit state, Name(paper), 24, ["a"]) }
+
+  expect drain(edit state, "times", noon(1)) == ["2: a 1/0", "3: a 2/1"]
+  expect drain(edit state, "post", noon(1)) == ["2: a 1/0"]
+  expect correct(edit state, "a", 1, both_parts) == 2
+  expect drain(edit state, "times", noon(1)) == ["fix a 1 body", "fix a 1 solution"]
+  expect drain(edit state, "post", noon(1)) == ["fix a 1 body"]
+  expect drain(edit state, "globe", noon(1)) == ["2: a 1/0"]
+  expect correct(edit state, "a", 3, both_parts) == 0
+}
+
+test "a notice doesn't wait for an unconfirmed package" {
+  var state = one_paper(lead_hours: 24)
+  expect peek(edit state, "times", noon(1)) == ["2: a 1/0"]
+  expect correct(edit state, "a", 1, both_parts) == 1
+  expect peek(edit state, "times", noon(1)) == ["2: a 1/0", "fix a 1 body"]
+}
+
+test "a paper that was sent a puzzle is told even if it canceled the issue and dropped the series" {
+  var state = one_paper(lead_hours: 24)
+  expect drain(edit state, "times", noon(1)) == ["2: a 1/0"]
+  cancellations.cancel(edit state, "times", day(2), :paper, noon(1))
+  enroll(edit state, "times", 24, [])
+  expect correct(edit state, "a", 1, both_parts) == 1
+  expect drain(edit state, "times", noon(9)) == ["withdraw 2", "fix a 1 body"]
+}
+
+test "confirming an older notice doesn't lose a newer one" {
+  var state = one_paper(lead_hours: 24)
+  expect drain(edit state, "times", noon(1)) == ["2: a 1/0"]
+  expect correct(edit state, "a", 1, Correction { body: "second" }) == 1
+  expect correct(edit state, "a", 1, Correction { body: "third" }) == 1
+  expect peek(edit state, "times", noon(1)) == ["fix a 1 body"]
+  feed.confirm(edit state, "times", 2)
+  expect drain(edit state, "times", noon(1)) == ["fix a 1 body"]
+}
+
+test "a repeated correction changes nothing" {
+  var state = one_paper(lead_hours: 24)
+  expect drain(edit state, "times", noon(1)) == ["2: a 1/0"]
+  expect correct(edit state, "a", 1, both_parts) == 1
+  expect correct(edit state, "a", 1, both_parts) == 0
+  expect state.known_puzzle("a", 1).body.version == 2
+  expect correct(edit state, "a", 10, both_parts) fails Rejection.missing("puzzle")
+}
+
+test "neither version of a corrected puzzle can be queued again, in any series" {
+  var state = one_paper(lead_hours: 24)
+  queue(edit state, "b", 0)
+  _ = correct(edit state, "a", 1, both_parts)
+  again = desk.Submission {
+    difficulty: 1,
+    body: Content(each("puzzle 0", "new body")),
+    solution: "x",
+  }
+
+  expect desk.queue(edit state, "b", again) fails Rejection.duplicate("a", 1)
+}
