@@ -12,6 +12,8 @@ pub type Requester = editor | paper
 
 // It's safe to cancel an issue twice.
 pub fn cancel(edit state: State, name: Name, issue: Date, by: Requester, now: Moment) {
+  claim state.has_no_new_package(old state)
+
   var paper = state.paper_named(name)
   if paper.canceled.has(issue) { return }
   paper.canceled.add(issue)
@@ -63,6 +65,8 @@ fn check_can_shift(paper: Paper, later: [Date], by: Requester, now: Moment) {
 }
 
 fn withdraw(edit state: State, name: Name, first: Date) {
+  claim state.has_no_new_package(old state)
+
   for key in state.runs.all().under(name).keys() {
     _ = state.runs.update(key, run => run.withdraw_from(first))
   }

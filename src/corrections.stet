@@ -14,6 +14,8 @@ pub data Correction is Json { body: Content? = none, solution: Content? = none, 
 // Returns the number of papers that get a notice. A part whose text is the same is left alone, so
 // it's safe to repeat a correction.
 pub fn correct(edit state: State, series: Name, number: Number, correction: Correction) -> Size {
+  claim state.has_no_new_package(old state)
+
   var puzzle = state.puzzles.get((series, number)) else fail Rejection.missing("puzzle")
   var notified = Set<Name>()
   for (part, given) in [(Part.body, correction.body), (Part.solution, correction.solution)] {
@@ -35,6 +37,8 @@ pub fn correct(edit state: State, series: Name, number: Number, correction: Corr
 
 // A paper that has only the body gets no notice of the solution, which would give it away early.
 fn notify_holders(edit state: State, notice: Notice) -> List<Name> {
+  claim state.has_no_new_package(old state)
+
   holders = state.papers.all()
     .keys()
     .filter(paper => state.run(paper, notice.series).was_sent(notice.number, notice.part))

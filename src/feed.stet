@@ -12,6 +12,13 @@ import ./state { State }
 // The issue whose package can be sent now. That waits until the paper has confirmed all that came
 // before, and passes over an issue that would be empty.
 pub fn due_issue(state: State, name: Name, now: Moment) -> Date? {
+  // **Embargo.** Nothing is due before its release time, or for an issue that's canceled.
+  claim if result is some(issue) {
+    state.papers.row(name) is some(paper)
+      and paper.terms.calendar.release_time(issue) <= now
+      and not paper.canceled.has(issue)
+  }
+
   paper = try state.papers.get(name)
   if state.outbox.count_under(name) > 0 { return none }
   for issue in paper.open_issues(now) {

@@ -35,6 +35,10 @@ pub fn Paper.accepts(self, given: TokenHash) -> Bool {
 
 // The issues that could be sent a package now, earliest first.
 pub fn Paper.open_issues(self, now: Moment) -> List<Date> {
+  claim every issue in result {
+    @terms.calendar.release_time(issue) <= now and not @canceled.has(issue)
+  }
+
   @terms.calendar.released_issues(now).filter(issue => @needs_package(issue))
 }
 
