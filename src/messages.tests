@@ -1,0 +1,163 @@
+// Runs generated histories of a desk with two papers, and has a model check each line that's sent.
+import ./calendar { Calendar, Weekday, Weekdays }
+import ./cancellations { Requester }
+import ./corrections { Correction }
+import ./desk { Submission }
+import ./feed
+import ./fixtures { day }
+import ./newsroom { Catalog, Newsroom, Queued }
+import ./papers { Subscription }
+
+type Title = times | post
+type Topic = words | sums
+type Hours = Int where 1 <= it <= 130
+type DaysAhead = Int where -2 <= it <= 5
+type Week = daily | weekend | alternate
+
+type Step =
+  | wait(Hours)
+  | queue(Topic, Difficulty, holiday: DaysAhead?)
+  | enroll(Title, Week, lead: Hours, words: Subscription, sums: Subscription?)
+  | read(Title)
+  | confirm_oldest(Title)
+  | catch_up(Title)
+  | cancel(Title, DaysAhead, Requester)
+  | correct(Topic, which: u8, Part)
+
+data World {
+  state: State = State {},
+  hour: Int = 48,
+  catalog: Catalog = Map(),
+  rooms: Map<Title, Newsroom> = Map(),
+  last_read: Map<Title, Int> = Map(),
+  texts_written: Int = 0,
+}
+
+fn date(days: Int) -> time.Date { calendar.days_after(day(1), days) }
+
+fn World.now(self) -> Moment { day(1).start_of_day() + 1h * @hour }
+
+fn World.new_text(edit self) -> Content {
+  @texts_written += 1
+  Content("text {@texts_written}")
+}
+
+fn World.take_step(edit self, step: Step) {
+  match step {
+    :wait(hours) => @hour += hours
+    :queue(topic, difficulty, ahead) => @queue(topic, difficulty, ahead.map(n => @hour / 24 + n))
+    :enroll(title, week, lead, words, sums) => @enroll(title, week, lead, words, sums)
+    :read(title) => @read(title)
+    :confirm_oldest(title) => {
+      (name, id) = @state.outbox.all().under(Name(title.name)).keys().first() else return
+      if id <= @last_read[title] { feed.confirm(edit @state, name, id) }
+    }
+    :catch_up(title) => @catch_up(title)
+    :cancel(title, ahead, by) => {
+      issue = @hour / 24 + ahead
+      cancellations.cancel(edit @state, Name(title.name), date(issue), by, @now()) catch _ {
+        return
+      }
+
+      @rooms[title].canceled.add(issue)
+    }
+    :correct(topic, which, part) => @correct(topic, Int(which) % @catalog[topic.name].size, part)
+  }
+}
+
+fn World.queue(edit self, topic: Topic, difficulty: Difficulty, holiday: Int?) {
+  body = @new_text()
+  solution = @new_text()
+  submission = Submission { difficulty, holiday: holiday.map(n => date(n)), body, solution }
+  _ = desk.queue(edit @state, Name(topic.name), submission)
+  @catalog.get_or_insert(topic.name, []).push(Queued { difficulty, holiday, body, solution })
+}
+
+fn World.enroll(
+  edit self,
+  title: Title,
+  week: Week,
+  lead_hours: Hours,
+  words: Subscription,
+  sums: Subscription?,
+) {
+  weekdays: List<Int> = match week {
+    :daily => [0, 1, 2, 3, 4, 5, 6]
+    :weekend => [5, 6]
+    :alternate => [0, 2, 4]
+  }
+
+  var series = Map<Name, Subscription>()
+  series["words"] = words
+  if sums is some(range) { series["sums"] = range }
+  days = Weekdays(weekdays.map(n => Weekday.all[n]))
+  terms = Terms { calendar: Calendar { zone: "UTC", days, lead_hours }, series }
+  desk.enroll(edit @state, Name(title.name), terms)
+
+  edit room = @rooms.get_or_insert(title, Newsroom {})
+  room.weekdays = weekdays
+  room.lead_hours = lead_hours
+  room.ranges.clear()
+  for name, range in series { room.ranges[name] = (range.easiest, range.hardest) }
+}
+
+fn World.correct(edit self, topic: Topic, index: Int, part: Part) {
+  text = @new_text()
+  edit queued = @catalog[topic.name][index]
+  if part is :body { queued.body = text } else { queued.solution = text }
+  correction = if part is :body { Correction { body: text } } else { Correction { solution: text } }
+  _ = corrections.correct(edit @state, Name(topic.name), index + 1, correction)
+}
+
+// The paper reads what it hasn't yet, and confirms none of it.
+fn World.read(edit self, title: Title) {
+  name = Name(title.name)
+  feed.release(edit @state, name, @now())
+  held = @state.outbox.all().under(name).to_list()
+  for ((_, id), waiting) in held {
+    if id <= @last_read[title] { continue }
+    line = delivery(@state, name, id, waiting, @now())
+    (head, _) = line.cut('{')
+    @rooms[title].read(head.words().list()[0], line[head.size..], @catalog, @hour)
+    @last_read[title] = id
+  }
+
+  if held.is_empty() { expect @rooms[title].due_page(@catalog, @hour) is none }
+  @rooms[title].expect_no_harm(@catalog)
+}
+
+fn World.catch_up(edit self, title: Title) {
+  loop {
+    @read(title)
+    keys = @state.outbox.all().under(Name(title.name)).keys()
+    if keys.is_empty() { return }
+    for (name, id) in keys { feed.confirm(edit @state, name, id) }
+  }
+}
+
+// Both papers have been sent some issues already, so that a short history can disturb them.
+fn busy_world() -> World {
+  var world = World {}
+  for topic in Topic.all {
+    desk.add_series(edit world.state, Name(topic.name))
+    for difficulty in [1, 5, 3, 2, 4, 1] { world.queue(topic, difficulty, none) }
+  }
+
+  world.enroll(:times, :daily, 72, Subscription {}, Subscription { hardest: 3 })
+  world.enroll(:post, :alternate, 30, Subscription {}, none)
+  for title in Title.all {
+    world.last_read[title] = 0
+    world.catch_up(title)
+  }
+
+  world
+}
+
+test "whatever the desk and the papers do, each paper is sent what the model expects" (
+  steps: List<Step>,
+) {
+  var world = busy_world()
+  for step in steps { world.take_step(step) }
+
+  for title in Title.all { world.catch_up(title) }
+}
