@@ -381,3 +381,58 @@ test "a correction that races a release reaches the paper one way or the other" 
     })
   })
 }
+
+// ## Failures
+// Each of these runs many times, with a different fault inside `simulate`: a crash, a power loss, a
+// full disk or a failed sync, at each write and sync in turn.
+
+test "whatever fails, a paper that may have been sent a puzzle gets its correction" {
+  with_server(() => {
+    token = set_up(lead_hours: 24)
+    feed = simulate(() => send("times", "FOLLOW"))
+
+    sign_in_editor("after")
+    reply = send("after", `CORRECT crossword 1 {"body":"A2"}`)
+    held = follow_again("again", token)
+    corrected = with_corrected_body(first_package)
+    was_saved = reply == "OK 1" and held == "{corrected}\n{notice}"
+    was_dropped = reply == "OK 0" and held == corrected
+    expect was_saved or (was_dropped and not feed.contains("PACKAGE"))
+  })
+}
+
+test "whatever fails, a correction is saved with its notice or not at all" {
+  with_server(() => {
+    token = set_up(lead_hours: 24)
+    expect send("times", "FOLLOW") == "OK\n{first_package}"
+    reply = simulate(() => send("desk", `CORRECT crossword 1 {"body":"A2"}`))
+
+    held = follow_again("again", token)
+    was_saved = held == "{with_corrected_body(first_package)}\n{notice}"
+    expect was_saved or (held == first_package and reply != "OK 1")
+  })
+}
+
+test "whatever fails, a package is held until its confirmation is saved" {
+  with_server(() => {
+    token = set_up(lead_hours: 48)
+    expect send("times", "FOLLOW") == "OK\n{first_package}"
+    reply = simulate(() => send("times", "CONFIRM 1"))
+
+    held = follow_again("again", token)
+    expect held == second_package or (held == first_package and not reply.starts_with("OK"))
+  })
+}
+
+test "whatever fails, a cancellation that's repeated shifts the sequence once" {
+  with_server(() => {
+    token = set_up(lead_hours: 48)
+    expect send("times", "FOLLOW") == "OK\n{first_package}"
+    _ = simulate(() => send("times", "CANCEL 2030-01-02"))
+
+    expect send("again", "PAPER times {token}\nCANCEL 2030-01-02") == "OK\nOK"
+    expect send("again", "FOLLOW") == "OK\n" + `WITHDRAWN 2 {"issues":["2030-01-02"]}`
+    shifted = first_package.replace("PACKAGE 1", "PACKAGE 3").replace("01-02", "01-03")
+    expect send("again", "CONFIRM 2") == "OK\n{shifted}"
+  })
+}
