@@ -1,0 +1,126 @@
+// Checks the built server for what a simulation can't show: real sockets, a real kill, the largest
+// package and many papers at once. The runner gives its path in PROGRAM, and a free port in PORT.
+import exec
+import json
+import net
+import settings
+import server/listener { Connection }
+
+const editor_token: Literal = "an-editors-test-token"
+const paper_count = 200
+const series_count = 20
+const text_size = 32 << 10
+
+unique type Client { socket: net.Conn, connection: Connection }
+
+fn connect(port: net.Port, sign_in: Str) -> Client {
+  socket = net.connect("127.0.0.1", port)
+  connection = listener.wrap_outgoing(socket.id(), 30s)
+  var client = Client { socket, connection }
+  check(client.ask(sign_in) == "OK", "a sign-in was refused")
+  client
+}
+
+fn Client.read(edit self) -> Text { @connection.read_line(4 << 20).utf8_lossy() }
+
+fn Client.ask(edit self, request: Str) -> Text {
+  @connection.send("{request}\n")
+  @read()
+}
+
+fn check(holds: Bool, problem: Str) {
+  if not holds { panic("{problem}") }
+}
+
+fn start_server(port: net.Port) -> exec.Child {
+  program = Env.get("PROGRAM") else panic("PROGRAM isn't set")
+  command = exec.any_program(program, ["--listen", "127.0.0.1:{port}"])
+  tokens = exec.EnvVar { name: "EDITOR_TOKENS", value: "eve:{editor_token}" }
+  :started(server) = exec.start(command, exec.Start {
+    output: :pipe,
+    error: :inherit,
+    settings: [tokens],
+  }) else panic("the server didn't start")
+
+  check(Exec.stream(server, :output)?.next() is not none, "the server didn't listen")
+  server
+}
+
+// The largest text, in its longest spelling in JSON. Its first character is `mark`, from 0 to 63.
+fn largest_text(mark: Int) -> Text {
+  `"\u` + (48 + mark).hex(4) + `\u0022`.repeat(text_size - 1) + `"`
+}
+
+// Enrolls a daily paper with the longest lead, and returns the line that signs it in.
+fn enroll(edit desk: Client, name: Str, series: Int) -> Text {
+  taken = List.filled_by(series, i => `"s` + "{i}" + `":{}`).join(",")
+  days = `["mon","tue","wed","thu","fri","sat","sun"]`
+  terms = `{"calendar":{"zone":"Europe/London","lead_hours":2160,"days":`
+    + days
+    + `},"series":{`
+    + taken
+    + "}}"
+  check(desk.ask("ENROLL {name} {terms}") == "OK", "a paper wasn't enrolled")
+  "PAPER {name} {desk.ask("TOKEN {name}").trim_prefix("OK ")}"
+}
+
+fn fill_every_series(edit desk: Client) {
+  for i in 0..series_count {
+    check(desk.ask("SERIES s{i}") == "OK", "a series wasn't added")
+    for n in 1..=2 {
+      text = largest_text(2 * i + n)
+      reply =
+        desk.ask("QUEUE s{i} " + `{"difficulty":3,"body":` + text + `,"solution":` + text + "}")
+      check(reply == "OK {n}", "the largest puzzle wasn't queued")
+    }
+  }
+}
+
+// Returns the largest package, which is left unconfirmed.
+fn take_largest_package(edit paper: Client) -> Text {
+  check(paper.ask("FOLLOW") == "OK" and paper.read().starts_with("PACKAGE 1 "), "no first package")
+  check(paper.ask("CONFIRM 1") == "OK", "a package wasn't confirmed")
+  line = paper.read()
+  package = json.parse(line.trim_prefix("PACKAGE 2 "))
+  for i in 0..series_count {
+    for part in ["puzzle", "solution"] {
+      text = package.at("items").item(i).at(part).at("text").text()
+      check(text.size == text_size, "a text was cut short")
+    }
+  }
+
+  line
+}
+
+fn correct_for_many_papers(edit desk: Client, port: net.Port) {
+  var papers = List<Client>()
+  for i in 0..paper_count { papers.push(connect(port, enroll(edit desk, "p{i}", 1))) }
+
+  for edit paper in papers {
+    check(paper.ask("FOLLOW") == "OK" and paper.read().starts_with("PACKAGE 1 "), "no package")
+  }
+
+  reply = desk.ask(`CORRECT s0 1 {"body":"mended"}`)
+  check(reply == "OK {paper_count + 1}", "the wrong number of papers were told")
+  for edit paper in papers {
+    check(paper.read().contains(`"text":"mended"`), "no correction")
+  }
+}
+
+fn main() {
+  port = settings.port("PORT") else panic("PORT isn't set")
+  first_server = start_server(port)
+  var desk = connect(port, "EDITOR {editor_token}")
+  fill_every_series(edit desk)
+  sign_in = enroll(edit desk, "large", series_count)
+  var paper = connect(port, sign_in)
+  package = take_largest_package(edit paper)
+  correct_for_many_papers(edit desk, port)
+
+  _ = exec.stop(first_server, :kill, 10s)
+  second_server = start_server(port)
+  paper = connect(port, sign_in)
+  check(paper.ask("FOLLOW") == "OK" and paper.read() == package, "the kill lost a package")
+  check(paper.read().starts_with("CORRECTION 3 "), "the kill lost a correction")
+  check(exec.stop(second_server, :term, 10s) is :exited(0), "the server didn't stop cleanly")
+}
