@@ -234,6 +234,28 @@ test "a waiting paper is sent its package at the release time, and not before" {
   })
 }
 
+test "a waiting paper notices within a minute that the clock has been set forward" {
+  with_server(() => {
+    _ = set_up(lead_hours: 1)
+    expect send("times", "FOLLOW") == "OK"
+    set_clock("2030-01-01T23:30:00Z")
+    wait(1m)
+    expect receive("times") == first_package
+  })
+}
+
+test "a follower keeps its connection when a slow save runs into the next minute" {
+  with_server(() => {
+    _ = set_up(lead_hours: 24)
+    set_clock("2030-01-01T12:30:59Z")
+    set_disk_fault(:slow(2s))
+    reply = send("times", "FOLLOW")
+    wait(10s)
+    expect "{reply}\n{receive("times")}".trim_end() == "OK\n{first_package}"
+    expect send("times", "PING") == "OK"
+  })
+}
+
 test "a puzzle that's queued after the release time is sent at once" {
   with_server(() => {
     _ = enroll("times", 24)
