@@ -160,6 +160,8 @@ pub fn Run.assign(edit self, series: Series, wanted: Subscription?, issue: Date)
   require @slots.last()?.issue is none or @slots[@slots.size - 1].issue < issue
   claim result == (old self).next_slot(series, wanted, issue)
   claim @slots == if result is some(slot) { old @slots + [slot] } else { old @slots }
+  claim if result?.puzzle is some(n) { @was_sent(n, :body) }
+  claim if result?.solution is some(n) { @was_sent(n, :solution) }
 
   slot = try @next_slot(series, wanted, issue)
   @slots.push(slot)
