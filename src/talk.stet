@@ -36,9 +36,11 @@ fn serve(edit connection: listener.Connection, editors: config.Tokens) {
   connection.mark_idle()
   match protocol.parse_sign_in(connection.read_line(max_sign_in_size)) {
     :editor(token) => {
-      outcome = auth_throttle.verify_token_text(connection.socket, token, editors)
-      if outcome is not :valid(_) { fail Rejection.denied }
-      editor_session.serve(edit connection)
+      match auth_throttle.verify_token_text(connection.socket, token, editors) {
+        :valid(_) => editor_session.serve(edit connection)
+        :invalid => fail Rejection.denied
+        :try_later => connection.send("ERR busy\n")
+      }
     }
     :paper(name, token) => paper_session.serve(edit connection, name, token)
   }
