@@ -12,6 +12,21 @@
 2. No paper has the same puzzle in two issues.
 3. Each solution that a paper prints belongs to its previous puzzle in that series.
 4. Everyone who was sent a faulty version gets its correction, and nobody else is sent a notice.
-5. A package is held until its paper confirms it or the issue is canceled, whatever crashes or disconnects.
+5. A package is held until its paper confirms it or a cancellation withdraws it, whatever crashes or disconnects.
 6. A canceled issue costs a paper no ordinary puzzle: the sequence shifts to its next issue.
 7. Only editors change the puzzles, and a paper sees and changes only its own feed.
+
+## Other rules that a user would notice
+- An issue goes to press as its day begins in the paper's time zone. Lead time is in elapsed hours, so a change of the clocks doesn't shorten it.
+- A package is made when its paper is following, between the release time and press time. An issue that's missed gets none, and costs the paper no ordinary puzzle.
+- A new subscriber starts at a series' first puzzle. Ordinary puzzles run in the order that they were queued, and one that was passed over for its difficulty doesn't come back.
+- A holiday's puzzle takes that day's place, and the ordinary ones resume after it. Of several for one day, a paper gets the first that suits it. If that issue is canceled, the holiday's puzzle doesn't shift.
+- The release time is the editors' deadline. A package is never added to once it's made, but an issue with nothing at all to carry waits for a puzzle until it goes to press or a later issue is sent.
+- When a series runs dry, or a paper drops it, the next issue still carries the last solution.
+- New terms apply to the issues after the last that was sent. Packages that were sent still stand, even on a day that the paper has dropped, until it cancels them.
+- An issue with no package can be canceled from two years ahead until its press time. One with a package can be canceled, even after its day, until a later issue with a package goes to press. A cancellation can't be undone.
+- A text counts as sent once its package is made, even if the connection drops or the issue is canceled. So a paper may get a notice for a text that it never read, or for a puzzle that has since shifted to a later issue.
+- A package that's sent again has the latest texts. A newer notice for the same text replaces an unconfirmed one, under a new id.
+- Confirming a package that has been withdrawn, or a notice that has been replaced, succeeds and does nothing.
+- A correction changes only the texts. A puzzle's difficulty, holiday and place in the queue are fixed, and no puzzle, series or paper is ever removed. To end a paper's service, enroll it with no series.
+- Two puzzles are the same if their bodies match byte for byte, in any series. Only queuing checks that, so a correction may give a puzzle any text.
