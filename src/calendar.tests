@@ -40,3 +40,26 @@ test "no open issue is missed" (hour: HourOfYear, lead_hours: LeadHours) {
   expect calendar.released_issues(now)
     == nearby.filter(issue => calendar.release_time(issue) <= now < calendar.press_time(issue))
 }
+
+// `released_issues` and `Paper.next_issue` look for issues near today's date, and a follower wakes
+// only on whole minutes. Each of those would fail first where the clocks change.
+test "no issue is missed around a change of the clocks, in any zone" {
+  set_time_limit(120s)
+  for name in tzdata.names() {
+    calendar = Calendar { zone: ZoneName(name), days: copy Weekday.all, lead_hours: 24 }
+    var moment = at("2030-01-01T00:00:00Z")
+    for _ in 0..2 {
+      moment = calendar.clocks().next_change(moment) else moment
+      for now in [moment - 24h - 1ms, moment - 24h, moment - 1ms, moment] {
+        nearby = time.date(now - 48h).through(time.date(now + 72h))
+        expect calendar.released_issues(now) == nearby.filter(
+          issue => calendar.release_time(issue) <= now < calendar.press_time(issue)
+        )
+
+        tomorrow = days_after(calendar.today(now), 1)
+        expect calendar.press_time(calendar.today(now)) <= now < calendar.press_time(tomorrow)
+        expect calendar.release_time(tomorrow).round_down(1m) == calendar.release_time(tomorrow)
+      }
+    }
+  }
+}
