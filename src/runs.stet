@@ -57,13 +57,22 @@ spec fn has_no_repeats(slots: [Slot]) -> Bool {
   }
 }
 
+spec fn has_text(slots: [Slot], number: Number, part: Part) -> Bool {
+  any slot in slots {
+    number == if part is :body { slot.puzzle } else { slot.solution }
+  }
+}
+
 pub fn Run.new() -> Run {
   claim has_no_repeats(result.slots)
+  claim result.slots.is_empty() and result.withdrawn.is_empty()
 
   Run {}
 }
 
 pub fn Run.was_sent(self, number: Number, part: Part) -> Bool {
+  claim result == (has_text(@slots, number, part) or has_text(@withdrawn, number, part))
+
   @slots.any(slot => slot.carries(number, part))
     or @withdrawn.any(slot => slot.carries(number, part))
 }
@@ -162,6 +171,13 @@ pub fn Run.assign(edit self, series: Series, wanted: Subscription?, issue: Date)
   claim @slots == if result is some(slot) { old @slots + [slot] } else { old @slots }
   claim if result?.puzzle is some(n) { @was_sent(n, :body) }
   claim if result?.solution is some(n) { @was_sent(n, :solution) }
+  claim @withdrawn == old @withdrawn
+
+  // No other text comes to count as sent, since a notice of it would give it away.
+  claim every n: Number {
+    @was_sent(n, :body) == ((old self).was_sent(n, :body) or result?.puzzle == n)
+      and @was_sent(n, :solution) == ((old self).was_sent(n, :solution) or result?.solution == n)
+  }
 
   slot = try @next_slot(series, wanted, issue)
   @slots.push(slot)
@@ -174,6 +190,10 @@ pub fn Run.withdraw_from(edit self, issue: Date) {
   claim @slots.size <= old @slots.size and @slots == (old @slots)[..@slots.size]
   claim every slot in @slots { slot.issue < issue }
   claim every i in @slots.size..old @slots.size { (old @slots)[i].issue >= issue }
+  claim @withdrawn == old @withdrawn + (old @slots)[@slots.size..]
+  claim every n: Number {
+    every part: Part { @was_sent(n, part) == (old self).was_sent(n, part) }
+  }
 
   first = @slots.find_where(slot => slot.issue >= issue) else return
   @withdrawn.append(@slots.split_off(first))
