@@ -7,7 +7,7 @@ import ./deliveries { DeliveryId, Item, Package }
 import ./names { Name }
 import ./papers { Paper }
 import ./rejection { Rejection }
-import ./state { State }
+import ./state { is_added, State }
 
 // The issue whose package can be sent now. That waits until the paper has confirmed all that came
 // before, and passes over an issue that would be empty.
@@ -19,26 +19,52 @@ pub fn due_issue(state: State, name: Name, now: Moment) -> Date? {
       and not paper.canceled.has(issue)
   }
 
+  claim if result is some(issue) and state.papers.row(name) is some(paper) {
+    any series in series_for(state, name, paper) { has_slot(state, name, paper, series, issue) }
+  }
+
   paper = try state.papers.get(name)
   if state.outbox.count_under(name) > 0 { return none }
   for issue in paper.open_issues(now) {
     for series in series_for(state, name, paper) {
-      wanted = paper.terms.series.get(series)
-      if state.run(name, series).next_slot(state.known_series(series), wanted, issue) is not none {
-        return issue
-      }
+      if has_slot(state, name, paper, series, issue) { return issue }
     }
   }
 
   none
 }
 
+fn has_slot(state: State, name: Name, paper: Paper, series: Name, issue: Date) -> Bool {
+  wanted = paper.terms.series.get(series)
+  state.run(name, series).next_slot(state.known_series(series), wanted, issue) is not none
+}
+
 // Puts the package that's due, if there is one, in the paper's outbox.
 pub fn release(edit state: State, name: Name, now: Moment) {
   issue = due_issue(state, name, now) else return
   paper = state.paper_named(name)
+  items = assign_slots(edit state, name, paper, issue)
+  state.papers.put(name, Paper { ..paper, sent_through: issue })
+  state.deliver(name, :package(Package { issue, items }))
+}
+
+// Gives the issue a slot in each of the paper's runs that has something for it.
+fn assign_slots(edit state: State, name: Name, paper: Paper, issue: Date) -> List<Item> {
+  claim if succeeds { are_assigned(old state, state, name, issue, result) }
+  claim if any series in series_for(old state, name, paper) {
+    has_slot(old state, name, paper, series, issue)
+  } {
+    not result.is_empty()
+  }
+
   var items = List<Item>()
-  for series in series_for(state, name, paper) {
+  all = series_for(state, name, paper)
+  for done, series in all {
+    invariant are_assigned(old state, state, name, issue, items)
+    invariant if items.is_empty() {
+      every i in 0..done { not has_slot(old state, name, paper, all[i], issue) }
+    }
+
     var run = state.run(name, series)
     wanted = paper.terms.series.get(series)
     slot = run.assign(state.known_series(series), wanted, issue) else continue
@@ -46,8 +72,20 @@ pub fn release(edit state: State, name: Name, now: Moment) {
     items.push(Item { series, puzzle: slot.puzzle, solution: slot.solution })
   }
 
-  state.papers.put(name, Paper { ..paper, sent_through: issue })
-  state.deliver(name, :package(Package { issue, items }))
+  items
+}
+
+// Each of the items has been added to its run, and no other run has changed.
+spec fn are_assigned(before: State, after: State, name: Name, issue: Date, items: [Item]) -> Bool {
+  after.runs.has_same_origin(before.runs)
+    and items.all_distinct(item => item.series)
+    and every item in items {
+      is_added(before.run(name, item.series), after.run(name, item.series), issue, item)
+    }
+    and every key: (Name, Name) {
+      identical(after.runs.row(key), before.runs.row(key))
+        or (key.0 == name and any item in items { item.series == key.1 })
+    }
 }
 
 // The series that the paper takes, and those that it has dropped, which may owe it a solution.

@@ -49,7 +49,7 @@ pub type Run {
 
 pub Run is store.Row
 
-spec fn has_no_repeats(slots: [Slot]) -> Bool {
+pub spec fn has_no_repeats(slots: [Slot]) -> Bool {
   every j in 0..slots.size {
     every i in 0..j {
       slots[i].puzzle is none or slots[i].puzzle != slots[j].puzzle
@@ -171,7 +171,7 @@ pub fn Run.assign(edit self, series: Series, wanted: Subscription?, issue: Date)
   claim @slots == if result is some(slot) { old @slots + [slot] } else { old @slots }
   claim if result?.puzzle is some(n) { @was_sent(n, :body) }
   claim if result?.solution is some(n) { @was_sent(n, :solution) }
-  claim @withdrawn == old @withdrawn
+  claim if result is none { identical(self, old self) } else { @slot_added_to(old self) == result }
 
   // No other text comes to count as sent, since a notice of it would give it away.
   claim every n: Number {
@@ -190,11 +190,53 @@ pub fn Run.withdraw_from(edit self, issue: Date) {
   claim @slots.size <= old @slots.size and @slots == (old @slots)[..@slots.size]
   claim every slot in @slots { slot.issue < issue }
   claim every i in @slots.size..old @slots.size { (old @slots)[i].issue >= issue }
-  claim @withdrawn == old @withdrawn + (old @slots)[@slots.size..]
+  claim @is_withdrawn_from(old self, issue)
   claim every n: Number {
     every part: Part { @was_sent(n, part) == (old self).was_sent(n, part) }
   }
 
   first = @slots.find_where(slot => slot.issue >= issue) else return
   @withdrawn.append(@slots.split_off(first))
+}
+
+// ## Comparing a run with an earlier one
+// The stored rules allow a run just these two kinds of change.
+
+// If this run is `earlier` with one more slot, whose puzzle hasn't run yet, returns that slot.
+pub fn Run.slot_added_to(self, earlier: Run) -> Slot? {
+  claim if result is some(slot) { @slots == earlier.slots + [slot] }
+  claim if result is not none and has_no_repeats(earlier.slots) { has_no_repeats(@slots) }
+  claim if result is some(slot) {
+    every n: Number {
+      @was_sent(n, :body) == (earlier.was_sent(n, :body) or slot.puzzle == n)
+        and @was_sent(n, :solution) == (earlier.was_sent(n, :solution) or slot.solution == n)
+    }
+  }
+
+  added = try @slots.last()
+  if @slots[..@slots.size - 1] != earlier.slots or @withdrawn != earlier.withdrawn { return none }
+  if added.puzzle is not none and earlier.slots.any(slot => slot.puzzle == added.puzzle) {
+    return none
+  }
+
+  added
+}
+
+// Whether this run is `earlier` with the slots of `first` and the later issues withdrawn.
+pub fn Run.is_withdrawn_from(self, earlier: Run, first: Date) -> Bool {
+  claim if result and has_no_repeats(earlier.slots) { has_no_repeats(@slots) }
+  claim if result {
+    every n: Number {
+      every part: Part { @was_sent(n, part) == earlier.was_sent(n, part) }
+    }
+  }
+
+  kept = @slots.size
+  kept <= earlier.slots.size
+    and @slots == earlier.slots[..kept]
+    and @slots.all(slot => slot.issue < first)
+    and earlier.slots[kept..].all(slot => slot.issue >= first)
+    and @withdrawn.size == earlier.withdrawn.size + earlier.slots.size - kept
+    and @withdrawn[..earlier.withdrawn.size] == earlier.withdrawn
+    and @withdrawn[earlier.withdrawn.size..] == earlier.slots[kept..]
 }

@@ -58,3 +58,12 @@ test "a paper that drops a series still gets its last solution" {
   expect assign_days(edit run, series, Subscription {}, [1]) == "1/0"
   expect assign_days(edit run, series, none, [2, 3]) == "0/1 -"
 }
+
+test "a slot doesn't count as added if its puzzle has run before" {
+  var earlier = Run.new()
+  expect assign_days(edit earlier, series_of([easy, easy]), Subscription {}, [1, 2]) == "1/0 2/1"
+  for (number, is_allowed) in [(1, false), (2, false), (3, true)] {
+    slot = Slot { issue: day(3), puzzle: Number(number), solution: 2, position: 2 }
+    expect (Run { slots: earlier.slots + [slot] }.slot_added_to(earlier) == slot) == is_allowed
+  }
+}

@@ -1,9 +1,10 @@
 // The stored data. change_rules.stet has the rules that every change to it has to follow.
 part change_rules
 
+import time { Date }
 import server/saved_state
 import server/store
-import ./deliveries { Delivery, DeliveryId, Notice, NoticeKey, Package }
+import ./deliveries { Delivery, DeliveryId, Item, Notice, NoticeKey, Package }
 import ./names { Name }
 import ./papers { Paper }
 import ./puzzles { Number, Part, Puzzle, Series }

@@ -1,40 +1,140 @@
 // These tests break each rule in `State.rules` on purpose, which the commands never do.
+import ./cancellations
 import ./corrections { Correction }
-import ./deliveries { Item }
 import ./feed
-import ./fixtures { day, drain, enroll, noon, one_paper }
+import ./fixtures { day, drain, enroll, noon, one_paper, queue }
+import ./papers { Subscription }
 
-// Returns whether the rules allow this edit at `now`. Before it, "times" has been sent puzzle 1 and
-// is due its next package at noon on day 2, and "post" has been sent nothing.
-fn is_allowed(now: Moment, make_edit: fn(edit State) fails Rejection) -> Bool {
+// Returns the name of the rule that this edit breaks at `now`, or "". Before it, "times" has
+// confirmed puzzle 1 and is due its next package at noon on day 2, and "post" has been sent
+// nothing.
+fn broken_by(now: Moment, make_edit: fn(edit State) fails Rejection) -> Text {
   var before = one_paper(lead_hours: 12)
   enroll(edit before, "post", 12, ["a"])
   expect drain(edit before, "times", noon(1)) == ["2: a 1/0"]
+  broken_from(before, now, make_edit)
+}
 
+fn broken_from(before: State, now: Moment, make_edit: fn(edit State) fails Rejection) -> Text {
   var after = copy before, tx = saved_state.fake_tx("", now)
   make_edit(edit after)
   saved_state.run_rules(before, after, edit tx)
-  tx.broken_rule is none
+  if tx.broken_rule is some(rule) { "{rule.text()}" } else { "" }
 }
 
 test "a package can't be made early" {
-  expect is_allowed(noon(2), state => feed.release(edit state, "times", noon(2)))
-  expect not is_allowed(noon(2) - 1ms, state => feed.release(edit state, "times", noon(2)))
+  expect broken_by(noon(2), state => feed.release(edit state, "times", noon(2))) == ""
+  expect broken_by(noon(2) - 1ms, state => feed.release(edit state, "times", noon(2)))
+    == "no package is made before its release time"
 }
 
-test "a package can't carry a puzzle that isn't recorded" {
-  package = Package { issue: day(2), items: [Item { series: "a", puzzle: 2, solution: none }] }
-  expect not is_allowed(noon(2), state => state.deliver("times", :package(package)))
+// ## Runs
+
+const unrecorded = "a package carries the slots that are added with it"
+const unannounced = "a run changes only as its paper is told"
+
+// Gives "times" its next slot of the series, for day 3.
+fn assign(edit state: State, series: Name) {
+  var run = state.run("times", series)
+  _ = run.assign(state.known_series(series), Subscription {}, day(3))
+  state.runs.put(("times", series), run)
 }
+
+fn deliver_package(edit state: State, issue: Int, items: List<Item>) {
+  state.deliver("times", :package(Package { issue: day(issue), items }))
+}
+
+const first_item = Item { series: "a", puzzle: 1, solution: none }
+const second_item = Item { series: "a", puzzle: 2, solution: 1 }
+
+test "a package can't be empty, or carry what wasn't added for it" {
+  expect broken_by(noon(2), state => deliver_package(edit state, 3, [])) == unrecorded
+  expect broken_by(noon(2), state => deliver_package(edit state, 3, [second_item])) == unrecorded
+  expect broken_by(noon(2), state => deliver_package(edit state, 2, [first_item])) == unrecorded
+}
+
+test "a package has to match its slots, and carry each once" {
+  cases: List<(Int, List<Item>, Text)> = [
+    (3, [second_item], ""),
+    (2, [second_item], unrecorded),
+    (3, [Item { ..second_item, puzzle: 3 }], unrecorded),
+    (3, [Item { ..second_item, solution: none }], unrecorded),
+    (3, [second_item, second_item], unrecorded),
+  ]
+
+  for (issue, items, broken) in cases {
+    expect broken == broken_by(noon(2), state => {
+      assign(edit state, "a")
+      deliver_package(edit state, issue, items)
+    })
+  }
+}
+
+test "a slot can't be carried by two packages" {
+  expect unrecorded == broken_by(noon(2), state => {
+    assign(edit state, "a")
+    for _ in 0..2 { deliver_package(edit state, 3, [second_item]) }
+  })
+}
+
+test "a slot can't be added that no package carries" {
+  expect broken_by(noon(2), state => assign(edit state, "a")) == unannounced
+  expect unannounced == broken_by(noon(2), state => {
+    queue(edit state, "b", 1)
+    assign(edit state, "a")
+    assign(edit state, "b")
+    deliver_package(edit state, 3, [second_item])
+  })
+}
+
+test "a run can't be removed, or started afresh" {
+  expect broken_by(noon(2), state => state.runs.remove(("times", "a"))) == unannounced
+  expect broken_by(noon(2), state => state.runs.put(("times", "a"), Run.new())) == unannounced
+
+  // That would forget what the paper was sent.
+  expect unannounced == broken_by(noon(1), state => {
+    cancellations.cancel(edit state, "times", day(2), :paper, noon(1))
+    state.runs.put(("times", "a"), Run.new())
+  })
+
+  // That would send puzzle 1 again.
+  expect unrecorded == broken_by(noon(2), state => {
+    state.runs.remove(("times", "a"))
+    feed.release(edit state, "times", noon(2))
+  })
+}
+
+fn withdraw(edit state: State, first: Int) {
+  _ = state.runs.update(("times", "a"), run => run.withdraw_from(day(first)))
+}
+
+test "slots can't be taken out unless a withdrawal lists them all" {
+  var before = one_paper(lead_hours: 48)
+  expect drain(edit before, "times", noon(1)) == ["2: a 1/0", "3: a 2/1"]
+  expect "" == broken_from(before, noon(1), state => {
+    cancellations.cancel(edit state, "times", day(2), :paper, noon(1))
+  })
+
+  expect broken_from(before, noon(1), state => withdraw(edit state, 2)) == unannounced
+  expect unannounced == broken_from(before, noon(1), state => {
+    withdraw(edit state, 2)
+    state.deliver("times", :withdrawal([day(each(2, 3))]))
+  })
+}
+
+// ## Corrections
+
+const untold = "just those who were sent a text are told when it changes"
 
 test "a text can't change unless exactly its holders are told" {
   correction = Correction { body: "new" }
-  expect is_allowed(noon(2), state => { _ = corrections.correct(edit state, "a", 1, correction) })
-  expect not is_allowed(noon(2), state => {
+  expect broken_by(noon(2), state => { _ = corrections.correct(edit state, "a", 1, correction) })
+    == ""
+  expect untold == broken_by(noon(2), state => {
     _ = state.puzzles.update(("a", 1), puzzle => { puzzle.body.text = "new" })
   })
 
-  expect not is_allowed(noon(2), state => {
+  expect untold == broken_by(noon(2), state => {
     _ = corrections.correct(edit state, "a", 1, correction)
     state.deliver("post", :correction(Notice { series: "a", number: 1, part: :body }))
   })
