@@ -35,16 +35,32 @@ pub State is saved_state.Stored {
     kept_announced = tx.keeps_rule("a run changes only as its paper is told", are_announced)
     proved require kept_announced
 
-    holders_are_told = after.puzzles.all_changes(before.puzzles, (key, was, is_now) => {
-      old_puzzle = was else return true
-      new_puzzle = is_now else return false
-      Part.all.all(part => {
-        old_puzzle.edition(part) == new_puzzle.edition(part)
-          or tells_every_holder(before, after, Notice { series: key.0, number: key.1, part })
-      })
+    holders_are_told = after.puzzles.all_changes(
+      before.puzzles,
+      ((series, number), was, is_now) => {
+        old_puzzle = was else return true
+        new_puzzle = is_now else return false
+        body = Notice { series, number, part: :body }
+        solution = Notice { series, number, part: :solution }
+        (old_puzzle.body == new_puzzle.body or tells_every_holder(before, after, body))
+          and (old_puzzle.solution == new_puzzle.solution
+            or tells_every_holder(before, after, solution))
+      },
+    )
+
+    kept_told = tx.keeps_rule("all who were sent a text are told when it changes", holders_are_told)
+    proved require kept_told
+
+    are_owed = after.outbox.all_changes(before.outbox, (key, _, delivery) => {
+      if delivery is some(:correction(notice)) {
+        is_owed(before, after, key.0, notice)
+      } else {
+        true
+      }
     })
 
-    tx.guard_rule("just those who were sent a text are told when it changes", holders_are_told)
+    kept_owed = tx.keeps_rule("a notice is only of a changed text that was sent", are_owed)
+    proved require kept_owed
   }
 }
 
@@ -105,11 +121,24 @@ fn is_withdrawn(earlier: Run, run: Run, issues: [Date]) -> Bool {
     and earlier.slots.all(slot => slot.issue < first or issues.has(slot.issue))
 }
 
-// Only a notice that this change added counts, since the paper may have read an older one.
 fn tells_every_holder(before: State, after: State, notice: Notice) -> Bool {
   before.papers.all().keys().all(name => {
-    found = after.outbox.find(it => it.notices, notice.key_for(name))
-    is_told = found is some((key, _)) and not before.outbox.has(key)
-    is_told == before.run(name, notice.series).was_sent(notice.number, notice.part)
+    has_new_notice(before, after, name, notice)
+      or not before.run(name, notice.series).was_sent(notice.number, notice.part)
   })
+}
+
+// Only a notice that this change added counts, since the paper may have read an older one.
+fn has_new_notice(before: State, after: State, name: Name, notice: Notice) -> Bool {
+  any id in before.last_delivery(name) + 1..=after.last_delivery(name) {
+    after.outbox.get((name, id)) == :correction(notice)
+  }
+}
+
+// A notice of a text that the paper wasn't sent would give away a puzzle or a solution.
+fn is_owed(before: State, after: State, name: Name, notice: Notice) -> Bool {
+  Notice { series, number, part } = notice
+  before.run(name, series).was_sent(number, part)
+    and before.puzzles.read((series, number), puzzle => puzzle.edition(part).version)
+      != after.puzzles.read((series, number), puzzle => puzzle.edition(part).version)
 }

@@ -2,9 +2,10 @@
 // follows it to each paper that may have seen the old.
 import json { Json }
 import sha256
-import ./deliveries { Notice }
+import ./deliveries { DeliveryId, Notice }
 import ./names { Name }
-import ./puzzles { Content, Edition, Note, Number, Part }
+import ./papers { Paper }
+import ./puzzles { Content, Note, Number }
 import ./rejection { Rejection }
 import ./state { PuzzleId, State }
 
@@ -14,16 +15,14 @@ pub data Correction is Json { body: Content? = none, solution: Content? = none, 
 // Returns the number of papers that get a notice. A part whose text is the same is left alone, so
 // it's safe to repeat a correction.
 pub fn correct(edit state: State, series: Name, number: Number, correction: Correction) -> Size {
-  claim state.has_no_new_package(old state)
-
   var puzzle = state.puzzles.get((series, number)) else fail Rejection.missing("puzzle")
   var notified = Set<Name>()
-  for (part, given) in [(Part.body, correction.body), (Part.solution, correction.solution)] {
-    text = given else continue
-    edit edition = puzzle.edition(part)
-    if text == edition.text { continue }
-    edition = Edition { text, version: edition.version + 1, note: correction.note }
-    notified.extend(notify_holders(edit state, Notice { series, number, part }))
+  if puzzle.body.revise(correction.body, correction.note) {
+    notified.extend(notify_holders(edit state, Notice { series, number, part: :body }))
+  }
+
+  if puzzle.solution.revise(correction.solution, correction.note) {
+    notified.extend(notify_holders(edit state, Notice { series, number, part: :solution }))
   }
 
   fingerprint = sha256.sha256(puzzle.body.text)
@@ -37,19 +36,59 @@ pub fn correct(edit state: State, series: Name, number: Number, correction: Corr
 
 // A paper that has only the body gets no notice of the solution, which would give it away early.
 fn notify_holders(edit state: State, notice: Notice) -> List<Name> {
-  claim state.has_no_new_package(old state)
+  claim every paper: Name { result.has(paper) == is_holder(old state, paper, notice) }
+  claim are_notified(old state, state, result, notice)
 
   holders = state.papers.all()
     .keys()
     .filter(paper => state.run(paper, notice.series).was_sent(notice.number, notice.part))
-  for paper in holders {
-    // The paper may have read an unconfirmed notice already, so the new one needs an id of its own.
-    if state.outbox.find(it => it.notices, notice.key_for(paper)) is some((key, _)) {
-      state.outbox.remove(key)
-    }
+  for done, paper in holders {
+    invariant are_notified(old state, state, holders[..done], notice)
 
-    state.deliver(paper, :correction(notice))
+    notify(edit state, paper, notice)
   }
 
   holders
+}
+
+// The paper may have read an unconfirmed notice already, so the new one needs an id of its own.
+fn notify(edit state: State, paper: Name, notice: Notice) {
+  claim are_notified(old state, state, [paper], notice)
+
+  if state.outbox.find(it => it.notices, notice.key_for(paper)) is some((key, _)) {
+    state.outbox.remove(key)
+  }
+
+  state.deliver(paper, :correction(notice))
+}
+
+spec fn is_holder(state: State, paper: Name, notice: Notice) -> Bool {
+  state.papers.row(paper) is not none
+    and state.run(paper, notice.series).was_sent(notice.number, notice.part)
+}
+
+// Each of `names` has the notice under its next id, and may have lost an older copy of it. Nothing
+// else has changed in any paper or outbox.
+spec fn are_notified(before: State, after: State, names: [Name], notice: Notice) -> Bool {
+  after.papers.has_same_origin(before.papers)
+    and after.outbox.has_same_origin(before.outbox)
+    and every name: Name {
+      if names.has(name) {
+        before.papers.row(name) is some(was)
+          and after.papers.row(name) is some(paper)
+          and paper.last_delivery == was.last_delivery + 1
+          and identical(Paper { ..paper, last_delivery: was.last_delivery }, was)
+          and after.outbox.row((name, paper.last_delivery)) == :correction(notice)
+          and (before.outbox.row((name, paper.last_delivery)) is none
+            or before.outbox.row((name, paper.last_delivery)) == :correction(notice))
+      } else {
+        identical(after.papers.row(name), before.papers.row(name))
+      }
+    }
+    and every key: (Name, DeliveryId) {
+      identical(after.outbox.row(key), before.outbox.row(key))
+        or (names.has(key.0)
+          and (key.1 == after.papers.row(key.0)?.last_delivery
+            or (before.outbox.row(key) == :correction(notice) and after.outbox.row(key) is none)))
+    }
 }

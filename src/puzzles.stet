@@ -49,6 +49,21 @@ pub type Part is Json = body | solution
 // The current text of one part of a puzzle. A faulty text isn't kept, so it can't be sent again.
 pub data Edition is Json { text: Content, version: Int = 1, note: Note? = none }
 
+// Takes the text that an editor gave, if it's a new one, and returns whether it was.
+pub fn Edition.revise(edit self, text: Content?, note: Note?) -> Bool {
+  claim result == (text is not none and text != old @text)
+  claim if result {
+    text == @text and @version == old @version + 1 and @note == note
+  } else {
+    self == old self
+  }
+
+  new_text = text else return false
+  if new_text == @text { return false }
+  self = Edition { text: new_text, version: @version + 1, note }
+  true
+}
+
 pub data Puzzle { body: Edition, solution: Edition }
 
 pub fn Puzzle.edition(self, part: Part) -> edit Edition {

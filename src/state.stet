@@ -70,10 +70,3 @@ pub fn State.deliver(edit self, name: Name, delivery: Delivery) {
   @outbox.insert((name, paper.last_delivery), delivery)
   @papers.put(name, paper)
 }
-
-// No package has been added to an outbox, or changed, since `before`.
-pub spec fn State.has_no_new_package(self, before: State) -> Bool {
-  every key: (Name, DeliveryId) {
-    if @outbox.row(key) is some(:package(_)) { @outbox.row(key) == before.outbox.row(key) }
-  }
-}

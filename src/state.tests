@@ -124,18 +124,41 @@ test "slots can't be taken out unless a withdrawal lists them all" {
 
 // ## Corrections
 
-const untold = "just those who were sent a text are told when it changes"
+const untold = "all who were sent a text are told when it changes"
+const not_owed = "a notice is only of a changed text that was sent"
+const both_parts = Correction { body: "new", solution: "new" }
 
-test "a text can't change unless exactly its holders are told" {
-  correction = Correction { body: "new" }
-  expect broken_by(noon(2), state => { _ = corrections.correct(edit state, "a", 1, correction) })
-    == ""
+fn notice(number: Number, part: Part) -> Delivery {
+  :correction(Notice { series: "a", number, part })
+}
+
+test "a text can't change unless its holders are told" {
+  expect ""
+    == broken_by(noon(2), state => { _ = corrections.correct(edit state, "a", 1, both_parts) })
+  expect untold == broken_by(noon(2), state => state.puzzles.remove(("a", 1)))
   expect untold == broken_by(noon(2), state => {
     _ = state.puzzles.update(("a", 1), puzzle => { puzzle.body.text = "new" })
   })
+}
 
-  expect untold == broken_by(noon(2), state => {
-    _ = corrections.correct(edit state, "a", 1, correction)
-    state.deliver("post", :correction(Notice { series: "a", number: 1, part: :body }))
+test "a notice that was already waiting doesn't tell a paper of a later change" {
+  part = each(Part.all)
+  var before = one_paper(lead_hours: 48)
+  expect drain(edit before, "times", noon(1)) == ["2: a 1/0", "3: a 2/1"]
+  expect corrections.correct(edit before, "a", 1, both_parts) == 1
+  expect untold == broken_from(before, noon(1), state => {
+    _ = state.puzzles.update(("a", 1), puzzle => { _ = puzzle.edition(part).revise("newer", none) })
   })
+}
+
+test "a notice can't give away a text that its paper wasn't sent" {
+  (paper, part) = each(("post", Part.body), ("times", Part.solution))
+  expect not_owed == broken_by(noon(2), state => {
+    _ = corrections.correct(edit state, "a", 1, both_parts)
+    state.deliver(Name(paper), notice(1, part))
+  })
+}
+
+test "there's no notice of a text that hasn't changed" {
+  expect broken_by(noon(2), state => state.deliver("times", notice(1, :body))) == not_owed
 }
