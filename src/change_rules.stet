@@ -35,6 +35,28 @@ pub State is saved_state.Stored {
     kept_announced = tx.keeps_rule("a run changes only as its paper is told", are_announced)
     proved require kept_announced
 
+    are_complete = after.outbox.all_changes(before.outbox, (key, _, delivery) => {
+      if delivery is some(:withdrawal(issues)) { are_void(after, key.0, issues) } else { true }
+    })
+
+    kept_void = tx.keeps_rule("a withdrawal takes back all from a canceled issue on", are_complete)
+    proved require kept_void
+
+    are_held = after.outbox.all_changes(before.outbox, (key, was, _) => {
+      if was is some(delivery) { may_leave(before, after, key.0, key.1, delivery) } else { true }
+    })
+
+    kept_held =
+      tx.keeps_rule("a delivery is held until it's confirmed, withdrawn or replaced", are_held)
+    proved require kept_held
+
+    have_new_ids = after.outbox.all_changes(before.outbox, ((name, id), _, delivery) => {
+      delivery is none or before.last_delivery(name) < id <= after.last_delivery(name)
+    })
+
+    kept_ids = tx.keeps_rule("a delivery has a new id", have_new_ids)
+    proved require kept_ids
+
     holders_are_told = after.puzzles.all_changes(
       before.puzzles,
       ((series, number), was, is_now) => {
@@ -121,7 +143,49 @@ fn is_withdrawn(earlier: Run, run: Run, issues: [Date]) -> Bool {
     and earlier.slots.all(slot => slot.issue < first or issues.has(slot.issue))
 }
 
+fn are_void(after: State, name: Name, issues: [Date]) -> Bool {
+  issues.first() is some(first)
+    and after.papers.get(name) is some(paper)
+    and paper.canceled.has(first)
+    and after.has_no_slot_from(name, first)
+    and after.has_no_package_from(name, first)
+}
+
+fn State.has_no_slot_from(self, name: Name, first: Date) -> Bool {
+  claim result == every series: Name {
+    every slot in @run(name, series).slots { slot.issue < first }
+  }
+
+  @runs.keys_in(:under(name))
+    .all(((_, series)) => @run(name, series).slots.all(slot => slot.issue < first))
+}
+
+fn State.has_no_package_from(self, name: Name, first: Date) -> Bool {
+  claim result == every id: DeliveryId {
+    if @outbox.row((name, id)) is some(:package(package)) { package.issue < first }
+  }
+
+  @outbox.keys_in(:under(name)).all(key => {
+    not (@outbox.get(key) is some(:package(package)) and package.issue >= first)
+  })
+}
+
+fn may_leave(before: State, after: State, name: Name, id: DeliveryId, delivery: Delivery) -> Bool {
+  if after.confirmed.get(name) == id { return true }
+  match delivery {
+    :package(package) => new_delivery(before, after, name) is some(:withdrawal(issues))
+      and issues.first() is some(first)
+      and first <= package.issue
+    :withdrawal(_) => false
+    :correction(notice) => has_new_notice(before, after, name, notice)
+  }
+}
+
 fn tells_every_holder(before: State, after: State, notice: Notice) -> Bool {
+  claim result == every name: Name {
+    if before.is_holder(name, notice) { has_new_notice(before, after, name, notice) }
+  }
+
   before.papers.all().keys().all(name => {
     has_new_notice(before, after, name, notice)
       or not before.run(name, notice.series).was_sent(notice.number, notice.part)
@@ -130,6 +194,14 @@ fn tells_every_holder(before: State, after: State, notice: Notice) -> Bool {
 
 // Only a notice that this change added counts, since the paper may have read an older one.
 fn has_new_notice(before: State, after: State, name: Name, notice: Notice) -> Bool {
+  // This only guides the proofs. A correction adds two notices at most.
+  claim if before.last_delivery(name) < after.last_delivery(name) {
+    if after.outbox.row((name, before.last_delivery(name) + 1)) == :correction(notice)
+        or after.outbox.row((name, after.last_delivery(name))) == :correction(notice) {
+      result
+    }
+  }
+
   any id in before.last_delivery(name) + 1..=after.last_delivery(name) {
     after.outbox.get((name, id)) == :correction(notice)
   }

@@ -36,7 +36,7 @@ pub fn correct(edit state: State, series: Name, number: Number, correction: Corr
 
 // A paper that has only the body gets no notice of the solution, which would give it away early.
 fn notify_holders(edit state: State, notice: Notice) -> List<Name> {
-  claim every paper: Name { result.has(paper) == is_holder(old state, paper, notice) }
+  claim every paper: Name { result.has(paper) == (old state).is_holder(paper, notice) }
   claim are_notified(old state, state, result, notice)
 
   holders = state.papers.all()
@@ -60,11 +60,6 @@ fn notify(edit state: State, paper: Name, notice: Notice) {
   }
 
   state.deliver(paper, :correction(notice))
-}
-
-spec fn is_holder(state: State, paper: Name, notice: Notice) -> Bool {
-  state.papers.row(paper) is not none
-    and state.run(paper, notice.series).was_sent(notice.number, notice.part)
 }
 
 // Each of `names` has the notice under its next id, and may have lost an older copy of it. Nothing

@@ -100,4 +100,5 @@ fn series_for(state: State, name: Name, paper: Paper) -> List<Name> {
 pub fn confirm(edit state: State, name: Name, id: DeliveryId) {
   if not (1 <= id <= state.paper_named(name).last_delivery) { fail Rejection.missing("delivery") }
   state.outbox.remove((name, id))
+  state.confirmed.put(name, id)
 }

@@ -32,6 +32,8 @@ pub data State {
   papers: store.Table<Name, Paper> = store.Table(),
   runs: store.Table<(Name, Name), Run> = store.Table(),  // by paper, and then by series
   outbox: store.Table<(Name, DeliveryId), Delivery, store.InMemory, OutboxIndexes> = store.Table(),
+  // The delivery that each paper confirmed last, so that the rules can tell that from losing one.
+  confirmed: store.Table<Name, DeliveryId, store.Unsaved> = store.Table(),
 }
 
 pub State is store.Tables
@@ -59,6 +61,11 @@ pub fn State.known_puzzle(self, series: Name, number: Number) -> Puzzle {
 
 pub fn State.run(self, paper: Name, series: Name) -> Run {
   @runs.get((paper, series)) else Run.new()
+}
+
+// Whether there's such a paper, and it was sent the text that the notice is about.
+pub spec fn State.is_holder(self, paper: Name, notice: Notice) -> Bool {
+  @papers.row(paper) is not none and @run(paper, notice.series).was_sent(notice.number, notice.part)
 }
 
 // ## Outboxes

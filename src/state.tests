@@ -2,7 +2,7 @@
 import ./cancellations
 import ./corrections { Correction }
 import ./feed
-import ./fixtures { day, drain, enroll, noon, one_paper, queue }
+import ./fixtures { day, drain, enroll, noon, one_paper, peek, queue }
 import ./papers { Subscription }
 
 // Returns the name of the rule that this edit breaks at `now`, or "". Before it, "times" has
@@ -119,6 +119,88 @@ test "slots can't be taken out unless a withdrawal lists them all" {
   expect unannounced == broken_from(before, noon(1), state => {
     withdraw(edit state, 2)
     state.deliver("times", :withdrawal([day(each(2, 3))]))
+  })
+}
+
+test "a withdrawal is for a canceled issue, and leaves nothing of it or the later ones" {
+  incomplete = "a withdrawal takes back all from a canceled issue on"
+  var before = one_paper(lead_hours: 12)
+  expect peek(edit before, "times", noon(1)) == ["2: a 1/0"]
+  left_out = each("nothing", "the cancellation", "the slot", "the package")
+  broken = broken_from(before, noon(1), state => {
+    if left_out != "the cancellation" {
+      _ = state.papers.update("times", paper => { _ = paper.canceled.add(day(2)) })
+    }
+
+    if left_out != "the slot" { withdraw(edit state, 2) }
+    if left_out != "the package" { state.outbox.remove(("times", 1)) }
+    state.deliver("times", :withdrawal([day(2)]))
+  })
+
+  expect broken == if left_out == "nothing" { "" } else { incomplete }
+}
+
+// ## Holding
+
+const lost = "a delivery is held until it's confirmed, withdrawn or replaced"
+
+// "times" is holding one delivery of each kind, with the ids 1 to 3, and "post" has a package.
+fn full_outboxes() -> State {
+  var state = one_paper(lead_hours: 48)
+  enroll(edit state, "post", 48, ["a"])
+  for paper in ["post", "times"] { feed.release(edit state, Name(paper), noon(1)) }
+
+  _ = corrections.correct(edit state, "a", 1, Correction { body: "new" })
+  state.deliver("times", :withdrawal([day(3)]))
+  state
+}
+
+test "a delivery leaves only when that paper confirms that id" {
+  id = each(1..=3)
+  before = full_outboxes()
+  expect broken_from(before, noon(1), state => feed.confirm(edit state, "times", id)) == ""
+  expect broken_from(before, noon(9), state => state.outbox.remove(("times", id))) == lost
+  expect lost == broken_from(before, noon(1), state => {
+    feed.confirm(edit state, "times", id % 3 + 1)
+    feed.confirm(edit state, "post", 1)
+    state.outbox.remove(("times", id))
+  })
+}
+
+test "a cancellation can't take a notice with it, or an earlier package" {
+  expect lost == broken_from(full_outboxes(), noon(1), state => {
+    cancellations.cancel(edit state, "times", day(2), :paper, noon(1))
+    state.outbox.remove(("times", each(2, 3)))
+  })
+
+  expect lost == broken_from(full_outboxes(), noon(1), state => {
+    cancellations.cancel(edit state, "times", day(3), :paper, noon(1))
+    state.deliver("times", :withdrawal([day(3)]))
+    state.outbox.remove(("times", 1))
+  })
+}
+
+test "a notice is replaced only by one for the same text" {
+  var before = one_paper(lead_hours: 48)
+  expect drain(edit before, "times", noon(1)) == ["2: a 1/0", "3: a 2/1"]
+  expect corrections.correct(edit before, "a", 1, Correction { body: "new" }) == 1
+  (number, correction, broken) = each(
+    (1, Correction { body: "newer" }, ""),
+    (1, Correction { solution: "newer" }, lost),
+    (2, Correction { body: "newer" }, lost),
+  )
+
+  expect broken == broken_from(before, noon(1), state => {
+    state.outbox.remove(("times", 3))
+    _ = corrections.correct(edit state, "a", Number(number), correction)
+  })
+}
+
+// A follower that has been sent the id would never be sent what took its place.
+test "an id can't be used again" {
+  expect "a delivery has a new id" == broken_by(noon(2), state => {
+    _ = state.papers.update("times", paper => { paper.last_delivery = 0 })
+    _ = corrections.correct(edit state, "a", 1, Correction { body: "new" })
   })
 }
 
