@@ -2,102 +2,70 @@
 part of state
 
 pub State is saved_state.Stored {
-  // This runs after every change, and nothing is saved if a rule is broken.
+  // This runs after every change, and nothing is saved if a rule is broken. Each is also proved of
+  // every command, so one that could break it can't be released.
   fn rules(before: State, after: State, edit tx: saved_state.Tx) {
-    now = tx.now
-    is_released = after.outbox.all_changes(before.outbox, (key, _, delivery) => {
-      if delivery is some(:package(package)) {
-        after.is_released(key.0, package, now)
-      } else {
-        true
-      }
-    })
-
-    kept_embargo = tx.keeps_rule("no package is made before its release time", is_released)
+    kept_embargo = tx.keeps_rule(
+      "no package is made before its release time",
+      packages_are_released(before, after, tx.now),
+    )
     proved require kept_embargo
 
-    are_recorded = after.outbox.all_changes(before.outbox, (key, _, delivery) => {
-      if delivery is some(:package(package)) {
-        key.1 == after.last_delivery(key.0) and is_recorded(before, after, key.0, package)
-      } else {
-        true
-      }
-    })
-
-    kept_recorded =
-      tx.keeps_rule("a package carries the slots that are added with it", are_recorded)
+    kept_recorded = tx.keeps_rule(
+      "a package carries the slots that are added with it",
+      packages_are_recorded(before, after),
+    )
     proved require kept_recorded
 
-    are_announced = after.runs.all_changes(before.runs, (key, _, _) => {
-      is_announced(before, after, key.0, key.1)
-    })
-
-    kept_announced = tx.keeps_rule("a run changes only as its paper is told", are_announced)
+    kept_announced =
+      tx.keeps_rule("a run changes only as its paper is told", runs_are_announced(before, after))
     proved require kept_announced
 
-    are_complete = after.outbox.all_changes(before.outbox, (key, _, delivery) => {
-      if delivery is some(:withdrawal(issues)) { are_void(after, key.0, issues) } else { true }
-    })
-
-    kept_void = tx.keeps_rule("a withdrawal takes back all from a canceled issue on", are_complete)
+    kept_void = tx.keeps_rule(
+      "a withdrawal takes back all from a canceled issue on",
+      withdrawals_are_complete(before, after),
+    )
     proved require kept_void
 
-    are_held = after.outbox.all_changes(before.outbox, (key, was, _) => {
-      if was is some(delivery) { may_leave(before, after, key.0, key.1, delivery) } else { true }
-    })
-
-    kept_held =
-      tx.keeps_rule("a delivery is held until it's confirmed, withdrawn or replaced", are_held)
+    kept_held = tx.keeps_rule(
+      "a delivery is held until it's confirmed, withdrawn or replaced",
+      deliveries_are_held(before, after),
+    )
     proved require kept_held
 
-    have_new_ids = after.outbox.all_changes(before.outbox, ((name, id), _, delivery) => {
-      delivery is none or before.last_delivery(name) < id <= after.last_delivery(name)
-    })
-
-    kept_ids = tx.keeps_rule("a delivery has a new id", have_new_ids)
+    kept_ids = tx.keeps_rule("a delivery has a new id", ids_are_new(before, after))
     proved require kept_ids
 
-    holders_are_told = after.puzzles.all_changes(
-      before.puzzles,
-      ((series, number), was, is_now) => {
-        old_puzzle = was else return true
-        new_puzzle = is_now else return false
-        body = Notice { series, number, part: :body }
-        solution = Notice { series, number, part: :solution }
-        (old_puzzle.body == new_puzzle.body or tells_every_holder(before, after, body))
-          and (old_puzzle.solution == new_puzzle.solution
-            or tells_every_holder(before, after, solution))
-      },
+    kept_told = tx.keeps_rule(
+      "all who were sent a text are told when it changes",
+      holders_are_told(before, after),
     )
-
-    kept_told = tx.keeps_rule("all who were sent a text are told when it changes", holders_are_told)
     proved require kept_told
 
-    are_owed = after.outbox.all_changes(before.outbox, (key, _, delivery) => {
-      if delivery is some(:correction(notice)) {
-        is_owed(before, after, key.0, notice)
-      } else {
-        true
-      }
-    })
-
-    kept_owed = tx.keeps_rule("a notice is only of a changed text that was sent", are_owed)
+    kept_owed = tx.keeps_rule(
+      "a notice is only of a changed text that was sent",
+      notices_are_owed(before, after),
+    )
     proved require kept_owed
   }
 }
 
-fn State.is_released(self, name: Name, package: Package, now: Moment) -> Bool {
-  @papers.get(name) is some(paper) and paper.terms.calendar.release_time(package.issue) <= now
+// ## Packages and runs
+
+fn packages_are_released(before: State, after: State, now: Moment) -> Bool {
+  after.outbox.all_changes(before.outbox, ((name, _), _, delivery) => {
+    some(:package(package)) = delivery else return true
+    after.papers.get(name) is some(paper)
+      and paper.terms.calendar.release_time(package.issue) <= now
+  })
 }
 
-fn State.last_delivery(self, name: Name) -> DeliveryId {
-  @papers.read(name, paper => paper.last_delivery) else 0
-}
-
-// The last delivery that this change added for a paper.
-fn new_delivery(before: State, after: State, name: Name) -> Delivery? {
-  id = after.last_delivery(name)
-  if id > before.last_delivery(name) { after.outbox.get((name, id)) } else { none }
+// A paper gets one package in a change, so no slot can be in two.
+fn packages_are_recorded(before: State, after: State) -> Bool {
+  after.outbox.all_changes(before.outbox, ((name, id), _, delivery) => {
+    some(:package(package)) = delivery else return true
+    id == after.last_delivery(name) and is_recorded(before, after, name, package)
+  })
 }
 
 fn is_recorded(before: State, after: State, name: Name, package: Package) -> Bool {
@@ -122,6 +90,13 @@ pub fn is_added(earlier: Run, run: Run, issue: Date, item: Item) -> Bool {
     and slot.solution == item.solution
 }
 
+fn runs_are_announced(before: State, after: State) -> Bool {
+  after.runs.all_changes(
+    before.runs,
+    ((name, series), _, _) => is_announced(before, after, name, series),
+  )
+}
+
 // A run gains only a slot that a new package carries, and loses only those that a new withdrawal
 // lists.
 fn is_announced(before: State, after: State, name: Name, series: Name) -> Bool {
@@ -136,6 +111,8 @@ fn is_announced(before: State, after: State, name: Name, series: Name) -> Bool {
   }
 }
 
+// ## Withdrawals
+
 // Whether the run has lost every slot from the first of `issues` on, and each of those is listed.
 fn is_withdrawn(earlier: Run, run: Run, issues: [Date]) -> Bool {
   issues.first() is some(first)
@@ -143,12 +120,15 @@ fn is_withdrawn(earlier: Run, run: Run, issues: [Date]) -> Bool {
     and earlier.slots.all(slot => slot.issue < first or issues.has(slot.issue))
 }
 
-fn are_void(after: State, name: Name, issues: [Date]) -> Bool {
-  issues.first() is some(first)
-    and after.papers.get(name) is some(paper)
-    and paper.canceled.has(first)
-    and after.has_no_slot_from(name, first)
-    and after.has_no_package_from(name, first)
+fn withdrawals_are_complete(before: State, after: State) -> Bool {
+  after.outbox.all_changes(before.outbox, ((name, _), _, delivery) => {
+    some(:withdrawal(issues)) = delivery else return true
+    issues.first() is some(first)
+      and after.papers.get(name) is some(paper)
+      and paper.canceled.has(first)
+      and after.has_no_slot_from(name, first)
+      and after.has_no_package_from(name, first)
+  })
 }
 
 fn State.has_no_slot_from(self, name: Name, first: Date) -> Bool {
@@ -170,8 +150,16 @@ fn State.has_no_package_from(self, name: Name, first: Date) -> Bool {
   })
 }
 
-fn may_leave(before: State, after: State, name: Name, id: DeliveryId, delivery: Delivery) -> Bool {
-  if after.confirmed.get(name) == id { return true }
+// ## Holding
+
+fn deliveries_are_held(before: State, after: State) -> Bool {
+  after.outbox.all_changes(before.outbox, ((name, id), was, _) => {
+    delivery = was else return true
+    after.confirmed.get(name) == id or is_superseded(before, after, name, delivery)
+  })
+}
+
+fn is_superseded(before: State, after: State, name: Name, delivery: Delivery) -> Bool {
   match delivery {
     :package(package) => new_delivery(before, after, name) is some(:withdrawal(issues))
       and issues.first() is some(first)
@@ -179,6 +167,27 @@ fn may_leave(before: State, after: State, name: Name, id: DeliveryId, delivery: 
     :withdrawal(_) => false
     :correction(notice) => has_new_notice(before, after, name, notice)
   }
+}
+
+// A follower is only sent the ids above the last that it was sent.
+fn ids_are_new(before: State, after: State) -> Bool {
+  after.outbox.all_changes(before.outbox, ((name, id), _, delivery) => {
+    delivery is none or before.last_delivery(name) < id <= after.last_delivery(name)
+  })
+}
+
+// ## Corrections
+
+fn holders_are_told(before: State, after: State) -> Bool {
+  after.puzzles.all_changes(before.puzzles, ((series, number), was, is_now) => {
+    old_puzzle = was else return true
+    new_puzzle = is_now else return false
+    body = Notice { series, number, part: :body }
+    solution = Notice { series, number, part: :solution }
+    (old_puzzle.body == new_puzzle.body or tells_every_holder(before, after, body))
+      and (old_puzzle.solution == new_puzzle.solution
+        or tells_every_holder(before, after, solution))
+  })
 }
 
 fn tells_every_holder(before: State, after: State, notice: Notice) -> Bool {
@@ -190,6 +199,31 @@ fn tells_every_holder(before: State, after: State, notice: Notice) -> Bool {
     has_new_notice(before, after, name, notice)
       or not before.run(name, notice.series).was_sent(notice.number, notice.part)
   })
+}
+
+// A notice of a text that the paper wasn't sent would give away a puzzle or a solution.
+fn notices_are_owed(before: State, after: State) -> Bool {
+  after.outbox.all_changes(before.outbox, ((name, _), _, delivery) => {
+    some(:correction(notice)) = delivery else return true
+    before.run(name, notice.series).was_sent(notice.number, notice.part)
+      and before.version(notice) != after.version(notice)
+  })
+}
+
+fn State.version(self, notice: Notice) -> Int? {
+  @puzzles.read((notice.series, notice.number), puzzle => puzzle.edition(notice.part).version)
+}
+
+// ## What a change added to an outbox
+
+fn State.last_delivery(self, name: Name) -> DeliveryId {
+  @papers.read(name, paper => paper.last_delivery) else 0
+}
+
+// The last delivery that this change added for a paper.
+fn new_delivery(before: State, after: State, name: Name) -> Delivery? {
+  id = after.last_delivery(name)
+  if id > before.last_delivery(name) { after.outbox.get((name, id)) } else { none }
 }
 
 // Only a notice that this change added counts, since the paper may have read an older one.
@@ -205,12 +239,4 @@ fn has_new_notice(before: State, after: State, name: Name, notice: Notice) -> Bo
   any id in before.last_delivery(name) + 1..=after.last_delivery(name) {
     after.outbox.get((name, id)) == :correction(notice)
   }
-}
-
-// A notice of a text that the paper wasn't sent would give away a puzzle or a solution.
-fn is_owed(before: State, after: State, name: Name, notice: Notice) -> Bool {
-  Notice { series, number, part } = notice
-  before.run(name, series).was_sent(number, part)
-    and before.puzzles.read((series, number), puzzle => puzzle.edition(part).version)
-      != after.puzzles.read((series, number), puzzle => puzzle.edition(part).version)
 }
