@@ -38,8 +38,11 @@ fn split_sent_issues(state: State, name: Name, issue: Date) -> (Date?, List<Date
     every slot in state.run(name, series).slots { slot.issue < issue or result.1.has(slot.issue) }
   }
 
+  claim if result.1.has(issue) { result.1.first() == issue }
+
   var earlier = List<Date>(), rest = Set<Date>()
   for row in state.runs.all().under(name) {
+    invariant every date in rest { date >= issue }
     invariant every series: Name {
       _rest.rows_left().get((name, series)) is not none
         or every slot in state.run(name, series).slots {
@@ -50,6 +53,7 @@ fn split_sent_issues(state: State, name: Name, issue: Date) -> (Date?, List<Date
     slots = row.value().slots
     spec rest_before = rest
     for at, slot in reverse slots {
+      invariant every date in rest { date >= issue }
       invariant every date in rest_before { rest.has(date) }
       invariant every i in at..slots.size { rest.has(slots[i].issue) }
 

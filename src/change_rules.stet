@@ -47,6 +47,14 @@ pub State is saved_state.Stored {
       notices_are_owed(before, after),
     )
     proved require kept_owed
+
+    // See valid_states.stet. Only a test that breaks a rule on purpose may skip these.
+    if not tx.skips_proof {
+      proved require if before.has_no_repeats() { after.has_no_repeats() }
+      proved require if before.has_no_canceled_slot() { after.has_no_canceled_slot() }
+      proved require counts_just_what_is_sent(before, after)
+      proved require if before.holds_what_was_sent() { after.holds_what_was_sent() }
+    }
   }
 }
 

@@ -199,6 +199,19 @@ pub fn Run.withdraw_from(edit self, issue: Date) {
   @withdrawn.append(@slots.split_off(first))
 }
 
+// **Shifting.** A withdrawn slot costs the paper nothing, since what comes next ignores it.
+pub proof fn withdrawn_slots_are_ignored(
+  a: Run,
+  b: Run,
+  series: Series,
+  wanted: Subscription?,
+  issue: Date,
+) {
+  require a.slots == b.slots
+
+  claim a.next_slot(series, wanted, issue) == b.next_slot(series, wanted, issue)
+}
+
 // ## Comparing a run with an earlier one
 // The stored rules allow a run just these two kinds of change.
 

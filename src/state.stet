@@ -1,5 +1,5 @@
 // The stored data. change_rules.stet has the rules that every change to it has to follow.
-part change_rules
+part change_rules, valid_states
 
 import time { Date }
 import server/saved_state

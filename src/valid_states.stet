@@ -1,0 +1,72 @@
+// What's true of the stored data as a whole. It's proved of a new server, and `State.rules` proves
+// that every change keeps it true. None of it is tested as the server runs.
+part of state
+
+pub proof fn new_state_is_valid() {
+  claim State {}.has_no_repeats()
+    and State {}.has_no_canceled_slot()
+    and State {}.holds_what_was_sent()
+  claim every name: Name {
+    every notice: Notice {
+      not State {}.was_sent(name, notice.series, notice.number, notice.part)
+    }
+  }
+}
+
+// **No repeats.** No paper has a puzzle in two issues that stand.
+spec fn State.has_no_repeats(self) -> Bool {
+  every key: (Name, Name) { runs.has_no_repeats(@run(key.0, key.1).slots) }
+}
+
+// **Cancellations.** No puzzle or solution is left in an issue that won't come out.
+spec fn State.has_no_canceled_slot(self) -> Bool {
+  every key: (Name, Name) {
+    every slot in @run(key.0, key.1).slots {
+      @papers.row(key.0) is some(paper) and not paper.canceled.has(slot.issue)
+    }
+  }
+}
+
+// **Embargo.** Whatever waits in an outbox names only texts that count as sent to its paper.
+pub spec fn State.holds_what_was_sent(self) -> Bool {
+  every key: (Name, DeliveryId) {
+    if @outbox.row(key) is some(delivery) { @was_all_sent(key.0, delivery) }
+  }
+}
+
+pub spec fn State.was_all_sent(self, name: Name, delivery: Delivery) -> Bool {
+  match delivery {
+    :package(package) => every item in package.items {
+      (if item.puzzle is some(n) { @was_sent(name, item.series, n, :body) })
+        and (if item.solution is some(n) { @was_sent(name, item.series, n, :solution) })
+    }
+    :withdrawal(_) => true
+    :correction(notice) => @was_sent(name, notice.series, notice.number, notice.part)
+  }
+}
+
+pub spec fn State.was_sent(self, name: Name, series: Name, number: Number, part: Part) -> Bool {
+  @run(name, series).was_sent(number, part)
+}
+
+// A text counts as sent from the change that puts it in a package for that paper, and for good.
+spec fn counts_just_what_is_sent(before: State, after: State) -> Bool {
+  every name: Name {
+    every series: Name {
+      every number: Number {
+        every part: Part {
+          after.was_sent(name, series, number, part)
+            == (before.was_sent(name, series, number, part)
+              or (new_delivery(before, after, name) is some(:package(package))
+                and carries(package, series, number, part)))
+        }
+      }
+    }
+  }
+}
+
+spec fn carries(package: Package, series: Name, number: Number, part: Part) -> Bool {
+  any item in package.items {
+    item.series == series and number == if part is :body { item.puzzle } else { item.solution }
+  }
+}
