@@ -3,10 +3,11 @@
 // Nothing is assembled until the paper is there to be sent it. So the puzzles in a paper's runs are
 // those that it may have, and an issue that goes to press while it's away costs it none.
 import time { Date }
-import ./deliveries { DeliveryId, Item, Package }
+import ./deliveries { Delivery, DeliveryId, Item, Package }
 import ./names { Name }
 import ./papers { Paper }
 import ./rejection { Rejection }
+import ./runs { Slot }
 import ./state { is_added, State }
 
 // The issue whose package can be sent now. That waits until the paper has confirmed all that came
@@ -19,24 +20,54 @@ pub fn due_issue(state: State, name: Name, now: Moment) -> Date? {
       and not paper.canceled.has(issue)
   }
 
-  claim if result is some(issue) and state.papers.row(name) is some(paper) {
-    any series in series_for(state, name, paper) { has_slot(state, name, paper, series, issue) }
-  }
+  // Nothing that's due is held back.
+  claim result
+    == if state.papers.row(name) is some(paper) and has_empty_outbox(state, name) {
+      paper.open_issues(now).first_where(issue => has_content(state, name, issue))
+    } else {
+      none
+    }
 
   paper = try state.papers.get(name)
-  if state.outbox.count_under(name) > 0 { return none }
-  for issue in paper.open_issues(now) {
-    for series in series_for(state, name, paper) {
-      if has_slot(state, name, paper, series, issue) { return issue }
+  if not is_caught_up(state, name) { return none }
+  issues = paper.open_issues(now)
+  for at, issue in issues {
+    invariant every i in 0..at { not has_content(state, name, issues[i]) }
+
+    all = series_for(state, name, paper)
+    for done, series in all {
+      invariant every i in 0..done { due_slot(state, name, all[i], issue) is none }
+
+      wanted = paper.terms.series.get(series)
+      if state.run(name, series).next_slot(state.known_series(series), wanted, issue) is not none {
+        prove due_slot(state, name, series, issue) is not none
+        return issue
+      }
     }
   }
 
   none
 }
 
-fn has_slot(state: State, name: Name, paper: Paper, series: Name, issue: Date) -> Bool {
-  wanted = paper.terms.series.get(series)
-  state.run(name, series).next_slot(state.known_series(series), wanted, issue) is not none
+fn is_caught_up(state: State, name: Name) -> Bool {
+  claim result == has_empty_outbox(state, name)
+
+  state.outbox.count_under(name) == 0
+}
+
+pub spec fn has_empty_outbox(state: State, name: Name) -> Bool {
+  every id: DeliveryId { state.outbox.row((name, id)) is none }
+}
+
+pub spec fn has_content(state: State, name: Name, issue: Date) -> Bool {
+  any series: Name { due_slot(state, name, series, issue) is not none }
+}
+
+// What the paper's next package would carry of a series, if it were for this issue.
+pub spec fn due_slot(state: State, name: Name, series: Name, issue: Date) -> Slot? {
+  paper = try state.papers.row(name)
+  queued = try state.series.row(series)
+  state.run(name, series).next_slot(queued, paper.terms.series.get(series), issue)
 }
 
 // Puts the package that's due, if there is one, in the paper's outbox.
@@ -50,19 +81,16 @@ pub fn release(edit state: State, name: Name, now: Moment) {
 
 // Gives the issue a slot in each of the paper's runs that has something for it.
 fn assign_slots(edit state: State, name: Name, paper: Paper, issue: Date) -> List<Item> {
-  claim if succeeds { are_assigned(old state, state, name, issue, result) }
-  claim if any series in series_for(old state, name, paper) {
-    has_slot(old state, name, paper, series, issue)
-  } {
-    not result.is_empty()
-  }
+  proved require identical(state.papers.row(name), some(paper))
+  claim are_assigned(old state, state, name, issue, result)
+  claim if has_content(old state, name, issue) { not result.is_empty() }
 
   var items = List<Item>()
   all = series_for(state, name, paper)
   for done, series in all {
     invariant are_assigned(old state, state, name, issue, items)
     invariant if items.is_empty() {
-      every i in 0..done { not has_slot(old state, name, paper, all[i], issue) }
+      every i in 0..done { due_slot(old state, name, all[i], issue) is none }
     }
 
     var run = state.run(name, series)
@@ -90,10 +118,42 @@ spec fn are_assigned(before: State, after: State, name: Name, issue: Date, items
 
 // The series that the paper takes, and those that it has dropped, which may owe it a solution.
 fn series_for(state: State, name: Name, paper: Paper) -> List<Name> {
+  claim every series: Name {
+    result.has(series)
+      == (paper.terms.series.has(series) or state.runs.row((name, series)) is not none)
+  }
+
+  claim result.strictly_sorted((a, b) => a < b)
+
   var all = paper.terms.series.keys()
-  for (_, series) in state.runs.all().under(name).keys() { all.push_unique(series) }
+  started = state.runs.keys_in(:under(name))
+  for done, (_, series) in started {
+    invariant all.all_distinct(it => it)
+    invariant every other: Name {
+      all.has(other) == (paper.terms.series.has(other) or started[..done].has((name, other)))
+    }
+
+    all.push_unique(series)
+  }
 
   all.sorted()
+}
+
+// The paper's oldest unconfirmed delivery after `last_sent`.
+pub fn next_unsent(state: State, name: Name, last_sent: DeliveryId) -> (DeliveryId, Delivery)? {
+  claim if result is some((id, delivery)) {
+    id > last_sent and identical(state.outbox.row((name, id)), some(delivery))
+  }
+
+  claim every id: DeliveryId {
+    if id > last_sent and state.outbox.row((name, id)) is not none {
+      result is some((next, _)) and next <= id
+    }
+  }
+
+  var unsent = state.outbox.all().under(name).after((name, last_sent))
+  row = try unsent.next()
+  (row.key().1, row.value())
 }
 
 // It's safe to confirm a delivery twice.

@@ -45,16 +45,23 @@ pub fn status(state: State, name: Name, now: Moment) -> Text {
     canceled: paper.canceled.keys().filter(issue => issue > today).sorted(),
     next_issue,
     release_time: time.Timestamp.of(paper.terms.calendar.release_time(next_issue)),
-    unconfirmed: state.outbox.all().under(name).keys().map(((_, id)) => id),
+    unconfirmed: unconfirmed_ids(state, name),
   })
+}
+
+pub fn unconfirmed_ids(state: State, name: Name) -> List<DeliveryId> {
+  claim every id: DeliveryId { result.has(id) == (state.outbox.row((name, id)) is not none) }
+  claim result.strictly_sorted((a, b) => a < b)
+
+  state.outbox.keys_in(:under(name)).map(((_, id)) => id)
 }
 
 // ## Deliveries
 
 data PackageView is Json { issue: time.Date, late: Bool, items: List<ItemView> }
-data ItemView is Json { series: Name, puzzle: BodyView?, solution: SolutionView? }
-data BodyView is Json { number: Number, version: Int, difficulty: Difficulty, text: Content }
-data SolutionView is Json { number: Number, version: Int, text: Content }
+pub data ItemView is Json { series: Name, puzzle: BodyView?, solution: SolutionView? }
+pub data BodyView is Json { number: Number, version: Int, difficulty: Difficulty, text: Content }
+pub data SolutionView is Json { number: Number, version: Int, text: Content }
 data WithdrawalView is Json { issues: List<time.Date> }
 
 data CorrectionView is Json {
@@ -73,7 +80,7 @@ pub fn delivery(state: State, name: Name, id: DeliveryId, held: Delivery, now: M
       view = PackageView {
         issue: package.issue,
         late: now >= state.paper_named(name).terms.calendar.press_time(package.issue),
-        items: package.items.map(item => item_view(state, item)),
+        items: item_views(state, package.items),
       }
 
       "PACKAGE {id} {json.encode(view)}"
@@ -87,7 +94,35 @@ pub fn delivery(state: State, name: Name, id: DeliveryId, held: Delivery, now: M
   }
 }
 
+pub fn item_views(state: State, items: [Item]) -> List<ItemView> {
+  claim result.size == items.size
+  claim every i in 0..items.size { shows(result[i], state, items[i]) }
+
+  items.map(item => item_view(state, item))
+}
+
+// Whether the view has the item's own puzzle and solution, at their latest, and nothing else.
+spec fn shows(view: ItemView, state: State, item: Item) -> Bool {
+  view.series == item.series
+    and view.puzzle?.number == item.puzzle
+    and view.solution?.number == item.solution
+    and (if view.puzzle is some(shown) {
+      state.puzzles.row((item.series, shown.number)) is some(puzzle)
+        and shown.text == puzzle.body.text
+        and shown.version == puzzle.body.version
+        and shown.difficulty
+          == state.series.row(item.series)?.queue.get(shown.number - 1)?.difficulty
+    })
+    and (if view.solution is some(shown) {
+      state.puzzles.row((item.series, shown.number)) is some(puzzle)
+        and shown.text == puzzle.solution.text
+        and shown.version == puzzle.solution.version
+    })
+}
+
 fn item_view(state: State, item: Item) -> ItemView {
+  claim shows(result, state, item)
+
   ItemView {
     series: item.series,
     puzzle: item.puzzle.map(number => {

@@ -2,7 +2,7 @@
 import server/listener
 import server/rules
 import ./cancellations
-import ./deliveries { Delivery, DeliveryId }
+import ./deliveries { DeliveryId }
 import ./feed
 import ./messages
 import ./names { Name }
@@ -90,7 +90,7 @@ fn Session.push_until_input(edit self, edit connection: listener.Connection) {
 
 fn Session.has_news(self, state: State, now: Moment) -> Bool {
   not @caller.is_valid(state)
-    or @next_unsent(state) is not none
+    or feed.next_unsent(state, @caller.name, @last_sent) is not none
     or feed.due_issue(state, @caller.name, now) is not none
 }
 
@@ -102,18 +102,12 @@ fn Session.release_if_due(self, now: Moment) {
   })
 }
 
-fn Session.next_unsent(self, state: State) -> (DeliveryId, Delivery)? {
-  var unsent = state.outbox.all().under(@caller.name).after((@caller.name, @last_sent))
-  row = try unsent.next()
-  (row.key().1, row.value())
-}
-
 // A send may wait, so each delivery is read from the latest state.
 fn Session.send_outbox(edit self, edit connection: listener.Connection) {
   loop {
     state = database.state()
     name = @caller.paper(state)
-    (id, delivery) = @next_unsent(state) else return
+    (id, delivery) = feed.next_unsent(state, name, @last_sent) else return
     connection.reserve_memory(messages.memory_for(delivery))
     connection.send("{messages.delivery(state, name, id, delivery, Clock.now())}\n")
     @last_sent = id
