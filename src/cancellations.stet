@@ -17,7 +17,7 @@ pub fn cancel(edit state: State, name: Name, issue: Date, by: Requester, now: Mo
   if paper.canceled.has(issue) { return }
   paper.canceled.add(issue)
 
-  (earlier, affected) = split_sent_issues(state, name, issue)
+  affected = sent_issues_from(state, name, issue)
   if affected.first() != issue {
     check_is_upcoming(paper, issue, now)
     state.papers.put(name, paper)
@@ -25,49 +25,70 @@ pub fn cancel(edit state: State, name: Name, issue: Date, by: Requester, now: Mo
   }
 
   check_can_shift(paper, affected[1..], by, now)
-  paper.sent_through = earlier
+  paper.sent_through = sent_issue_before(state, name, issue)
   state.papers.put(name, paper)
   withdraw_slots(edit state, name, issue)
   remove_packages(edit state, name, issue)
   state.deliver(name, :withdrawal(affected))
 }
 
-// Of the issues whose packages stand, the last one before `issue`, and all the rest in order.
-fn split_sent_issues(state: State, name: Name, issue: Date) -> (Date?, List<Date>) {
-  claim every series: Name {
-    every slot in state.run(name, series).slots { slot.issue < issue or result.1.has(slot.issue) }
+// The issues from `first` on whose packages stand, in order.
+pub fn sent_issues_from(state: State, name: Name, first: Date) -> List<Date> {
+  claim every issue: Date {
+    result.has(issue) == (issue >= first and stands(state, name, issue))
   }
 
-  claim if result.1.has(issue) { result.1.first() == issue }
+  claim result.strictly_sorted((a, b) => a < b)
 
-  var earlier = List<Date>(), rest = Set<Date>()
-  for row in state.runs.all().under(name) {
-    invariant every date in rest { date >= issue }
-    invariant every series: Name {
-      _rest.rows_left().get((name, series)) is not none
-        or every slot in state.run(name, series).slots {
-          slot.issue < issue or rest.has(slot.issue)
-        }
-    }
-
-    slots = row.value().slots
-    spec rest_before = rest
-    for at, slot in reverse slots {
-      invariant every date in rest { date >= issue }
-      invariant every date in rest_before { rest.has(date) }
-      invariant every i in at..slots.size { rest.has(slots[i].issue) }
-
-      if slot.issue < issue {
-        prove every i in 0..=at { slots[i].issue < issue }
-        earlier.push(slot.issue)
-        break
+  var issues = Set<Date>()
+  keys = state.runs.keys_in(:under(name))
+  for done, (_, series) in keys {
+    invariant every issue in issues { issue >= first and stands(state, name, issue) }
+    invariant every i in 0..done {
+      every slot in state.run(name, keys[i].1).slots {
+        slot.issue < first or issues.has(slot.issue)
       }
-
-      rest.add(slot.issue)
     }
+
+    issues.extend(state.run(name, series).issues_from(first))
   }
 
-  (earlier.max(), rest.keys().sorted())
+  prove every series: Name {
+    every slot in state.run(name, series).slots { slot.issue < first or issues.has(slot.issue) }
+  }
+
+  issues.keys().sorted()
+}
+
+// The last issue before `first` whose package stands.
+pub fn sent_issue_before(state: State, name: Name, first: Date) -> Date? {
+  claim if result is some(issue) { issue < first and stands(state, name, issue) }
+  claim every issue: Date {
+    if issue < first and stands(state, name, issue) { result is some(last) and issue <= last }
+  }
+
+  keys = state.runs.keys_in(:under(name))
+  var latest: Date? = none
+  for done, (_, series) in keys {
+    invariant if latest is some(issue) { issue < first and stands(state, name, issue) }
+    invariant every i in 0..done {
+      every slot in state.run(name, keys[i].1).slots {
+        slot.issue >= first or (latest is some(last) and slot.issue <= last)
+      }
+    }
+
+    issue = state.run(name, series).issue_before(first) else continue
+    latest = max(latest else issue, issue)
+  }
+
+  latest
+}
+
+// Whether the paper has been sent a package for the issue, and it hasn't been withdrawn.
+pub spec fn stands(state: State, name: Name, issue: Date) -> Bool {
+  any series: Name {
+    any slot in state.run(name, series).slots { slot.issue == issue }
+  }
 }
 
 fn check_is_upcoming(paper: Paper, issue: Date, now: Moment) {
@@ -90,6 +111,7 @@ fn withdraw_slots(edit state: State, name: Name, first: Date) {
   claim every key: (Name, Name) {
     if key.0 == name {
       state.run(name, key.1).is_withdrawn_from((old state).run(name, key.1), first)
+        and (state.runs.row(key) is none) == ((old state).runs.row(key) is none)
     } else {
       identical(state.runs.row(key), (old state).runs.row(key))
     }
@@ -101,6 +123,7 @@ fn withdraw_slots(edit state: State, name: Name, first: Date) {
     invariant every other: (Name, Name) {
       if keys[..done].has(other) {
         state.run(other.0, other.1).is_withdrawn_from((old state).run(other.0, other.1), first)
+          and state.runs.row(other) is not none
       } else {
         identical(state.runs.row(other), (old state).runs.row(other))
       }

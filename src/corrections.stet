@@ -62,7 +62,7 @@ fn notify(edit state: State, paper: Name, notice: Notice) {
   state.deliver(paper, :correction(notice))
 }
 
-// Each of `names` has the notice under its next id, and may have lost an older copy of it. Nothing
+// Each of `names` has the notice under its next id, and has lost any older copy of it. Nothing
 // else has changed in any paper or outbox.
 spec fn are_notified(before: State, after: State, names: [Name], notice: Notice) -> Bool {
   after.papers.has_same_origin(before.papers)
@@ -81,9 +81,11 @@ spec fn are_notified(before: State, after: State, names: [Name], notice: Notice)
       }
     }
     and every key: (Name, DeliveryId) {
-      identical(after.outbox.row(key), before.outbox.row(key))
-        or (names.has(key.0)
-          and (key.1 == after.papers.row(key.0)?.last_delivery
-            or (before.outbox.row(key) == :correction(notice) and after.outbox.row(key) is none)))
+      if names.has(key.0) and before.outbox.row(key) == :correction(notice) {
+        key.1 == after.papers.row(key.0)?.last_delivery or after.outbox.row(key) is none
+      } else {
+        identical(after.outbox.row(key), before.outbox.row(key))
+          or (names.has(key.0) and key.1 == after.papers.row(key.0)?.last_delivery)
+      }
     }
 }

@@ -85,14 +85,19 @@ fn assign_slots(edit state: State, name: Name, paper: Paper, issue: Date) -> Lis
   claim are_assigned(old state, state, name, issue, result)
   claim if has_content(old state, name, issue) { not result.is_empty() }
 
+  // Every series that has something for the issue is in it, including a solution that's owed.
+  claim every series: Name { gets_due_slot(old state, state, name, series, issue, result) }
+  claim result.strictly_sorted((a, b) => a.series < b.series)
+
   var items = List<Item>()
   all = series_for(state, name, paper)
   for done, series in all {
     invariant are_assigned(old state, state, name, issue, items)
-    invariant if items.is_empty() {
-      every i in 0..done { due_slot(old state, name, all[i], issue) is none }
-    }
+    invariant every i in 0..done { gets_due_slot(old state, state, name, all[i], issue, items) }
+    invariant every item in items { all[..done].has(item.series) }
+    invariant items.strictly_sorted((a, b) => a.series < b.series)
 
+    prove every item in items { item.series < series }
     var run = state.run(name, series)
     wanted = paper.terms.series.get(series)
     slot = run.assign(state.known_series(series), wanted, issue) else continue
@@ -101,6 +106,23 @@ fn assign_slots(edit state: State, name: Name, paper: Paper, issue: Date) -> Lis
   }
 
   items
+}
+
+spec fn gets_due_slot(
+  before: State,
+  after: State,
+  name: Name,
+  series: Name,
+  issue: Date,
+  items: [Item],
+) -> Bool {
+  if due_slot(before, name, series, issue) is some(slot) {
+    after.runs.row((name, series)) is some(run)
+      and run.slot_added_to(before.run(name, series)) == slot
+      and items.has(Item { series, puzzle: slot.puzzle, solution: slot.solution })
+  } else {
+    every item in items { item.series != series }
+  }
 }
 
 // Each of the items has been added to its run, and no other run has changed.

@@ -77,6 +77,26 @@ pub fn Run.was_sent(self, number: Number, part: Part) -> Bool {
     or @withdrawn.any(slot => slot.carries(number, part))
 }
 
+pub fn Run.issues_from(self, first: Date) -> List<Date> {
+  claim every issue: Date {
+    result.has(issue) == (issue >= first and any slot in @slots { slot.issue == issue })
+  }
+
+  @slots.filter(slot => slot.issue >= first).map(slot => slot.issue)
+}
+
+pub fn Run.issue_before(self, first: Date) -> Date? {
+  claim if result is some(issue) {
+    issue < first and any slot in @slots { slot.issue == issue }
+  }
+
+  claim every slot in @slots {
+    slot.issue >= first or (result is some(last) and slot.issue <= last)
+  }
+
+  @slots.last_where(slot => slot.issue < first)?.issue
+}
+
 fn Run.position(self) -> Position { @slots.last()?.position else 0 }
 
 fn Run.has_run(self, number: Int) -> Bool {
@@ -217,7 +237,10 @@ pub proof fn withdrawn_slots_are_ignored(
 
 // If this run is `earlier` with one more slot, whose puzzle hasn't run yet, returns that slot.
 pub fn Run.slot_added_to(self, earlier: Run) -> Slot? {
-  claim if result is some(slot) { @slots == earlier.slots + [slot] }
+  claim if result is some(slot) {
+    @slots == earlier.slots + [slot] and @withdrawn == earlier.withdrawn
+  }
+
   claim if result is not none and has_no_repeats(earlier.slots) { has_no_repeats(@slots) }
   claim if result is some(slot) {
     every n: Number {
@@ -252,4 +275,10 @@ pub fn Run.is_withdrawn_from(self, earlier: Run, first: Date) -> Bool {
     and @withdrawn.size == earlier.withdrawn.size + earlier.slots.size - kept
     and @withdrawn[..earlier.withdrawn.size] == earlier.withdrawn
     and @withdrawn[earlier.withdrawn.size..] == earlier.slots[kept..]
+}
+
+pub proof fn withdrawal_has_one_result(earlier: Run, first: Date, a: Run, b: Run) {
+  require a.is_withdrawn_from(earlier, first), b.is_withdrawn_from(earlier, first)
+
+  claim identical(a, b)
 }
