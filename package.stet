@@ -6,3 +6,9 @@ limits src/main.stet
   may read $BACKUP_SENT
   may edit $--data, data
   nobody may use saved_state.Tx.skip_proof
+
+  // A paper's connection can't reach the editors' commands. Nothing calls privacy.stet.
+  only src/talk may use src/editor_session.stet
+  only src/editor_session, src/privacy may use src/desk.stet, src/corrections.stet, src/messages.puzzle
+  only src/paper_session, src/privacy may use src/feed.stet, src/messages.delivery
+  nobody may use src/privacy.stet

@@ -8,9 +8,14 @@ import tasks
 import server/config
 import server/listener
 import server/saved_state
+import ./feed
+import ./paper_session
 import ./privacy
 import ./state { database }
 import ./talk
+
+// A delivery is confirmed only in reply to a paper's request.
+claim never uses feed.confirm except [paper_session.serve]
 
 data Options is cli.Cli {
   listen: net.Address,  // where editors and papers connect

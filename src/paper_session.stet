@@ -34,6 +34,32 @@ data Session {
 }
 
 pub fn serve(edit connection: listener.Connection, name: Name, token: Str) {
+  // A connection reads and changes only the feed of the paper that it signed in as, and only while
+  // that paper's token is the one that it gave. privacy.stet proves the rest of those calls.
+  claim before messages.status(state, paper, _) { is_signed_in(state, paper, name, token) }
+  claim before feed.release(state, paper, _) { is_signed_in(state, paper, name, token) }
+  claim before feed.confirm(state, paper, _) { is_signed_in(state, paper, name, token) }
+  claim before cancellations.cancel(state, paper, _, _, _) {
+    is_signed_in(state, paper, name, token)
+  }
+
+  claim before messages.delivery(state, paper, id, held, _) {
+    is_signed_in(state, paper, name, token) and state.outbox.row((paper, id)) == held
+  }
+
+  // Only the paper's own CONFIRM counts as its confirmation.
+  claim before feed.confirm(_, _, id) {
+    any protocol.parse_paper_request returned request { request == :confirm(id) }
+  }
+
+  // It sends no other kind of line.
+  claim before listener.Connection.send(_, line) {
+    line == "OK\n"
+      or any messages.delivery returned text { line == "{text}\n" }
+      or any messages.status returned text { line == "OK {text}\n" }
+      or any Rejection.reply returned text { line == "{text}\n" }
+  }
+
   var session = Session { caller: Caller { name, token_hash: papers.hash_token(token) } }
   _ = session.caller.paper(database.state())
   connection.send("OK\n")
@@ -50,12 +76,17 @@ pub fn serve(edit connection: listener.Connection, name: Name, token: Str) {
   }
 }
 
+spec fn is_signed_in(state: State, paper: Name, name: Name, token: Str) -> Bool {
+  paper == name and state.papers.row(name)?.token_hash == papers.hash_token(token)
+}
+
 fn Session.respond(edit self, request: PaperRequest) -> Text {
   caller = @caller
-  name = caller.paper(database.state())
+  latest = database.state()
+  name = caller.paper(latest)
   match request {
     :ping => {}
-    :status => return "OK {messages.status(database.state(), name, Clock.now())}"
+    :status => return "OK {messages.status(latest, name, Clock.now())}"
     :follow => @is_following = true
     :confirm(id) => database.change(rules.no_caller(), (state, _) => {
       feed.confirm(edit state, caller.paper(state), id)

@@ -33,6 +33,11 @@ pub fn handle_connection(edit connection: listener.Connection, editors: config.T
 }
 
 fn serve(edit connection: listener.Connection, editors: config.Tokens) {
+  claim before editor_session.serve(_) {
+    last auth_throttle.verify_token_text(_, _, known) returned :valid(_)
+      and identical(known, editors)
+  }
+
   connection.mark_idle()
   match protocol.parse_sign_in(connection.read_line(max_sign_in_size)) {
     :editor(token) => {
