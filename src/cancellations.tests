@@ -71,3 +71,25 @@ test "a date that isn't an upcoming issue is refused" {
   last = Date { year: 9999, month: 12, day: 31 }
   expect cancel(edit state, "times", last, :paper, noon(1)) fails Rejection.bad("date")
 }
+
+test "an issue can be canceled from two years ahead until the moment that it goes to press" {
+  var state = one_paper(lead_hours: 24)
+  farthest = days_after(day(1), 732)
+  cancel(edit state, "times", farthest, :paper, noon(1))
+  expect cancel(edit state, "times", days_after(farthest, 1), :paper, noon(1)) fails Rejection.bad(
+    "date"
+  )
+
+  midnight = day(2).start_of_day()
+  expect cancel(edit state, "times", day(2), :paper, midnight) fails Rejection.too_late
+  cancel(edit state, "times", day(2), :paper, midnight - 1us)
+}
+
+test "a new zone moves the press time of the packages that were sent" {
+  var state = one_paper(lead_hours: 48)
+  expect drain(edit state, "times", noon(1)) == ["2: a 1/0", "3: a 2/1"]
+  _ = state.papers.update("times", paper => { paper.terms.calendar.zone = "Pacific/Kiritimati" })
+  midnight = day(3).start_of_day() - 14h
+  expect cancel(edit state, "times", day(2), :paper, midnight) fails Rejection.too_late
+  cancel(edit state, "times", day(2), :paper, midnight - 1us)
+}

@@ -1,11 +1,10 @@
 // Runs generated histories of a desk with two papers, and has a model check each line that's sent.
-import ./calendar { Calendar, Weekday, Weekdays }
+import ./calendar { Calendar, Weekday, Weekdays, ZoneName }
 import ./cancellations { Requester }
 import ./corrections { Correction }
 import ./desk { Submission }
 import ./feed
-import ./fixtures { day }
-import ./newsroom { Catalog, Newsroom, Queued }
+import ./newsroom { Catalog, Clocks, date_of, minutes_per_day, moment_of, Newsroom, Queued }
 import ./papers { Subscription }
 
 type Title = times | post
@@ -16,8 +15,9 @@ type Week = daily | weekend | alternate
 
 type Step =
   | wait(Hours)
+  | wait_for_press(Title, stops_short: Bool)
   | queue(Topic, Difficulty, holiday: DaysAhead?)
-  | enroll(Title, Week, lead: Hours, words: Subscription, sums: Subscription?)
+  | enroll(Title, Clocks, Week, lead: Hours, words: Subscription, sums: Subscription?)
   | read(Title)
   | confirm_oldest(Title)
   | catch_up(Title)
@@ -26,16 +26,16 @@ type Step =
 
 data World {
   state: State = State {},
-  hour: Int = 48,
+  minute: Int = 66 * minutes_per_day,  // That's two days before New York's clocks change.
   catalog: Catalog = Map(),
   rooms: Map<Title, Newsroom> = Map(),
   last_read: Map<Title, Int> = Map(),
   texts_written: Int = 0,
 }
 
-fn date(days: Int) -> time.Date { calendar.days_after(day(1), days) }
+fn World.now(self) -> Moment { moment_of(@minute) }
 
-fn World.now(self) -> Moment { day(1).start_of_day() + 1h * @hour }
+fn World.day_ahead(self, days: Int) -> Int { @minute / minutes_per_day + days }
 
 fn World.new_text(edit self) -> Content {
   @texts_written += 1
@@ -44,23 +44,21 @@ fn World.new_text(edit self) -> Content {
 
 fn World.take_step(edit self, step: Step) {
   match step {
-    :wait(hours) => @hour += hours
-    :queue(topic, difficulty, ahead) => @queue(topic, difficulty, ahead.map(n => @hour / 24 + n))
-    :enroll(title, week, lead, words, sums) => @enroll(title, week, lead, words, sums)
+    :wait(hours) => @minute += 60 * hours
+    :wait_for_press(title, stops_short) => {
+      room = @rooms[title]
+      @minute = room.press_minute(room.tomorrow(@minute)) - if stops_short { 1 } else { 0 }
+    }
+    :queue(topic, difficulty, ahead) => @queue(topic, difficulty, ahead.map(n => @day_ahead(n)))
+    :enroll(title, clocks, week, lead, words, sums) =>
+      @enroll(title, clocks, week, lead, words, sums)
     :read(title) => @read(title)
     :confirm_oldest(title) => {
       (name, id) = @state.outbox.all().under(Name(title.name)).keys().first() else return
       if id <= @last_read[title] { feed.confirm(edit @state, name, id) }
     }
     :catch_up(title) => @catch_up(title)
-    :cancel(title, ahead, by) => {
-      issue = @hour / 24 + ahead
-      cancellations.cancel(edit @state, Name(title.name), date(issue), by, @now()) catch _ {
-        return
-      }
-
-      @rooms[title].canceled.add(issue)
-    }
+    :cancel(title, ahead, by) => @cancel(title, @day_ahead(ahead), by)
     :correct(topic, which, part) => @correct(topic, Int(which) % @catalog[topic.name].size, part)
   }
 }
@@ -68,7 +66,7 @@ fn World.take_step(edit self, step: Step) {
 fn World.queue(edit self, topic: Topic, difficulty: Difficulty, holiday: Int?) {
   body = @new_text()
   solution = @new_text()
-  submission = Submission { difficulty, holiday: holiday.map(n => date(n)), body, solution }
+  submission = Submission { difficulty, holiday: holiday.map(n => date_of(n)), body, solution }
   _ = desk.queue(edit @state, Name(topic.name), submission)
   @catalog.get_or_insert(topic.name, []).push(Queued { difficulty, holiday, body, solution })
 }
@@ -76,6 +74,7 @@ fn World.queue(edit self, topic: Topic, difficulty: Difficulty, holiday: Int?) {
 fn World.enroll(
   edit self,
   title: Title,
+  clocks: Clocks,
   week: Week,
   lead_hours: Hours,
   words: Subscription,
@@ -91,14 +90,28 @@ fn World.enroll(
   series["words"] = words
   if sums is some(range) { series["sums"] = range }
   days = Weekdays(weekdays.map(n => Weekday.all[n]))
-  terms = Terms { calendar: Calendar { zone: "UTC", days, lead_hours }, series }
+  terms = Terms { calendar: Calendar { zone: ZoneName(clocks.zone), days, lead_hours }, series }
   desk.enroll(edit @state, Name(title.name), terms)
 
   edit room = @rooms.get_or_insert(title, Newsroom {})
+  room.clocks = clocks
   room.weekdays = weekdays
   room.lead_hours = lead_hours
   room.ranges.clear()
   for name, range in series { room.ranges[name] = (range.easiest, range.hardest) }
+}
+
+// A refusal edits only the draft, which the store discards.
+fn World.cancel(edit self, title: Title, day: Int, by: Requester) {
+  expected = @rooms[title].cancel(day, by is :editor, @minute)
+  var draft = copy @state
+  cancellations.cancel(edit draft, Name(title.name), date_of(day), by, @now()) catch refusal {
+    expect refusal.reply() == expected
+    return
+  }
+
+  expect expected == "OK"
+  @state = draft
 }
 
 fn World.correct(edit self, topic: Topic, index: Int, part: Part) {
@@ -118,11 +131,11 @@ fn World.read(edit self, title: Title) {
     if id <= @last_read[title] { continue }
     line = delivery(@state, name, id, waiting, @now())
     (head, _) = line.cut('{')
-    @rooms[title].read(head.words().list()[0], line[head.size..], @catalog, @hour)
+    @rooms[title].read(head.words().list()[0], line[head.size..], @catalog, @minute)
     @last_read[title] = id
   }
 
-  if held.is_empty() { expect @rooms[title].due_page(@catalog, @hour) is none }
+  if held.is_empty() { expect @rooms[title].due_page(@catalog, @minute) is none }
   @rooms[title].expect_no_harm(@catalog)
 }
 
@@ -143,8 +156,8 @@ fn busy_world() -> World {
     for difficulty in [1, 5, 3, 2, 4, 1] { world.queue(topic, difficulty, none) }
   }
 
-  world.enroll(:times, :daily, 72, Subscription {}, Subscription { hardest: 3 })
-  world.enroll(:post, :alternate, 30, Subscription {}, none)
+  world.enroll(:times, :new_york, :daily, 72, Subscription {}, Subscription { hardest: 3 })
+  world.enroll(:post, :utc, :alternate, 30, Subscription {}, none)
   for title in Title.all {
     world.last_read[title] = 0
     world.catch_up(title)

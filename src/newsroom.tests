@@ -1,6 +1,6 @@
 // A model of the feed, from a newsroom's side. It reads the lines that a paper is sent, and checks
 // each against what the paper has on its pages. It shares none of the server's logic. Time is in
-// hours and days since the start of 2030, in UTC.
+// minutes and days since the start of 2030, in UTC.
 import json { Json }
 import time { Date }
 
@@ -18,7 +18,16 @@ data Correction is Json { series: Text, number: Int, part: Text, text: Text }
 // The puzzle and the solution that an issue has for each series, by number.
 data Page { day: Int, series: Map<Text, (Int?, Int?)> }
 
+pub table Clocks | zone: Str            | minutes_ahead: Int {
+  utc            | "UTC"                | 0
+  kiritimati     | "Pacific/Kiritimati" | 840
+  kolkata        | "Asia/Kolkata"       | 330
+  new_york       | "America/New_York"   | -300
+  pago_pago      | "Pacific/Pago_Pago"  | -660
+}
+
 pub data Newsroom {
+  clocks: Clocks = :utc,
   weekdays: List<Int> = [],  // Monday is 0.
   lead_hours: Int = 1,
   ranges: Map<Text, (Int, Int)> = Map(),
@@ -27,17 +36,54 @@ pub data Newsroom {
   texts: Map<(Text, Int, Text), Text> = Map(),  // by series, number and part
 }
 
-fn day_of(date: Date) -> Int {
-  time.days_between(Date { year: 2030, month: 1, day: 1 }, date)
+pub const minutes_per_day = 24 * 60
+
+const new_year = Date { year: 2030, month: 1, day: 1 }
+
+fn day_of(date: Date) -> Int { time.days_between(new_year, date) }
+
+pub fn date_of(day: Int) -> Date { new_year.plus_days(day) else panic("not a date") }
+
+pub fn moment_of(minute: Int) -> Moment { new_year.start_of_day() + 1m * minute }
+
+pub fn Newsroom.press_minute(self, day: Int) -> Int {
+  summer_minutes = if @clocks is :new_york and ends_in_summer_time(date_of(day - 1)) {
+    60
+  } else {
+    0
+  }
+
+  day * minutes_per_day - @clocks.minutes_ahead - summer_minutes
 }
 
-pub fn Newsroom.read(edit self, kind: Str, object: Str, catalog: Catalog, hour: Int) {
+// In the United States, that runs from the second Sunday in March to the first in November.
+fn ends_in_summer_time(date: Date) -> Bool {
+  last_sunday = date.day - date.weekday() % 7
+  match date.month {
+    3 => last_sunday >= 8
+    4..=10 => true
+    11 => last_sunday < 1
+    else => false
+  }
+}
+
+// The first day that hasn't begun for the paper.
+pub fn Newsroom.tomorrow(self, now: Int) -> Int {
+  var day = now / minutes_per_day - 1
+  while @press_minute(day) <= now { day += 1 }
+
+  day
+}
+
+fn Newsroom.publishes_on(self, day: Int) -> Bool { @weekdays.has((day + 1) % 7) }
+
+pub fn Newsroom.read(edit self, kind: Str, object: Str, catalog: Catalog, now: Int) {
   match kind {
     "PACKAGE" => {
       package = json.decode<Package>(object)
       series = Map.of(package.items, it => (it.series, (it.puzzle?.number, it.solution?.number)))
       page = Page { day: day_of(package.issue), series }
-      expect @due_page(catalog, hour) == page
+      expect @due_page(catalog, now) == page
       @pages.push(page)
       for item in package.items {
         if item.puzzle is some(it) { @texts[(item.series, it.number, "body")] = it.text }
@@ -61,9 +107,11 @@ pub fn Newsroom.read(edit self, kind: Str, object: Str, catalog: Catalog, hour: 
 }
 
 // The first issue after the paper's last that has been released, and has something to carry.
-pub fn Newsroom.due_page(self, catalog: Catalog, hour: Int) -> Page? {
-  for day in (@pages.last()?.day else 0) + 1..=(hour + @lead_hours) / 24 {
-    if hour >= 24 * day or @canceled.has(day) or not @weekdays.has((day + 1) % 7) { continue }
+pub fn Newsroom.due_page(self, catalog: Catalog, now: Int) -> Page? {
+  for day in max(@tomorrow(now), (@pages.last()?.day else 0) + 1)..@tomorrow(
+    now + 60 * @lead_hours
+  ) {
+    if @canceled.has(day) or not @publishes_on(day) { continue }
     var page = Page { day, series: Map() }
     for name, queue in catalog {
       previous = @pages.last()?.series.get(name)?.0
@@ -89,6 +137,28 @@ fn Newsroom.next_puzzle(self, name: Str, queue: [Queued], day: Int) -> Int? {
 
 fn Newsroom.puzzles_run(self, name: Str) -> List<Int> {
   @pages.filter_map(page => page.series.get(name)?.0)
+}
+
+// The days whose packages stand, which leaves out any whose withdrawal the paper hasn't read yet.
+fn Newsroom.standing_days(self) -> List<Int> {
+  days = @pages.map(page => page.day)
+  copy days[..days.find_where(day => @canceled.has(day)) else days.size]
+}
+
+// Cancels an issue if NOTES.md allows that, and returns the reply that's expected.
+pub fn Newsroom.cancel(edit self, day: Int, by_editor: Bool, now: Int) -> Text {
+  if @canceled.has(day) { return "OK" }
+  if @standing_days().has(day) {
+    later = @standing_days().filter(other => other > day)
+    if later.any(other => other < @tomorrow(now)) { return "ERR too_late" }
+    if by_editor and not later.is_empty() { return "ERR ask_paper" }
+  } else {
+    if not @publishes_on(day) { return "ERR missing issue" }
+    if day < @tomorrow(now) { return "ERR too_late" }
+  }
+
+  @canceled.add(day)
+  "OK"
 }
 
 // What a reader would notice, once the paper has read all that it was sent.
