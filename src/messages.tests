@@ -4,7 +4,9 @@ import ./cancellations { Requester }
 import ./corrections { Correction }
 import ./desk { Submission }
 import ./feed
-import ./newsroom { Catalog, Clocks, date_of, minutes_per_day, moment_of, Newsroom, Queued }
+import ./newsroom {
+  Catalog, Clocks, date_of, minutes_per_day, moment_of, Newsroom, Queued, Wording,
+}
 import ./papers { Subscription }
 
 type Title = times | post
@@ -12,6 +14,7 @@ type Topic = words | sums
 type Hours = Int where 1 <= it <= 130
 type DaysAhead = Int where -2 <= it <= 5
 type Week = daily | weekend | alternate
+type Edit = new_text | left_out | same_text
 
 type Step =
   | wait(Hours)
@@ -19,17 +22,16 @@ type Step =
   | queue(Topic, Difficulty, holiday: DaysAhead?)
   | enroll(Title, Clocks, Week, lead: Hours, words: Subscription, sums: Subscription?)
   | read(Title)
-  | confirm_oldest(Title)
+  | confirm(Title, which: u8)
   | catch_up(Title)
   | cancel(Title, DaysAhead, Requester)
-  | correct(Topic, which: u8, Part)
+  | correct(Topic, which: u8, body: Edit, solution: Edit, has_note: Bool)
 
 data World {
   state: State = State {},
-  minute: Int = 66 * minutes_per_day,  // That's two days before New York's clocks change.
+  minute: Int = 65 * minutes_per_day,  // That's three days before New York's clocks change.
   catalog: Catalog = Map(),
   rooms: Map<Title, Newsroom> = Map(),
-  last_read: Map<Title, Int> = Map(),
   texts_written: Int = 0,
 }
 
@@ -53,13 +55,16 @@ fn World.take_step(edit self, step: Step) {
     :enroll(title, clocks, week, lead, words, sums) =>
       @enroll(title, clocks, week, lead, words, sums)
     :read(title) => @read(title)
-    :confirm_oldest(title) => {
-      (name, id) = @state.outbox.all().under(Name(title.name)).keys().first() else return
-      if id <= @last_read[title] { feed.confirm(edit @state, name, id) }
+    :confirm(title, which) => {
+      // It's usually the oldest, but may be out of order or a repeat.
+      room = @rooms[title]
+      id = (room.unconfirmed.keys().first() else room.last_id) + Int(which) % 4
+      @confirm(title, min(id, room.last_read))
     }
     :catch_up(title) => @catch_up(title)
     :cancel(title, ahead, by) => @cancel(title, @day_ahead(ahead), by)
-    :correct(topic, which, part) => @correct(topic, Int(which) % @catalog[topic.name].size, part)
+    :correct(topic, which, body, solution, has_note) =>
+      @correct(topic, Int(which) % @catalog[topic.name].size + 1, body, solution, has_note)
   }
 }
 
@@ -68,7 +73,12 @@ fn World.queue(edit self, topic: Topic, difficulty: Difficulty, holiday: Int?) {
   solution = @new_text()
   submission = Submission { difficulty, holiday: holiday.map(n => date_of(n)), body, solution }
   _ = desk.queue(edit @state, Name(topic.name), submission)
-  @catalog.get_or_insert(topic.name, []).push(Queued { difficulty, holiday, body, solution })
+  @catalog.get_or_insert(topic.name, []).push(Queued {
+    difficulty,
+    holiday,
+    body: Wording { text: body },
+    solution: Wording { text: solution },
+  })
 }
 
 fn World.enroll(
@@ -114,37 +124,54 @@ fn World.cancel(edit self, title: Title, day: Int, by: Requester) {
   @state = draft
 }
 
-fn World.correct(edit self, topic: Topic, index: Int, part: Part) {
-  text = @new_text()
-  edit queued = @catalog[topic.name][index]
-  if part is :body { queued.body = text } else { queued.solution = text }
-  correction = if part is :body { Correction { body: text } } else { Correction { solution: text } }
-  _ = corrections.correct(edit @state, Name(topic.name), index + 1, correction)
+fn World.correct(edit self, topic: Topic, number: Int, body: Edit, solution: Edit, has_note: Bool) {
+  if body is :left_out and solution is :left_out { return }  // The parser refuses that.
+  note: Note? = if has_note { Note(@new_text()) } else { none }
+  var given = List<Content?>(), notified = Set<Title>()
+  for (part, change) in [("body", body), ("solution", solution)] {
+    text = @new_text()
+    edit queued = @catalog[topic.name][number - 1]
+    edit wording = if part == "body" { queued.body } else { queued.solution }
+    if change is :new_text {
+      wording = Wording { text, version: wording.version + 1, note }
+      for title in Title.all {
+        if @rooms[title].correct((topic.name, number, part)) { notified.add(title) }
+      }
+    }
+
+    given.push(if change is :left_out { none } else { Content(wording.text) })
+  }
+
+  correction = Correction { body: given[0], solution: given[1], note }
+  expect corrections.correct(edit @state, Name(topic.name), number, correction) == notified.size
 }
 
-// The paper reads what it hasn't yet, and confirms none of it.
+fn World.confirm(edit self, title: Title, id: Int) {
+  feed.confirm(edit @state, Name(title.name), id)
+  @rooms[title].confirm(id)
+}
+
+// The paper follows on a new connection, reads all that's held for it, and confirms none of it.
 fn World.read(edit self, title: Title) {
   name = Name(title.name)
   feed.release(edit @state, name, @now())
-  held = @state.outbox.all().under(name).to_list()
-  for ((_, id), waiting) in held {
-    if id <= @last_read[title] { continue }
-    line = delivery(@state, name, id, waiting, @now())
-    (head, _) = line.cut('{')
-    @rooms[title].read(head.words().list()[0], line[head.size..], @catalog, @minute)
-    @last_read[title] = id
+  @rooms[title].follow(@catalog, @minute)
+  var ids = List<Int>()
+  while feed.next_unsent(@state, name, ids.last() else 0) is some((id, held)) {
+    @rooms[title].read(delivery(@state, name, id, held, @now()), @catalog, @minute)
+    ids.push(id)
   }
 
-  if held.is_empty() { expect @rooms[title].due_page(@catalog, @minute) is none }
+  expect ids == @rooms[title].unconfirmed.keys()
   @rooms[title].expect_no_harm(@catalog)
 }
 
 fn World.catch_up(edit self, title: Title) {
   loop {
     @read(title)
-    keys = @state.outbox.all().under(Name(title.name)).keys()
-    if keys.is_empty() { return }
-    for (name, id) in keys { feed.confirm(edit @state, name, id) }
+    ids = @rooms[title].unconfirmed.keys()
+    if ids.is_empty() { return }
+    for id in ids { @confirm(title, id) }
   }
 }
 
@@ -159,8 +186,8 @@ fn busy_world() -> World {
   world.enroll(:times, :new_york, :daily, 72, Subscription {}, Subscription { hardest: 3 })
   world.enroll(:post, :utc, :alternate, 30, Subscription {}, none)
   for title in Title.all {
-    world.last_read[title] = 0
     world.catch_up(title)
+    expect world.rooms[title].last_read > 0
   }
 
   world
@@ -170,7 +197,12 @@ test "whatever the desk and the papers do, each paper is sent what the model exp
   steps: List<Step>,
 ) {
   var world = busy_world()
-  for step in steps { world.take_step(step) }
+  for step in steps {
+    world.take_step(step)
+    for title, room in world.rooms {
+      room.expect_status(status(world.state, Name(title.name), world.now()), world.minute)
+    }
+  }
 
   for title in Title.all { world.catch_up(title) }
 }

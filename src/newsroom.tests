@@ -4,19 +4,45 @@
 import json { Json }
 import time { Date }
 
-pub data Queued { difficulty: Int, holiday: Int?, body: Text, solution: Text }
+pub data Wording { text: Text, version: Int = 1, note: Text? = none }
+pub data Queued { difficulty: Int, holiday: Int?, body: Wording, solution: Wording }
 
 // The puzzles in each series, with their latest texts.
 pub type Catalog = Map<Text, List<Queued>>
 
-data Copy { number: Int, text: Text }
+pub type TextId = (Text, Int, Text)  // the series, the number and the part
+
+fn latest(catalog: Catalog, id: TextId) -> Wording {
+  queued = catalog[id.0][id.1 - 1]
+  if id.2 == "body" { queued.body } else { queued.solution }
+}
+
+// The lines that a paper is sent. They're decoded strictly, so they can have no other fields.
+data Copy { number: Int, version: Int, difficulty: Int?, text: Text }
 data Item { series: Text, puzzle: Copy?, solution: Copy? }
-data Package is Json { issue: Date, items: List<Item> }
+data Package is Json { issue: Date, late: Bool, items: List<Item> }
 data Withdrawal is Json { issues: List<Date> }
-data Correction is Json { series: Text, number: Int, part: Text, text: Text }
+
+data Correction is Json {
+  series: Text,
+  number: Int,
+  part: Text,
+  version: Int,
+  text: Text,
+  note: Text?,
+}
+
+data Status is Json {
+  canceled: List<Date>,
+  next_issue: Date,
+  release_time: time.Timestamp,
+  unconfirmed: List<Int>,
+}
 
 // The puzzle and the solution that an issue has for each series, by number.
 data Page { day: Int, series: Map<Text, (Int?, Int?)> }
+
+type Owed = package(Page) | withdrawal(days: List<Int>) | notice(TextId)
 
 pub table Clocks | zone: Str            | minutes_ahead: Int {
   utc            | "UTC"                | 0
@@ -33,7 +59,10 @@ pub data Newsroom {
   ranges: Map<Text, (Int, Int)> = Map(),
   canceled: Set<Int> = Set(),
   pages: List<Page> = [],
-  texts: Map<(Text, Int, Text), Text> = Map(),  // by series, number and part
+  texts: Map<TextId, Text> = Map(),
+  unconfirmed: Map<Int, Owed> = Map(),  // by id, oldest first
+  last_id: Int = 0,
+  last_read: Int = 0,
 }
 
 pub const minutes_per_day = 24 * 60
@@ -77,37 +106,102 @@ pub fn Newsroom.tomorrow(self, now: Int) -> Int {
 
 fn Newsroom.publishes_on(self, day: Int) -> Bool { @weekdays.has((day + 1) % 7) }
 
-pub fn Newsroom.read(edit self, kind: Str, object: Str, catalog: Catalog, now: Int) {
-  match kind {
-    "PACKAGE" => {
-      package = json.decode<Package>(object)
-      series = Map.of(package.items, it => (it.series, (it.puzzle?.number, it.solution?.number)))
-      page = Page { day: day_of(package.issue), series }
-      expect @due_page(catalog, now) == page
-      @pages.push(page)
-      for item in package.items {
-        if item.puzzle is some(it) { @texts[(item.series, it.number, "body")] = it.text }
-        if item.solution is some(it) { @texts[(item.series, it.number, "solution")] = it.text }
+fn Newsroom.owe(edit self, owed: Owed) {
+  @last_id += 1
+  @unconfirmed[@last_id] = owed
+}
+
+pub fn Newsroom.follow(edit self, catalog: Catalog, now: Int) {
+  if @unconfirmed.is_empty() and @due_page(catalog, now) is some(page) { @owe(:package(page)) }
+}
+
+pub fn Newsroom.confirm(edit self, id: Int) { @unconfirmed.retain((other, _) => other != id) }
+
+// Returns whether the paper should get a notice.
+pub fn Newsroom.correct(edit self, id: TextId) -> Bool {
+  if not @texts.has(id) { return false }
+  @unconfirmed.retain((_, owed) => owed != :notice(id))
+  @owe(:notice(id))
+  true
+}
+
+// Every line is checked, even one that's sent again, but the paper acts only on a new id.
+pub fn Newsroom.read(edit self, line: Str, catalog: Catalog, now: Int) {
+  (head, _) = line.cut('{')
+  [kind, digits] = head.words().list() else panic("not a delivery")
+  id = digits.to_int() else panic("not an id")
+  object = line[head.size..]
+  is_new = id > @last_read
+  @last_read = max(@last_read, id)
+  match copy @unconfirmed[id] {
+    :package(page) => {
+      expect kind == "PACKAGE"
+      package = json.decode_strict<Package>(object)
+      expect package == Package {
+        issue: date_of(page.day),
+        late: page.day < @tomorrow(now),
+        items: page.series.keys().sorted().map(name => item_of(page, name, catalog)),
+      }
+
+      if is_new { @print(package) }
+    }
+    :withdrawal(days) => {
+      expect kind == "WITHDRAWN"
+      expect json.decode_strict<Withdrawal>(object).issues == days.map(day => date_of(day))
+      if is_new {
+        expect @canceled.has(days[0])
+        expect days == @pages.map(page => page.day).filter(day => day >= days[0])
+        @pages.retain(page => page.day < days[0])
       }
     }
-    "WITHDRAWN" => {
-      days = json.decode<Withdrawal>(object).issues.map(issue => day_of(issue))
-      expect @canceled.has(days[0])
-      expect days == @pages.map(page => page.day).filter(day => day >= days[0])
-      @pages.retain(page => page.day < days[0])
-    }
-    else => {
+    :notice((series, number, part)) => {
       expect kind == "CORRECTION"
-      correction = json.decode<Correction>(object)
-      key = (correction.series, correction.number, correction.part)
-      expect @texts.has(key)
-      @texts[key] = correction.text
+      correction = json.decode_strict<Correction>(object)
+      Wording { text, version, note } = latest(catalog, (series, number, part))
+      expect correction == Correction { series, number, part, version, text, note }
+      if is_new { @texts[(series, number, part)] = correction.text }
     }
   }
 }
 
+fn item_of(page: Page, series: Text, catalog: Catalog) -> Item {
+  (puzzle, solution) = page.series[series]
+  Item {
+    series,
+    puzzle: puzzle.map(number => {
+      Queued { difficulty, body, .. } = catalog[series][number - 1]
+      Copy { number, version: body.version, difficulty, text: body.text }
+    }),
+    solution: solution.map(number => {
+      wording = catalog[series][number - 1].solution
+      Copy { number, version: wording.version, difficulty: none, text: wording.text }
+    }),
+  }
+}
+
+fn Newsroom.print(edit self, package: Package) {
+  series = Map.of(package.items, it => (it.series, (it.puzzle?.number, it.solution?.number)))
+  @pages.push(Page { day: day_of(package.issue), series })
+  for item in package.items {
+    if item.puzzle is some(it) { @texts[(item.series, it.number, "body")] = it.text }
+    if item.solution is some(it) { @texts[(item.series, it.number, "solution")] = it.text }
+  }
+}
+
+pub fn Newsroom.expect_status(self, object: Str, now: Int) {
+  var day = max(@tomorrow(now), (@standing_days().last() else 0) + 1)
+  while @canceled.has(day) or not @publishes_on(day) { day += 1 }
+
+  expect json.decode<Status>(object) == Status {
+    canceled: @canceled.keys().filter(it => it >= @tomorrow(now)).sorted().map(it => date_of(it)),
+    next_issue: date_of(day),
+    release_time: time.Timestamp.of(moment_of(@press_minute(day) - 60 * @lead_hours)),
+    unconfirmed: @unconfirmed.keys(),
+  }
+}
+
 // The first issue after the paper's last that has been released, and has something to carry.
-pub fn Newsroom.due_page(self, catalog: Catalog, now: Int) -> Page? {
+fn Newsroom.due_page(self, catalog: Catalog, now: Int) -> Page? {
   for day in max(@tomorrow(now), (@pages.last()?.day else 0) + 1)..@tomorrow(
     now + 60 * @lead_hours
   ) {
@@ -130,9 +224,9 @@ fn Newsroom.next_puzzle(self, name: Str, queue: [Queued], day: Int) -> Int? {
   suitable = List
     .filled_by(queue.size, i => i + 1)
     .filter(n => easiest <= queue[n - 1].difficulty <= hardest)
-  latest = @puzzles_run(name).filter(n => queue[n - 1].holiday is none).max() else 0
+  furthest = @puzzles_run(name).filter(n => queue[n - 1].holiday is none).max() else 0
   suitable.first_where(n => queue[n - 1].holiday == day)
-    else suitable.first_where(n => queue[n - 1].holiday is none and n > latest)
+    else suitable.first_where(n => queue[n - 1].holiday is none and n > furthest)
 }
 
 fn Newsroom.puzzles_run(self, name: Str) -> List<Int> {
@@ -152,6 +246,8 @@ pub fn Newsroom.cancel(edit self, day: Int, by_editor: Bool, now: Int) -> Text {
     later = @standing_days().filter(other => other > day)
     if later.any(other => other < @tomorrow(now)) { return "ERR too_late" }
     if by_editor and not later.is_empty() { return "ERR ask_paper" }
+    @unconfirmed.retain((_, owed) => not (owed is :package(page) and page.day >= day))
+    @owe(:withdrawal([day] + later))
   } else {
     if not @publishes_on(day) { return "ERR missing issue" }
     if day < @tomorrow(now) { return "ERR too_late" }
@@ -171,8 +267,5 @@ pub fn Newsroom.expect_no_harm(self, catalog: Catalog) {
     expect solutions == puzzles[..solutions.size] and puzzles.size <= solutions.size + 1
   }
 
-  for (name, number, part), text in @texts {
-    latest = catalog[name][number - 1]
-    expect text == if part == "body" { latest.body } else { latest.solution }
-  }
+  for id, text in @texts { expect text == latest(catalog, id).text }
 }
