@@ -404,6 +404,38 @@ test "a correction that races a release reaches the paper one way or the other" 
   })
 }
 
+// ## Privacy
+
+// privacy.stet proves this of the functions. Here it's checked on the wire, sign-in included.
+test "a paper reads the same lines, whatever the desk and another paper do out of its sight" {
+  is_busy = each(false, true)
+  with_server(() => {
+    token = set_up(lead_hours: 24)
+    expect send("times", "FOLLOW") == "OK\n{first_package}"
+    if is_busy {
+      _ = enroll("post", 72)
+      expect send("post", "FOLLOW\nCONFIRM 1\nCONFIRM 2\nCANCEL 2030-01-03").contains("WITHDRAWN 4")
+      expect queue("desk", "D") == "OK 4"
+      expect send("desk", `CORRECT crossword 1 {"solution":"Z!","note":"It's Z."}`) == "OK 1"
+      expect send("desk", `CORRECT crossword 2 {"body":"Y","solution":"Y!"}`) == "OK 1"
+    }
+
+    expect receive("times") == ""
+    expect follow_again("again", token) == first_package
+    expect send("times", "CONFIRM 2\nCANCEL 2030-01-01\nCONFIRM 1\nSTATUS").lines() == [
+      "ERR missing delivery",
+      "ERR too_late",
+      "OK",
+      `OK {"terms":`
+        + terms(24)
+        + `,"canceled":[],"next_issue":"2030-01-03",`
+        + `"release_time":"2030-01-02T00:00:00Z","unconfirmed":[]}`,
+    ]
+
+    expect_cut_off("prober", "PAPER post {token}", "ERR denied")
+  })
+}
+
 // ## Failures
 // Each of these runs many times, with a different fault inside `simulate`: a crash, a power loss, a
 // full disk or a failed sync, at each write and sync in turn.
