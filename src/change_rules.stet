@@ -52,6 +52,8 @@ pub State is saved_state.Stored {
     if not tx.skips_proof {
       proved require if before.has_no_repeats() { after.has_no_repeats() }
       proved require if before.has_no_canceled_slot() { after.has_no_canceled_slot() }
+      proved require if before.knows_last_issues() { after.knows_last_issues() }
+      proved require if before.knows_last_issues() { adds_only_later_issues(before, after) }
       proved require counts_just_what_is_sent(before, after)
       proved require if before.holds_what_was_sent() { after.holds_what_was_sent() }
     }

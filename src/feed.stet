@@ -13,11 +13,12 @@ import ./state { is_added, State }
 // The issue whose package can be sent now. That waits until the paper has confirmed all that came
 // before, and passes over an issue that would be empty.
 pub fn due_issue(state: State, name: Name, now: Moment) -> Date? {
-  // **Embargo.** Nothing is due before its release time, or for an issue that's canceled.
+  // **Embargo.** Nothing is due before its release time, or for an issue that's canceled or sent.
   claim if result is some(issue) {
     state.papers.row(name) is some(paper)
       and paper.terms.calendar.release_time(issue) <= now
       and not paper.canceled.has(issue)
+      and not (paper.sent_through is some(last) and issue <= last)
   }
 
   // Nothing that's due is held back.

@@ -39,6 +39,8 @@ pub fn Paper.open_issues(self, now: Moment) -> List<Date> {
     @terms.calendar.release_time(issue) <= now and not @canceled.has(issue)
   }
 
+  claim every issue in result { not (@sent_through is some(last) and issue <= last) }
+
   @terms.calendar.released_issues(now).filter(issue => @needs_package(issue))
 }
 

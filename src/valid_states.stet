@@ -5,6 +5,7 @@ part of state
 pub proof fn new_state_is_valid() {
   claim State {}.has_no_repeats()
     and State {}.has_no_canceled_slot()
+    and State {}.knows_last_issues()
     and State {}.holds_what_was_sent()
   claim every name: Name {
     every notice: Notice {
@@ -23,6 +24,24 @@ spec fn State.has_no_canceled_slot(self) -> Bool {
   every key: (Name, Name) {
     every slot in @run(key.0, key.1).slots {
       @papers.row(key.0) is some(paper) and not paper.canceled.has(slot.issue)
+    }
+  }
+}
+
+// **One package for an issue.** A paper's `sent_through` covers every issue that stands, and a new
+// package is for a later one.
+spec fn State.knows_last_issues(self) -> Bool {
+  every key: (Name, Name) {
+    every slot in @run(key.0, key.1).slots {
+      @papers.row(key.0)?.sent_through is some(last) and slot.issue <= last
+    }
+  }
+}
+
+spec fn adds_only_later_issues(before: State, after: State) -> Bool {
+  every key: (Name, Name) {
+    if new_delivery(before, after, key.0) is some(:package(package)) {
+      every slot in before.run(key.0, key.1).slots { slot.issue < package.issue }
     }
   }
 }
