@@ -147,7 +147,6 @@ fn remove_packages(edit state: State, name: Name, first: Date) {
 
   held = state.outbox.all().under(name).to_list()
   for done, (key, delivery) in held {
-    invariant state.outbox.has_same_origin(old state.outbox)
     invariant every i in 0..done {
       if held[i].1 is :package(package) and package.issue >= first {
         state.outbox.row(held[i].0) is none

@@ -108,13 +108,8 @@ pub proof fn same_due_issue(a: State, b: State, name: Name, now: Moment) {
     issue == other
   }
 
-  prove feed.has_empty_outbox(a, name) == feed.has_empty_outbox(b, name)
   prove every issue: Date {
     feed.has_content(a, name, issue) == feed.has_content(b, name, issue)
-  } by {
-    prove every series: Name {
-      feed.due_slot(a, name, series, issue) == feed.due_slot(b, name, series, issue)
-    }
   }
 }
 
@@ -189,9 +184,6 @@ pub fn same_cancellation(
   claim result
 
   proof maps_go_by_entries()
-  prove every day: Date {
-    cancellations.stands(a, name, day) == cancellations.stands(b, name, day)
-  }
 
   proof same_members_sorted(
     cancellations.sent_issues_from(a, name, issue),
