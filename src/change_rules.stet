@@ -181,7 +181,12 @@ fn is_superseded(before: State, after: State, name: Name, delivery: Delivery) ->
 
 // A follower is only sent the ids above the last that it was sent.
 fn ids_are_new(before: State, after: State) -> Bool {
-  after.outbox.all_changes(before.outbox, ((name, id), _, delivery) => {
+  never_fall = after.papers.all_changes(before.papers, (_, was, is_now) => {
+    old_paper = was else return true
+    is_now is some(paper) and paper.last_delivery >= old_paper.last_delivery
+  })
+
+  never_fall and after.outbox.all_changes(before.outbox, ((name, id), _, delivery) => {
     delivery is none or before.last_delivery(name) < id <= after.last_delivery(name)
   })
 }

@@ -21,7 +21,7 @@ pub fn due_issue(state: State, name: Name, now: Moment) -> Date? {
       and not (paper.sent_through is some(last) and issue <= last)
   }
 
-  // Nothing that's due is held back.
+  // No open issue that has something to carry is passed over.
   claim result
     == if state.papers.row(name) is some(paper) and has_empty_outbox(state, name) {
       paper.open_issues(now).first_where(issue => has_content(state, name, issue))

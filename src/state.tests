@@ -198,9 +198,16 @@ test "a notice is replaced only by one for the same text" {
 
 // A follower that has been sent the id would never be sent what took its place.
 test "an id can't be used again" {
-  expect "a delivery has a new id" == broken_by(noon(2), state => {
+  reused = "a delivery has a new id"
+  expect broken_by(noon(2), state => state.papers.remove("times")) == reused
+  expect reused == broken_by(noon(2), state => {
     _ = state.papers.update("times", paper => { paper.last_delivery = 0 })
+  })
+
+  expect reused == broken_by(noon(2), state => {
     _ = corrections.correct(edit state, "a", 1, Correction { body: "new" })
+    state.outbox.remove(("times", 2))
+    state.outbox.put(("times", 1), notice(1, :body))
   })
 }
 
