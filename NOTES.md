@@ -6,15 +6,17 @@
 3. **What if a paper doesn't publish on a holiday?** It doesn't get that holiday's puzzle. The other choice is to run it in the nearest issue, which would let one paper print it before the rest.
 4. **What is difficulty for?** Each paper takes a range of difficulties from a series, and puzzles outside it are passed over.
 5. **What did a paper "run"?** The server can't see the press. A package counts as run unless its issue is canceled, so a paper that doesn't print one has to cancel that issue.
+6. **Who may read a correction's note?** Every paper that gets a notice from that correction. So if one `CORRECT` changes both texts, its note reaches papers that have only the body, and mustn't give the solution away. An editor can send two corrections to keep the notes apart.
+7. **Does a new time zone apply to packages that were sent?** We take it that it does: their `late`, and the deadline for canceling, follow the paper's current zone. So for some hours after a move west, a paper can withdraw an issue that had gone to press by its old clocks.
 
 ## What must always hold
 1. No paper receives a puzzle before its release time.
 2. No paper has the same puzzle in two issues.
 3. Each solution that a paper prints belongs to its previous puzzle in that series.
 4. Everyone who was sent a faulty version gets its correction, and nobody else is sent a notice.
-5. A package is held until its paper confirms it or a cancellation withdraws it, whatever crashes or disconnects.
+5. A package is held until its paper confirms it or a cancellation withdraws it, and a notice until it's confirmed or replaced, whatever crashes or disconnects.
 6. A canceled issue costs a paper no ordinary puzzle: the sequence shifts to its next issue.
-7. Only editors change the puzzles, and a paper sees and changes only its own feed.
+7. Only editors change the puzzles, and a paper sees and changes only its own feed. Nothing that it's told depends on a text that it hasn't been sent.
 
 ## Other rules that a user would notice
 - An issue goes to press as its day begins in the paper's time zone. Lead time is in elapsed hours, so a change of the clocks doesn't shorten it.
@@ -23,7 +25,7 @@
 - A holiday's puzzle takes that day's place, and the ordinary ones resume after it. Of several for one day, a paper gets the first that suits it. If that issue is canceled, the holiday's puzzle doesn't shift.
 - The release time is the editors' deadline. A package is never added to once it's made, but an issue with nothing at all to carry waits for a puzzle until it goes to press or a later issue is sent.
 - When a series runs dry, or a paper drops it, the next issue still carries the last solution.
-- New terms apply to the issues after the last that was sent. Packages that were sent still stand, even on a day that the paper has dropped, until it cancels them.
+- New terms apply to the issues after the last that was sent, except that a new zone moves every issue's press time. Packages that were sent still stand, even on a day that the paper has dropped, until it cancels them.
 - An issue with no package can be canceled from two years ahead until its press time. One with a package can be canceled, even after its day, until a later issue with a package goes to press. A cancellation can't be undone.
 - A text counts as sent once its package is made, even if the connection drops or the issue is canceled. So a paper may get a notice for a text that it never read, or for a puzzle that has since shifted to a later issue.
 - A package that's sent again has the latest texts. A newer notice for the same text replaces an unconfirmed one, under a new id.

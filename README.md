@@ -75,18 +75,35 @@ Every request is safe to repeat after `down` or a lost reply. The limits are 200
 
 ## What's proved
 
-- No command can make a package before its issue's release time. Working that time out from the paper's zone and lead is only tested.
-- In the record of what a paper's issues carry of a series, no puzzle appears twice, and each solution is to the puzzle just before it.
-- A puzzle that's chosen for a paper is within its range of difficulties, and a holiday's puzzle is chosen only for that date.
-- Withdrawing an issue from that record takes out that issue and the later ones, and leaves the earlier ones as they were.
-- Once a puzzle or a solution is in that record, it counts as sent for good, even if its issue is withdrawn.
+**Of every change to the stored data,** including those of commands that are added later:
 
-Two rules are checked at every change, and nothing is saved if one is broken. What a new package carries matches that record. When a text changes, a notice is queued for exactly the papers that it was sent to.
+- No package is made before its issue's release time, for a canceled issue, or for one that's no later than an issue that stands.
+- No paper has a puzzle of a series in two issues that stand, and each solution is to the puzzle before it in that paper's record of the series.
+- That record gains just what a new package carries, and a package is never empty. It loses only issues that a `WITHDRAWN` lists, and then nothing from the canceled issue on is left in it, or held for the paper.
+- A delivery is held until its paper confirms it. The only other ways out are a withdrawal, for a package, and a newer notice of the same text, for a notice. No id is used twice.
+- A text counts as sent to a paper from when a package for it first carries the text, for good, and never otherwise. When a text changes, a notice is queued for exactly those papers.
 
-The rest is only tested: that the lines on the wire carry the right texts, that each package goes out when it's due, who may cancel what, sign-in, and that nothing is lost in a crash or a race. src/messages.tests runs generated histories against a model of a newsroom, src/main.tests runs the server under simulated faults, and test/run.stet runs the real build.
+The rules in src/change_rules.stet are also checked at run time, and a change that broke one wouldn't be saved. Those in src/valid_states.stet aren't. They're proved of a new server and of each change, so they take on trust any data that was saved before they were written.
+
+**Of what a paper can see or do:**
+
+- Its deliveries, its `STATUS`, and the replies to its commands, including refusals, don't depend on any text that it hasn't been sent, or on any other paper's feed. They do depend on the queues: a puzzle's number shows how many were queued before it, and an issue with no puzzle shows that none suited. The proof says nothing of timing, a panic or `ERR down`.
+- Its commands change no puzzle, and no other paper's feed. The compiler keeps its connection from the editors' commands.
+- Once signed in, a connection acts only for its own paper, and only while its token is the current one. A delivery counts as confirmed only if that connection read a `CONFIRM` with its id. An editor's session starts only after the library has accepted the token.
+
+**Of today's commands:**
+
+- Press time is the first moment at which the paper's clocks reach the issue's day, and release time is exactly its lead before that. That trusts the built-in time zone database, and covers the years 1 to 9998.
+- A puzzle that's chosen for a paper is within its range of difficulties, and a holiday's puzzle is chosen only for that date. Otherwise it's the next ordinary one that suits, and what was withdrawn makes no difference to the choice.
+- A package has every series that has something for its issue, including each solution that's owed. Each item is filled in with the latest text and version of its own puzzle and solution.
+
+The proofs trust the store, the listener and the other libraries to do what they say. A server that refused every command would keep most of these rules, so it's tests that show that it doesn't.
+
+**Only tested:** that no issue is missed when its release time comes, and a follower is woken for it; who may cancel what; parsing, and the JSON on the wire, including `late` and a notice's text and note; the count that `CORRECT` returns; refusing a duplicate body; the quotas on series and papers; and that nothing is lost in a crash or a race. src/messages.tests runs generated histories in five time zones against a model of a newsroom, which checks every delivery, every cancellation's reply and `STATUS`. src/state.tests breaks each run-time rule on purpose, src/main.tests runs the server under simulated faults, and test/run.stet runs the real build.
 
 ## The code
 
-- **calendar**, **puzzles**, **papers**, **runs** and **deliveries** are the plain values and their rules. **state** stores them.
+- **calendar**, **puzzles**, **papers**, **runs** and **deliveries** are the plain values and their rules. **state** stores them, and its parts **change_rules** and **valid_states** say what every change has to keep true.
 - **desk**, **feed**, **cancellations** and **corrections** are the changes. Nothing in them waits.
 - **protocol** reads requests and **messages** writes JSON. **talk** signs a caller in, and hands over to **editor_session** or **paper_session**.
+- **privacy** has only proofs, which compare what a paper is told in two states. A new command or line for papers needs a proof there.
