@@ -80,7 +80,7 @@ Every request is safe to repeat after `down` or a lost reply. The limits are 200
 - No package is made before its issue's release time, for a canceled issue, or for one that's no later than an issue that stands.
 - No paper has a puzzle of a series in two issues that stand, and each solution is to the puzzle before it in that paper's record of the series.
 - That record gains just what a new package carries, and a package is never empty. It loses only issues that a `WITHDRAWN` lists, and then nothing from the canceled issue on is left in it, or held for the paper.
-- A delivery is held until its paper confirms it. The only other ways out are a withdrawal, for a package, and a newer notice of the same text, for a notice. No id is used twice.
+- A delivery is held until its paper confirms it. The only other ways out are a withdrawal, for a package, and a newer notice of the same text, for a notice. No id is used twice. The rule learns of a confirmation from the table `confirmed`, so only `feed.confirm` should write that.
 - A text counts as sent to a paper from when a package for it first carries the text, for good, and never otherwise. When a text changes, a notice is queued for exactly those papers.
 
 The rules in src/change_rules.stet are also checked at run time, and a change that broke one wouldn't be saved. Those in src/valid_states.stet aren't. They're proved of a new server and of each change, so they take on trust any data that was saved before they were written.
