@@ -65,3 +65,28 @@ test "neither version of a corrected puzzle can be queued again, in any series" 
 
   expect desk.queue(edit state, "b", again) fails Rejection.duplicate("a", 1)
 }
+
+test "a correction can't give a puzzle the body that another has, or had" {
+  var state = one_paper(lead_hours: 24)
+  queue(edit state, "b", 1)
+  _ = correct(edit state, "a", 1, both_parts)
+  (series, number, body) = each(("a", 1, "puzzle 0"), ("a", 1, "new body"), ("b", 1, "puzzle 9"))
+  expect correct(edit state, "a", 2, Correction { body: Content(body) }) fails Rejection.duplicate(
+    series, number,
+  )
+}
+
+test "a correction can put back a puzzle's own earlier body" {
+  var state = one_paper(lead_hours: 24)
+  expect drain(edit state, "times", noon(1)) == ["2: a 1/0"]
+  expect correct(edit state, "a", 1, both_parts) == 1
+  expect correct(edit state, "a", 1, Correction { body: "puzzle 0" }) == 1
+}
+
+// Older builds let that happen, so saved data may have such a pair.
+test "two puzzles that already share a body can still be corrected" {
+  var state = one_paper(lead_hours: 24)
+  _ = state.puzzles.update(("a", 2), puzzle => { puzzle.body.text = "puzzle 0" })
+  correction = Correction { body: Content(each("puzzle 0", "new body")), solution: "new solution" }
+  expect correct(edit state, "a", 2, correction) succeeds
+}

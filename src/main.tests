@@ -384,6 +384,18 @@ test "a correction replaces what's waiting, and follows what was sent" {
   })
 }
 
+test "a correction that's sent under the wrong number is refused, and gives nothing away" {
+  with_server(() => {
+    _ = set_up(lead_hours: 24)
+    expect send("times", "FOLLOW") == "OK\n{first_package}"
+    expect send("desk", `CORRECT crossword 1 {"body":"C","solution":"C!"}`)
+      == "ERR duplicate crossword 3"
+    expect receive("times") == ""
+    expect send("desk", "SHOW crossword 1")
+      .ends_with(`"body":{"text":"A","version":1},"solution":{"text":"A!","version":1}}`)
+  })
+}
+
 test "a correction that races a release reaches the paper one way or the other" {
   with_server(() => {
     _ = set_up(lead_hours: 24)
