@@ -48,9 +48,14 @@ pub State is saved_state.Stored {
     )
     proved require kept_owed
 
+    kept_unique =
+      tx.keeps_rule("a body belongs to one puzzle, for good", bodies_are_owned(before, after))
+    proved require kept_unique
+
     // See valid_states.stet. Only a test that breaks a rule on purpose may skip these.
     if not tx.skips_proof {
       proved require if before.has_no_repeats() { after.has_no_repeats() }
+      proved require if before.knows_every_body() { after.knows_every_body() }
       proved require if before.has_no_canceled_slot() { after.has_no_canceled_slot() }
       proved require if before.knows_last_issues() { after.knows_last_issues() }
       proved require if before.knows_last_issues() { adds_only_later_issues(before, after) }
@@ -58,6 +63,18 @@ pub State is saved_state.Stored {
       proved require if before.holds_what_was_sent() { after.holds_what_was_sent() }
     }
   }
+}
+
+// ## Puzzles
+
+// Runs know a puzzle by its number. One that had two numbers could run twice, or be sent early.
+fn bodies_are_owned(before: State, after: State) -> Bool {
+  owners_stay = after.fingerprints.all_changes(before.fingerprints, (_, was, _) => was is none)
+  owners_stay and after.puzzles.all_changes(before.puzzles, ((series, number), was, is_now) => {
+    puzzle = is_now else return true
+    was?.body.text == puzzle.body.text
+      or after.owner_of(puzzle.body.text) == PuzzleId { series, number }
+  })
 }
 
 // ## Packages and runs

@@ -1,13 +1,14 @@
 // The stored data. change_rules.stet has the rules that every change to it has to follow.
 part change_rules, valid_states
 
+import sha256
 import time { Date }
 import server/saved_state
 import server/store
 import ./deliveries { Delivery, DeliveryId, Item, Notice, NoticeKey, Package }
 import ./names { Name }
 import ./papers { Paper }
-import ./puzzles { Number, Part, Puzzle, Series }
+import ./puzzles { Content, Number, Part, Puzzle, Series }
 import ./rejection { Rejection }
 import ./runs { Run }
 
@@ -27,7 +28,7 @@ pub OutboxIndexes is store.Indexes<(Name, DeliveryId), Delivery> {
 pub data State {
   series: store.Table<Name, Series> = store.Table(),
   puzzles: store.Table<(Name, Number), Puzzle> = store.Table(),
-  // The SHA-256 of every body that a puzzle has had, so that none is queued a second time.
+  // The SHA-256 of every body that a puzzle has had, so that no other puzzle is given it.
   fingerprints: store.Table<[u8; 32], PuzzleId> = store.Table(),
   papers: store.Table<Name, Paper> = store.Table(),
   runs: store.Table<(Name, Name), Run> = store.Table(),  // by paper, and then by series
@@ -62,6 +63,9 @@ pub fn State.known_puzzle(self, series: Name, number: Number) -> Puzzle {
 pub fn State.run(self, paper: Name, series: Name) -> Run {
   @runs.get((paper, series)) else Run.new()
 }
+
+// The puzzle that has this body, or once had it.
+pub fn State.owner_of(self, body: Content) -> PuzzleId? { @fingerprints.get(sha256.sha256(body)) }
 
 // Whether there's such a paper, and it was sent the text that the notice is about.
 pub spec fn State.is_holder(self, paper: Name, notice: Notice) -> Bool {

@@ -28,6 +28,28 @@ test "a package can't be made early" {
     == "no package is made before its release time"
 }
 
+// ## Puzzles
+
+const shared_body = "a body belongs to one puzzle, for good"
+
+test "a puzzle can't be given another's body, or one that isn't on record" {
+  body = Content(each("puzzle 0", "new"))
+  expect shared_body == broken_by(noon(2), state => {
+    _ = state.puzzles.update(("a", 9), puzzle => { puzzle.body.text = body })
+  })
+
+  expect shared_body
+    == broken_by(noon(2), state => state.puzzles.put(("a", 10), state.known_puzzle("a", 1)))
+}
+
+test "a body's owner can't be forgotten or changed" {
+  fingerprint = sha256.sha256("puzzle 0")
+  expect broken_by(noon(2), state => state.fingerprints.remove(fingerprint)) == shared_body
+  expect shared_body == broken_by(noon(2), state => {
+    state.fingerprints.put(fingerprint, PuzzleId { series: "a", number: 2 })
+  })
+}
+
 // ## Runs
 
 const unrecorded = "a package carries the slots that are added with it"

@@ -4,6 +4,7 @@ part of state
 
 pub proof fn new_state_is_valid() {
   claim State {}.has_no_repeats()
+    and State {}.knows_every_body()
     and State {}.has_no_canceled_slot()
     and State {}.knows_last_issues()
     and State {}.holds_what_was_sent()
@@ -17,6 +18,23 @@ pub proof fn new_state_is_valid() {
 // **No repeats.** No paper has a puzzle in two issues that stand.
 spec fn State.has_no_repeats(self) -> Bool {
   every key: (Name, Name) { runs.has_no_repeats(@run(key.0, key.1).slots) }
+}
+
+spec fn State.knows_every_body(self) -> Bool {
+  every key: (Name, Number) {
+    if @puzzles.row(key) is some(puzzle) {
+      @owner_of(puzzle.body.text) == PuzzleId { series: key.0, number: key.1 }
+    }
+  }
+}
+
+// So a puzzle can't run again under another number, or in another series.
+pub proof fn no_two_puzzles_share_a_body(state: State, a: (Name, Number), b: (Name, Number)) {
+  require state.knows_every_body(), a != b
+
+  claim if state.puzzles.row(a) is some(one) and state.puzzles.row(b) is some(other) {
+    one.body.text != other.body.text
+  }
 }
 
 // **Cancellations.** No puzzle or solution is left in an issue that won't come out.
