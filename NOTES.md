@@ -11,7 +11,7 @@
 
 ## What must always hold
 1. No paper receives a puzzle before its release time.
-2. No paper has the same puzzle in two issues.
+2. No paper has the same puzzle in two issues, even under two numbers.
 3. Each solution that a paper prints belongs to its previous puzzle in that series.
 4. Everyone who was sent a faulty version gets its correction, and nobody else is sent a notice.
 5. A package is held until its paper confirms it or a cancellation withdraws it, and a notice until it's confirmed or replaced, whatever crashes or disconnects.
@@ -31,4 +31,4 @@
 - A package that's sent again has the latest texts. A newer notice for the same text replaces an unconfirmed one, under a new id.
 - Confirming a package that has been withdrawn, or a notice that has been replaced, succeeds and does nothing.
 - A correction changes only the texts. A puzzle's difficulty, holiday and place in the queue are fixed, and no puzzle, series or paper is ever removed. To end a paper's service, enroll it with no series.
-- Two puzzles are the same if their bodies match byte for byte, in any series. Only queuing checks that, so a correction may give a puzzle any text.
+- Two puzzles are the same if their bodies match byte for byte, in any series. A body stays its puzzle's for good, even once it's corrected, so neither `QUEUE` nor `CORRECT` can give it to another. If two puzzles were queued with each other's bodies, swap their solutions.

@@ -79,7 +79,8 @@ Every request is safe to repeat after `down` or a lost reply. The limits are 200
 
 - No package is made before its issue's release time, for a canceled issue, or for one that's no later than an issue that stands.
 - No paper has a puzzle of a series in two issues that stand, and each solution is to the puzzle before it in that paper's record of the series.
-- That record gains just what a new package carries, and a package is never empty. It loses only issues that a `WITHDRAWN` lists, and then nothing from the canceled issue on is left in it, or held for the paper.
+- No two puzzles have the same body, byte for byte, and none is given a body that another once had.
+- A paper's record gains just what a new package carries, and a package is never empty. It loses only issues that a `WITHDRAWN` lists, and then nothing from the canceled issue on is left in it, or held for the paper.
 - A delivery is held until its paper confirms it. The only other ways out are a withdrawal, for a package, and a newer notice of the same text, for a notice. No id is used twice. The rule learns of a confirmation from the table `confirmed`, so only `feed.confirm` should write that.
 - A text counts as sent to a paper from when a package for it first carries the text, for good, and never otherwise. When a text changes, a notice is queued for exactly those papers.
 
@@ -99,7 +100,7 @@ The rules in src/change_rules.stet are also checked at run time, and a change th
 
 The proofs trust the store, the listener and the other libraries to do what they say. A server that refused every command would keep most of these rules, so it's tests that show that it doesn't.
 
-**Only tested:** that no issue is missed when its release time comes, and a follower is woken for it; who may cancel what; parsing, and the JSON on the wire, including `late` and a notice's text and note; the count that `CORRECT` returns; refusing a duplicate body; the quotas on series and papers; and that nothing is lost in a crash or a race. src/messages.tests runs generated histories in five time zones against a model of a newsroom, which checks every delivery, every cancellation's reply and `STATUS`. src/state.tests breaks each run-time rule on purpose, src/main.tests runs the server under simulated faults, and test/run.stet runs the real build.
+**Only tested:** that no issue is missed when its release time comes, and a follower is woken for it; who may cancel what; parsing, and the JSON on the wire, including `late` and a notice's text and note; the count that `CORRECT` returns; the quotas on series and papers; and that nothing is lost in a crash or a race. src/messages.tests runs generated histories in five time zones against a model of a newsroom, which checks every delivery, every cancellation's reply and `STATUS`. src/state.tests breaks each run-time rule on purpose, src/main.tests runs the server under simulated faults, and test/run.stet runs the real build.
 
 ## The code
 

@@ -18,6 +18,7 @@ pub fn correct(edit state: State, series: Name, number: Number, correction: Corr
   var puzzle = state.puzzles.get((series, number)) else fail Rejection.missing("puzzle")
   var notified = Set<Name>()
   if puzzle.body.revise(correction.body, correction.note) {
+    record_body(edit state, PuzzleId { series, number }, puzzle.body.text)
     notified.extend(notify_holders(edit state, Notice { series, number, part: :body }))
   }
 
@@ -25,13 +26,17 @@ pub fn correct(edit state: State, series: Name, number: Number, correction: Corr
     notified.extend(notify_holders(edit state, Notice { series, number, part: :solution }))
   }
 
-  fingerprint = sha256.sha256(puzzle.body.text)
-  if not state.fingerprints.has(fingerprint) {
-    state.fingerprints.insert(fingerprint, PuzzleId { series, number })
-  }
-
   state.puzzles.put((series, number), puzzle)
   notified.size
+}
+
+// Another puzzle's body is refused, since a paper would get that puzzle twice, or early.
+fn record_body(edit state: State, id: PuzzleId, body: Content) {
+  if state.owner_of(body) is some(owner) {
+    if owner != id { fail Rejection.duplicate(owner.series, owner.number) }
+  } else {
+    state.fingerprints.insert(sha256.sha256(body), id)
+  }
 }
 
 // A paper that has only the body gets no notice of the solution, which would give it away early.

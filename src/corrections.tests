@@ -15,7 +15,7 @@ test "each paper gets a notice of just the parts that it was sent" {
   expect drain(edit state, "times", noon(1)) == ["fix a 1 body", "fix a 1 solution"]
   expect drain(edit state, "post", noon(1)) == ["fix a 1 body"]
   expect drain(edit state, "globe", noon(1)) == ["2: a 1/0"]
-  expect correct(edit state, "a", 3, both_parts) == 0
+  expect correct(edit state, "a", 3, Correction { ..both_parts, body: "another body" }) == 0
 }
 
 test "a notice doesn't wait for an unconfirmed package" {

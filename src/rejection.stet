@@ -4,7 +4,7 @@ pub type Rejection =
   | denied  // The token is wrong, or has been replaced.
   | bad(Text)  // An argument is malformed or out of range.
   | missing(Text)  // There's no such series, puzzle, paper, issue or delivery.
-  | duplicate(series: Text, number: Int)  // That puzzle has been queued already.
+  | duplicate(series: Text, number: Int)  // That puzzle has this body, or once had it.
   | too_late  // The issue, or one that canceling it would shift, has gone to press.
   | ask_paper  // The paper has later packages, so it has to cancel this issue itself.
   | full(Text)  // One of the server's quotas is used up.
