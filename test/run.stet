@@ -1,5 +1,6 @@
 // Checks the built server for what a simulation can't show: real sockets, a real kill, the largest
-// package and many papers at once. The runner gives its path in PROGRAM, and a free port in PORT.
+// package, many papers at once, and what a waiting paper costs. The runner gives its path in
+// PROGRAM, and a free port in PORT.
 import exec
 import json
 import net
@@ -52,8 +53,7 @@ fn largest_text(mark: Int) -> Text {
 }
 
 // Enrolls a daily paper with the longest lead, and returns the line that signs it in.
-fn enroll(edit desk: Client, name: Str, series: Int) -> Text {
-  taken = List.filled_by(series, i => `"s` + "{i}" + `":{}`).join(",")
+fn enroll(edit desk: Client, name: Str, taken: Str) -> Text {
   days = `["mon","tue","wed","thu","fri","sat","sun"]`
   terms = `{"calendar":{"zone":"Europe/London","lead_hours":2160,"days":`
     + days
@@ -63,6 +63,8 @@ fn enroll(edit desk: Client, name: Str, series: Int) -> Text {
   check(desk.ask("ENROLL {name} {terms}") == "OK", "a paper wasn't enrolled")
   "PAPER {name} {desk.ask("TOKEN {name}").trim_prefix("OK ")}"
 }
+
+fn first_series(count: Int) -> Text { List.filled_by(count, i => `"s` + "{i}" + `":{}`).join(",") }
 
 fn fill_every_series(edit desk: Client) {
   for i in 0..series_count {
@@ -94,7 +96,9 @@ fn take_largest_package(edit paper: Client) -> Text {
 
 fn correct_for_many_papers(edit desk: Client, port: net.Port) {
   var papers = List<Client>()
-  for i in 0..paper_count { papers.push(connect(port, enroll(edit desk, "p{i}", 1))) }
+  for i in 0..paper_count {
+    papers.push(connect(port, enroll(edit desk, "p{i}", first_series(1))))
+  }
 
   for edit paper in papers {
     check(paper.ask("FOLLOW") == "OK" and paper.read().starts_with("PACKAGE 1 "), "no package")
@@ -107,15 +111,35 @@ fn correct_for_many_papers(edit desk: Client, port: net.Port) {
   }
 }
 
+// The server asks what's due to each follower every minute, and after each of its requests. So
+// 2,000 PINGs are the work of a minute with 2,000 followers. This paper is the costliest kind: it
+// has 90 open issues, and a long queue that has nothing for any of them.
+fn wait_with_nothing_due(edit desk: Client, port: net.Port) {
+  check(desk.ask("SERIES hard") == "OK", "a series wasn't added")
+  for n in 1..=5_000 {
+    reply = desk.ask(`QUEUE hard {"difficulty":5,"solution":"s","body":"` + "hard {n}" + `"}`)
+    check(reply == "OK {n}", "a puzzle wasn't queued")
+  }
+
+  var paper = connect(port, enroll(edit desk, "gentle", `"hard":{"hardest":2}`))
+  check(paper.ask("FOLLOW") == "OK", "a paper couldn't follow")
+  start = Clock.monotonic()
+  for _ in 0..2_000 { check(paper.ask("PING") == "OK", "something was due") }
+
+  spent = Clock.monotonic() - start
+  check(spent < 5s, "it took {spent} to find 2,000 times that nothing was due")
+}
+
 fn main() {
   port = settings.port("PORT") else panic("PORT isn't set")
   first_server = start_server(port)
   var desk = connect(port, "EDITOR {editor_token}")
   fill_every_series(edit desk)
-  sign_in = enroll(edit desk, "large", series_count)
+  sign_in = enroll(edit desk, "large", first_series(series_count))
   var paper = connect(port, sign_in)
   package = take_largest_package(edit paper)
   correct_for_many_papers(edit desk, port)
+  wait_with_nothing_due(edit desk, port)
 
   _ = exec.stop(first_server, :kill, 10s)
   second_server = start_server(port)
