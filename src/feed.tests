@@ -1,4 +1,8 @@
+import sim
+import ./calendar { Calendar, LeadHours, Weekday, ZoneName }
+import ./desk
 import ./fixtures { drain, enroll, noon, one_paper, peek, queue }
+import ./papers { Subscription, Terms }
 
 test "a package is released at its time, and not a moment sooner" {
   var state = one_paper(lead_hours: 12)
@@ -50,4 +54,33 @@ test "a clock that's set back sends no issue twice" {
   var state = one_paper(lead_hours: 24)
   expect drain(edit state, "times", noon(5)) == ["6: a 1/0"]
   for n in 1..=5 { expect drain(edit state, "times", noon(n)).is_empty() }
+}
+
+// Loading a zone and fetching a queue or a run all allocate, so bytes stand in for work here.
+fn cost_of_waiting(state: State, name: Name) -> Int {
+  sim.bytes_allocated(() => { expect due_issue(state, name, noon(1)) is none })
+}
+
+type QueueSize = Int where 0 <= it <= 200
+type SeriesCount = Int where 0 <= it <= 3
+
+test "each day of lead adds just a few dates to the cost of waiting" (
+  lead_hours: LeadHours,
+  queue_size: QueueSize,
+  series_count: SeriesCount,
+) {
+  zone = ZoneName(each("UTC", "America/New_York"))
+  var state = State {}, series = Map<Name, Subscription>()
+  for i in 0..series_count {
+    queue(edit state, Name("s{i}"), queue_size)
+    series[Name("s{i}")] = Subscription { easiest: 2 }  // None of those puzzles suits it.
+  }
+
+  for (name, lead) in [("short", 24), ("long", lead_hours)] {
+    calendar = Calendar { zone, days: copy Weekday.all, lead_hours: LeadHours(lead) }
+    desk.enroll(edit state, Name(name), Terms { calendar, series })
+  }
+
+  extra = cost_of_waiting(state, "long") - cost_of_waiting(state, "short")
+  expect extra <= 256 * lead_hours.ceil_div(24)
 }
