@@ -50,13 +50,14 @@ pub fn Calendar.released_issues(self, now: Moment) -> List<Date> {
     @publishes_on(issue) and @release_time(issue) <= now and now < @press_time(issue)
   }
 
+  clocks = @clocks()  // That parses the zone, which is too slow to do for each day.
+  lead = 1h * @lead_hours
+
   // The extra day allows for clocks that are set back across midnight.
-  last = days_after(@today(now + 1h * @lead_hours), 1)
-  @today(now)
+  last = days_after(clocks.to_local(now + lead).date, 1)
+  clocks.to_local(now).date
     .through(last)
-    .filter(
-      issue => @publishes_on(issue) and @release_time(issue) <= now and now < @press_time(issue)
-    )
+    .filter(issue => @publishes_on(issue) and now < clocks.start_of_day(issue) <= now + lead)
 }
 
 pub fn days_after(date: Date, days: Int) -> Date {

@@ -32,22 +32,36 @@ pub fn due_issue(state: State, name: Name, now: Moment) -> Date? {
   paper = try state.papers.get(name)
   if not is_caught_up(state, name) { return none }
   issues = paper.open_issues(now)
+  if issues.is_empty() { return none }
+  fillable = fillable_issues(state, name, paper, issues)
   for at, issue in issues {
     invariant every i in 0..at { not has_content(state, name, issues[i]) }
 
-    all = series_for(state, name, paper)
-    for done, series in all {
-      invariant every i in 0..done { due_slot(state, name, all[i], issue) is none }
-
-      wanted = paper.terms.series.get(series)
-      if state.run(name, series).next_slot(state.known_series(series), wanted, issue) is not none {
-        prove due_slot(state, name, series, issue) is not none
-        return issue
-      }
-    }
+    if fillable.has(issue) { return issue }
   }
 
   none
+}
+
+fn fillable_issues(state: State, name: Name, paper: Paper, issues: [Date]) -> Set<Date> {
+  proved require identical(state.papers.row(name), some(paper))
+  claim every issue in issues { result.has(issue) == has_content(state, name, issue) }
+
+  var fillable = Set<Date>()
+  all = series_for(state, name, paper)
+  for done, series in all {
+    invariant every issue in fillable { has_content(state, name, issue) }
+    invariant every i in 0..done {
+      every issue in issues {
+        fillable.has(issue) or due_slot(state, name, all[i], issue) is none
+      }
+    }
+
+    wanted = paper.terms.series.get(series)
+    fillable.add_all(state.run(name, series).fillable(state.known_series(series), wanted, issues))
+  }
+
+  fillable
 }
 
 fn is_caught_up(state: State, name: Name) -> Bool {

@@ -185,6 +185,38 @@ pub fn Run.next_slot(self, series: Series, wanted: Subscription?, issue: Date) -
   if solution is none { none } else { Slot { issue, puzzle: none, solution, position } }
 }
 
+// Those of `issues` that would carry something if they came next. It reads the queue twice at most,
+// where asking `next_slot` would read it for each issue.
+pub fn Run.fillable(self, series: Series, wanted: Subscription?, issues: [Date]) -> Set<Date> {
+  claim every issue: Date {
+    result.has(issue) == (issues.has(issue) and @next_slot(series, wanted, issue) is not none)
+  }
+
+  earliest = issues.min() else return Set()
+  if @slots.last()?.puzzle is not none { return Set.of(issues) }
+  range = wanted else return Set()
+  if @first_after(@position(), series, range, none) is not none { return Set.of(issues) }
+
+  var holidays = Set<Date>()
+  for i, entry in series.queue {
+    invariant every issue in holidays {
+      issues.has(issue) and @first_after(0, series, range, issue) is not none
+    }
+
+    invariant every k in 0..i {
+      if series.queue[k].holiday is some(day) and issues.has(day) {
+        if @can_take(series.queue[k], k + 1, range, day) { holidays.has(day) }
+      }
+    }
+
+    day = entry.holiday else continue
+    if day < earliest { continue }  // In an old series, most holidays are past.
+    if issues.has(day) and @can_take(entry, i + 1, range, day) { holidays.add(day) }
+  }
+
+  holidays
+}
+
 pub fn Run.assign(edit self, series: Series, wanted: Subscription?, issue: Date) -> Slot? {
   require @slots.last()?.issue is none or @slots[@slots.size - 1].issue < issue
   claim result == (old self).next_slot(series, wanted, issue)
