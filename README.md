@@ -95,7 +95,7 @@ The rules in src/change_rules.stet are also checked at run time, and a change th
 **Of today's commands:**
 
 - Press time is the first moment at which the paper's clocks reach the issue's day, and release time is exactly its lead before that. That trusts the built-in time zone database, and covers the years 1 to 9998.
-- A puzzle that's chosen for a paper is within its range of difficulties, and a holiday's puzzle is chosen only for that date. Otherwise it's the next ordinary one that suits, and what was withdrawn makes no difference to the choice.
+- A puzzle that's chosen for a paper is within its range of difficulties, and a holiday's puzzle is chosen only for that date. It's the first of that date's puzzles that suits, or else the next ordinary one that suits, and what was withdrawn makes no difference to the choice.
 - A package has every series that has something for its issue, including each solution that's owed. Each item is filled in with the latest text and version of its own puzzle and solution.
 
 The proofs trust the store, the listener and the other libraries to do what they say. A server that refused every command would keep most of these rules, so it's tests that show that it doesn't.

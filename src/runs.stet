@@ -152,6 +152,15 @@ pub fn Run.next_slot(self, series: Series, wanted: Subscription?, issue: Date) -
       and (series.queue[n - 1].holiday is none or series.queue[n - 1].holiday == issue)
   }
 
+  // **Holidays.** If any puzzle for this day suits the paper, it gets the first of them.
+  claim if wanted is some(range) {
+    every i in 0..series.queue.size {
+      if @can_take(series.queue[i], i + 1, range, issue) {
+        result?.puzzle is some(n) and series.queue[n - 1].holiday == issue and n <= i + 1
+      }
+    }
+  }
+
   // **No gaps.** Unless it's a holiday, it gets the next ordinary puzzle that suits it.
   claim if wanted is some(range) {
     every i in @position()..series.queue.size {
