@@ -256,6 +256,30 @@ test "a follower keeps its connection when a slow save runs into the next minute
   })
 }
 
+test "a new follower is sent a package that's being saved once it's on disk, and no sooner" {
+  with_server(() => {
+    token = set_up(lead_hours: 48)
+    expect send("times", "FOLLOW") == "OK\n{first_package}"
+    set_disk_fault(:slow(700ms))
+    expect send("times", "CONFIRM 1") == "OK"
+    expect follow_again("again", token) == ""
+    expect send("again", "PING") == "{second_package}\nOK"
+  })
+}
+
+test "a delivery is sent again until its confirmation is on disk" {
+  with_server(() => {
+    token = set_up(lead_hours: 48)
+    expect send("times", "FOLLOW") == "OK\n{first_package}"
+    set_disk_fault(:slow(700ms))
+    expect write_bytes("times", "CONFIRM 1\n", 1ms).bytes().is_empty()
+    close("times")
+    expect follow_again("again", token) == first_package
+    wait(2s)
+    expect receive("again") == second_package
+  })
+}
+
 test "a puzzle that's queued after the release time is sent at once" {
   with_server(() => {
     _ = enroll("times", 24)
@@ -452,10 +476,16 @@ test "a paper reads the same lines, whatever the desk and another paper do out o
 // Each of these runs many times, with a different fault inside `simulate`: a crash, a power loss, a
 // full disk or a failed sync, at each write and sync in turn.
 
+fn send_with_faults(connection: Str, request: Str) -> Text {
+  reply = simulate(() => send(connection, request))
+  wait(10s)  // A slow save may still be under way when the faults end.
+  reply
+}
+
 test "whatever fails, a paper that may have been sent a puzzle gets its correction" {
   with_server(() => {
     token = set_up(lead_hours: 24)
-    feed = simulate(() => send("times", "FOLLOW"))
+    feed = send_with_faults("times", "FOLLOW")
 
     sign_in_editor("after")
     reply = send("after", `CORRECT crossword 1 {"body":"A2"}`)
@@ -471,7 +501,7 @@ test "whatever fails, a correction is saved with its notice or not at all" {
   with_server(() => {
     token = set_up(lead_hours: 24)
     expect send("times", "FOLLOW") == "OK\n{first_package}"
-    reply = simulate(() => send("desk", `CORRECT crossword 1 {"body":"A2"}`))
+    reply = send_with_faults("desk", `CORRECT crossword 1 {"body":"A2"}`)
 
     held = follow_again("again", token)
     was_saved = held == "{with_corrected_body(first_package)}\n{notice}"
@@ -483,7 +513,7 @@ test "whatever fails, a package is held until its confirmation is saved" {
   with_server(() => {
     token = set_up(lead_hours: 48)
     expect send("times", "FOLLOW") == "OK\n{first_package}"
-    reply = simulate(() => send("times", "CONFIRM 1"))
+    reply = send_with_faults("times", "CONFIRM 1")
 
     held = follow_again("again", token)
     expect held == second_package or (held == first_package and not reply.starts_with("OK"))
@@ -494,7 +524,7 @@ test "whatever fails, a cancellation that's repeated shifts the sequence once" {
   with_server(() => {
     token = set_up(lead_hours: 48)
     expect send("times", "FOLLOW") == "OK\n{first_package}"
-    _ = simulate(() => send("times", "CANCEL 2030-01-02"))
+    _ = send_with_faults("times", "CANCEL 2030-01-02")
 
     expect send("again", "PAPER times {token}\nCANCEL 2030-01-02") == "OK\nOK"
     expect send("again", "FOLLOW") == "OK\n" + `WITHDRAWN 2 {"issues":["2030-01-02"]}`
