@@ -7,7 +7,12 @@
 4. **What is difficulty for?** Each paper takes a range of difficulties from a series, and puzzles outside it are passed over.
 5. **What did a paper "run"?** The server can't see the press. A package counts as run unless its issue is canceled, so a paper that doesn't print one has to cancel that issue.
 6. **Who may read a correction's note?** Every paper that gets a notice from that correction. So if one `CORRECT` changes both texts, its note reaches papers that have only the body, and mustn't give the solution away. An editor can send two corrections to keep the notes apart.
-7. **Does a new time zone apply to packages that were sent?** We take it that it does: their `late`, and the deadline for canceling, follow the paper's current zone. So for some hours after a move west, a paper can withdraw an issue that had gone to press by its old clocks.
+7. **Does a new time zone apply to packages that were sent?** We take it that it does: their `late`, and the deadline for canceling, follow the paper's current zone. So for some hours after a move west, a paper can withdraw an issue that had gone to press by its old clocks, and is then sent that issue's puzzles again. The other choice is to fix a package's press time when it's made, which is wrong if the old zone was a mistake.
+8. **May an editor cancel an issue that has gone to press?** Yes, if it's the paper's last, even if the paper confirmed it as printed. So an editor who types last week's date makes a weekly paper run that puzzle again, and it can't be undone. The other choice is `ERR ask_paper`, which leaves the desk unable to act for a paper that's cut off.
+9. **Should an issue wait for a puzzle when the queue is dry?** Only if it would be wholly empty, and a later issue that has something goes ahead of it. So a holiday's puzzle that's queued first, 70 days ahead, leaves a follower with a 90-day lead nothing for the issues before it. And puzzles that are queued one at a time run in every other issue, since each solution goes out alone. The other choice is to hold such packages until near press time, which costs the paper its lead.
+10. **Should a puzzle's holiday, difficulty or series be correctable?** They aren't, and a holiday in the past is accepted. A puzzle with a mistyped year never runs, and its body can't be queued again unchanged. The other choices are to refuse a past date, or to let an editor take back a puzzle that no paper has been sent.
+11. **When are two puzzles the same?** When their bodies match byte for byte. So a copy with one more space or line break is a new puzzle, and a paper can run both. Ignoring white space would confuse grids that differ only in their blanks.
+12. **How many connections may one paper hold?** Any number. One paper's client that leaks them can take every slot, and editors and other papers then get `ERR busy`. A limit for each paper would stop that, if the owner names one.
 
 ## What must always hold
 1. No paper receives a puzzle before its release time.
@@ -31,4 +36,4 @@
 - A package that's sent again has the latest texts. A newer notice for the same text replaces an unconfirmed one, under a new id.
 - Confirming a package that has been withdrawn, or a notice that has been replaced, succeeds and does nothing.
 - A correction changes only the texts. A puzzle's difficulty, holiday and place in the queue are fixed, and no puzzle, series or paper is ever removed. To end a paper's service, enroll it with no series.
-- Two puzzles are the same if their bodies match byte for byte, in any series. A body stays its puzzle's for good, even once it's corrected, so neither `QUEUE` nor `CORRECT` can give it to another. If two puzzles were queued with each other's bodies, swap their solutions.
+- A body stays its puzzle's for good, even once it's corrected, so neither `QUEUE` nor `CORRECT` can give it to another, in any series. If two puzzles were queued with each other's bodies, swap their solutions.

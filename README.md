@@ -71,7 +71,7 @@ After `FOLLOW`, deliveries arrive between the replies, as `KIND id {…}`. Each 
 | `unknown`, `denied`, `too_long`, `busy` | The command or token is wrong, the line is too long, or try later. The connection is closed |
 | `down` | The change may or may not have been saved. The connection is closed |
 
-Every request is safe to repeat after `down` or a lost reply. The limits are 200 series of 20,000 puzzles, 32 KiB for a text, 500 bytes for a note, 5,000 papers with 20 series each, and a lead of 1 hour to 90 days. The data has to fit in memory. A connection that isn't following is closed after five silent minutes.
+Every request is safe to repeat after `down` or a lost reply. The limits are 200 series of 20,000 puzzles, 32 KiB for a text, 500 bytes for a note, 5,000 papers with 20 series each, and a lead of 1 hour to 90 days. The data has to fit in memory, and when that's nearly full, `QUEUE` and `CORRECT` get `down`. A connection that isn't following is closed after five silent minutes.
 
 ## What's proved
 
@@ -100,7 +100,7 @@ The rules in src/change_rules.stet are also checked at run time, and a change th
 
 The proofs trust the store, the listener and the other libraries to do what they say. A server that refused every command would keep most of these rules, so it's tests that show that it doesn't.
 
-**Only tested:** that no issue is missed when its release time comes, and a follower is woken for it; who may cancel what; parsing, and the JSON on the wire, including `late` and a notice's text and note; the count that `CORRECT` returns; the quotas on series and papers; and that nothing is lost in a crash or a race. src/messages.tests runs generated histories in five time zones against a model of a newsroom, which checks every delivery, every cancellation's reply and `STATUS`. src/state.tests breaks each run-time rule on purpose, src/main.tests runs the server under simulated faults, and test/run.stet runs the real build.
+**Only tested:** that no issue is missed when its release time comes, and a follower is woken for it; who may cancel what, and that a cancellation shifts no later issue that has gone to press; that `QUEUE` and `CORRECT` store the texts that they're given; parsing, and the JSON on the wire, including `late` and a notice's text and note; the count that `CORRECT` returns; the quotas on series and papers; what a waiting paper costs the server; and that nothing is lost in a crash or a race. src/messages.tests runs generated histories in five time zones against a model of a newsroom, which checks every delivery, every cancellation's reply and `STATUS`. src/state.tests breaks each run-time rule on purpose, src/main.tests runs the server under simulated faults, and test/run.stet runs the real build.
 
 ## The code
 
