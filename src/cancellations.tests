@@ -1,3 +1,6 @@
+import ./calendar { ZoneName }
+import ./corrections { Correction }
+import ./feed
 import ./fixtures { day, drain, enroll, noon, one_paper, peek, queue }
 
 test "an issue that's canceled in advance is passed over, and its puzzle runs in the next" {
@@ -92,4 +95,33 @@ test "a new zone moves the press time of the packages that were sent" {
   midnight = day(3).start_of_day() - 14h
   expect cancel(edit state, "times", day(2), :paper, midnight) fails Rejection.too_late
   cancel(edit state, "times", day(2), :paper, midnight - 1us)
+}
+
+test "an editor can cancel a confirmed issue until it goes to press, by the paper's current zone" {
+  (zone, hours_ahead) = each(("UTC", 0), ("Pacific/Kiritimati", 14), ("Pacific/Pago_Pago", -11))
+  var state = one_paper(lead_hours: 48)
+  expect drain(edit state, "times", noon(1)) == ["2: a 1/0", "3: a 2/1"]
+  _ = state.papers.update("times", paper => { paper.terms.calendar.zone = ZoneName(zone) })
+  midnight = day(3).start_of_day() - 1h * hours_ahead
+  expect cancel(edit state, "times", day(2), :editor, midnight) fails Rejection.too_late
+  expect cancel(edit state, "times", day(3), :editor, midnight) fails Rejection.ask_paper
+  cancel(edit state, "times", day(3), :editor, midnight - 1us)
+}
+
+test "an unconfirmed notice doesn't let an editor cancel an issue that was printed" {
+  var state = one_paper(lead_hours: 24)
+  expect drain(edit state, "times", noon(1)) == ["2: a 1/0"]
+  expect corrections.correct(edit state, "a", 1, Correction { body: "new" }) == 1
+  expect cancel(edit state, "times", day(2), :editor, noon(2)) fails Rejection.ask_paper
+}
+
+test "confirming an issue's withdrawn package doesn't keep an editor from canceling its new one" {
+  var state = one_paper(lead_hours: 48)
+  expect drain(edit state, "times", noon(1)) == ["2: a 1/0", "3: a 2/1"]
+  cancel(edit state, "times", day(2), :paper, noon(1))
+  feed.confirm(edit state, "times", 3)
+  expect peek(edit state, "times", noon(1)) == ["3: a 1/0"]
+  feed.confirm(edit state, "times", 2)
+  cancel(edit state, "times", day(3), :editor, noon(3))
+  expect drain(edit state, "times", noon(3)) == ["withdraw 3", "4: a 1/0", "5: a 2/1"]
 }

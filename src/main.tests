@@ -347,6 +347,43 @@ test "a package that can't be saved isn't sent" {
   })
 }
 
+// ## A Sunday paper
+
+// Runs `scenario` at noon on 2030-01-04, with the token of the Sunday paper p. The series x has
+// three puzzles, and p has been sent the first for 2030-01-06. It hasn't confirmed that, and has
+// disconnected.
+fn with_sunday_paper(scenario: fn(Str)) {
+  with_server(() => {
+    set_clock("2030-01-04T12:00:00Z")
+    expect send("desk", "SERIES x") == "OK"
+    for n in 1..=3 {
+      object = `{"difficulty":1,"body":"b#","solution":"s#"}`.replace("#", "{n}")
+      expect send("desk", "QUEUE x {object}") == "OK {n}"
+    }
+
+    token = enroll_for_sundays("p", lead_hours: 48)
+    expect visit("p", token, "FOLLOW") == "OK\n{first_sunday}"
+    scenario(token)
+  })
+}
+
+fn enroll_for_sundays(paper: Str, lead_hours: Int) -> Text {
+  object = terms(lead_hours, `["sun"]`).replace("crossword", "x")
+  expect send("desk", "ENROLL {paper} {object}") == "OK"
+  send("desk", "TOKEN {paper}").trim_prefix("OK ")
+}
+
+// Signs a paper in, sends its requests, and disconnects. Returns what came back after the sign-in.
+fn visit(paper: Str, token: Str, requests: Str) -> Text {
+  expect send("visit", "PAPER {paper} {token}") == "OK"
+  replies = send("visit", requests)
+  close("visit")
+  replies
+}
+
+const first_sunday = `PACKAGE 1 {"issue":"2030-01-06","late":false,"items":[{"series":"x",`
+  + `"puzzle":{"number":1,"version":1,"difficulty":1,"text":"b1"}}]}`
+
 // ## Canceling
 
 test "a paper is told which packages a cancellation makes void, and then gets the new ones" {
@@ -363,6 +400,51 @@ test "a paper is told which packages a cancellation makes void, and then gets th
     expect send("desk", "CANCEL times 2030-01-04") == "OK"
     expect send("desk", "STATUS times")
       .contains(`"canceled":["2030-01-02","2030-01-04"],"next_issue":"2030-01-05"`)
+  })
+}
+
+test "an editor can't cancel an issue that was confirmed and has gone to press" {
+  with_sunday_paper(token => {
+    expect visit("p", token, "CONFIRM 1") == "OK"
+    set_clock("2030-01-06T00:00:00Z")
+    expect send("desk", "CANCEL p 2030-01-06") == "ERR ask_paper"
+    send_sigterm()
+    start([])
+    sign_in_editor("after")
+    expect send("after", "CANCEL p 2030-01-06") == "ERR ask_paper"
+
+    set_clock("2030-01-11T12:00:00Z")
+    expect visit("p", token, "FOLLOW")
+      == "OK\n"
+        + `PACKAGE 2 {"issue":"2030-01-13","late":false,"items":[{"series":"x",`
+        + `"puzzle":{"number":2,"version":1,"difficulty":1,"text":"b2"},`
+        + `"solution":{"number":1,"version":1,"text":"s1"}}]}`
+  })
+}
+
+const sunday_withdrawal = `WITHDRAWN 2 {"issues":["2030-01-06"]}`
+
+test "a paper can cancel an issue that it confirmed, after its day, and an editor can repeat that" {
+  with_sunday_paper(token => {
+    expect visit("p", token, "CONFIRM 1") == "OK"
+    set_clock("2030-01-07T12:00:00Z")
+    expect visit("p", token, "CANCEL 2030-01-06") == "OK"
+    expect send("desk", "CANCEL p 2030-01-06") == "OK"
+    expect visit("p", token, "FOLLOW") == "OK\n{sunday_withdrawal}"
+  })
+}
+
+test "an editor can cancel an issue that hasn't gone to press, or wasn't confirmed" {
+  (is_confirmed, now) = each((true, "2030-01-05T23:59:00Z"), (false, "2030-01-07T12:00:00Z"))
+  with_sunday_paper(token => {
+    if is_confirmed { expect visit("p", token, "CONFIRM 1") == "OK" }
+    set_clock(now)
+    expect send("desk", "CANCEL p 2030-01-06") == "OK"
+    expect visit("p", token, "FOLLOW\nCONFIRM 2") == "OK\n{sunday_withdrawal}\nOK"
+
+    set_clock("2030-01-11T12:00:00Z")
+    shifted = first_sunday.replace("PACKAGE 1", "PACKAGE 3").replace("01-06", "01-13")
+    expect visit("p", token, "FOLLOW") == "OK\n{shifted}"
   })
 }
 
