@@ -13,6 +13,15 @@ pub type Requester = editor | paper
 
 // It's safe to cancel an issue twice.
 pub fn cancel(edit state: State, name: Name, issue: Date, by: Requester, now: Moment) {
+  // **Printed issues.** Only the paper can take one back, since its puzzles would then run again.
+  claim if by is :editor {
+    every day: Date {
+      if was_printed(old state, name, day, now) { stands(state, name, day) }
+    }
+  }
+
+  claim if succeeds and (old state).knows_last_issues() { state.knows_last_issues() }
+
   var paper = state.paper_named(name)
   if paper.canceled.has(issue) { return }
   paper.canceled.add(issue)
@@ -89,6 +98,16 @@ pub spec fn stands(state: State, name: Name, issue: Date) -> Bool {
   any series: Name {
     any slot in state.run(name, series).slots { slot.issue == issue }
   }
+}
+
+// Whether the issue has gone to press, and the paper has confirmed the package that stands for it.
+spec fn was_printed(state: State, name: Name, issue: Date, now: Moment) -> Bool {
+  stands(state, name, issue)
+    and state.papers.row(name) is some(paper)
+    and paper.terms.calendar.press_time(issue) <= now
+    and every id: DeliveryId {
+      not (state.outbox.row((name, id)) is some(:package(package)) and package.issue == issue)
+    }
 }
 
 fn check_is_upcoming(paper: Paper, issue: Date, now: Moment) {

@@ -17,6 +17,9 @@ import ./state { database }
 const max_line_size = 2 * 6 * puzzles.max_content_size + 4_096
 
 pub fn serve(edit connection: listener.Connection) {
+  // An editor never cancels with a paper's rights.
+  claim before cancellations.cancel(_, _, _, by, _) { by is :editor }
+
   connection.send("OK\n")
   loop {
     connection.mark_idle()

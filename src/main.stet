@@ -8,14 +8,19 @@ import tasks
 import server/config
 import server/listener
 import server/saved_state
+import ./cancellations
 import ./feed
 import ./paper_session
 import ./privacy
+import ./runs
 import ./state { database }
 import ./talk
 
 // A delivery is confirmed only in reply to a paper's request.
 claim never uses feed.confirm except [paper_session.serve]
+
+// Only a cancellation takes an issue back, so its claims cover every command.
+claim never uses runs.Run.withdraw_from except [cancellations.cancel]
 
 data Options is cli.Cli {
   listen: net.Address,  // where editors and papers connect

@@ -246,6 +246,8 @@ pub fn Newsroom.cancel(edit self, day: Int, by_editor: Bool, now: Int) -> Text {
     later = @standing_days().filter(other => other > day)
     if later.any(other => other < @tomorrow(now)) { return "ERR too_late" }
     if by_editor and not later.is_empty() { return "ERR ask_paper" }
+    is_confirmed = not @unconfirmed.any((_, owed) => owed is :package(page) and page.day == day)
+    if by_editor and is_confirmed and day < @tomorrow(now) { return "ERR ask_paper" }
     @unconfirmed.retain((_, owed) => not (owed is :package(page) and page.day >= day))
     @owe(:withdrawal([day] + later))
   } else {

@@ -48,7 +48,7 @@ spec fn State.has_no_canceled_slot(self) -> Bool {
 
 // **One package for an issue.** A paper's `sent_through` covers every issue that stands, and a new
 // package is for a later one.
-spec fn State.knows_last_issues(self) -> Bool {
+pub spec fn State.knows_last_issues(self) -> Bool {
   every key: (Name, Name) {
     every slot in @run(key.0, key.1).slots {
       @papers.row(key.0)?.sent_through is some(last) and slot.issue <= last
