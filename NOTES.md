@@ -8,7 +8,6 @@
 5. **What did a paper "run"?** The server can't see the press. A package counts as run unless its issue is canceled, so a paper that doesn't print one has to cancel that issue.
 6. **Who may read a correction's note?** Every paper that gets a notice from that correction. So if one `CORRECT` changes both texts, its note reaches papers that have only the body, and mustn't give the solution away. An editor can send two corrections to keep the notes apart.
 7. **Does a new time zone apply to packages that were sent?** We take it that it does: their `late`, and the deadline for canceling, follow the paper's current zone. So for some hours after a move west, a paper can withdraw an issue that had gone to press by its old clocks, and is then sent that issue's puzzles again. The other choice is to fix a package's press time when it's made, which is wrong if the old zone was a mistake.
-8. **May an editor cancel an issue that has gone to press?** Yes, if it's the paper's last, even if the paper confirmed it as printed. So an editor who types last week's date makes a weekly paper run that puzzle again, and it can't be undone. The other choice is `ERR ask_paper`, which leaves the desk unable to act for a paper that's cut off.
 9. **Should an issue wait for a puzzle when the queue is dry?** Only if it would be wholly empty, and a later issue that has something goes ahead of it. So a holiday's puzzle that's queued first, 70 days ahead, leaves a follower with a 90-day lead nothing for the issues before it. And puzzles that are queued one at a time run in every other issue, since each solution goes out alone. The other choice is to hold such packages until near press time, which costs the paper its lead.
 10. **Should a puzzle's holiday, difficulty or series be correctable?** They aren't, and a holiday in the past is accepted. A puzzle with a mistyped year never runs, and its body can't be queued again unchanged. The other choices are to refuse a past date, or to let an editor take back a puzzle that no paper has been sent.
 11. **When are two puzzles the same?** When their bodies match byte for byte. So a copy with one more space or line break is a new puzzle, and a paper can run both. Ignoring white space would confuse grids that differ only in their blanks.
@@ -22,6 +21,7 @@
 5. A package is held until its paper confirms it or a cancellation withdraws it, and a notice until it's confirmed or replaced, whatever crashes or disconnects.
 6. A canceled issue costs a paper no ordinary puzzle: the sequence shifts to its next issue.
 7. Only editors change the puzzles, and a paper sees and changes only its own feed. Nothing that it's told depends on a text that it hasn't been sent.
+8. No editor's command takes back an issue that the paper confirmed and that has gone to press, by the paper's current zone.
 
 ## Other rules that a user would notice
 - An issue goes to press as its day begins in the paper's time zone. Lead time is in elapsed hours, so a change of the clocks doesn't shorten it.
@@ -31,7 +31,7 @@
 - The release time is the editors' deadline. A package is never added to once it's made, but an issue with nothing at all to carry waits for a puzzle until it goes to press or a later issue is sent.
 - When a series runs dry, or a paper drops it, the next issue still carries the last solution.
 - New terms apply to the issues after the last that was sent, except that a new zone moves every issue's press time. Packages that were sent still stand, even on a day that the paper has dropped, until it cancels them.
-- An issue with no package can be canceled from two years ahead until its press time. One with a package can be canceled, even after its day, until a later issue with a package goes to press. A cancellation can't be undone.
+- An issue with no package can be canceled from two years ahead until its press time. One with a package can be canceled, even after its day, until a later issue with a package goes to press. An editor can cancel it only if it's the paper's last, and either hasn't gone to press or is unconfirmed. A cancellation can't be undone, and repeating one succeeds, whoever made it.
 - A text counts as sent once its package is made, even if the connection drops or the issue is canceled. So a paper may get a notice for a text that it never read, or for a puzzle that has since shifted to a later issue.
 - A package that's sent again has the latest texts. A newer notice for the same text replaces an unconfirmed one, under a new id.
 - Confirming a package that has been withdrawn, or a notice that has been replaced, succeeds and does nothing.

@@ -67,7 +67,7 @@ After `FOLLOW`, deliveries arrive between the replies, as `KIND id {…}`. Each 
 | `bad …`, `missing …`, `full …` | An argument is malformed, names nothing, or is over a quota |
 | `duplicate series number` | That puzzle already has, or had, this body |
 | `too_late` | The issue can't be canceled, since it, or a later one that would shift, has gone to press |
-| `ask_paper` | The paper has later packages, so it has to cancel the issue itself |
+| `ask_paper` | The paper has later packages, or it confirmed this one and the issue has gone to press. So it has to cancel the issue itself |
 | `unknown`, `denied`, `too_long`, `busy` | The command or token is wrong, the line is too long, or try later. The connection is closed |
 | `down` | The change may or may not have been saved. The connection is closed |
 
@@ -96,11 +96,12 @@ The rules in src/change_rules.stet are also checked at run time, and a change th
 
 - Press time is the first moment at which the paper's clocks reach the issue's day, and release time is exactly its lead before that. That trusts the built-in time zone database, and covers the years 1 to 9998.
 - A puzzle that's chosen for a paper is within its range of difficulties, and a holiday's puzzle is chosen only for that date. It's the first of that date's puzzles that suits, or else the next ordinary one that suits, and what was withdrawn makes no difference to the choice.
+- No editor's command takes back an issue that has gone to press, by the paper's current zone, once the package that stands for it is confirmed.
 - A package has every series that has something for its issue, including each solution that's owed. Each item is filled in with the latest text and version of its own puzzle and solution.
 
 The proofs trust the store, the listener and the other libraries to do what they say. A server that refused every command would keep most of these rules, so it's tests that show that it doesn't.
 
-**Only tested:** that no issue is missed when its release time comes, and a follower is woken for it; who may cancel what, and that a cancellation shifts no later issue that has gone to press; that `QUEUE` and `CORRECT` store the texts that they're given; parsing, and the JSON on the wire, including `late` and a notice's text and note; the count that `CORRECT` returns; the quotas on series and papers; what a waiting paper costs the server; and that nothing is lost in a crash or a race. src/messages.tests runs generated histories in five time zones against a model of a newsroom, which checks every delivery, every cancellation's reply and `STATUS`. src/state.tests breaks each run-time rule on purpose, src/main.tests runs the server under simulated faults, and test/run.stet runs the real build.
+**Only tested:** that no issue is missed when its release time comes, and a follower is woken for it; which other cancellations are refused, and that a cancellation shifts no later issue that has gone to press; that `QUEUE` and `CORRECT` store the texts that they're given; parsing, and the JSON on the wire, including `late` and a notice's text and note; the count that `CORRECT` returns; the quotas on series and papers; what a waiting paper costs the server; and that nothing is lost in a crash or a race. src/messages.tests runs generated histories in five time zones against a model of a newsroom, which checks every delivery, every cancellation's reply and `STATUS`. src/state.tests breaks each run-time rule on purpose, src/main.tests runs the server under simulated faults, and test/run.stet runs the real build.
 
 ## The code
 

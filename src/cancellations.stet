@@ -34,6 +34,7 @@ pub fn cancel(edit state: State, name: Name, issue: Date, by: Requester, now: Mo
   }
 
   check_can_shift(paper, affected[1..], by, now)
+  if by is :editor { check_is_unprinted(state, name, paper, issue, now) }
   paper.sent_through = sent_issue_before(state, name, issue)
   state.papers.put(name, paper)
   withdraw_slots(edit state, name, issue)
@@ -123,6 +124,24 @@ fn check_is_upcoming(paper: Paper, issue: Date, now: Moment) {
 fn check_can_shift(paper: Paper, later: [Date], by: Requester, now: Moment) {
   if later.any(issue => now >= paper.terms.calendar.press_time(issue)) { fail Rejection.too_late }
   if not later.is_empty() and by is :editor { fail Rejection.ask_paper }
+}
+
+// Only the paper knows whether it printed a package that it confirmed. The desk can still act for
+// one that's cut off with its package unconfirmed.
+fn check_is_unprinted(state: State, name: Name, paper: Paper, issue: Date, now: Moment) {
+  if now >= paper.terms.calendar.press_time(issue) and not is_held(state, name, issue) {
+    fail Rejection.ask_paper
+  }
+}
+
+fn is_held(state: State, name: Name, issue: Date) -> Bool {
+  claim result == any id: DeliveryId {
+    state.outbox.row((name, id)) is some(:package(package)) and package.issue == issue
+  }
+
+  state.outbox.keys_in(:under(name)).any(key => {
+    state.outbox.get(key) is some(:package(package)) and package.issue == issue
+  })
 }
 
 fn withdraw_slots(edit state: State, name: Name, first: Date) {

@@ -6,7 +6,7 @@ pub type Rejection =
   | missing(Text)  // There's no such series, puzzle, paper, issue or delivery.
   | duplicate(series: Text, number: Int)  // That puzzle has this body, or once had it.
   | too_late  // The issue, or one that canceling it would shift, has gone to press.
-  | ask_paper  // The paper has later packages, so it has to cancel this issue itself.
+  | ask_paper  // The paper has later packages, or may have printed this one, so it has to cancel.
   | full(Text)  // One of the server's quotas is used up.
 
 pub fn Rejection.reply(self) -> Text {
