@@ -53,6 +53,26 @@ test "a repeated correction changes nothing" {
   expect correct(edit state, "a", 10, both_parts) fails Rejection.missing("puzzle")
 }
 
+test "a text that changes loses its old note, and one that doesn't keeps it" {
+  (correction, body_note, solution_note) = each(
+    (both_parts, "", "new"),
+    (Correction { ..both_parts, body: "second body" }, "on the body", "new"),
+    (Correction { ..both_parts, solution: "second solution" }, "new", "on the solution"),
+  )
+
+  var state = one_paper(lead_hours: 24)
+  _ = correct(edit state, "a", 1, Correction { body: "second body", note: "on the body" })
+  _ = correct(edit state, "a", 1, Correction {
+    solution: "second solution",
+    note: "on the solution",
+  })
+
+  _ = correct(edit state, "a", 1, Correction { ..correction, note: "new" })
+  puzzle = state.known_puzzle("a", 1)
+  expect "{puzzle.body.note else ""}" == body_note
+  expect puzzle.solution.note == solution_note
+}
+
 test "neither version of a corrected puzzle can be queued again, in any series" {
   var state = one_paper(lead_hours: 24)
   queue(edit state, "b", 0)

@@ -490,6 +490,38 @@ test "a correction replaces what's waiting, and follows what was sent" {
   })
 }
 
+const body_notice = `CORRECTION 2 {"series":"x","number":1,"part":"body","version":2,"text":"B1"}`
+
+test "the note of a correction that changes both texts goes with the solution alone" {
+  with_sunday_paper(token => {
+    expect visit("p", token, "CONFIRM 1") == "OK"
+    early_token = enroll_for_sundays("q", lead_hours: 240)
+    expect visit("q", early_token, "FOLLOW\nCONFIRM 1\nCONFIRM 2").ends_with(`"s1"}}]}` + "\nOK")
+    correction = `{"body":"B1","solution":"S1","note":"the answer is now S1"}`
+    expect send("desk", "CORRECT x 1 {correction}") == "OK 2"
+
+    expect visit("p", token, "FOLLOW") == "OK\n{body_notice}"
+    expect visit("q", early_token, "FOLLOW").lines() == [
+      "OK",
+      body_notice.replace("CORRECTION 2", "CORRECTION 3"),
+      `CORRECTION 4 {"series":"x","number":1,"part":"solution","version":2,"text":"S1",`
+        + `"note":"the answer is now S1"}`,
+    ]
+
+    expect send("desk", "SHOW x 1")
+      == `OK {"difficulty":1,"body":{"text":"B1","version":2},`
+        + `"solution":{"text":"S1","version":2,"note":"the answer is now S1"}}`
+  })
+}
+
+test "a correction that gives both texts and changes only the body has its note there" {
+  with_sunday_paper(token => {
+    expect visit("p", token, "CONFIRM 1") == "OK"
+    expect send("desk", `CORRECT x 1 {"body":"B1","solution":"s1","note":"A typo."}`) == "OK 1"
+    expect visit("p", token, "FOLLOW") == "OK\n" + body_notice.replace("}", `,"note":"A typo."}`)
+  })
+}
+
 test "a correction that's sent under the wrong number is refused, and gives nothing away" {
   with_server(() => {
     _ = set_up(lead_hours: 24)
