@@ -6,7 +6,6 @@
 3. **What if a paper doesn't publish on a holiday?** It doesn't get that holiday's puzzle. The other choice is to run it in the nearest issue, which would let one paper print it before the rest.
 4. **What is difficulty for?** Each paper takes a range of difficulties from a series, and puzzles outside it are passed over.
 5. **What did a paper "run"?** The server can't see the press. A package counts as run unless its issue is canceled, so a paper that doesn't print one has to cancel that issue.
-6. **Who may read a correction's note?** Every paper that gets a notice from that correction. So if one `CORRECT` changes both texts, its note reaches papers that have only the body, and mustn't give the solution away. An editor can send two corrections to keep the notes apart.
 7. **Does a new time zone apply to packages that were sent?** We take it that it does: their `late`, and the deadline for canceling, follow the paper's current zone. So for some hours after a move west, a paper can withdraw an issue that had gone to press by its old clocks, and is then sent that issue's puzzles again. The other choice is to fix a package's press time when it's made, which is wrong if the old zone was a mistake.
 9. **Should an issue wait for a puzzle when the queue is dry?** Only if it would be wholly empty, and a later issue that has something goes ahead of it. So a holiday's puzzle that's queued first, 70 days ahead, leaves a follower with a 90-day lead nothing for the issues before it. And puzzles that are queued one at a time run in every other issue, since each solution goes out alone. The other choice is to hold such packages until near press time, which costs the paper its lead.
 10. **Should a puzzle's holiday, difficulty or series be correctable?** They aren't, and a holiday in the past is accepted. A puzzle with a mistyped year never runs, and its body can't be queued again unchanged. The other choices are to refuse a past date, or to let an editor take back a puzzle that no paper has been sent.
@@ -20,8 +19,9 @@
 4. Everyone who was sent a faulty version gets its correction, and nobody else is sent a notice.
 5. A package is held until its paper confirms it or a cancellation withdraws it, and a notice until it's confirmed or replaced, whatever crashes or disconnects.
 6. A canceled issue costs a paper no ordinary puzzle: the sequence shifts to its next issue.
-7. Only editors change the puzzles, and a paper sees and changes only its own feed. Nothing that it's told depends on a text that it hasn't been sent.
+7. Only editors change the puzzles, and a paper sees and changes only its own feed. Nothing that it's told depends on a text that it hasn't been sent, except that a body's notice has a note only if that correction left the solution alone.
 8. No editor's command takes back an issue that the paper confirmed and that has gone to press, by the paper's current zone.
+9. The note of a correction that changed both texts reaches only papers that were sent that solution.
 
 ## Other rules that a user would notice
 - An issue goes to press as its day begins in the paper's time zone. Lead time is in elapsed hours, so a change of the clocks doesn't shorten it.
@@ -36,4 +36,5 @@
 - A package that's sent again has the latest texts. A newer notice for the same text replaces an unconfirmed one, under a new id.
 - Confirming a package that has been withdrawn, or a notice that has been replaced, succeeds and does nothing.
 - A correction changes only the texts. A puzzle's difficulty, holiday and place in the queue are fixed, and no puzzle, series or paper is ever removed. To end a paper's service, enroll it with no series.
+- A text has the note of the correction that last changed it, if any. A body that an older build saved with a note for both texts keeps that note.
 - A body stays its puzzle's for good, even once it's corrected, so neither `QUEUE` nor `CORRECT` can give it to another, in any series. If two puzzles were queued with each other's bodies, swap their solutions.

@@ -42,11 +42,13 @@ A request is one line of UTF-8: some words, and for three commands a JSON object
 | `SERIES name` | Adds a series | |
 | `QUEUE series {"difficulty", "body", "solution", "holiday"}` | Adds a puzzle. The difficulty is 1 to 5, and the holiday's date is optional | Its number |
 | `SHOW series number` | Reads a puzzle back | JSON |
-| `CORRECT series number {"body", "solution", "note"}` | Replaces one text or both. The note is optional | How many papers get a notice |
+| `CORRECT series number {"body", "solution", "note"}` | Replaces one text or both. The note is optional, and goes with the text that changes, or with the solution alone if both do | How many papers get a notice |
 | `ENROLL paper {"calendar", "series"}` | Adds a paper, or replaces its terms, as above. A series may have an `"easiest"` and a `"hardest"` difficulty | |
 | `TOKEN paper` | Gives a paper a new token, and cuts off the old one | The token |
 | `PAPERS` | Lists the papers | JSON |
 | `STATUS paper`, `CANCEL paper date`, `PING` | The same as below | |
+
+**A body's note is read by papers that don't have the solution yet,** so keep the answer out of it.
 
 | A paper sends | What it does |
 |-|-|
@@ -88,7 +90,8 @@ The rules in src/change_rules.stet are also checked at run time, and a change th
 
 **Of what a paper can see or do:**
 
-- Its deliveries, its `STATUS`, and the replies to its commands, including refusals, don't depend on any text that it hasn't been sent, or on any other paper's feed. They do depend on the queues: a puzzle's number shows how many were queued before it, and an issue with no puzzle shows that none suited. The proof says nothing of timing, a panic or `ERR down`.
+- Its deliveries, its `STATUS`, and the replies to its commands, including refusals, don't depend on any text that it hasn't been sent, or on any other paper's feed. They do depend on the queues: a puzzle's number shows how many were queued before it, and an issue with no puzzle shows that none suited. A note on a body shows that its correction left the solution alone. The proof says nothing of timing, a panic or `ERR down`.
+- It can't read the note of a correction that changed both texts, unless it was sent that solution.
 - Its commands change no puzzle, and no other paper's feed. The compiler keeps its connection from the editors' commands.
 - Once signed in, a connection acts only for its own paper, and only while its token is the current one. A delivery counts as confirmed only if that connection read a `CONFIRM` with its id. An editor's session starts only after the library has accepted the token.
 

@@ -16,13 +16,17 @@ pub data Correction is Json { body: Content? = none, solution: Content? = none, 
 // it's safe to repeat a correction.
 pub fn correct(edit state: State, series: Name, number: Number, correction: Correction) -> Size {
   var puzzle = state.puzzles.get((series, number)) else fail Rejection.missing("puzzle")
+  has_new_solution = puzzle.solution.revise(correction.solution, correction.note)
+
+  // A note may give away the new solution, and the body's notice goes to papers that don't have it.
+  body_note = if has_new_solution { none } else { correction.note }
   var notified = Set<Name>()
-  if puzzle.body.revise(correction.body, correction.note) {
+  if puzzle.body.revise(correction.body, body_note) {
     record_body(edit state, PuzzleId { series, number }, puzzle.body.text)
     notified.extend(notify_holders(edit state, Notice { series, number, part: :body }))
   }
 
-  if puzzle.solution.revise(correction.solution, correction.note) {
+  if has_new_solution {
     notified.extend(notify_holders(edit state, Notice { series, number, part: :solution }))
   }
 
