@@ -554,6 +554,54 @@ test "a correction that races a release reaches the paper one way or the other" 
   })
 }
 
+// ## A paper's connections
+
+// Signs p in on the connections "p0", "p1" and so on, from `first` up to `end`.
+fn sign_in_many(token: Str, first: Int, end: Int) {
+  for i in first..end { expect send("p{i}", "PAPER p {token}") == "OK" }
+}
+
+fn expect_served(first: Int, end: Int) {
+  for i in first..end { expect send("p{i}", "PING") == "OK" }
+}
+
+// Listens without speaking, and expects `last_words` and then the connection's end.
+fn expect_closed(connection: Str, last_words: Str) {
+  last = write_bytes(connection, "", 1s)
+  expect last.bytes().utf8_lossy() == last_words
+  expect last.is_closed()
+}
+
+test "a paper's 17th sign-in closes its oldest connection, and a failed one closes none" {
+  with_sunday_paper(token => {
+    sign_in_many(token, 0, 16)
+    expect_cut_off("guesser", "PAPER p wrong", "ERR denied")
+    expect_served(0, 16)
+
+    expect send("new", "PAPER p {token}") == "OK"
+    expect_closed("p0", "ERR busy\n")
+    expect_served(1, 16)
+    expect send("new", "FOLLOW") == "OK\n{first_sunday}"
+  })
+}
+
+test "a connection that has ended doesn't count against its paper" {
+  with_sunday_paper(token => {
+    sign_in_many(token, 0, 1)
+    for _ in 0..100 { expect visit("p", token, "PING") == "OK" }
+
+    expect_served(0, 1)
+  })
+}
+
+test "editors may have any number of connections" {
+  with_server(() => {
+    for i in 0..20 { sign_in_editor("desk{i}") }
+
+    expect send("desk", "PING") == "OK"
+  })
+}
+
 // ## Privacy
 
 // privacy.stet proves this of the functions. Here it's checked on the wire, sign-in included.

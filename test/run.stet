@@ -1,6 +1,6 @@
 // Checks the built server for what a simulation can't show: real sockets, a real kill, the largest
-// package, many papers at once, and what a waiting paper costs. The runner gives its path in
-// PROGRAM, and a free port in PORT.
+// package, many papers at once, what a waiting paper costs, and a client that leaks connections.
+// The runner gives its path in PROGRAM, and a free port in PORT.
 import exec
 import json
 import net
@@ -11,6 +11,7 @@ const editor_token: Literal = "an-editors-test-token"
 const paper_count = 200
 const series_count = 20
 const text_size = 32 << 10
+const max_open_files = 600  // That gives the server few enough slots for a test to fill.
 
 unique type Client { socket: net.Conn, connection: Connection }
 
@@ -35,7 +36,8 @@ fn check(holds: Bool, problem: Str) {
 
 fn start_server(port: net.Port) -> exec.Child {
   program = Env.get("PROGRAM") else panic("PROGRAM isn't set")
-  command = exec.any_program(program, ["--listen", "127.0.0.1:{port}"])
+  script = "ulimit -n {max_open_files} && exec \"$0\" --listen 127.0.0.1:{port}"
+  command = exec.any_program("/bin/sh", ["-c", script, "{program}"])
   tokens = exec.EnvVar { name: "EDITOR_TOKENS", value: "eve:{editor_token}" }
   :started(server) = exec.start(command, exec.Start {
     output: :pipe,
@@ -130,6 +132,23 @@ fn wait_with_nothing_due(edit desk: Client, port: net.Port) {
   check(spent < 5s, "it took {spent} to find 2,000 times that nothing was due")
 }
 
+// One paper leaves more followers open than the server has slots.
+fn leak_followers(edit desk: Client, port: net.Port) {
+  sign_in = enroll(edit desk, "leaky", first_series(1))
+  var leaked = List<Client>()
+  for _ in 0..max_open_files + 100 {
+    var paper = connect(port, sign_in)
+    check(paper.ask("FOLLOW") == "OK" and paper.read().starts_with("PACKAGE 1 "), "no package")
+    leaked.push(paper)
+  }
+
+  _ = connect(port, "EDITOR {editor_token}")
+  _ = connect(port, enroll(edit desk, "other", first_series(1)))
+  for i in 0..leaked.size - 16 {
+    check(leaked[i].read() == "ERR busy", "a leak wasn't closed")
+  }
+}
+
 fn main() {
   port = settings.port("PORT") else panic("PORT isn't set")
   first_server = start_server(port)
@@ -140,6 +159,7 @@ fn main() {
   package = take_largest_package(edit paper)
   correct_for_many_papers(edit desk, port)
   wait_with_nothing_due(edit desk, port)
+  leak_followers(edit desk, port)
 
   _ = exec.stop(first_server, :kill, 10s)
   second_server = start_server(port)
