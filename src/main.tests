@@ -594,6 +594,130 @@ test "a connection that has ended doesn't count against its paper" {
   })
 }
 
+type Visitor = p | q
+
+type ConnectionStep =
+  | sign_in(Visitor)
+  | wrong_token(Visitor)
+  | follow(Visitor, which: u8)
+  | hang_up(Visitor, which: u8)
+  | talk_nonsense(Visitor, which: u8)
+
+// Both papers start at their limit. q has nothing due.
+test "however papers come and go, each keeps just its 16 newest connections" (
+  steps: List<ConnectionStep>,
+) {
+  with_sunday_paper(token => {
+    tokens = Map.of_pairs([(Visitor.p, "{token}"), (Visitor.q, enroll_for_sundays("q", 1))])
+    var open = Map<Visitor, List<Text>>()
+    fill = Visitor.all.flat_map(paper => List.filled(16, ConnectionStep.sign_in(paper)))
+    for i, step in fill + steps {
+      match step {
+        :sign_in(paper) => {
+          expect send("c{i}", "PAPER {paper.name} {tokens[paper]}") == "OK"
+          edit own = open.get_or_insert(paper, [])
+          own.push("c{i}")
+          if own.size > 16 { expect_closed(own.remove(0), "ERR busy\n") }
+        }
+        :wrong_token(paper) => expect_cut_off("c{i}", "PAPER {paper.name} wrong", "ERR denied")
+        :follow(paper, which) => {
+          at = pick(open[paper], which) else continue
+          expect send(open[paper][at], "FOLLOW").starts_with("OK")
+        }
+        :hang_up(paper, which) => {
+          at = pick(open[paper], which) else continue
+          close(open[paper].remove(at))
+        }
+        :talk_nonsense(paper, which) => {
+          at = pick(open[paper], which) else continue
+          expect_cut_off(open[paper].remove(at), "HELLO", "ERR unknown")
+        }
+      }
+    }
+
+    for connection in open.values().flat_map(own => own) { expect send(connection, "PING") == "OK" }
+    expect send("desk", "PING") == "OK"
+    expect visit("p", token, "FOLLOW") == "OK\n{first_sunday}"
+  })
+}
+
+fn pick(connections: [Text], which: u8) -> Int? {
+  if connections.is_empty() { none } else { Int(which) % connections.size }
+}
+
+test "the oldest connection is closed, whatever it's in the middle of" {
+  (said, heard) = each(
+    ("", ""),
+    ("CONF", ""),
+    ("FOLLOW\n", "OK\n{first_sunday}\n"),
+    ("FOLLOW\nCONF", "OK\n{first_sunday}\n"),
+  )
+
+  with_sunday_paper(token => {
+    sign_in_many(token, 0, 16)
+    expect write_bytes("p0", said, 1s).bytes().utf8_lossy() == heard
+    sign_in_many(token, 16, 17)
+    expect_closed("p0", "ERR busy\n")
+    expect send("p16", "FOLLOW") == "OK\n{first_sunday}"
+  })
+}
+
+test "a connection that's displaced during a save gets its replies first" {
+  (said, heard) = each(("", ""), ("PING\n", "OK\n"))
+  with_sunday_paper(token => {
+    sign_in_many(token, 0, 16)
+    set_disk_fault(:slow(2s))
+    expect write_bytes("p0", "{said}CANCEL 2030-01-06\n", 1ms).bytes().is_empty()
+    sign_in_many(token, 16, 17)
+    wait(10s)
+    expect_closed("p0", "{heard}OK\nERR busy\n")
+    expect send("p16", "FOLLOW") == "OK\n{sunday_withdrawal}"
+  })
+}
+
+test "a connection that's displaced while it waits behind another's save spoils neither" {
+  with_sunday_paper(token => {
+    sign_in_many(token, 0, 16)
+    set_disk_fault(:slow(2s))
+    expect write_bytes("desk", "SERIES y\n", 100ms).bytes().is_empty()
+    expect write_bytes("p0", "CONFIRM 1\n", 1ms).bytes().is_empty()
+    sign_in_many(token, 16, 17)
+    wait(10s)
+    expect receive("desk") == "OK"
+    expect_closed("p0", "OK\nERR busy\n")
+    expect send("p16", "FOLLOW\nPING") == "OK\nOK"
+  })
+}
+
+test "a connection that has stopped reading is closed too, and its delivery isn't lost" {
+  with_sunday_paper(token => {
+    body = `\"`.repeat(32 << 10)  // The package and its notice are more than a socket holds.
+    expect send("desk", `CORRECT x 1 {"body":"` + body + `"}`) == "OK 1"
+    whole = visit("p", token, "FOLLOW")
+    expect whole.lines().size == 3
+
+    sign_in_many(token, 0, 16)
+    _ = write_bytes("p0", "FOLLOW\n", 0ms)
+    sign_in_many(token, 16, 17)
+    wait(5s)
+    last = write_bytes("p0", "", 1s)
+    expect last.is_closed()
+    expect whole.starts_with(last.bytes().utf8_lossy()) and last.bytes().size < whole.size
+    expect send("p16", "FOLLOW") == whole
+  })
+}
+
+test "when a paper signs in on many connections at once, 16 are left" {
+  with_sunday_paper(token => {
+    names = List.filled_by(20, i => "p{i}")
+    heard = simulate(only: [], () => tasks.map(names, name => send(name, "PAPER p {token}")))
+    expect heard.count(lines => lines == "OK\nERR busy") == 4
+    for i, name in names {
+      if heard[i] != "OK\nERR busy" { expect heard[i] == "OK" and send(name, "PING") == "OK" }
+    }
+  })
+}
+
 test "editors may have any number of connections" {
   with_server(() => {
     for i in 0..20 { sign_in_editor("desk{i}") }

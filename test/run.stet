@@ -132,19 +132,28 @@ fn wait_with_nothing_due(edit desk: Client, port: net.Port) {
   check(spent < 5s, "it took {spent} to find 2,000 times that nothing was due")
 }
 
-// One paper leaves more followers open than the server has slots.
-fn leak_followers(edit desk: Client, port: net.Port) {
-  sign_in = enroll(edit desk, "leaky", first_series(1))
+// One paper leaves more followers open than the server has slots, each with its package unread.
+fn leak_followers(edit desk: Client, port: net.Port, name: Str, series: Int) -> List<Client> {
+  sign_in = enroll(edit desk, name, first_series(series))
   var leaked = List<Client>()
   for _ in 0..max_open_files + 100 {
     var paper = connect(port, sign_in)
-    check(paper.ask("FOLLOW") == "OK" and paper.read().starts_with("PACKAGE 1 "), "no package")
+    check(paper.ask("FOLLOW") == "OK", "a paper couldn't follow")
     leaked.push(paper)
   }
 
   _ = connect(port, "EDITOR {editor_token}")
   _ = connect(port, enroll(edit desk, "other", first_series(1)))
+  leaked
+}
+
+fn survive_leaks(edit desk: Client, port: net.Port) {
+  // These packages are more than a client's socket holds, so a gentle close would wait for each.
+  _ = leak_followers(edit desk, port, "stalled", 4)
+
+  var leaked = leak_followers(edit desk, port, "leaky", 1)
   for i in 0..leaked.size - 16 {
+    check(leaked[i].read().starts_with("PACKAGE 1 "), "no package")
     check(leaked[i].read() == "ERR busy", "a leak wasn't closed")
   }
 }
@@ -159,7 +168,7 @@ fn main() {
   package = take_largest_package(edit paper)
   correct_for_many_papers(edit desk, port)
   wait_with_nothing_due(edit desk, port)
-  leak_followers(edit desk, port)
+  survive_leaks(edit desk, port)
 
   _ = exec.stop(first_server, :kill, 10s)
   second_server = start_server(port)
