@@ -10,7 +10,6 @@
 9. **Should an issue wait for a puzzle when the queue is dry?** Only if it would be wholly empty, and a later issue that has something goes ahead of it. So a holiday's puzzle that's queued first, 70 days ahead, leaves a follower with a 90-day lead nothing for the issues before it. And puzzles that are queued one at a time run in every other issue, since each solution goes out alone. The other choice is to hold such packages until near press time, which costs the paper its lead.
 10. **Should a puzzle's holiday, difficulty or series be correctable?** They aren't, and a holiday in the past is accepted. A puzzle with a mistyped year never runs, and its body can't be queued again unchanged. The other choices are to refuse a past date, or to let an editor take back a puzzle that no paper has been sent.
 11. **When are two puzzles the same?** When their bodies match byte for byte. So a copy with one more space or line break is a new puzzle, and a paper can run both. Ignoring white space would confuse grids that differ only in their blanks.
-12. **How many connections may one paper hold?** Any number. One paper's client that leaks them can take every slot, and editors and other papers then get `ERR busy`. A limit for each paper would stop that, if the owner names one.
 
 ## What must always hold
 1. No paper receives a puzzle before its release time.
@@ -22,6 +21,7 @@
 7. Only editors change the puzzles, and a paper sees and changes only its own feed. Nothing that it's told depends on a text that it hasn't been sent, except that a body's notice has a note only if that correction left the solution alone.
 8. No editor's command takes back an issue that the paper confirmed and that has gone to press, by the paper's current zone.
 9. The note of a correction that changed both texts reaches only papers that were sent that solution.
+10. However many connections one paper signs in on, editors and other papers are served, and closing one loses no delivery.
 
 ## Other rules that a user would notice
 - An issue goes to press as its day begins in the paper's time zone. Lead time is in elapsed hours, so a change of the clocks doesn't shorten it.
@@ -38,3 +38,5 @@
 - A correction changes only the texts. A puzzle's difficulty, holiday and place in the queue are fixed, and no puzzle, series or paper is ever removed. To end a paper's service, enroll it with no series.
 - A text has the note of the correction that last changed it, if any. A body that an older build saved with a note for both texts keeps that note.
 - A body stays its puzzle's for good, even once it's corrected, so neither `QUEUE` nor `CORRECT` can give it to another, in any series. If two puzzles were queued with each other's bodies, swap their solutions.
+- A paper's oldest connection is the one that signed in first. A failed sign-in closes no other, and one that has ended no longer counts.
+- A connection that makes way for a newer one first gets the reply to a change that's being saved. If its peer is too far behind to be sent `ERR busy` at once, it's reset instead, perhaps partway through a line.

@@ -70,10 +70,12 @@ After `FOLLOW`, deliveries arrive between the replies, as `KIND id {…}`. Each 
 | `duplicate series number` | That puzzle already has, or had, this body |
 | `too_late` | The issue can't be canceled, since it, or a later one that would shift, has gone to press |
 | `ask_paper` | The paper has later packages, or it confirmed this one and the issue has gone to press. So it has to cancel the issue itself |
-| `unknown`, `denied`, `too_long`, `busy` | The command or token is wrong, the line is too long, or try later. The connection is closed |
+| `unknown`, `denied`, `too_long`, `busy` | The command or token is wrong, the line is too long, or try later. `busy` also ends a paper's oldest connection. The connection is closed |
 | `down` | The change may or may not have been saved. The connection is closed |
 
-Every request is safe to repeat after `down` or a lost reply. The limits are 200 series of 20,000 puzzles, 32 KiB for a text, 500 bytes for a note, 5,000 papers with 20 series each, and a lead of 1 hour to 90 days. The data has to fit in memory, and when that's nearly full, `QUEUE` and `CORRECT` get `down`. A connection that isn't following is closed after five silent minutes.
+Every request is safe to repeat after `down`, `busy` or a lost reply. The limits are 200 series of 20,000 puzzles, 32 KiB for a text, 500 bytes for a note, 5,000 papers with 20 series each, and a lead of 1 hour to 90 days. The data has to fit in memory, and when that's nearly full, `QUEUE` and `CORRECT` get `down`. A connection that isn't following is closed after five silent minutes.
+
+A paper may be signed in on 16 connections, following or not. A further sign-in succeeds, and that paper's oldest connection is sent `ERR busy` and closed. Editors have no such limit.
 
 ## What's proved
 
@@ -101,14 +103,15 @@ The rules in src/change_rules.stet are also checked at run time, and a change th
 - A puzzle that's chosen for a paper is within its range of difficulties, and a holiday's puzzle is chosen only for that date. It's the first of that date's puzzles that suits, or else the next ordinary one that suits, and what was withdrawn makes no difference to the choice.
 - No editor's command takes back an issue that has gone to press, by the paper's current zone, once the package that stands for it is confirmed.
 - A package has every series that has something for its issue, including each solution that's owed. Each item is filled in with the latest text and version of its own puzzle and solution.
+- The list of a paper's connections never has more than 16. A sign-in always joins it, and drops nothing from it but the oldest of 16, and nothing from another paper's.
 
 The proofs trust the store, the listener and the other libraries to do what they say. A server that refused every command would keep most of these rules, so it's tests that show that it doesn't.
 
-**Only tested:** that no issue is missed when its release time comes, and a follower is woken for it; which other cancellations are refused, and that a cancellation shifts no later issue that has gone to press; that `QUEUE` and `CORRECT` store the texts that they're given; parsing, and the JSON on the wire, including `late` and a notice's text and note; the count that `CORRECT` returns; the quotas on series and papers; what a waiting paper costs the server; and that nothing is lost in a crash or a race. src/messages.tests runs generated histories in five time zones against a model of a newsroom, which checks every delivery, every cancellation's reply and `STATUS`. src/state.tests breaks each run-time rule on purpose, src/main.tests runs the server under simulated faults, and test/run.stet runs the real build.
+**Only tested:** that no issue is missed when its release time comes, and a follower is woken for it; which other cancellations are refused, and that a cancellation shifts no later issue that has gone to press; that `QUEUE` and `CORRECT` store the texts that they're given; parsing, and the JSON on the wire, including `late` and a notice's text and note; the count that `CORRECT` returns; the quotas on series and papers; what a waiting paper costs the server; that a connection is on that list just while it's signed in, and is closed when it's dropped from it; and that nothing is lost in a crash or a race. src/messages.tests runs generated histories in five time zones against a model of a newsroom, which checks every delivery, every cancellation's reply and `STATUS`. src/state.tests breaks each run-time rule on purpose, src/main.tests runs the server under simulated faults, and test/run.stet runs the real build.
 
 ## The code
 
 - **calendar**, **puzzles**, **papers**, **runs** and **deliveries** are the plain values and their rules. **state** stores them, and its parts **change_rules** and **valid_states** say what every change has to keep true.
 - **desk**, **feed**, **cancellations** and **corrections** are the changes. Nothing in them waits.
-- **protocol** reads requests and **messages** writes JSON. **talk** signs a caller in, and hands over to **editor_session** or **paper_session**.
+- **protocol** reads requests and **messages** writes JSON. **talk** signs a caller in, and hands over to **editor_session** or **paper_session**. **roster** limits each paper's connections.
 - **privacy** has only proofs, which compare what a paper is told in two states. A new command or line for papers needs a proof there.

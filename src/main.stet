@@ -12,6 +12,7 @@ import ./cancellations
 import ./feed
 import ./paper_session
 import ./privacy
+import ./roster
 import ./runs
 import ./state { database }
 import ./talk
@@ -46,7 +47,8 @@ fn main() {
   options = cli.read<Options>("syndicate")
   editors = config.tokens_from_env("EDITOR_TOKENS")
   data: Path = options.data?.path() else "data"
-  with saved_state.Store = database.open_in(data, saved_state.Options {}) {
+  with saved_state.Store = database.open_in(data, saved_state.Options {}),
+      roster.Roster = roster.Places.new() {
     database.upkeep().run(() => run_listener(options.listen, editors))
   }
 }

@@ -9,6 +9,7 @@ import ./names { Name }
 import ./papers { TokenHash }
 import ./protocol { PaperRequest }
 import ./rejection { Rejection }
+import ./roster
 import ./state { database, State }
 
 const max_line_size = 256
@@ -62,12 +63,16 @@ pub fn serve(edit connection: listener.Connection, name: Name, token: Str) {
 
   var session = Session { caller: Caller { name, token_hash: papers.hash_token(token) } }
   _ = session.caller.paper(database.state())
+  roster.hold_place(name, () => session.converse(edit connection))
+}
+
+fn Session.converse(edit self, edit connection: listener.Connection) {
   connection.send("OK\n")
   loop {
-    if session.is_following { session.push_until_input(edit connection) }
+    if @is_following { @push_until_input(edit connection) }
     connection.mark_idle()
     line = connection.read_line(max_line_size)
-    reply = session.respond(protocol.parse_paper_request(line)) catch Rejection(reason) {
+    reply = @respond(protocol.parse_paper_request(line)) catch Rejection(reason) {
       if reason.ends_connection() { fail reason }
       reason.reply()
     }

@@ -8,6 +8,7 @@ import ./editor_session
 import ./paper_session
 import ./protocol
 import ./rejection { Rejection }
+import ./roster
 
 const max_sign_in_size = 512
 
@@ -24,6 +25,7 @@ pub fn handle_connection(edit connection: listener.Connection, editors: config.T
     match e {
       listener.EndReason(reason) => fail reason
       Rejection(reason) => connection.send("{reason.reply()}\n")
+      roster.Displaced(_) => hang_up(edit connection)
       error.Error(failure) => {
         Log.line("can't save a change: {failure}")
         connection.send("ERR down\n")
@@ -49,6 +51,19 @@ fn serve(edit connection: listener.Connection, editors: config.Tokens) {
     }
     :paper(name, token) => paper_session.serve(edit connection, name, token)
   }
+}
+
+// Frees the connection's slot at once. The listener would wait some seconds for a peer that's still
+// sending, or has output to read, and a paper could fill the server with those.
+fn hang_up(edit connection: listener.Connection) {
+  connection.write_timeout = 0s
+  {
+    connection.send("ERR busy\n")
+    connection.flush()
+  } catch :aborted {}  // A peer that's too far behind can't be told.
+
+  Net.shutdown(connection.socket)
+  Net.close(connection.socket)
 }
 
 pub fn send_goodbye(socket: net.Conn, reason: listener.EndReason) {
