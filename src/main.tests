@@ -384,6 +384,27 @@ fn visit(paper: Str, token: Str, requests: Str) -> Text {
 const first_sunday = `PACKAGE 1 {"issue":"2030-01-06","late":false,"items":[{"series":"x",`
   + `"puzzle":{"number":1,"version":1,"difficulty":1,"text":"b1"}}]}`
 
+fn queue_for_holiday(connection: Str, series: Str, holiday: Str) -> Text {
+  object = `{"difficulty":1,"body":"h","solution":"s","holiday":"` + holiday + `"}`
+  send(connection, "QUEUE {series} {object}")
+}
+
+test "a holiday that's past is refused, unless there's another reason to refuse it" {
+  with_sunday_paper(_ => {
+    expect queue_for_holiday("desk", "x", "2030-01-03") == "ERR bad holiday"
+    expect queue_for_holiday("desk", "y", "2030-01-03") == "ERR missing series"
+    expect queue_for_holiday("desk", "x", "2030-01-04") == "OK 4"
+    set_clock("2030-01-05T12:00:00Z")
+    expect queue_for_holiday("desk", "x", "2030-01-04") == "ERR duplicate x 4"
+
+    power_loss()
+    start([])
+    sign_in_editor("after")
+    expect send("after", "SHOW x 4").contains(`"holiday":"2030-01-04"`)
+    expect send("after", `QUEUE x {"difficulty":1,"body":"b5","solution":"s5"}`) == "OK 5"
+  })
+}
+
 // ## Canceling
 
 test "a paper is told which packages a cancellation makes void, and then gets the new ones" {
