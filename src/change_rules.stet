@@ -52,6 +52,12 @@ pub State is saved_state.Stored {
       tx.keeps_rule("a body belongs to one puzzle, for good", bodies_are_owned(before, after))
     proved require kept_unique
 
+    kept_timely = tx.keeps_rule(
+      "no puzzle is queued for a past holiday",
+      holidays_are_timely(before, after, tx.now),
+    )
+    proved require kept_timely
+
     // See valid_states.stet. Only a test that breaks a rule on purpose may skip these.
     if not tx.skips_proof {
       proved require if before.has_no_repeats() { after.has_no_repeats() }
@@ -74,6 +80,16 @@ fn bodies_are_owned(before: State, after: State) -> Bool {
     puzzle = is_now else return true
     was?.body.text == puzzle.body.text
       or after.owner_of(puzzle.body.text) == PuzzleId { series, number }
+  })
+}
+
+// Such a puzzle could never run, and its body could never be queued again.
+fn holidays_are_timely(before: State, after: State, now: Moment) -> Bool {
+  after.series.all_changes(before.series, (_, was, is_now) => {
+    series = is_now else return true
+    every i in (was?.queue.size else 0)..series.queue.size {
+      not (series.queue[i].holiday is some(day) and day < time.date(now))
+    }
   })
 }
 

@@ -50,6 +50,22 @@ test "a body's owner can't be forgotten or changed" {
   })
 }
 
+test "a puzzle can't be queued for a past holiday, though one that's queued can outlive its day" {
+  var before = one_paper(lead_hours: 12)
+  add_holiday(edit before, "a", 1)
+  series = Name(each("a", "b"))
+  midnight = day(3).start_of_day()
+  expect broken_from(before, midnight - 1ms, state => add_holiday(edit state, series, 2)) == ""
+  expect broken_from(before, midnight, state => add_holiday(edit state, series, 2))
+    == "no puzzle is queued for a past holiday"
+}
+
+fn add_holiday(edit state: State, name: Name, holiday: Int) {
+  var series = state.series.get(name) else Series.new()
+  _ = series.add(puzzles.Entry { difficulty: 1, holiday: day(holiday) })
+  state.series.put(name, series)
+}
+
 // ## Runs
 
 const unrecorded = "a package carries the slots that are added with it"
