@@ -8,7 +8,6 @@
 5. **What did a paper "run"?** The server can't see the press. A package counts as run unless its issue is canceled, so a paper that doesn't print one has to cancel that issue.
 7. **Does a new time zone apply to packages that were sent?** We take it that it does: their `late`, and the deadline for canceling, follow the paper's current zone. So for some hours after a move west, a paper can withdraw an issue that had gone to press by its old clocks, and is then sent that issue's puzzles again. The other choice is to fix a package's press time when it's made, which is wrong if the old zone was a mistake.
 9. **Should an issue wait for a puzzle when the queue is dry?** Only if it would be wholly empty, and a later issue that has something goes ahead of it. So a holiday's puzzle that's queued first, 70 days ahead, leaves a follower with a 90-day lead nothing for the issues before it. And puzzles that are queued one at a time run in every other issue, since each solution goes out alone. The other choice is to hold such packages until near press time, which costs the paper its lead.
-10. **Should a puzzle's holiday, difficulty or series be correctable?** They aren't, and a holiday in the past is accepted. A puzzle with a mistyped year never runs, and its body can't be queued again unchanged. The other choices are to refuse a past date, or to let an editor take back a puzzle that no paper has been sent.
 11. **When are two puzzles the same?** When their bodies match byte for byte. So a copy with one more space or line break is a new puzzle, and a paper can run both. Ignoring white space would confuse grids that differ only in their blanks.
 
 ## What must always hold
@@ -28,6 +27,7 @@
 - A package is made when its paper is following, between the release time and press time. An issue that's missed gets none, and costs the paper no ordinary puzzle.
 - A new subscriber starts at a series' first puzzle. Ordinary puzzles run in the order that they were queued, and one that was passed over for its difficulty doesn't come back.
 - A holiday's puzzle takes that day's place, and the ordinary ones resume after it. Of several for one day, a paper gets the first that suits it. If that issue is canceled, the holiday's puzzle doesn't shift.
+- `QUEUE` looks at a holiday's date last, so repeating an old request still gets `ERR duplicate`. A puzzle that an older build saved with a past holiday stays, and never runs.
 - The release time is the editors' deadline. A package is never added to once it's made, but an issue with nothing at all to carry waits for a puzzle until it goes to press or a later issue is sent.
 - When a series runs dry, or a paper drops it, the next issue still carries the last solution.
 - New terms apply to the issues after the last that was sent, except that a new zone moves every issue's press time. Packages that were sent still stand, even on a day that the paper has dropped, until it cancels them.

@@ -40,7 +40,7 @@ A request is one line of UTF-8: some words, and for three commands a JSON object
 | An editor sends | What it does | After `OK` |
 |-|-|-|
 | `SERIES name` | Adds a series | |
-| `QUEUE series {"difficulty", "body", "solution", "holiday"}` | Adds a puzzle. The difficulty is 1 to 5, and the holiday's date is optional | Its number |
+| `QUEUE series {"difficulty", "body", "solution", "holiday"}` | Adds a puzzle. The difficulty is 1 to 5, and the holiday's date is optional. One before today in UTC gets `ERR bad holiday` | Its number |
 | `SHOW series number` | Reads a puzzle back | JSON |
 | `CORRECT series number {"body", "solution", "note"}` | Replaces one text or both. The note is optional, and goes with the text that changes, or with the solution alone if both do | How many papers get a notice |
 | `ENROLL paper {"calendar", "series"}` | Adds a paper, or replaces its terms, as above. A series may have an `"easiest"` and a `"hardest"` difficulty | |
@@ -84,6 +84,7 @@ A paper may be signed in on 16 connections, following or not. A further sign-in 
 - No package is made before its issue's release time, for a canceled issue, or for one that's no later than an issue that stands.
 - No paper has a puzzle of a series in two issues that stand, and each solution is to the puzzle before it in that paper's record of the series.
 - No two puzzles have the same body, byte for byte, and none is given a body that another once had.
+- No puzzle is queued for a holiday before that day's date in UTC.
 - A paper's record gains just what a new package carries, and a package is never empty. It loses only issues that a `WITHDRAWN` lists, and then nothing from the canceled issue on is left in it, or held for the paper.
 - A delivery is held until its paper confirms it. The only other ways out are a withdrawal, for a package, and a newer notice of the same text, for a notice. No id is used twice. The rule learns of a confirmation from the table `confirmed`, so only `feed.confirm` should write that.
 - A text counts as sent to a paper from when a package for it first carries the text, for good, and never otherwise. When a text changes, a notice is queued for exactly those papers.

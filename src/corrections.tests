@@ -83,7 +83,7 @@ test "neither version of a corrected puzzle can be queued again, in any series" 
     solution: "x",
   }
 
-  expect desk.queue(edit state, "b", again) fails Rejection.duplicate("a", 1)
+  expect desk.queue(edit state, "b", again, noon(1)) fails Rejection.duplicate("a", 1)
 }
 
 test "a correction can't give a puzzle the body that another has, or had" {

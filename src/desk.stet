@@ -24,7 +24,7 @@ pub data Submission is Json {
 
 // A puzzle that was queued twice would reach each paper twice, under two numbers. So a body that
 // the desk already has is refused, which also makes it safe to repeat a request after a lost reply.
-pub fn queue(edit state: State, name: Name, submission: Submission) -> Number {
+pub fn queue(edit state: State, name: Name, submission: Submission, now: Moment) -> Number {
   var series = state.series_named(name)
   fingerprint = sha256.sha256(submission.body)
   if state.fingerprints.get(fingerprint) is some(first) {
@@ -32,6 +32,10 @@ pub fn queue(edit state: State, name: Name, submission: Submission) -> Number {
   }
 
   number = series.add(Entry { difficulty: submission.difficulty, holiday: submission.holiday })
+
+  // The other refusals come first, so a request that's repeated after its holiday is a duplicate.
+  if submission.holiday is some(day) and day < time.date(now) { fail Rejection.bad("holiday") }
+
   state.series.put(name, series)
   state.fingerprints.insert(fingerprint, PuzzleId { series: name, number })
   state.puzzles.insert((name, number), Puzzle {

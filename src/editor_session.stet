@@ -41,8 +41,10 @@ fn respond(request: EditorRequest) -> Text {
       "OK"
     }
     :queue(series, submission) => {
-      number =
-        database.change(rules.no_caller(), (state, _) => desk.queue(edit state, series, submission))
+      number = database.change(rules.no_caller(), (state, tx) => {
+        desk.queue(edit state, series, submission, tx.now)
+      })
+
       "OK {number}"
     }
     :show(series, number) => "OK {messages.puzzle(database.state(), series, number)}"

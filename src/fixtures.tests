@@ -19,7 +19,8 @@ pub fn queue(edit state: State, series: Name, count: Int) {
   desk.add_series(edit state, series)
   for _ in 0..count {
     body = Content("puzzle {state.puzzles.size()}")
-    _ = desk.queue(edit state, series, Submission { difficulty: 1, body, solution: "solution" })
+    submission = Submission { difficulty: 1, body, solution: "solution" }
+    _ = desk.queue(edit state, series, submission, noon(1))
   }
 }
 

@@ -72,13 +72,22 @@ fn World.queue(edit self, topic: Topic, difficulty: Difficulty, holiday: Int?) {
   body = @new_text()
   solution = @new_text()
   submission = Submission { difficulty, holiday: holiday.map(n => date_of(n)), body, solution }
-  _ = desk.queue(edit @state, Name(topic.name), submission)
+  if holiday is some(day) and day < @day_ahead(0) {
+    expect desk.queue(edit @state, Name(topic.name), submission, @now()) fails Rejection.bad(
+      "holiday"
+    )
+    return
+  }
+
+  number = desk.queue(edit @state, Name(topic.name), submission, @now())
   @catalog.get_or_insert(topic.name, []).push(Queued {
     difficulty,
     holiday,
     body: Wording { text: body },
     solution: Wording { text: solution },
   })
+
+  expect number == @catalog[topic.name].size
 }
 
 fn World.enroll(
