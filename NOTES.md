@@ -1,18 +1,11 @@
 # Notes
 
 ## Open questions about the spec
-1. **May a puzzle move to another issue once it has been sent?** The spec says that a canceled issue shifts the sequence, and also that no puzzle is assigned to two issues. We read the second as "two issues that stand". Canceling an issue that was sent withdraws its package and every later one, and the paper has to confirm that before it gets any of those puzzles again.
-2. **What is a puzzle's release time?** We take it to be the paper's own: its lead time before the issue's day begins in its time zone. There's no national embargo on top of that.
-3. **What if a paper doesn't publish on a holiday?** It doesn't get that holiday's puzzle. The other choice is to run it in the nearest issue, which would let one paper print it before the rest.
-4. **What is difficulty for?** Each paper takes a range of difficulties from a series, and puzzles outside it are passed over.
-5. **What did a paper "run"?** The server can't see the press. A package counts as run unless its issue is canceled, so a paper that doesn't print one has to cancel that issue.
-7. **Does a new time zone apply to packages that were sent?** We take it that it does: their `late`, and the deadline for canceling, follow the paper's current zone. So for some hours after a move west, a paper can withdraw an issue that had gone to press by its old clocks, and is then sent that issue's puzzles again. The other choice is to fix a package's press time when it's made, which is wrong if the old zone was a mistake.
-9. **Should an issue wait for a puzzle when the queue is dry?** Only if it would be wholly empty, and a later issue that has something goes ahead of it. So a holiday's puzzle that's queued first, 70 days ahead, leaves a follower with a 90-day lead nothing for the issues before it. And puzzles that are queued one at a time run in every other issue, since each solution goes out alone. The other choice is to hold such packages until near press time, which costs the paper its lead.
-11. **When are two puzzles the same?** When their bodies match byte for byte. So a copy with one more space or line break is a new puzzle, and a paper can run both. Ignoring white space would confuse grids that differ only in their blanks.
+1. **May a paper learn that a solution wasn't corrected?** A body's notice has a note only if that correction left the solution alone, so a paper with just the body can tell that much, though nothing of what the solution is. We follow the owner's rule on notes, and rule 7 has that exception. The other choice is a separate note for each text.
 
 ## What must always hold
 1. No paper receives a puzzle before its release time.
-2. No paper has the same puzzle in two issues, even under two numbers.
+2. No paper has the same puzzle in two issues that stand, even under two numbers.
 3. Each solution that a paper prints belongs to its previous puzzle in that series.
 4. Everyone who was sent a faulty version gets its correction, and nobody else is sent a notice.
 5. A package is held until its paper confirms it or a cancellation withdraws it, and a notice until it's confirmed or replaced, whatever crashes or disconnects.
@@ -24,19 +17,25 @@
 
 ## Other rules that a user would notice
 - An issue goes to press as its day begins in the paper's time zone. Lead time is in elapsed hours, so a change of the clocks doesn't shorten it.
+- A puzzle's release time is each paper's own: its lead time before the issue goes to press. There's no national embargo on top of that.
 - A package is made when its paper is following, between the release time and press time. An issue that's missed gets none, and costs the paper no ordinary puzzle.
-- A new subscriber starts at a series' first puzzle. Ordinary puzzles run in the order that they were queued, and one that was passed over for its difficulty doesn't come back.
-- A holiday's puzzle takes that day's place, and the ordinary ones resume after it. Of several for one day, a paper gets the first that suits it. If that issue is canceled, the holiday's puzzle doesn't shift.
+- A package counts as run unless its issue is canceled, so a paper that doesn't print one has to cancel that issue.
+- A new subscriber starts at a series' first puzzle. Ordinary puzzles run in the order that they were queued. One outside the paper's range of difficulties is passed over, and doesn't come back.
+- A holiday's puzzle takes that day's place, and the ordinary ones resume after it. Of several for one day, a paper gets the first that suits it. If the paper doesn't publish that day, or the issue is canceled, it doesn't get that puzzle in another issue.
 - `QUEUE` looks at a holiday's date last, so repeating an old request still gets `ERR duplicate`. A puzzle that an older build saved with a past holiday stays, and never runs.
 - The release time is the editors' deadline. A package is never added to once it's made, but an issue with nothing at all to carry waits for a puzzle until it goes to press or a later issue is sent.
+- A later issue that has something goes ahead of an empty one. So with a dry queue, a holiday's puzzle that's released 70 days ahead leaves a follower nothing for the issues before it. And puzzles that are queued one at a time may run in every other issue, since each solution goes out alone.
 - When a series runs dry, or a paper drops it, the next issue still carries the last solution.
 - New terms apply to the issues after the last that was sent, except that a new zone moves every issue's press time. Packages that were sent still stand, even on a day that the paper has dropped, until it cancels them.
+- A sent package's `late`, and the deadline for canceling it, follow the paper's current zone. So for some hours after a move west, an issue that had gone to press by the old clocks can be withdrawn, and its puzzles are then sent again.
 - An issue with no package can be canceled from two years ahead until its press time. One with a package can be canceled, even after its day, until a later issue with a package goes to press. An editor can cancel it only if it's the paper's last, and either hasn't gone to press or is unconfirmed. A cancellation can't be undone, and repeating one succeeds, whoever made it.
+- Canceling an issue that was sent withdraws its package and every later one. The paper has to confirm that before it gets any of those puzzles again.
 - A text counts as sent once its package is made, even if the connection drops or the issue is canceled. So a paper may get a notice for a text that it never read, or for a puzzle that has since shifted to a later issue.
 - A package that's sent again has the latest texts. A newer notice for the same text replaces an unconfirmed one, under a new id.
 - Confirming a package that has been withdrawn, or a notice that has been replaced, succeeds and does nothing.
 - A correction changes only the texts. A puzzle's difficulty, holiday and place in the queue are fixed, and no puzzle, series or paper is ever removed. To end a paper's service, enroll it with no series.
 - A text has the note of the correction that last changed it, if any. A body that an older build saved with a note for both texts keeps that note.
+- Two bodies are the same only if they match byte for byte. A copy with one more space or line break is a new puzzle, and a paper can run both.
 - A body stays its puzzle's for good, even once it's corrected, so neither `QUEUE` nor `CORRECT` can give it to another, in any series. If two puzzles were queued with each other's bodies, swap their solutions.
 - A paper's oldest connection is the one that signed in first. A failed sign-in closes no other, and one that has ended no longer counts.
 - A connection that makes way for a newer one first gets the reply to a change that's being saved. If its peer is too far behind to be sent `ERR busy` at once, it's reset instead, perhaps partway through a line.

@@ -94,7 +94,7 @@ The rules in src/change_rules.stet are also checked at run time, and a change th
 **Of what a paper can see or do:**
 
 - Its deliveries, its `STATUS`, and the replies to its commands, including refusals, don't depend on any text that it hasn't been sent, or on any other paper's feed. They do depend on the queues: a puzzle's number shows how many were queued before it, and an issue with no puzzle shows that none suited. A note on a body shows that its correction left the solution alone. The proof says nothing of timing, a panic or `ERR down`.
-- It can't read the note of a correction that changed both texts, unless it was sent that solution.
+- It can't read the note of a correction that changed both texts, unless it was sent that solution. That leaves out notes that an older build saved.
 - Its commands change no puzzle, and no other paper's feed. The compiler keeps its connection from the editors' commands.
 - Once signed in, a connection acts only for its own paper, and only while its token is the current one. A delivery counts as confirmed only if that connection read a `CONFIRM` with its id. An editor's session starts only after the library has accepted the token.
 
