@@ -183,8 +183,6 @@ pub fn same_cancellation(
   proved require have_same_feed(a, b, name)
   claim result
 
-  proof maps_go_by_entries()
-
   proof same_members_sorted(
     cancellations.sent_issues_from(a, name, issue),
     cancellations.sent_issues_from(b, name, issue),
