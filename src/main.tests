@@ -731,11 +731,14 @@ test "a connection that has stopped reading is closed too, and its delivery isn'
 test "when a paper signs in on many connections at once, 16 are left" {
   with_sunday_paper(token => {
     names = List.filled_by(20, i => "p{i}")
-    heard = simulate(only: [], () => tasks.map(names, name => send(name, "PAPER p {token}")))
-    expect heard.count(lines => lines == "OK\nERR busy") == 4
+    var heard = simulate(only: [], () => tasks.map(names, name => send(name, "PAPER p {token}")))
     for i, name in names {
+      // An early one may have stopped listening before it was displaced.
+      if heard[i] == "OK" { heard[i] = "OK\n{receive(name)}".trim_end() }
       if heard[i] != "OK\nERR busy" { expect heard[i] == "OK" and send(name, "PING") == "OK" }
     }
+
+    expect heard.count(lines => lines == "OK\nERR busy") == 4
   })
 }
 
