@@ -1,7 +1,7 @@
 # Notes
 
 ## Open questions about the spec
-1. **May a paper learn that a solution wasn't corrected?** A body's notice has a note only if that correction left the solution alone, so a paper with just the body can tell that much, though nothing of what the solution is. We follow the owner's rule on notes, and rule 7 has that exception. The other choice is a separate note for each text.
+None.
 
 ## What must always hold
 1. No paper receives a puzzle before its release time.
@@ -14,6 +14,9 @@
 8. No editor's command takes back an issue that the paper confirmed and that has gone to press, by the paper's current zone.
 9. The note of a correction that changed both texts reaches only papers that were sent that solution.
 10. However many connections one paper signs in on, editors and other papers are served, and closing one loses no delivery.
+11. The forecast comes true. A paper that follows, and confirms at once, gets exactly the packages that `SCHEDULE` calls planned, and none for an empty issue, unless an editor or the paper changes something.
+12. `SHORTAGES` agrees with `SCHEDULE`, and queuing `needed` ordinary puzzles in an entry's range clears that entry.
+13. Looking changes nothing. `SCHEDULE`, `SHORTAGES` and `TRACE` make no package, and no text comes to count as sent.
 
 ## Other rules that a user would notice
 - An issue goes to press as its day begins in the paper's time zone. Lead time is in elapsed hours, so a change of the clocks doesn't shorten it.
@@ -37,5 +40,8 @@
 - A text has the note of the correction that last changed it, if any. A body that an older build saved with a note for both texts keeps that note.
 - Two bodies are the same only if they match byte for byte. A copy with one more space or line break is a new puzzle, and a paper can run both.
 - A body stays its puzzle's for good, even once it's corrected, so neither `QUEUE` nor `CORRECT` can give it to another, in any series. If two puzzles were queued with each other's bodies, swap their solutions.
+- `SCHEDULE` shows a canceled issue whatever its date, even on a day that the paper has since dropped. An issue that went to press with no package is left out.
+- An issue can still get a package if it's on the paper's calendar, isn't canceled, hasn't gone to press, and is later than every issue that stands. `SHORTAGES` counts only those, so it leaves out one that's empty because a later one was sent.
+- `TRACE` lists a paper whose package was withdrawn, since the text still counts as sent.
 - A paper's oldest connection is the one that signed in first. A failed sign-in closes no other, and one that has ended no longer counts.
 - A connection that makes way for a newer one first gets the reply to a change that's being saved. If its peer is too far behind to be sent `ERR busy` at once, it's reset instead, perhaps partway through a line.
