@@ -12,6 +12,7 @@ import ./protocol { EditorRequest }
 import ./puzzles
 import ./rejection { Rejection }
 import ./state { database }
+import ./traces
 
 // A line has room for a body and a solution, even if JSON spends six bytes on each of theirs.
 const max_line_size = 2 * 6 * puzzles.max_content_size + 4_096
@@ -74,5 +75,6 @@ fn respond(request: EditorRequest) -> Text {
 
       "OK"
     }
+    :trace(series, number) => "OK {json.encode(traces.holders(database.state(), series, number))}"
   }
 }

@@ -368,9 +368,7 @@ fn with_sunday_paper(scenario: fn(Str)) {
 }
 
 fn enroll_for_sundays(paper: Str, lead_hours: Int) -> Text {
-  object = terms(lead_hours, `["sun"]`).replace("crossword", "x")
-  expect send("desk", "ENROLL {paper} {object}") == "OK"
-  send("desk", "TOKEN {paper}").trim_prefix("OK ")
+  enroll_with(paper, terms(lead_hours, `["sun"]`).replace("crossword", "x"))
 }
 
 // Signs a paper in, sends its requests, and disconnects. Returns what came back after the sign-in.
@@ -747,6 +745,79 @@ test "editors may have any number of connections" {
     for i in 0..20 { sign_in_editor("desk{i}") }
 
     expect send("desk", "PING") == "OK"
+  })
+}
+
+// ## Reports
+
+// Runs `scenario` at noon on Friday 2030-01-04, with the token of the paper p, which takes x on
+// Wednesdays and Sundays and hasn't followed yet. The series x has four ordinary puzzles, of which
+// the second is harder, and a fifth for 01-13.
+fn with_twice_weekly_paper(scenario: fn(Str)) {
+  with_server(() => {
+    set_clock("2030-01-04T12:00:00Z")
+    expect send("desk", "SERIES x") == "OK"
+    for i, difficulty in [1, 3, 1, 1] { queue_in_x(i + 1, difficulty) }
+
+    expect queue_for_holiday("desk", "x", "2030-01-13") == "OK 5"
+    scenario(enroll_with("p", twice_weekly))
+  })
+}
+
+const twice_weekly =
+  `{"calendar":{"zone":"UTC","days":["wed","sun"],"lead_hours":48},"series":{"x":{}}}`
+
+fn queue_in_x(number: Int, difficulty: Int) {
+  object = `{"difficulty":%,"body":"b#","solution":"s#"}`.replace("#", "{number}")
+  expect send("desk", "QUEUE x {object.replace("%", "{difficulty}")}") == "OK {number}"
+}
+
+fn enroll_with(paper: Str, object: Str) -> Text {
+  expect send("desk", "ENROLL {paper} {object}") == "OK"
+  send("desk", "TOKEN {paper}").trim_prefix("OK ")
+}
+
+test "a trace says who was sent a puzzle, in which issues, and who hasn't confirmed a notice" {
+  with_twice_weekly_paper(p => {
+    q = enroll_with("q", twice_weekly.replace("48", "120"))
+    expect send("desk", "TRACE x 1") == "OK []"
+    expect visit("p", p, "FOLLOW\nCONFIRM 1").count("PACKAGE") == 1
+    expect visit("q", q, "FOLLOW\nCONFIRM 1\nCONFIRM 2").count("PACKAGE") == 2
+    expect send("desk", `CORRECT x 1 {"body":"b","solution":"s"}`) == "OK 2"
+    q_issues = `{"paper":"q","issue":"2030-01-06","solution_issue":"2030-01-09",`
+    expect send("desk", "TRACE x 1")
+      == `OK [{"paper":"p","issue":"2030-01-06","unconfirmed":["body"]},`
+        + q_issues
+        + `"unconfirmed":["body","solution"]}]`
+
+    expect visit("q", q, "CONFIRM 3") == "OK"
+    expect visit("p", p, "CANCEL 2030-01-06") == "OK"
+    expect send("desk", "TRACE x 1")
+      == `OK [{"paper":"p","unconfirmed":["body"]},` + q_issues + `"unconfirmed":["solution"]}]`
+  })
+}
+
+test "a trace is refused just as SHOW is" {
+  with_twice_weekly_paper(_ => {
+    for (arguments, reply) in [
+      ("x 6", "ERR missing puzzle"),
+      ("y 1", "ERR missing puzzle"),
+      ("x 0", "ERR bad number"),
+      ("x 20001", "ERR bad number"),
+      ("X 1", "ERR bad name"),
+      ("x", "ERR bad arguments"),
+      (`x 1 {}`, "ERR bad arguments"),
+    ] {
+      expect send("desk", "TRACE {arguments}") == reply
+      expect send("desk", "SHOW {arguments}") == reply
+    }
+  })
+}
+
+test "a paper can't ask for a report" {
+  with_twice_weekly_paper(token => {
+    expect send("p", "PAPER p {token}") == "OK"
+    expect_cut_off("p", "TRACE x 1", "ERR unknown")
   })
 }
 

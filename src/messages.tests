@@ -8,6 +8,7 @@ import ./newsroom {
   Catalog, Clocks, date_of, minutes_per_day, moment_of, Newsroom, Queued, Wording,
 }
 import ./papers { Subscription }
+import ./traces
 
 type Title = times | post
 type Topic = words | sums
@@ -215,4 +216,26 @@ test "whatever the desk and the papers do, each paper is sent what the model exp
   }
 
   for title in Title.all { world.catch_up(title) }
+}
+
+// ## Reports
+
+const titles_by_name: List<Title> = [:post, :times]
+
+fn World.expect_traces(self) {
+  for series, queue in @catalog {
+    for number in 1..=queue.size {
+      reply = json.encode(traces.holders(@state, Name(series), Number(number)))
+      expect json.decode_strict<List<newsroom.Holder>>(reply)
+        == titles_by_name.filter_map(title => @rooms[title].as_holder(title.name, series, number))
+    }
+  }
+}
+
+test "whatever has happened, each trace is what the model expects" (steps: List<Step>) {
+  var world = busy_world()
+  for step in steps {
+    world.take_step(step)
+    world.expect_traces()
+  }
 }

@@ -271,3 +271,33 @@ pub fn Newsroom.expect_no_harm(self, catalog: Catalog) {
 
   for id, text in @texts { expect text == latest(catalog, id).text }
 }
+
+// ## What the desk's reports should say of this paper
+
+pub data Holder is Json {
+  paper: Text,
+  issue: Date?,
+  solution_issue: Date?,
+  unconfirmed: List<Text>,
+}
+
+fn Newsroom.standing_pages(self) -> List<Page> {
+  // A package is read as soon as it's made, so `pages` has them all.
+  copy @pages[..@standing_days().size]
+}
+
+pub fn Newsroom.as_holder(self, paper: Str, series: Str, number: Int) -> Holder? {
+  parts: List<Text> = ["body", "solution"]
+  if not parts.any(part => @texts.has((series, number, part))) { return none }
+  pages = @standing_pages()
+  with_body = pages.first_where(page => page.series.get(series)?.0 == number)
+  with_solution = pages.first_where(page => page.series.get(series)?.1 == number)
+  Holder {
+    paper,
+    issue: with_body.map(page => date_of(page.day)),
+    solution_issue: with_solution.map(page => date_of(page.day)),
+    unconfirmed: parts.filter(part => {
+      @unconfirmed.any((_, owed) => owed == :notice((series, number, part)))
+    }),
+  }
+}

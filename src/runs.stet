@@ -77,6 +77,11 @@ pub fn Run.was_sent(self, number: Number, part: Part) -> Bool {
     or @withdrawn.any(slot => slot.carries(number, part))
 }
 
+// The issue that stands with this text, if any.
+pub fn Run.issue_with(self, number: Number, part: Part) -> Date? {
+  @slots.first_where(slot => slot.carries(number, part))?.issue
+}
+
 pub fn Run.issues_from(self, first: Date) -> List<Date> {
   claim every issue: Date {
     result.has(issue) == (issue >= first and any slot in @slots { slot.issue == issue })
