@@ -67,3 +67,24 @@ test "a slot doesn't count as added if its puzzle has run before" {
     expect (Run { slots: earlier.slots + [slot] }.slot_added_to(earlier) == slot) == is_allowed
   }
 }
+
+type Day = Int where 1 <= it <= 12
+
+test "a forecast is what assigning each issue in turn would give" (
+  queued: List<(puzzles.Difficulty, Day?)>,
+  days: Set<Day>,
+  first_unsent: Day,
+  wanted_before: Subscription,
+  wanted: Subscription?,
+) {
+  series = series_of(queued.map(((difficulty, holiday)) => {
+    Entry { difficulty, holiday: holiday.map(n => day(n)) }
+  }))
+
+  var run = Run.new()
+  for n in 1..first_unsent { _ = run.assign(series, wanted_before, day(n)) }
+
+  issues = days.keys().filter(n => n >= first_unsent).sorted().map(n => day(n))
+  planned = run.forecast(series, wanted, issues)
+  expect planned == issues.map(issue => run.assign(series, wanted, issue))
+}
