@@ -46,6 +46,7 @@ A request is one line of UTF-8: some words, and for three commands a JSON object
 | `ENROLL paper {"calendar", "series"}` | Adds a paper, or replaces its terms, as above. A series may have an `"easiest"` and a `"hardest"` difficulty | |
 | `TOKEN paper` | Gives a paper a new token, and cuts off the old one | The token |
 | `PAPERS` | Lists the papers | JSON |
+| `SCHEDULE paper from to` | Lists what each of a paper's issues carries, or will | JSON |
 | `TRACE series number` | Lists the papers that were sent a puzzle | JSON |
 | `STATUS paper`, `CANCEL paper date`, `PING` | The same as below | |
 

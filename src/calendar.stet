@@ -60,6 +60,14 @@ pub fn Calendar.released_issues(self, now: Moment) -> List<Date> {
     .filter(issue => @publishes_on(issue) and now < clocks.start_of_day(issue) <= now + lead)
 }
 
+// The issues up to `last` that haven't gone to press, earliest first.
+pub fn Calendar.upcoming_issues(self, now: Moment, last: Date) -> List<Date> {
+  clocks = @clocks()
+  clocks.to_local(now).date
+    .through(last)
+    .filter(issue => @publishes_on(issue) and now < clocks.start_of_day(issue))
+}
+
 pub fn days_after(date: Date, days: Int) -> Date {
   date.plus_days(days) else panic("the clock is long before the year 9999")
 }

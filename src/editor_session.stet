@@ -11,6 +11,7 @@ import ./papers
 import ./protocol { EditorRequest }
 import ./puzzles
 import ./rejection { Rejection }
+import ./schedules
 import ./state { database }
 import ./traces
 
@@ -75,6 +76,8 @@ fn respond(request: EditorRequest) -> Text {
 
       "OK"
     }
+    :schedule(paper, from, to) =>
+      "OK {json.encode(schedules.schedule(database.state(), paper, from, to, Clock.now()))}"
     :trace(series, number) => "OK {json.encode(traces.holders(database.state(), series, number))}"
   }
 }

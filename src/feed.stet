@@ -8,7 +8,7 @@ import ./names { Name }
 import ./papers { Paper }
 import ./rejection { Rejection }
 import ./runs { Slot }
-import ./state { is_added, State }
+import ./state { is_added, series_for, State }
 
 // The issue whose package can be sent now. That waits until the paper has confirmed all that came
 // before, and passes over an issue that would be empty.
@@ -151,29 +151,6 @@ spec fn are_assigned(before: State, after: State, name: Name, issue: Date, items
       identical(after.runs.row(key), before.runs.row(key))
         or (key.0 == name and any item in items { item.series == key.1 })
     }
-}
-
-// The series that the paper takes, and those that it has dropped, which may owe it a solution.
-fn series_for(state: State, name: Name, paper: Paper) -> List<Name> {
-  claim every series: Name {
-    result.has(series)
-      == (paper.terms.series.has(series) or state.runs.row((name, series)) is not none)
-  }
-
-  claim result.strictly_sorted((a, b) => a < b)
-
-  var all = paper.terms.series.keys()
-  started = state.runs.keys_in(:under(name))
-  for done, (_, series) in started {
-    invariant all.all_distinct(it => it)
-    invariant every other: Name {
-      all.has(other) == (paper.terms.series.has(other) or started[..done].has((name, other)))
-    }
-
-    all.push_unique(series)
-  }
-
-  all.sorted()
 }
 
 // The paper's oldest unconfirmed delivery after `last_sent`.

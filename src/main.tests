@@ -1,4 +1,5 @@
 // These tests run the real main on a simulated network, disk and clock.
+import json
 import tasks
 import time
 import server/scenarios {
@@ -777,6 +778,127 @@ fn enroll_with(paper: Str, object: Str) -> Text {
   send("desk", "TOKEN {paper}").trim_prefix("OK ")
 }
 
+// Each of the paper's issues from 01-01 on, as "day state puzzle/solution", with "-" for none.
+fn schedule_to(paper: Str, last: Str, connection: Str = "desk") -> List<Text> {
+  reply = send(connection, "SCHEDULE {paper} 2030-01-01 2030-{last}")
+  json.parse(reply.trim_prefix("OK ")).root().items().map(issue => {
+    describe(issue, issue.at("state").text(), part => part.opt_int())
+  })
+}
+
+fn describe(
+  issue: json.Node,
+  state: Str,
+  number_in: fn(json.Node) -> Int? fails json.Error,
+) -> Text {
+  items = issue.at("items").items().map(item => {
+    numbers = ["puzzle", "solution"].map(part => number_in(item.at(part)).map(n => "{n}") else "-")
+    " {numbers.join("/")}"
+  })
+
+  "{issue.at("issue").text().trim_prefix("2030-")} {state}{items.join("")}"
+}
+
+test "a schedule shows what a paper will be sent, and looking sends nothing" {
+  with_twice_weekly_paper(token => {
+    planned: List<Text> = [
+      "01-06 planned 1/-",
+      "01-09 planned 2/1",
+      "01-13 planned 5/2",
+      "01-16 planned 3/5",
+      "01-20 planned 4/3",
+      "01-23 planned -/4",
+    ]
+
+    expect schedule_to("p", "01-27") == planned + ["01-27 empty"]
+    expect send("desk", "SCHEDULE p 2030-01-23 2030-01-27")
+      == `OK [{"issue":"2030-01-23","state":"planned","items":[{"series":"x","solution":4}]},`
+        + `{"issue":"2030-01-27","state":"empty","items":[]}]`
+    expect send("desk", "TRACE x 1") == "OK []"
+    expect send("desk", `CORRECT x 1 {"body":"b"}`) == "OK 0"
+
+    expect send("p", "PAPER p {token}") == "OK"
+    var received = List<Text>()
+    for day in 4..=28 {
+      set_clock("2030-01-{day.zero_pad(2)}T13:00:00Z")
+      wait(1m)
+      line = if day == 4 { send("p", "FOLLOW").trim_prefix("OK\n") } else { receive("p") }
+      id = received.size + 1
+      if line.is_empty() { continue }
+      package = json.parse(line.trim_prefix("PACKAGE {id} "))
+      received.push(describe(package.root(), "planned", part => part.at("number").opt_int()))
+      expect send("p", "CONFIRM {id}") == "OK"
+    }
+
+    expect received == planned
+  })
+}
+
+test "a schedule follows confirmations and cancellations, and is the same after a restart" {
+  with_twice_weekly_paper(token => {
+    expect visit("p", token, "FOLLOW").starts_with("OK\nPACKAGE 1 ")
+    expect schedule_to("p", "01-09") == ["01-06 sent 1/-", "01-09 planned 2/1"]
+    expect visit("p", token, "CONFIRM 1\nCANCEL 2030-01-09") == "OK\nOK"
+    expect schedule_to("p", "01-16")
+      == ["01-06 confirmed 1/-", "01-09 canceled", "01-13 planned 5/1", "01-16 planned 2/5"]
+
+    expect visit("p", token, "CANCEL 2030-01-06") == "OK"
+    shifted: List<Text> = [
+      "01-06 canceled", "01-09 canceled", "01-13 planned 5/-", "01-16 planned 1/5",
+    ]
+    expect schedule_to("p", "01-16") == shifted
+    power_loss()
+    start([])
+    sign_in_editor("after")
+    expect schedule_to("p", "01-16", "after") == shifted
+  })
+}
+
+test "a schedule leaves out an issue that went to press with no package" {
+  with_twice_weekly_paper(_ => {
+    set_clock("2030-01-06T00:00:00Z")
+    expect schedule_to("p", "01-09") == ["01-09 planned 1/-"]
+  })
+}
+
+test "a schedule has the last solution of a series that the paper has dropped" {
+  with_twice_weekly_paper(token => {
+    expect visit("p", token, "FOLLOW\nCONFIRM 1").count("PACKAGE") == 1
+    _ = enroll_with("p", twice_weekly.replace(`"x":{}`, ""))
+    expect schedule_to("p", "01-13") == ["01-06 confirmed 1/-", "01-09 planned -/1", "01-13 empty"]
+  })
+}
+
+test "issues stay empty when a later one is sent ahead of them" {
+  with_twice_weekly_paper(_ => {
+    expect send("desk", "SERIES y") == "OK"
+    expect send("desk", `QUEUE y {"difficulty":1,"body":"y","solution":"s","holiday":"2030-01-13"}`)
+      == "OK 1"
+    token = enroll_with("r", twice_weekly.replace("48", "240").replace(`"x"`, `"y"`))
+    expect schedule_to("r", "01-16")
+      == ["01-06 empty", "01-09 empty", "01-13 planned 1/-", "01-16 planned -/1"]
+
+    expect visit("r", token, "FOLLOW\nCONFIRM 1").count("PACKAGE") == 1
+    expect schedule_to("r", "01-16")
+      == ["01-06 empty", "01-09 empty", "01-13 confirmed 1/-", "01-16 planned -/1"]
+  })
+}
+
+test "a schedule may start at any date, and end up to 366 days ahead" {
+  with_twice_weekly_paper(_ => {
+    for first in ["1900-01-01", "0000-01-01"] {
+      expect send("desk", "SCHEDULE p {first} 2031-01-05").count(`"issue"`) == 105
+      expect send("desk", "SCHEDULE p {first} {first}") == "OK []"
+    }
+
+    expect send("desk", "SCHEDULE p 2030-01-01 2031-01-06") == "ERR bad date"
+    expect send("desk", "SCHEDULE p 2030-01-01 2030-02-30") == "ERR bad date"
+    expect send("desk", "SCHEDULE nobody 2030-01-09 2030-01-06") == "ERR bad date"
+    expect send("desk", "SCHEDULE nobody 2030-01-06 2030-01-06") == "ERR missing paper"
+    expect send("desk", "SCHEDULE p 2030-01-06") == "ERR bad arguments"
+  })
+}
+
 test "a trace says who was sent a puzzle, in which issues, and who hasn't confirmed a notice" {
   with_twice_weekly_paper(p => {
     q = enroll_with("q", twice_weekly.replace("48", "120"))
@@ -817,7 +939,7 @@ test "a trace is refused just as SHOW is" {
 test "a paper can't ask for a report" {
   with_twice_weekly_paper(token => {
     expect send("p", "PAPER p {token}") == "OK"
-    expect_cut_off("p", "TRACE x 1", "ERR unknown")
+    expect_cut_off("p", each("SCHEDULE p 2030-01-01 2030-01-27", "TRACE x 1"), "ERR unknown")
   })
 }
 

@@ -54,6 +54,6 @@ pub fn Paper.next_issue(self, now: Moment) -> Date {
   issue
 }
 
-fn Paper.needs_package(self, issue: Date) -> Bool {
+pub fn Paper.needs_package(self, issue: Date) -> Bool {
   not @canceled.has(issue) and not (@sent_through is some(last) and issue <= last)
 }

@@ -23,6 +23,7 @@ pub type EditorRequest =
   | list_papers
   | status(paper: Name)
   | cancel(paper: Name, issue: Date)
+  | schedule(paper: Name, from: Date, to: Date)
   | trace(series: Name, number: Number)
 
 pub type PaperRequest = ping | status | follow | confirm(id: DeliveryId) | cancel(issue: Date)
@@ -50,6 +51,8 @@ pub fn parse_editor_request(line: [u8]) -> EditorRequest {
     ["PAPERS"] if is_plain => :list_papers
     ["STATUS", paper] if is_plain => :status(parse_name(paper))
     ["CANCEL", paper, issue] if is_plain => :cancel(parse_name(paper), parse_date(issue))
+    ["SCHEDULE", paper, from, to] if is_plain =>
+      :schedule(parse_name(paper), parse_date(from), parse_date(to))
     ["TRACE", series, number] if is_plain => :trace(parse_name(series), parse_number(number))
     [word, ..] if is_editor_command(word) => fail Rejection.bad("arguments")
     else => fail Rejection.unknown
@@ -58,7 +61,7 @@ pub fn parse_editor_request(line: [u8]) -> EditorRequest {
 
 fn is_editor_command(word: Str) -> Bool {
   word is "PING" | "SERIES" | "QUEUE" | "SHOW" | "CORRECT" | "ENROLL" | "TOKEN" | "PAPERS"
-    | "STATUS" | "CANCEL" | "TRACE"
+    | "STATUS" | "CANCEL" | "SCHEDULE" | "TRACE"
 }
 
 pub fn parse_paper_request(line: [u8]) -> PaperRequest {

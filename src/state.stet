@@ -64,6 +64,29 @@ pub fn State.run(self, paper: Name, series: Name) -> Run {
   @runs.get((paper, series)) else Run.new()
 }
 
+// The series that the paper takes, and those that it has dropped, which may owe it a solution.
+pub fn series_for(state: State, name: Name, paper: Paper) -> List<Name> {
+  claim every series: Name {
+    result.has(series)
+      == (paper.terms.series.has(series) or state.runs.row((name, series)) is not none)
+  }
+
+  claim result.strictly_sorted((a, b) => a < b)
+
+  var all = paper.terms.series.keys()
+  started = state.runs.keys_in(:under(name))
+  for done, (_, series) in started {
+    invariant all.all_distinct(it => it)
+    invariant every other: Name {
+      all.has(other) == (paper.terms.series.has(other) or started[..done].has((name, other)))
+    }
+
+    all.push_unique(series)
+  }
+
+  all.sorted()
+}
+
 // The puzzle that has this body, or once had it.
 pub fn State.owner_of(self, body: Content) -> PuzzleId? { @fingerprints.get(sha256.sha256(body)) }
 
