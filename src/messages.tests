@@ -8,6 +8,7 @@ import ./newsroom {
   Catalog, Clocks, date_of, minutes_per_day, moment_of, Newsroom, Queued, Wording,
 }
 import ./papers { Subscription }
+import ./schedules
 import ./traces
 
 type Title = times | post
@@ -238,4 +239,52 @@ test "whatever has happened, each trace is what the model expects" (steps: List<
     world.take_step(step)
     world.expect_traces()
   }
+}
+
+fn World.schedule(self, title: Title, first: Int, last: Int) -> List<newsroom.Issue> {
+  issues = schedules.schedule(@state, Name(title.name), date_of(first), date_of(last), @now())
+  json.decode_strict<List<newsroom.Issue>>(json.encode(issues))
+}
+
+type Span = Int where 0 <= it <= 14
+
+test "whatever has happened, each schedule is what the model expects" (
+  steps: List<Step>,
+  start: DaysAhead,
+  span: Span,
+) {
+  var world = busy_world()
+  for step in steps {
+    world.take_step(step)
+    for (first, last) in [
+      (0, world.day_ahead(14)),
+      (world.day_ahead(start), world.day_ahead(start + span)),
+    ] {
+      for title, room in world.rooms {
+        expect world.schedule(title, first, last)
+          == room.schedule(world.catalog, world.minute, first, last)
+      }
+    }
+  }
+}
+
+// The paper follows, and confirms each delivery at once, until the issue of `last` is released.
+fn World.follow_through(edit self, title: Title, last: Int) {
+  for day in @day_ahead(0)..=last {
+    @minute = max(@minute, @rooms[title].press_minute(day) - 60 * @rooms[title].lead_hours)
+    @catch_up(title)
+  }
+}
+
+test "whatever has happened, a paper that then follows gets just what was planned" (
+  steps: List<Step>,
+  title: Title,
+) {
+  var world = busy_world()
+  for step in steps { world.take_step(step) }
+
+  last = world.day_ahead(21)
+  promised = world.schedule(title, 0, last).filter(issue => not issue.items.is_empty())
+  world.follow_through(title, last)
+  expect world.rooms[title].printed_through(last) == promised.map(it => (it.issue, it.items))
 }

@@ -301,3 +301,54 @@ pub fn Newsroom.as_holder(self, paper: Str, series: Str, number: Int) -> Holder?
     }),
   }
 }
+
+pub data Numbers { series: Text, puzzle: Int?, solution: Int? }
+pub data Issue is Json { issue: Date, state: Text, items: List<Numbers> }
+
+// The pages that stand, and then those that the paper would get if all were released up to `last`.
+fn Newsroom.pages_through(self, catalog: Catalog, now: Int, last: Int) -> List<Page> {
+  var eager = Newsroom {
+    ..self,
+    pages: @standing_pages(),
+    lead_hours: 24 * (last - @tomorrow(now) + 2),
+  }
+
+  while eager.due_page(catalog, now) is some(page) { eager.pages.push(page) }
+
+  eager.pages
+}
+
+pub fn Newsroom.schedule(self, catalog: Catalog, now: Int, first: Int, last: Int) -> List<Issue> {
+  pages = @pages_through(catalog, now, last)
+  var issues = List<Issue>()
+  for day in first..=last {
+    series = pages.first_where(page => page.day == day)?.series else Map()
+    state = if @canceled.has(day) {
+      "canceled"
+    } else if @standing_days().has(day) {
+      is_held = @unconfirmed.any((_, owed) => owed is :package(page) and page.day == day)
+      if is_held { "sent" } else { "confirmed" }
+    } else if not series.is_empty() {
+      "planned"
+    } else if @publishes_on(day) and day >= @tomorrow(now) {
+      "empty"
+    } else {
+      continue
+    }
+
+    issues.push(Issue { issue: date_of(day), state, items: numbers_of(series) })
+  }
+
+  issues
+}
+
+// What the paper has read for each issue up to `last`.
+pub fn Newsroom.printed_through(self, last: Int) -> List<(Date, List<Numbers>)> {
+  @pages.filter(page => page.day <= last).map(page => (date_of(page.day), numbers_of(page.series)))
+}
+
+fn numbers_of(series: Map<Text, (Int?, Int?)>) -> List<Numbers> {
+  series.keys().sorted().map(name => {
+    Numbers { series: name, puzzle: series[name].0, solution: series[name].1 }
+  })
+}
