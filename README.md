@@ -47,6 +47,7 @@ A request is one line of UTF-8: some words, and for three commands a JSON object
 | `TOKEN paper` | Gives a paper a new token, and cuts off the old one | The token |
 | `PAPERS` | Lists the papers | JSON |
 | `SCHEDULE paper from to` | Lists what each of a paper's issues carries, or will | JSON |
+| `SHORTAGES days` | Lists who will run short of what, and by when | JSON |
 | `TRACE series number` | Lists the papers that were sent a puzzle | JSON |
 | `STATUS paper`, `CANCEL paper date`, `PING` | The same as below | |
 

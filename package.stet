@@ -10,6 +10,6 @@ limits src/main.stet
   // A paper's connection can't reach the editors' commands. Nothing calls privacy.stet.
   only src/talk may use src/editor_session.stet
   only src/editor_session, src/privacy may use src/desk.stet, src/corrections.stet, src/messages.puzzle
-  only src/editor_session may use src/schedules.stet, src/traces.stet
+  only src/editor_session may use src/schedules.stet, src/shortages.shortages, src/traces.stet
   only src/paper_session, src/privacy may use src/feed.stet, src/messages.delivery
   nobody may use src/privacy.stet

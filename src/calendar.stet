@@ -50,14 +50,23 @@ pub fn Calendar.released_issues(self, now: Moment) -> List<Date> {
     @publishes_on(issue) and @release_time(issue) <= now and now < @press_time(issue)
   }
 
+  @issues_released_by(now, now)
+}
+
+// The issues that haven't gone to press, and are released by `cutoff`, earliest first.
+pub fn Calendar.issues_released_by(self, now: Moment, cutoff: Moment) -> List<Date> {
+  claim every issue in result {
+    @publishes_on(issue) and @release_time(issue) <= cutoff and now < @press_time(issue)
+  }
+
   clocks = @clocks()  // That parses the zone, which is too slow to do for each day.
   lead = 1h * @lead_hours
 
   // The extra day allows for clocks that are set back across midnight.
-  last = days_after(clocks.to_local(now + lead).date, 1)
+  last = days_after(clocks.to_local(cutoff + lead).date, 1)
   clocks.to_local(now).date
     .through(last)
-    .filter(issue => @publishes_on(issue) and now < clocks.start_of_day(issue) <= now + lead)
+    .filter(issue => @publishes_on(issue) and now < clocks.start_of_day(issue) <= cutoff + lead)
 }
 
 // The issues up to `last` that haven't gone to press, earliest first.

@@ -12,6 +12,7 @@ import ./protocol { EditorRequest }
 import ./puzzles
 import ./rejection { Rejection }
 import ./schedules
+import ./shortages
 import ./state { database }
 import ./traces
 
@@ -78,6 +79,7 @@ fn respond(request: EditorRequest) -> Text {
     }
     :schedule(paper, from, to) =>
       "OK {json.encode(schedules.schedule(database.state(), paper, from, to, Clock.now()))}"
+    :shortages(days) => "OK {json.encode(shortages.shortages(database.state(), days, Clock.now()))}"
     :trace(series, number) => "OK {json.encode(traces.holders(database.state(), series, number))}"
   }
 }

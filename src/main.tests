@@ -866,10 +866,11 @@ test "a schedule has the last solution of a series that the paper has dropped" {
     expect visit("p", token, "FOLLOW\nCONFIRM 1").count("PACKAGE") == 1
     _ = enroll_with("p", twice_weekly.replace(`"x":{}`, ""))
     expect schedule_to("p", "01-13") == ["01-06 confirmed 1/-", "01-09 planned -/1", "01-13 empty"]
+    expect send("desk", "SHORTAGES 30") == "OK []"
   })
 }
 
-test "issues stay empty when a later one is sent ahead of them" {
+test "issues stay empty when a later one is sent ahead of them, and are then no shortage" {
   with_twice_weekly_paper(_ => {
     expect send("desk", "SERIES y") == "OK"
     expect send("desk", `QUEUE y {"difficulty":1,"body":"y","solution":"s","holiday":"2030-01-13"}`)
@@ -877,10 +878,16 @@ test "issues stay empty when a later one is sent ahead of them" {
     token = enroll_with("r", twice_weekly.replace("48", "240").replace(`"x"`, `"y"`))
     expect schedule_to("r", "01-16")
       == ["01-06 empty", "01-09 empty", "01-13 planned 1/-", "01-16 planned -/1"]
+    expect send("desk", "SHORTAGES 7")
+      == `OK [{"paper":"r","series":"y","issue":"2030-01-06","deadline":"2029-12-27T00:00:00Z",`
+        + `"needed":4,"easiest":1,"hardest":5}]`
 
     expect visit("r", token, "FOLLOW\nCONFIRM 1").count("PACKAGE") == 1
     expect schedule_to("r", "01-16")
       == ["01-06 empty", "01-09 empty", "01-13 confirmed 1/-", "01-16 planned -/1"]
+    expect send("desk", "SHORTAGES 7")
+      == `OK [{"paper":"r","series":"y","issue":"2030-01-16","deadline":"2030-01-06T00:00:00Z",`
+        + `"needed":2,"easiest":1,"hardest":5}]`
   })
 }
 
@@ -896,6 +903,40 @@ test "a schedule may start at any date, and end up to 366 days ahead" {
     expect send("desk", "SCHEDULE nobody 2030-01-09 2030-01-06") == "ERR bad date"
     expect send("desk", "SCHEDULE nobody 2030-01-06 2030-01-06") == "ERR missing paper"
     expect send("desk", "SCHEDULE p 2030-01-06") == "ERR bad arguments"
+  })
+}
+
+test "shortages are listed by deadline, and only puzzles in a paper's range clear them" {
+  with_twice_weekly_paper(_ => {
+    gentle = twice_weekly.replace("UTC", "America/Chicago").replace(`{}`, `{"hardest":1}`)
+    _ = enroll_with("q", gentle)
+    expect send("desk", "SHORTAGES 13") == "OK []"
+    of_q = `{"paper":"q","series":"x","issue":"2030-01-20","deadline":"2030-01-18T06:00:00Z",`
+      + `"needed":3,"easiest":1,"hardest":1}`
+    of_p = `{"paper":"p","series":"x","issue":"2030-01-23","deadline":"2030-01-21T00:00:00Z",`
+      + `"needed":2,"easiest":1,"hardest":5}`
+    expect send("desk", "SHORTAGES 21") == "OK [{of_q},{of_p}]"
+
+    for number in 6..=7 { queue_in_x(number, difficulty: 3) }
+
+    expect send("desk", "SHORTAGES 21") == "OK [{of_q}]"
+  })
+}
+
+test "shortages look 1 to 366 days ahead, to the very moment" {
+  with_twice_weekly_paper(_ => {
+    expect send("desk", "SHORTAGES 0") == "ERR bad number"
+    expect send("desk", "SHORTAGES -1") == "ERR bad number"
+    expect send("desk", "SHORTAGES 367") == "ERR bad number"
+    expect send("desk", "SHORTAGES") == "ERR bad arguments"
+    expect send("desk", "SHORTAGES 1") == "OK []"
+    expect send("desk", "SHORTAGES 366").contains(`"needed":100,`)
+
+    // The first issue with no puzzle is released as 01-21 begins.
+    set_clock("2030-01-04T23:59:59Z")
+    expect send("desk", "SHORTAGES 16") == "OK []"
+    set_clock("2030-01-05T00:00:00Z")
+    expect send("desk", "SHORTAGES 16").contains(`"deadline":"2030-01-21T00:00:00Z","needed":1,`)
   })
 }
 
@@ -939,7 +980,11 @@ test "a trace is refused just as SHOW is" {
 test "a paper can't ask for a report" {
   with_twice_weekly_paper(token => {
     expect send("p", "PAPER p {token}") == "OK"
-    expect_cut_off("p", each("SCHEDULE p 2030-01-01 2030-01-27", "TRACE x 1"), "ERR unknown")
+    expect_cut_off(
+      "p",
+      each("SCHEDULE p 2030-01-01 2030-01-27", "SHORTAGES 21", "TRACE x 1"),
+      "ERR unknown",
+    )
   })
 }
 

@@ -9,6 +9,7 @@ import ./newsroom {
 }
 import ./papers { Subscription }
 import ./schedules
+import ./shortages
 import ./traces
 
 type Title = times | post
@@ -271,7 +272,7 @@ test "whatever has happened, each schedule is what the model expects" (
 // The paper follows, and confirms each delivery at once, until the issue of `last` is released.
 fn World.follow_through(edit self, title: Title, last: Int) {
   for day in @day_ahead(0)..=last {
-    @minute = max(@minute, @rooms[title].press_minute(day) - 60 * @rooms[title].lead_hours)
+    @minute = max(@minute, @rooms[title].release_minute(day))
     @catch_up(title)
   }
 }
@@ -287,4 +288,47 @@ test "whatever has happened, a paper that then follows gets just what was planne
   promised = world.schedule(title, 0, last).filter(issue => not issue.items.is_empty())
   world.follow_through(title, last)
   expect world.rooms[title].printed_through(last) == promised.map(it => (it.issue, it.items))
+}
+
+type Horizon = Int where 1 <= it <= 14
+
+fn World.shortages(self, days: Horizon) -> List<newsroom.Shortage> {
+  found = shortages.shortages(@state, days, @now())
+  json.decode_strict<List<newsroom.Shortage>>(json.encode(found))
+}
+
+test "whatever has happened, the shortages agree with the schedules" (
+  steps: List<Step>,
+  days: Horizon,
+) {
+  var world = busy_world()
+  for step in steps {
+    world.take_step(step)
+    expected = Title.all.flat_map(title => {
+      schedule = world.schedule(title, 0, world.day_ahead(days + 7))
+      world.rooms[title].shortages(title.name, schedule, world.minute + days * minutes_per_day)
+    })
+
+    expect world.shortages(days) == expected.sorted_by(it => (it.deadline, it.paper, it.series))
+  }
+}
+
+test "whatever has happened, queuing what a shortage needs clears it, and no fewer do" (
+  steps: List<Step>,
+  days: Horizon,
+) {
+  var world = busy_world()
+  for step in steps { world.take_step(step) }
+
+  for shortage in world.shortages(days) {
+    var helped = copy world
+    topic = Topic.from_name(shortage.series) else panic("not a topic")
+    for left in reverse 0..shortage.needed {
+      difficulty = shortage.easiest + left % (shortage.hardest - shortage.easiest + 1)
+      helped.queue(topic, Difficulty(difficulty), none)
+      entry = helped.shortages(days)
+        .first_where(it => it.paper == shortage.paper and it.series == shortage.series)
+      expect entry?.needed == if left == 0 { none } else { left }
+    }
+  }
 }

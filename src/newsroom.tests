@@ -85,6 +85,8 @@ pub fn Newsroom.press_minute(self, day: Int) -> Int {
   day * minutes_per_day - @clocks.minutes_ahead - summer_minutes
 }
 
+pub fn Newsroom.release_minute(self, day: Int) -> Int { @press_minute(day) - 60 * @lead_hours }
+
 // In the United States, that runs from the second Sunday in March to the first in November.
 fn ends_in_summer_time(date: Date) -> Bool {
   last_sunday = date.day - date.weekday() % 7
@@ -195,7 +197,7 @@ pub fn Newsroom.expect_status(self, object: Str, now: Int) {
   expect json.decode<Status>(object) == Status {
     canceled: @canceled.keys().filter(it => it >= @tomorrow(now)).sorted().map(it => date_of(it)),
     next_issue: date_of(day),
-    release_time: time.Timestamp.of(moment_of(@press_minute(day) - 60 * @lead_hours)),
+    release_time: time.Timestamp.of(moment_of(@release_minute(day))),
     unconfirmed: @unconfirmed.keys(),
   }
 }
@@ -350,5 +352,33 @@ pub fn Newsroom.printed_through(self, last: Int) -> List<(Date, List<Numbers>)> 
 fn numbers_of(series: Map<Text, (Int?, Int?)>) -> List<Numbers> {
   series.keys().sorted().map(name => {
     Numbers { series: name, puzzle: series[name].0, solution: series[name].1 }
+  })
+}
+
+pub data Shortage is Json {
+  paper: Text,
+  series: Text,
+  issue: Date,
+  deadline: time.Timestamp,
+  needed: Int,
+  easiest: Int,
+  hardest: Int,
+}
+
+// Reads the shortages off a schedule, in the issues that are released by the minute `cutoff`.
+pub fn Newsroom.shortages(self, paper: Str, schedule: [Issue], cutoff: Int) -> List<Shortage> {
+  awaited = schedule.filter(it => {
+    it.state is "planned" | "empty"
+      and @standing_days().all(day => day < day_of(it.issue))
+      and @release_minute(day_of(it.issue)) <= cutoff
+  })
+
+  @ranges.filter_map((series, (easiest, hardest)) => {
+    short = awaited.filter(
+      it => not it.items.any(item => item.series == series and item.puzzle is not none)
+    )
+    issue = try short.first()?.issue
+    deadline = time.Timestamp.of(moment_of(@release_minute(day_of(issue))))
+    Shortage { paper, series, issue, deadline, needed: short.size, easiest, hardest }
   })
 }

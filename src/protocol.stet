@@ -9,6 +9,7 @@ import ./names { Name }
 import ./papers { Terms }
 import ./puzzles { Number }
 import ./rejection { Rejection }
+import ./shortages { DaysAhead }
 
 pub type SignIn = editor(token: Text) | paper(name: Name, token: Text)
 
@@ -24,6 +25,7 @@ pub type EditorRequest =
   | status(paper: Name)
   | cancel(paper: Name, issue: Date)
   | schedule(paper: Name, from: Date, to: Date)
+  | shortages(days: DaysAhead)
   | trace(series: Name, number: Number)
 
 pub type PaperRequest = ping | status | follow | confirm(id: DeliveryId) | cancel(issue: Date)
@@ -53,6 +55,7 @@ pub fn parse_editor_request(line: [u8]) -> EditorRequest {
     ["CANCEL", paper, issue] if is_plain => :cancel(parse_name(paper), parse_date(issue))
     ["SCHEDULE", paper, from, to] if is_plain =>
       :schedule(parse_name(paper), parse_date(from), parse_date(to))
+    ["SHORTAGES", days] if is_plain => :shortages(parse_days(days))
     ["TRACE", series, number] if is_plain => :trace(parse_name(series), parse_number(number))
     [word, ..] if is_editor_command(word) => fail Rejection.bad("arguments")
     else => fail Rejection.unknown
@@ -61,7 +64,7 @@ pub fn parse_editor_request(line: [u8]) -> EditorRequest {
 
 fn is_editor_command(word: Str) -> Bool {
   word is "PING" | "SERIES" | "QUEUE" | "SHOW" | "CORRECT" | "ENROLL" | "TOKEN" | "PAPERS"
-    | "STATUS" | "CANCEL" | "SCHEDULE" | "TRACE"
+    | "STATUS" | "CANCEL" | "SCHEDULE" | "SHORTAGES" | "TRACE"
 }
 
 pub fn parse_paper_request(line: [u8]) -> PaperRequest {
@@ -91,6 +94,10 @@ fn parse_name(word: Str) -> Name { Name.of(word) else fail Rejection.bad("name")
 
 fn parse_number(word: Str) -> Number {
   Number.of(parse_digits(word)) else fail Rejection.bad("number")
+}
+
+fn parse_days(word: Str) -> DaysAhead {
+  DaysAhead.of(parse_digits(word)) else fail Rejection.bad("number")
 }
 
 fn parse_date(word: Str) -> Date { Date.parse(word) else fail Rejection.bad("date") }

@@ -17,6 +17,7 @@ test "each limit lets in its largest value, and no more" {
   expect not is_refused(with_series(20)) and is_refused(with_series(21))
   expect not is_refused("SERIES {"x".repeat(40)}") and is_refused("SERIES {"x".repeat(41)}")
   expect not is_refused("SHOW a 20000") and is_refused("SHOW a 20001")
+  expect not is_refused("SHORTAGES 366") and is_refused("SHORTAGES 367")
 }
 
 test "a malformed argument is refused" {
