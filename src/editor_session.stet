@@ -1,5 +1,6 @@
 // An editor's connection, after sign-in. A change gets its reply only once it's on disk.
 import codec
+import cores
 import json
 import server/listener
 import server/rules
@@ -79,7 +80,13 @@ fn respond(request: EditorRequest) -> Text {
     }
     :schedule(paper, from, to) =>
       "OK {json.encode(schedules.schedule(database.state(), paper, from, to, Clock.now()))}"
-    :shortages(days) => "OK {json.encode(shortages.shortages(database.state(), days, Clock.now()))}"
+    :shortages(days) => {
+      // This takes seconds on the largest desk, so other connections are served meanwhile.
+      state = database.state()
+      now = Clock.now()
+      cores.compute(() => "OK {json.encode(shortages.shortages(state, days, now))}")
+        else fail listener.EndReason.aborted
+    }
     :trace(series, number) => "OK {json.encode(traces.holders(database.state(), series, number))}"
   }
 }

@@ -977,6 +977,30 @@ test "a trace is refused just as SHOW is" {
   })
 }
 
+test "reports that race a release each show the desk before it, or after it" {
+  with_twice_weekly_paper(token => {
+    for editor in ["second", "third"] { sign_in_editor(editor) }
+
+    expect send("p", "PAPER p {token}") == "OK"
+    planned = send("desk", "SCHEDULE p 2030-01-06 2030-01-06")
+    short = send("desk", "SHORTAGES 21")
+    (feed, schedule, shortages, holders) = simulate(
+      only: [],
+      () => tasks.all(
+        () => send("p", "FOLLOW"),
+        () => send("desk", "SCHEDULE p 2030-01-06 2030-01-06"),
+        () => send("second", "SHORTAGES 21"),
+        () => send("third", "TRACE x 1"),
+      ),
+    )
+
+    expect feed == "OK\n{first_sunday}"
+    expect schedule == planned or schedule == planned.replace("planned", "sent")
+    expect shortages == short
+    expect holders is "OK []" | `OK [{"paper":"p","issue":"2030-01-06","unconfirmed":[]}]`
+  })
+}
+
 test "a paper can't ask for a report" {
   with_twice_weekly_paper(token => {
     expect send("p", "PAPER p {token}") == "OK"

@@ -1,10 +1,12 @@
 // Checks the built server for what a simulation can't show: real sockets, a real kill, the largest
-// package, many papers at once, what a waiting paper costs, and a client that leaks connections.
-// The runner gives its path in PROGRAM, and a free port in PORT.
+// package, many papers at once, what a waiting paper costs, a client that leaks connections, and
+// the reports of a large desk. The runner gives its path in PROGRAM, and a free port in PORT.
 import exec
 import json
 import net
 import settings
+import tasks
+import time
 import server/listener { Connection }
 
 const editor_token: Literal = "an-editors-test-token"
@@ -23,7 +25,7 @@ fn connect(port: net.Port, sign_in: Str) -> Client {
   client
 }
 
-fn Client.read(edit self) -> Text { @connection.read_line(4 << 20).utf8_lossy() }
+fn Client.read(edit self) -> Text { @connection.read_line(16 << 20).utf8_lossy() }
 
 fn Client.ask(edit self, request: Str) -> Text {
   @connection.send("{request}\n")
@@ -158,6 +160,58 @@ fn survive_leaks(edit desk: Client, port: net.Port) {
   }
 }
 
+// Gives each of the first ten series 4,000 puzzles. An editor for each lets them share their syncs.
+fn fill_long_queues(port: net.Port) {
+  tasks.each_index(10, i => {
+    var desk = connect(port, "EDITOR {editor_token}")
+    for n in 3..=4_000 {
+      reply = desk.ask("QUEUE s{i} " + `{"difficulty":3,"solution":"s","body":"` + "{i} {n}" + `"}`)
+      check(reply == "OK {n}", "a puzzle wasn't queued")
+    }
+  })
+}
+
+// Every other paper finds nothing that suits it, which takes the longest.
+fn find_shortages_quickly(edit desk: Client) {
+  for i in 0..500 {
+    range = if i % 2 == 0 { `{}` } else { `{"hardest":2}` }
+    _ = enroll(edit desk, "daily{i}", first_series(10).replace(`{}`, range))
+  }
+
+  start = Clock.monotonic()
+  reply = desk.ask("SHORTAGES 90")
+  spent = Clock.monotonic() - start
+  check(reply.count(`"paper":"daily`) == 250 * 10, "the wrong papers were short")
+  check(spent < 2s, "it took {spent} to find the shortages")
+}
+
+// Each of these papers is short of the ten series that have two puzzles.
+fn serve_others_during_shortages(edit desk: Client, port: net.Port) {
+  for i in 0..4_000 { _ = enroll(edit desk, "wide{i}", first_series(series_count)) }
+
+  var other = connect(port, "EDITOR {editor_token}")
+  start = Clock.monotonic()
+  desk.connection.send("SHORTAGES 366\n")
+  for _ in 0..10 { check(other.ask("PING") == "OK", "an editor wasn't served") }
+
+  waited = Clock.monotonic() - start
+  check(desk.read().count(`"paper":"wide`) == 4_000 * 10, "the shortages were cut short")
+  check(waited < (Clock.monotonic() - start) / 2, "an editor waited {waited} for another's report")
+}
+
+fn report_on_large_desk(port: net.Port) {
+  fill_long_queues(port)
+  var desk = connect(port, "EDITOR {editor_token}")
+  find_shortages_quickly(edit desk)
+  serve_others_during_shortages(edit desk, port)
+
+  year_ahead = time.date(Clock.now() + 24h * 365)
+  schedule = desk.ask("SCHEDULE wide0 0000-01-01 {year_ahead}")
+  check(schedule.count(`"state":"planned"`) >= 363, "a schedule was cut short")
+  holders = desk.ask("TRACE s0 1")
+  check(holders.count(`"unconfirmed":["body"]`) == paper_count + 1, "a trace missed a notice")
+}
+
 fn main() {
   port = settings.port("PORT") else panic("PORT isn't set")
   first_server = start_server(port)
@@ -175,5 +229,6 @@ fn main() {
   paper = connect(port, sign_in)
   check(paper.ask("FOLLOW") == "OK" and paper.read() == package, "the kill lost a package")
   check(paper.read().starts_with("CORRECTION 3 "), "the kill lost a correction")
+  report_on_large_desk(port)
   check(exec.stop(second_server, :term, 10s) is :exited(0), "the server didn't stop cleanly")
 }
