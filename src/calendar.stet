@@ -59,6 +59,8 @@ pub fn Calendar.issues_released_by(self, now: Moment, cutoff: Moment) -> List<Da
     @publishes_on(issue) and @release_time(issue) <= cutoff and now < @press_time(issue)
   }
 
+  claim result.strictly_sorted((a, b) => a < b)
+
   clocks = @clocks()  // That parses the zone, which is too slow to do for each day.
   lead = 1h * @lead_hours
 
@@ -71,6 +73,14 @@ pub fn Calendar.issues_released_by(self, now: Moment, cutoff: Moment) -> List<Da
 
 // The issues up to `last` that haven't gone to press, earliest first.
 pub fn Calendar.upcoming_issues(self, now: Moment, last: Date) -> List<Date> {
+  claim every issue: Date {
+    if is_in_range(issue) {
+      result.has(issue) == (@publishes_on(issue) and now < @press_time(issue) and issue <= last)
+    }
+  }
+
+  claim result.strictly_sorted((a, b) => a < b)
+
   clocks = @clocks()
   clocks.to_local(now).date
     .through(last)

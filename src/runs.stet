@@ -1,4 +1,6 @@
 // One paper's run of one series: what each of its issues carries, and what comes next.
+part forecasts
+
 import time { Date }
 import server/store
 import ./papers { Subscription }
@@ -13,6 +15,8 @@ pub data Slot {
   solution: Number?,   // The puzzle whose solution is printed.
   position: Position,  // The latest ordinary puzzle up to this issue. A holiday leaves it alone.
 }
+
+pub fn Slot.is_empty(self) -> Bool { @puzzle is none and @solution is none }
 
 fn Slot.carries(self, number: Number, part: Part) -> Bool {
   match part {
@@ -276,73 +280,6 @@ pub proof fn withdrawn_slots_are_ignored(
   require a.slots == b.slots
 
   claim a.next_slot(series, wanted, issue) == b.next_slot(series, wanted, issue)
-}
-
-// ## Forecasts
-
-// What each of `issues` would carry if they were assigned in turn. They're in order, and later than
-// every slot. It reads the queue twice at most, where `assign` would read it for each issue.
-pub fn Run.forecast(self, series: Series, wanted: Subscription?, issues: [Date]) -> List<Slot?> {
-  stock = Stock { series, wanted, has_run: @puzzles_run() }
-  holidays = stock.holidays_for(issues)
-  var position = @position(), solution = @slots.last()?.puzzle
-  var ordinary = stock.ordinary_after(position)
-  var planned = List<Slot?>()
-  for issue in issues {
-    var puzzle = holidays.get(issue)
-    if puzzle is none and ordinary is some(number) {
-      puzzle = number
-      position = number
-      ordinary = stock.ordinary_after(number)
-    }
-
-    is_empty = puzzle is none and solution is none
-    planned.push(if is_empty { none } else { Slot { issue, puzzle, solution, position } })
-    solution = puzzle
-  }
-
-  planned
-}
-
-// Whether each puzzle has run, by its number.
-fn Run.puzzles_run(self) -> List<Bool> {
-  var has_run = List.filled(max_puzzles_per_series + 1, false)
-  for slot in @slots {
-    if slot.puzzle is some(number) { has_run[number] = true }
-  }
-
-  has_run
-}
-
-// The puzzles of a series that a paper could still be given.
-data Stock { series: read Series, wanted: Subscription?, has_run: List<Bool> }
-
-fn Stock.has(self, number: Number) -> Bool {
-  @wanted is some(range)
-    and range.easiest <= @series.entry(number).difficulty <= range.hardest
-    and not @has_run[number]
-}
-
-fn Stock.ordinary_after(self, position: Position) -> Number? {
-  for i in position..@series.queue.size {
-    if @series.queue[i].holiday is none and @has(i + 1) { return i + 1 }
-  }
-
-  none
-}
-
-// The first puzzle for each holiday from the first of `issues` to the last.
-fn Stock.holidays_for(self, issues: [Date]) -> Map<Date, Number> {
-  var holidays = Map<Date, Number>()
-  if issues.is_empty() { return holidays }
-  for i, entry in @series.queue {
-    day = entry.holiday else continue
-    if issues[0] <= day <= issues[issues.size - 1] and @has(i + 1) and not holidays.has(day) {
-      holidays[day] = i + 1
-    }
-  }
-
-  holidays
 }
 
 // ## Comparing a run with an earlier one

@@ -86,5 +86,6 @@ test "a forecast is what assigning each issue in turn would give" (
 
   issues = days.keys().filter(n => n >= first_unsent).sorted().map(n => day(n))
   planned = run.forecast(series, wanted, issues)
-  expect planned == issues.map(issue => run.assign(series, wanted, issue))
+  expect planned.map(slot => if slot.is_empty() { none } else { slot })
+    == issues.map(issue => run.assign(series, wanted, issue))
 }

@@ -46,11 +46,13 @@ fn packages_by_issue(
   paper: Paper,
   unsent: [Date],
 ) -> Map<Date, List<Item>> {
+  proved require unsent.strictly_sorted((a, b) => a < b)
+
   var packages = Map<Date, List<Item>>()
   for series in series_for(state, name, paper) {
     run = state.run(name, series)
     planned = run.forecast(state.known_series(series), paper.terms.series.get(series), unsent)
-    for slot in run.slots + planned.filter_map(it => it) {
+    for slot in run.slots + planned.filter(it => not it.is_empty()) {
       item = Item { series, puzzle: slot.puzzle, solution: slot.solution }
       packages.get_or_insert(slot.issue, []).push(item)
     }

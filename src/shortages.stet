@@ -32,13 +32,13 @@ fn shortages_of(state: State, name: Name, now: Moment, cutoff: Moment) -> List<S
   var found = List<Shortage>()
   for series, range in paper.terms.series {
     planned = state.run(name, series).forecast(state.known_series(series), range, issues)
-    first = planned.find_where(slot => slot?.puzzle is none) else continue
+    first = planned.find_where(slot => slot.puzzle is none) else continue
     found.push(Shortage {
       paper: name,
       series,
       issue: issues[first],
       deadline: Timestamp.of(schedule.release_time(issues[first])),
-      needed: planned.count(slot => slot?.puzzle is none),
+      needed: planned.count(slot => slot.puzzle is none),
       easiest: range.easiest,
       hardest: range.hardest,
     })

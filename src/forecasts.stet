@@ -1,0 +1,174 @@
+// What a run's next issues would carry. Assigning them to a copy of the run would say the same, but
+// would read the whole queue and the whole run for each issue.
+part of runs
+
+// A slot for each of `issues`, which are in order. It's empty if that issue would carry nothing.
+pub fn Run.forecast(self, series: Series, wanted: Subscription?, issues: [Date]) -> List<Slot> {
+  proved require issues.strictly_sorted((a, b) => a < b)
+  claim result.size == issues.size and @is_forecast(series, wanted, issues, result)
+
+  stock = Stock { series, wanted, has_run: @puzzles_run() }
+  holidays = stock.holidays_for(issues)
+  var position = @position(), solution = @slots.last()?.puzzle
+  var ordinary = stock.ordinary_after(position)
+  var planned = List<Slot>()
+  prove every issue in issues { holidays.get(issue) == @choice(0, series, wanted, issue) }
+  for done, issue in issues {
+    invariant planned.size == done and @is_forecast(series, wanted, issues, planned)
+    invariant position == @position_before(planned, done)
+    invariant solution == @puzzle_before(planned, done)
+    invariant ordinary == @choice(position, series, wanted, none)
+
+    var puzzle = holidays.get(issue)
+    if puzzle is none and ordinary is some(number) {
+      puzzle = number
+      position = number
+      ordinary = stock.ordinary_after(number)
+    }
+
+    planned.push(Slot { issue, puzzle, solution, position })
+    solution = puzzle
+  }
+
+  planned
+}
+
+// Whether each puzzle has run, by its number.
+fn Run.puzzles_run(self) -> List<Bool> {
+  claim result.size == max_puzzles_per_series + 1
+  claim every n in 0..result.size { result[n] == @has_run(n) }
+
+  var has_run = List.filled(max_puzzles_per_series + 1, false)
+  for slot in @slots {
+    if slot.puzzle is some(number) { has_run[number] = true }
+  }
+
+  has_run
+}
+
+// The puzzles of a series that a paper could still be given.
+data Stock { series: read Series, wanted: Subscription?, has_run: List<Bool> }
+
+fn Stock.has(self, number: Number, holiday: Date?) -> Bool {
+  @series.queue.get(number - 1) is some(entry)
+    and entry.holiday == holiday
+    and @wanted is some(range)
+    and range.easiest <= entry.difficulty <= range.hardest
+    and @has_run.get(number) == false
+}
+
+fn Stock.ordinary_after(self, position: Position) -> Number? {
+  claim if result is some(n) { position < n <= @series.queue.size and @has(n, none) }
+  claim every i in position..@series.queue.size {
+    if @has(i + 1, none) { result is some(n) and n <= i + 1 }
+  }
+
+  for i in position..@series.queue.size {
+    if @has(i + 1, none) { return i + 1 }
+  }
+
+  none
+}
+
+// The first puzzle for each holiday from the first of `issues` to the last.
+fn Stock.holidays_for(self, issues: [Date]) -> Map<Date, Number> {
+  claim every day, n in result { n <= @series.queue.size and @has(n, day) }
+  claim every i in 0..@series.queue.size {
+    if @series.queue[i].holiday is some(day) and is_within(issues, day) and @has(i + 1, day) {
+      result.get(day) is some(n) and n <= i + 1
+    }
+  }
+
+  var holidays = Map<Date, Number>()
+  for i, entry in @series.queue {
+    invariant every day, n in holidays { n <= i and @has(n, day) }
+    invariant every k in 0..i {
+      if @series.queue[k].holiday is some(day) and is_within(issues, day) and @has(k + 1, day) {
+        holidays.get(day) is some(n) and n <= k + 1
+      }
+    }
+
+    day = entry.holiday else continue
+    if is_within(issues, day) and @has(i + 1, day) and not holidays.has(day) {
+      holidays[day] = i + 1
+    }
+  }
+
+  holidays
+}
+
+fn is_within(issues: [Date], day: Date) -> Bool {
+  not issues.is_empty() and issues[0] <= day <= issues[issues.size - 1]
+}
+
+// ## Proofs
+
+// **The forecast comes true.** Assigning the issues in turn gives each just what was forecast.
+// Nothing calls this.
+pub fn Run.follows_forecast(
+  take self,
+  series: Series,
+  wanted: Subscription?,
+  issues: [Date],
+) -> Bool {
+  proved require issues.strictly_sorted((a, b) => a < b)
+  claim result
+
+  planned = @forecast(series, wanted, issues)
+  var run = copy self
+  for done, issue in issues {
+    invariant run.position() == @position_before(planned, done)
+    invariant run.slots.last()?.puzzle == @puzzle_before(planned, done)
+    invariant every n in 1..=series.queue.size {
+      run.has_run(n) == @has_run(n) or match series.queue[n - 1].holiday {
+        some(day) => done > 0 and day <= issues[done - 1]
+        none => n <= run.position()
+      }
+    }
+
+    prove run.choice(0, series, wanted, issue) == @choice(0, series, wanted, issue)
+    prove run.choice(run.position(), series, wanted, none)
+      == @choice(run.position(), series, wanted, none)
+    expected = if planned[done].is_empty() { none } else { planned[done] }
+    if run.assign(series, wanted, issue) != expected { return false }
+  }
+
+  true
+}
+
+// Each of `planned` is chosen as `next_slot` would choose it, from where the one before left off.
+spec fn Run.is_forecast(
+  self,
+  series: Series,
+  wanted: Subscription?,
+  issues: [Date],
+  planned: [Slot],
+) -> Bool {
+  planned.size <= issues.size and every i in 0..planned.size {
+    position = @position_before(planned, i)
+    holiday = @choice(0, series, wanted, issues[i])
+    ordinary = @choice(position, series, wanted, none)
+    planned[i].issue == issues[i]
+      and planned[i].solution == @puzzle_before(planned, i)
+      and planned[i].puzzle == (holiday else ordinary)
+      and planned[i].position == if holiday is none { ordinary else position } else { position }
+  }
+}
+
+spec fn Run.choice(
+  self,
+  position: Position,
+  series: Series,
+  wanted: Subscription?,
+  holiday: Date?,
+) -> Number? {
+  @first_after(position, series, try wanted, holiday)
+}
+
+spec fn Run.position_before(self, planned: [Slot], at: Int) -> Position {
+  planned.get(at - 1)?.position else @position()
+}
+
+spec fn Run.puzzle_before(self, planned: [Slot], at: Int) -> Number? {
+  (planned.get(at - 1) else @slots.last())?.puzzle
+}
