@@ -4,6 +4,7 @@ import cores
 import json
 import server/listener
 import server/rules
+import server/saved_state
 import ./cancellations
 import ./corrections
 import ./desk
@@ -38,6 +39,11 @@ pub fn serve(edit connection: listener.Connection) {
 }
 
 fn respond(request: EditorRequest) -> Text {
+  // Looking changes nothing.
+  claim if request is :schedule(_, _, _) | :shortages(_) | :trace(_, _) {
+    saved_state.Database.change never called
+  }
+
   match request {
     :ping => "OK"
     :add_series(name) => {

@@ -3,7 +3,8 @@
 import json { Json }
 import time { Date }
 import ./calendar { days_after }
-import ./deliveries { Item }
+import ./cancellations { stands }
+import ./deliveries { DeliveryId, Item }
 import ./names { Name }
 import ./papers { Paper }
 import ./rejection { Rejection }
@@ -17,6 +18,26 @@ pub data Issue is Json { issue: Date, state: IssueState, items: List<Item> }
 
 // The paper's issues between two dates, inclusive, in order.
 pub fn schedule(state: State, name: Name, from: Date, to: Date, now: Moment) -> List<Issue> {
+  claim if succeeds { result.strictly_sorted((a, b) => a.issue < b.issue) }
+  claim if succeeds {
+    every it in result { from <= it.issue <= to }
+  }
+
+  // Only a package that stands is called sent or confirmed, and every such package is shown.
+  claim if succeeds and state.knows_last_issues() and state.has_no_canceled_slot() {
+    every issue: Date {
+      result.any(it => it.issue == issue and it.state is :sent | :confirmed)
+        == (from <= issue <= to and stands(state, name, issue))
+    }
+  }
+
+  // No package is called confirmed while it's held.
+  claim if succeeds {
+    every it in result {
+      if it.state is :sent | :confirmed { (it.state is :sent) == is_held(state, name, it.issue) }
+    }
+  }
+
   if to < from or to > days_after(time.date(now), max_days_ahead) { fail Rejection.bad("date") }
   paper = state.paper_named(name)
   upcoming = paper.terms.calendar.upcoming_issues(now, to)
@@ -24,11 +45,40 @@ pub fn schedule(state: State, name: Name, from: Date, to: Date, now: Moment) -> 
   packages = packages_by_issue(state, name, paper, unsent)
   held = held_issues(state, name)
 
-  dates = Set.of(packages.keys() + paper.canceled.keys() + upcoming)
-  dates.keys().filter(issue => from <= issue <= to).sorted().map(issue => {
+  dates = in_order(packages.keys() + paper.canceled.keys() + upcoming, from, to)
+  issues = dates.map(issue => {
     items = packages.get(issue) else []
     Issue { issue, state: state_of(paper, issue, items, held), items }
   })
+
+  prove every i in 0..dates.size { issues[i].issue == dates[i] }
+  prove if state.knows_last_issues() and state.has_no_canceled_slot() {
+    every issue: Date {
+      if stands(state, name, issue) {
+        not paper.needs_package(issue) and not paper.canceled.has(issue)
+      }
+    }
+  }
+
+  prove if state.knows_last_issues() and state.has_no_canceled_slot() {
+    every it in issues {
+      (it.state is :sent | :confirmed) == stands(state, name, it.issue)
+    }
+  }
+
+  prove every issue: Date {
+    if from <= issue <= to and stands(state, name, issue) { dates.has(issue) }
+  }
+
+  issues
+}
+
+// Those of `dates` that are between `from` and `to`, once each.
+fn in_order(dates: [Date], from: Date, to: Date) -> List<Date> {
+  claim every date: Date { result.has(date) == (dates.has(date) and from <= date <= to) }
+  claim result.strictly_sorted((a, b) => a < b)
+
+  Set.of(dates.filter(date => from <= date <= to)).keys().sorted()
 }
 
 fn state_of(paper: Paper, issue: Date, items: [Item], held: Set<Date>) -> IssueState {
@@ -47,9 +97,25 @@ fn packages_by_issue(
   unsent: [Date],
 ) -> Map<Date, List<Item>> {
   proved require unsent.strictly_sorted((a, b) => a < b)
+  claim every issue, items in result {
+    not items.is_empty() and (stands(state, name, issue) or unsent.has(issue))
+  }
+
+  claim every issue: Date {
+    if stands(state, name, issue) { result.has(issue) }
+  }
 
   var packages = Map<Date, List<Item>>()
-  for series in series_for(state, name, paper) {
+  all = series_for(state, name, paper)
+  for done, series in all {
+    invariant every issue, items in packages {
+      not items.is_empty() and (stands(state, name, issue) or unsent.has(issue))
+    }
+
+    invariant every i in 0..done {
+      every slot in state.run(name, all[i]).slots { packages.has(slot.issue) }
+    }
+
     run = state.run(name, series)
     planned = run.forecast(state.known_series(series), paper.terms.series.get(series), unsent)
     for slot in run.slots + planned.filter(it => not it.is_empty()) {
@@ -63,10 +129,24 @@ fn packages_by_issue(
 
 // The issues whose packages are unconfirmed.
 fn held_issues(state: State, name: Name) -> Set<Date> {
+  claim every issue: Date { result.has(issue) == is_held(state, name, issue) }
+
   var held = Set<Date>()
-  for key in state.outbox.keys_in(:under(name)) {
+  keys = state.outbox.keys_in(:under(name))
+  for done, key in keys {
+    invariant every issue in held { is_held(state, name, issue) }
+    invariant every i in 0..done {
+      if state.outbox.row(keys[i]) is some(:package(package)) { held.has(package.issue) }
+    }
+
     if state.outbox.get(key) is some(:package(package)) { held.add(package.issue) }
   }
 
   held
+}
+
+spec fn is_held(state: State, name: Name, issue: Date) -> Bool {
+  any id: DeliveryId {
+    state.outbox.row((name, id)) is some(:package(package)) and package.issue == issue
+  }
 }

@@ -38,7 +38,7 @@ pub proof fn no_two_puzzles_share_a_body(state: State, a: (Name, Number), b: (Na
 }
 
 // **Cancellations.** No puzzle or solution is left in an issue that won't come out.
-spec fn State.has_no_canceled_slot(self) -> Bool {
+pub spec fn State.has_no_canceled_slot(self) -> Bool {
   every key: (Name, Name) {
     every slot in @run(key.0, key.1).slots {
       @papers.row(key.0) is some(paper) and not paper.canceled.has(slot.issue)
