@@ -136,6 +136,71 @@ pub fn Run.follows_forecast(
   true
 }
 
+// **Shortages.** One more ordinary puzzle in the paper's range for each issue that would have none
+// leaves no issue without. Nothing calls this.
+pub fn Run.is_supplied_by(
+  self,
+  series: Series,
+  longer: Series,
+  wanted: Subscription,
+  issues: [Date],
+) -> Bool {
+  proved require issues.strictly_sorted((a, b) => a < b)
+  proved require @has_only_puzzles_of(series) and adds_suitable_puzzles(series, longer, wanted)
+  claim result
+
+  short = @forecast(series, wanted, issues)
+  if longer.queue.size < series.queue.size + short.count(slot => slot.puzzle is none) {
+    return true
+  }
+
+  supplied = @forecast(longer, wanted, issues)
+  var missing = 0
+  for done, issue in issues {
+    invariant missing == short[..done].count(slot => slot.puzzle is none)
+    invariant @position_before(short, done) <= series.queue.size
+    invariant if missing == 0 {
+      @position_before(supplied, done) == @position_before(short, done)
+    } else {
+      @position_before(supplied, done) == series.queue.size + missing
+        and @choice(@position_before(short, done), series, wanted, none) is none
+    }
+
+    prove @choice(0, longer, wanted, issue) == @choice(0, series, wanted, issue)
+    if short[done].puzzle is none {
+      missing += 1
+      prove series.queue.size + missing <= longer.queue.size
+      prove @can_take(
+        longer.queue[series.queue.size + missing - 1],
+        series.queue.size + missing,
+        wanted,
+        none,
+      )
+      prove supplied[done].puzzle is some(n) and n == series.queue.size + missing
+    }
+
+    if supplied[done].puzzle is none { return false }
+  }
+
+  true
+}
+
+spec fn Run.has_only_puzzles_of(self, series: Series) -> Bool {
+  every slot in @slots {
+    slot.position <= series.queue.size and not (slot.puzzle is some(n) and n > series.queue.size)
+  }
+}
+
+spec fn adds_suitable_puzzles(series: Series, longer: Series, wanted: Subscription) -> Bool {
+  series.queue.size <= longer.queue.size and every i, entry in longer.queue {
+    if i < series.queue.size {
+      entry == series.queue[i]
+    } else {
+      entry.holiday is none and wanted.easiest <= entry.difficulty <= wanted.hardest
+    }
+  }
+}
+
 // Each of `planned` is chosen as `next_slot` would choose it, from where the one before left off.
 spec fn Run.is_forecast(
   self,
