@@ -29,20 +29,18 @@ fn shortages_of(state: State, name: Name, now: Moment, cutoff: Moment) -> List<S
   paper = state.papers.get(name) else panic("a paper is never removed")
   schedule = paper.terms.calendar
   issues = schedule.issues_released_by(now, cutoff).filter(issue => paper.needs_package(issue))
-  var found = List<Shortage>()
-  for series, range in paper.terms.series {
+  paper.terms.series.filter_map((series, range) => {
     planned = state.run(name, series).forecast(state.known_series(series), range, issues)
-    first = planned.find_where(slot => slot.puzzle is none) else continue
-    found.push(Shortage {
+    short = planned.filter(slot => slot.puzzle is none)
+    issue = try short.first()?.issue
+    Shortage {
       paper: name,
       series,
-      issue: issues[first],
-      deadline: Timestamp.of(schedule.release_time(issues[first])),
-      needed: planned.count(slot => slot.puzzle is none),
+      issue,
+      deadline: Timestamp.of(schedule.release_time(issue)),
+      needed: short.size,
       easiest: range.easiest,
       hardest: range.hardest,
-    })
-  }
-
-  found
+    }
+  })
 }
