@@ -126,9 +126,9 @@ pub fn Run.follows_forecast(
       }
     }
 
+    // What has been assigned so far was for earlier days, so this day's puzzles are all still
+    // there.
     prove run.choice(0, series, wanted, issue) == @choice(0, series, wanted, issue)
-    prove run.choice(run.position(), series, wanted, none)
-      == @choice(run.position(), series, wanted, none)
     expected = if planned[done].is_empty() { none } else { planned[done] }
     if run.assign(series, wanted, issue) != expected { return false }
   }

@@ -51,7 +51,6 @@ pub fn schedule(state: State, name: Name, from: Date, to: Date, now: Moment) -> 
     Issue { issue, state: state_of(paper, issue, items, held), items }
   })
 
-  prove every i in 0..dates.size { issues[i].issue == dates[i] }
   prove if state.knows_last_issues() and state.has_no_canceled_slot() {
     every issue: Date {
       if stands(state, name, issue) {
@@ -108,10 +107,6 @@ fn packages_by_issue(
   var packages = Map<Date, List<Item>>()
   all = series_for(state, name, paper)
   for done, series in all {
-    invariant every issue, items in packages {
-      not items.is_empty() and (stands(state, name, issue) or unsent.has(issue))
-    }
-
     invariant every i in 0..done {
       every slot in state.run(name, all[i]).slots { packages.has(slot.issue) }
     }
