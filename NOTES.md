@@ -1,7 +1,7 @@
 # Notes
 
 ## Open questions about the spec
-None.
+1. **Should a package with only a solution wait for a puzzle?** If a follower has several overdue issues, the first puzzle that's queued goes out at once, and the next issue follows with just its solution. So queuing `needed` puzzles clears the shortage, but some of those issues have no puzzle, and the spare ones run later. We left the feed as it is, and README.md says to queue before the deadline.
 
 ## What must always hold
 1. No paper receives a puzzle before its release time.
@@ -15,7 +15,7 @@ None.
 9. The note of a correction that changed both texts reaches only papers that were sent that solution.
 10. However many connections one paper signs in on, editors and other papers are served, and closing one loses no delivery.
 11. The forecast comes true. A paper that follows, and confirms at once, gets exactly the packages that `SCHEDULE` calls planned, and none for an empty issue, unless an editor or the paper changes something.
-12. `SHORTAGES` agrees with `SCHEDULE`, and queuing `needed` ordinary puzzles in an entry's range clears that entry.
+12. `SHORTAGES` agrees with `SCHEDULE`, and queuing `needed` ordinary puzzles in an entry's range clears that entry, if the series has room for them.
 13. Looking changes nothing. `SCHEDULE`, `SHORTAGES` and `TRACE` make no package, and no text comes to count as sent.
 
 ## Other rules that a user would notice
@@ -42,6 +42,7 @@ None.
 - A body stays its puzzle's for good, even once it's corrected, so neither `QUEUE` nor `CORRECT` can give it to another, in any series. If two puzzles were queued with each other's bodies, swap their solutions.
 - `SCHEDULE` shows a canceled issue whatever its date, even on a day that the paper has since dropped. An issue that went to press with no package is left out.
 - An issue can still get a package if it's on the paper's calendar, isn't canceled, hasn't gone to press, and is later than every issue that stands. `SHORTAGES` counts only those, so it leaves out one that's empty because a later one was sent.
+- A report shows the saved data as it was when its request was read. Other connections are served while `SHORTAGES` works, and if the server stops first, the connection is closed with no reply.
 - `TRACE` lists a paper whose package was withdrawn, since the text still counts as sent.
 - A paper's oldest connection is the one that signed in first. A failed sign-in closes no other, and one that has ended no longer counts.
 - A connection that makes way for a newer one first gets the reply to a change that's being saved. If its peer is too far behind to be sent `ERR busy` at once, it's reset instead, perhaps partway through a line.

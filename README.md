@@ -33,6 +33,36 @@ The paper gets these, with the dates of its next two issues:
     PACKAGE 2 {"issue":"2027-01-13","late":false,"items":[{"series":"riddles","puzzle":{"number":2,"version":1,"difficulty":2,"text":"What has a neck but no haed?"},"solution":{"number":1,"version":1,"text":"A piano"}}]}
     CORRECTION 3 {"series":"riddles","number":2,"part":"body","version":2,"text":"What has a neck but no head?","note":"A typo."}
 
+## An editor's morning check
+
+Ask who will run short in the next week, and look at that paper's issues. With the desk above, on 2027-01-07:
+
+```bash
+desk 'SHORTAGES 7' "SCHEDULE herald $(date +%F) $(date -d '+14 days' +%F)"
+```
+
+After the sign-in's `OK`, the replies are:
+
+    OK [{"paper":"herald","series":"riddles","issue":"2027-01-17","deadline":"2027-01-10T04:00:00Z","needed":2,"easiest":1,"hardest":5}]
+    OK [{"issue":"2027-01-10","state":"confirmed","items":[{"series":"riddles","puzzle":1}]},{"issue":"2027-01-13","state":"confirmed","items":[{"series":"riddles","puzzle":2,"solution":1}]},{"issue":"2027-01-17","state":"planned","items":[{"series":"riddles","solution":2}]},{"issue":"2027-01-20","state":"empty","items":[]}]
+
+So the herald needs two more riddles, and the first by 04:00 UTC on January 10. Queue them, and check again. Then see who still has to be phoned about the typo:
+
+```bash
+desk 'QUEUE riddles {"difficulty":1,"body":"What gets wetter as it dries?","solution":"A towel"}' \
+  'QUEUE riddles {"difficulty":3,"body":"What has hands but never claps?","solution":"A clock"}' \
+  'SHORTAGES 7' 'TRACE riddles 2'
+```
+
+Nobody is short now, but the herald has that riddle in its issue of January 13, and hasn't confirmed the correction:
+
+    OK 3
+    OK 4
+    OK []
+    OK [{"paper":"herald","issue":"2027-01-13","unconfirmed":["body"]}]
+
+**Queue before the deadline.** After it, a paper that's following is sent each issue as soon as it has anything to carry, even just a solution, and a package is never added to.
+
 ## The protocol
 
 A request is one line of UTF-8: some words, and for three commands a JSON object. Its reply is one line, `OK …` or `ERR word …`. The first line signs in, as `EDITOR token` or `PAPER name token`. A name has up to 40 of `a-z`, `0-9` and `-`, and a date is `yyyy-mm-dd`.
@@ -52,6 +82,12 @@ A request is one line of UTF-8: some words, and for three commands a JSON object
 | `STATUS paper`, `CANCEL paper date`, `PING` | The same as below | |
 
 **A body's note is read by papers that don't have the solution yet,** so keep the answer out of it.
+
+The three reports change nothing, and are never cut short. A *forecast* is what a paper would be sent if it followed from now on, confirmed each delivery at once, and nothing else changed.
+
+- `SCHEDULE` lists the issues between the two dates, inclusive, with the numbers of their puzzles and solutions. An issue is `sent` if its package stands and is unconfirmed, `confirmed`, `canceled`, `planned` if the forecast gives it a package, or `empty` if it hasn't gone to press and will get none. `to` can't be before `from`, or over 366 days after today in UTC.
+- `SHORTAGES` looks at the issues that can still get a package, and whose release time is past or within `days`, from 1 to 366. It lists each paper and series that it takes, where the forecast leaves any of those without a puzzle, in order of deadline, paper and series. An entry has the first such `issue`, its release time as the `deadline`, how many puzzles are `needed`, and the paper's range. One puzzle can serve every paper that it suits. That takes about 0.2 s for 500 papers with 10 series of 4,000 puzzles, and about 10 s at the limits below.
+- `TRACE` lists each paper that counts as having been sent the puzzle's body or solution, by name. It has the `issue` and the `solution_issue` whose packages stand with them, if any, and the parts of which the paper has an `unconfirmed` notice.
 
 | A paper sends | What it does |
 |-|-|
@@ -109,13 +145,22 @@ The rules in src/change_rules.stet are also checked at run time, and a change th
 - A package has every series that has something for its issue, including each solution that's owed. Each item is filled in with the latest text and version of its own puzzle and solution.
 - The list of a paper's connections never has more than 16. A sign-in always joins it, and drops nothing from it but the oldest of 16, and nothing from another paper's.
 
+**Of the desk's reports:**
+
+- For one series and a list of issues, the forecast gives each issue just what the feed would assign it, if the feed took them in turn.
+- One more suitable ordinary puzzle for each issue that such a forecast leaves without one leaves none without. That takes on trust that a paper's record names only puzzles that were queued.
+- A schedule is in date order, and within its dates. Within those, it calls an issue `sent` or `confirmed` exactly when its package stands, and `sent` exactly when that package is still held.
+- A trace lists just the papers that count as having been sent either text, with the issues that stand, and just the notices that are held.
+- None of the three starts a change to the stored data, and the compiler keeps a paper's connection from them.
+
 The proofs trust the store, the listener and the other libraries to do what they say. A server that refused every command would keep most of these rules, so it's tests that show that it doesn't.
 
-**Only tested:** that no issue is missed when its release time comes, and a follower is woken for it; which other cancellations are refused, and that a cancellation shifts no later issue that has gone to press; that `QUEUE` and `CORRECT` store the texts that they're given; parsing, and the JSON on the wire, including `late` and a notice's text and note; the count that `CORRECT` returns; the quotas on series and papers; what a waiting paper costs the server; that a connection is on that list just while it's signed in, and is closed when it's dropped from it; and that nothing is lost in a crash or a race. src/messages.tests runs generated histories in five time zones against a model of a newsroom, which checks every delivery, every cancellation's reply and `STATUS`. src/state.tests breaks each run-time rule on purpose, src/main.tests runs the server under simulated faults, and test/run.stet runs the real build.
+**Only tested:** that no issue is missed when its release time comes, and a follower is woken for it; which other cancellations are refused, and that a cancellation shifts no later issue that has gone to press; that `QUEUE` and `CORRECT` store the texts that they're given; parsing, and the JSON on the wire, including `late` and a notice's text and note; the count that `CORRECT` returns; the quotas on series and papers; what a waiting paper costs the server; that a connection is on that list just while it's signed in, and is closed when it's dropped from it; that the feed takes the same issues as the forecast, so that it comes true as a whole; a schedule's items and its other states; which entries `SHORTAGES` has, and what's in them; the order of entries in that and in `TRACE`; the reports' refusals and speed; and that nothing is lost in a crash or a race. src/messages.tests runs generated histories in five time zones against a model of a newsroom, which checks every delivery, every cancellation's reply, `STATUS` and the three reports. It also has a paper follow for three weeks after each history, to see its schedule come true. src/state.tests breaks each run-time rule on purpose, src/main.tests runs the server under simulated faults, and test/run.stet runs the real build.
 
 ## The code
 
 - **calendar**, **puzzles**, **papers**, **runs** and **deliveries** are the plain values and their rules. **state** stores them, and its parts **change_rules** and **valid_states** say what every change has to keep true.
 - **desk**, **feed**, **cancellations** and **corrections** are the changes. Nothing in them waits.
+- **schedules**, **shortages** and **traces** are the editors' reports, which only read. The first two use **forecasts**, a part of runs, which has to choose as the feed does.
 - **protocol** reads requests and **messages** writes JSON. **talk** signs a caller in, and hands over to **editor_session** or **paper_session**. **roster** limits each paper's connections.
 - **privacy** has only proofs, which compare what a paper is told in two states. A new command or line for papers needs a proof there.

@@ -923,6 +923,20 @@ test "shortages are listed by deadline, and only puzzles in a paper's range clea
   })
 }
 
+test "a follower is sent its overdue issues as puzzles are queued, which also clears its shortage" {
+  with_twice_weekly_paper(_ => {
+    token = enroll_with("r", twice_weekly.replace("48", "120").replace(`{}`, `{"easiest":4}`))
+    expect send("r", "PAPER r {token}\nFOLLOW") == "OK\nOK"
+    expect send("desk", "SHORTAGES 1").contains(`"needed":2,`)
+    queue_in_x(6, difficulty: 4)
+    expect send("r", "CONFIRM 1").count("PACKAGE") == 2
+    queue_in_x(7, difficulty: 4)
+    expect send("desk", "SHORTAGES 1") == "OK []"
+    expect schedule_to("r", "01-13")
+      == ["01-06 confirmed 6/-", "01-09 sent -/6", "01-13 planned 7/-"]
+  })
+}
+
 test "shortages look 1 to 366 days ahead, to the very moment" {
   with_twice_weekly_paper(_ => {
     expect send("desk", "SHORTAGES 0") == "ERR bad number"
