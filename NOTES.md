@@ -1,7 +1,7 @@
 # Notes
 
 ## Open questions about the spec
-1. **Should a package with only a solution wait for a puzzle?** If a follower has several overdue issues, the first puzzle that's queued goes out at once, and the next issue follows with just its solution. So queuing `needed` puzzles clears the shortage, but some of those issues have no puzzle, and the spare ones run later. We left the feed as it is, and README.md says to queue before the deadline.
+1. **May a paper that changes its days get two puzzles for one holiday?** Say that Wednesday's package has the first of two puzzles for Friday, and the paper then adds Fridays. Friday is now its last issue on or before the holiday, so we give it the second, though that lost to the first on Wednesday. It never gets the first again.
 
 ## What must always hold
 1. No paper receives a puzzle before its release time.
@@ -17,6 +17,8 @@
 11. The forecast comes true. A paper that follows, and confirms at once, gets exactly the packages that `SCHEDULE` calls planned, and none for an empty issue, unless an editor or the paper changes something.
 12. `SHORTAGES` agrees with `SCHEDULE`, and queuing `needed` ordinary puzzles in an entry's range clears that entry, if the series has room for them.
 13. Looking changes nothing. `SCHEDULE`, `SHORTAGES` and `TRACE` make no package, and no text comes to count as sent.
+14. A holiday's puzzle never runs after its holiday, or more than its `early_days` before it. One with no `early_days` runs only on the day.
+15. A holiday's puzzle costs a paper no ordinary puzzle.
 
 ## Other rules that a user would notice
 - An issue goes to press as its day begins in the paper's time zone. Lead time is in elapsed hours, so a change of the clocks doesn't shorten it.
@@ -24,9 +26,10 @@
 - A package is made when its paper is following, between the release time and press time. An issue that's missed gets none, and costs the paper no ordinary puzzle.
 - A package counts as run unless its issue is canceled, so a paper that doesn't print one has to cancel that issue.
 - A new subscriber starts at a series' first puzzle. Ordinary puzzles run in the order that they were queued. One outside the paper's range of difficulties is passed over, and doesn't come back.
-- A holiday's puzzle takes that day's place, and the ordinary ones resume after it. Of several for one day, a paper gets the first that suits it. If the paper doesn't publish that day, or the issue is canceled, it doesn't get that puzzle in another issue.
-- `QUEUE` looks at a holiday's date last, so repeating an old request still gets `ERR duplicate`. A puzzle that an older build saved with a past holiday stays, and never runs.
-- The release time is the editors' deadline. A package is never added to once it's made, but an issue with nothing at all to carry waits for a puzzle until it goes to press or a later issue is sent.
+- A holiday's puzzle takes an ordinary one's place, and the ordinary ones resume after it. With `early_days`, it's for the paper's last issue on or before the holiday that isn't canceled, if that's at most so many calendar days before. Of several that suit one issue, it takes the one with the earliest holiday, and of those the first that was queued. The others aren't moved.
+- Which issue is the last goes by the paper's days and cancellations when a package is made. If that issue is missed, or its package was made before the puzzle was queued or a later issue was canceled, the paper doesn't get the puzzle.
+- `QUEUE` looks last at a holiday's date, and at whether `early_days` has a holiday, so repeating an old request still gets `ERR duplicate`. An `early_days` of `null` counts as left out. A puzzle that an older build saved with a past holiday stays, and never runs.
+- The release time is the editors' deadline. A package is never added to once it's made, and one with only a solution doesn't wait for a puzzle. But an issue with nothing at all to carry waits for a puzzle until it goes to press or a later issue is sent.
 - A later issue that has something goes ahead of an empty one. So with a dry queue, a holiday's puzzle that's released 70 days ahead leaves a follower nothing for the issues before it. And puzzles that are queued one at a time may run in every other issue, since each solution goes out alone.
 - When a series runs dry, or a paper drops it, the next issue still carries the last solution.
 - New terms apply to the issues after the last that was sent, except that a new zone moves every issue's press time. Packages that were sent still stand, even on a day that the paper has dropped, until it cancels them.
@@ -36,7 +39,7 @@
 - A text counts as sent once its package is made, even if the connection drops or the issue is canceled. So a paper may get a notice for a text that it never read, or for a puzzle that has since shifted to a later issue.
 - A package that's sent again has the latest texts. A newer notice for the same text replaces an unconfirmed one, under a new id.
 - Confirming a package that has been withdrawn, or a notice that has been replaced, succeeds and does nothing.
-- A correction changes only the texts. A puzzle's difficulty, holiday and place in the queue are fixed, and no puzzle, series or paper is ever removed. To end a paper's service, enroll it with no series.
+- A correction changes only the texts. A puzzle's difficulty, holiday, `early_days` and place in the queue are fixed, and no puzzle, series or paper is ever removed. To end a paper's service, enroll it with no series.
 - A text has the note of the correction that last changed it, if any. A body that an older build saved with a note for both texts keeps that note.
 - Two bodies are the same only if they match byte for byte. A copy with one more space or line break is a new puzzle, and a paper can run both.
 - A body stays its puzzle's for good, even once it's corrected, so neither `QUEUE` nor `CORRECT` can give it to another, in any series. If two puzzles were queued with each other's bodies, swap their solutions.
