@@ -58,7 +58,8 @@ fn fillable_issues(state: State, name: Name, paper: Paper, issues: [Date]) -> Se
     }
 
     wanted = paper.terms.series.get(series)
-    fillable.add_all(state.run(name, series).fillable(state.known_series(series), wanted, issues))
+    run = state.run(name, series)
+    fillable.add_all(run.fillable(state.known_series(series), wanted, paper, issues))
   }
 
   fillable
@@ -82,7 +83,7 @@ pub spec fn has_content(state: State, name: Name, issue: Date) -> Bool {
 pub spec fn due_slot(state: State, name: Name, series: Name, issue: Date) -> Slot? {
   paper = try state.papers.row(name)
   queued = try state.series.row(series)
-  state.run(name, series).next_slot(queued, paper.terms.series.get(series), issue)
+  state.run(name, series).next_slot(queued, paper.terms.series.get(series), paper, issue)
 }
 
 // Puts the package that's due, if there is one, in the paper's outbox.
@@ -115,7 +116,7 @@ fn assign_slots(edit state: State, name: Name, paper: Paper, issue: Date) -> Lis
     prove every item in items { item.series < series }
     var run = state.run(name, series)
     wanted = paper.terms.series.get(series)
-    slot = run.assign(state.known_series(series), wanted, issue) else continue
+    slot = run.assign(state.known_series(series), wanted, paper, issue) else continue
     state.runs.put((name, series), run)
     items.push(Item { series, puzzle: slot.puzzle, solution: slot.solution })
   }

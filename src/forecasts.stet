@@ -3,21 +3,30 @@
 part of runs
 
 // A slot for each of `issues`, which are in order. It's empty if that issue would carry nothing.
-pub fn Run.forecast(self, series: Series, wanted: Subscription?, issues: [Date]) -> List<Slot> {
+pub fn Run.forecast(
+  self,
+  series: Series,
+  wanted: Subscription?,
+  paper: Paper,
+  issues: [Date],
+) -> List<Slot> {
   proved require issues.strictly_sorted((a, b) => a < b)
-  claim result.size == issues.size and @is_forecast(series, wanted, issues, result)
+  claim result.size == issues.size and @is_forecast(series, wanted, paper, issues, result)
 
   stock = Stock { series, wanted, has_run: @puzzles_run() }
-  holidays = stock.holidays_for(issues)
+  holidays = stock.holidays_for(paper, issues)
   var position = @position(), solution = @slots.last()?.puzzle
   var ordinary = stock.ordinary_after(position)
   var planned = List<Slot>()
-  prove every issue in issues { holidays.get(issue) == @choice(0, series, wanted, issue) }
+  prove every issue in issues {
+    holidays.get(issue) == @holiday_choice(series, wanted, paper, issue)
+  }
+
   for done, issue in issues {
-    invariant planned.size == done and @is_forecast(series, wanted, issues, planned)
+    invariant planned.size == done and @is_forecast(series, wanted, paper, issues, planned)
     invariant position == @position_before(planned, done)
     invariant solution == @puzzle_before(planned, done)
-    invariant ordinary == @choice(position, series, wanted, none)
+    invariant ordinary == @choice(position, series, wanted)
 
     var puzzle = holidays.get(issue)
     if puzzle is none and ordinary is some(number) {
@@ -49,55 +58,65 @@ fn Run.puzzles_run(self) -> List<Bool> {
 // The puzzles of a series that a paper could still be given.
 data Stock { series: read Series, wanted: Subscription?, has_run: List<Bool> }
 
-fn Stock.has(self, number: Number, holiday: Date?) -> Bool {
+fn Stock.has(self, number: Number) -> Bool {
   @series.queue.get(number - 1) is some(entry)
-    and entry.holiday == holiday
     and @wanted is some(range)
     and range.easiest <= entry.difficulty <= range.hardest
     and @has_run.get(number) == false
 }
 
+fn Stock.has_ordinary(self, number: Number) -> Bool {
+  @series.queue.get(number - 1) is some(entry) and entry.holiday is none and @has(number)
+}
+
 fn Stock.ordinary_after(self, position: Position) -> Number? {
-  claim if result is some(n) { position < n <= @series.queue.size and @has(n, none) }
+  claim if result is some(n) { position < n <= @series.queue.size and @has_ordinary(n) }
   claim every i in position..@series.queue.size {
-    if @has(i + 1, none) { result is some(n) and n <= i + 1 }
+    if @has_ordinary(i + 1) { result is some(n) and n <= i + 1 }
   }
 
   for i in position..@series.queue.size {
-    if @has(i + 1, none) { return i + 1 }
+    if @has_ordinary(i + 1) { return i + 1 }
   }
 
   none
 }
 
-// The first puzzle for each holiday from the first of `issues` to the last.
-fn Stock.holidays_for(self, issues: [Date]) -> Map<Date, Number> {
-  claim every day, n in result { n <= @series.queue.size and @has(n, day) }
-  claim every i in 0..@series.queue.size {
-    if @series.queue[i].holiday is some(day) and is_within(issues, day) and @has(i + 1, day) {
-      result.get(day) is some(n) and n <= i + 1
+// The holiday's puzzle for each day that has one, from the first of `issues` to the last.
+fn Stock.holidays_for(self, paper: Paper, issues: [Date]) -> Map<Date, Number> {
+  claim every day, n in result {
+    n <= @series.queue.size and @has(n) and paper.day_for(@series.queue[n - 1]) == day
+  }
+
+  claim every i, entry in @series.queue {
+    if paper.day_for(entry) is some(day) and is_within(issues, day) and @has(i + 1) {
+      result.get(day) is some(n) and comes_first(@series, n, i + 1)
     }
   }
 
   var holidays = Map<Date, Number>()
+  first = issues.first() else return holidays
+  last = issues[issues.size - 1]
   for i, entry in @series.queue {
-    invariant every day, n in holidays { n <= i and @has(n, day) }
+    invariant every day, n in holidays {
+      n <= i and @has(n) and paper.day_for(@series.queue[n - 1]) == day
+    }
+
     invariant every k in 0..i {
-      if @series.queue[k].holiday is some(day) and is_within(issues, day) and @has(k + 1, day) {
-        holidays.get(day) is some(n) and n <= k + 1
+      if paper.day_for(@series.queue[k]) is some(day) and is_within(issues, day) and @has(k + 1) {
+        holidays.get(day) is some(n) and comes_first(@series, n, k + 1)
       }
     }
 
-    day = entry.holiday else continue
-    if is_within(issues, day) and @has(i + 1, day) and not holidays.has(day) {
-      holidays[day] = i + 1
-    }
+    if not (entry.may_run_between(first, last) and @has(i + 1)) { continue }
+    day = paper.day_for(entry) else continue
+    if displaces(entry, holidays.get(day), @series) { holidays[day] = i + 1 }
   }
 
   holidays
 }
 
-fn is_within(issues: [Date], day: Date) -> Bool {
+spec fn is_within(issues: [Date], day: Date) -> Bool {
   not issues.is_empty() and issues[0] <= day <= issues[issues.size - 1]
 }
 
@@ -109,28 +128,32 @@ pub fn Run.follows_forecast(
   take self,
   series: Series,
   wanted: Subscription?,
+  paper: Paper,
   issues: [Date],
 ) -> Bool {
   proved require issues.strictly_sorted((a, b) => a < b)
   claim result
 
-  planned = @forecast(series, wanted, issues)
+  planned = @forecast(series, wanted, paper, issues)
   var run = copy self
   for done, issue in issues {
     invariant run.position() == @position_before(planned, done)
     invariant run.slots.last()?.puzzle == @puzzle_before(planned, done)
     invariant every n in 1..=series.queue.size {
-      run.has_run(n) == @has_run(n) or match series.queue[n - 1].holiday {
-        some(day) => done > 0 and day <= issues[done - 1]
-        none => n <= run.position()
-      }
+      run.has_run(n) == @has_run(n)
+        or if series.queue[n - 1].holiday is none {
+          n <= run.position()
+        } else {
+          done > 0 and paper.day_for(series.queue[n - 1]) is some(day) and day <= issues[done - 1]
+        }
     }
 
     // What has been assigned so far was for earlier days, so this day's puzzles are all still
     // there.
-    prove run.choice(0, series, wanted, issue) == @choice(0, series, wanted, issue)
+    prove run.holiday_choice(series, wanted, paper, issue)
+      == @holiday_choice(series, wanted, paper, issue)
     expected = if planned[done].is_empty() { none } else { planned[done] }
-    if run.assign(series, wanted, issue) != expected { return false }
+    if run.assign(series, wanted, paper, issue) != expected { return false }
   }
 
   true
@@ -143,18 +166,19 @@ pub fn Run.is_supplied_by(
   series: Series,
   longer: Series,
   wanted: Subscription,
+  paper: Paper,
   issues: [Date],
 ) -> Bool {
   proved require issues.strictly_sorted((a, b) => a < b)
   proved require @has_only_puzzles_of(series) and adds_suitable_puzzles(series, longer, wanted)
   claim result
 
-  short = @forecast(series, wanted, issues)
+  short = @forecast(series, wanted, paper, issues)
   if longer.queue.size < series.queue.size + short.count(slot => slot.puzzle is none) {
     return true
   }
 
-  supplied = @forecast(longer, wanted, issues)
+  supplied = @forecast(longer, wanted, paper, issues)
   var missing = 0
   for done, issue in issues {
     invariant missing == short[..done].count(slot => slot.puzzle is none)
@@ -163,18 +187,18 @@ pub fn Run.is_supplied_by(
       @position_before(supplied, done) == @position_before(short, done)
     } else {
       @position_before(supplied, done) == series.queue.size + missing
-        and @choice(@position_before(short, done), series, wanted, none) is none
+        and @choice(@position_before(short, done), series, wanted) is none
     }
 
-    prove @choice(0, longer, wanted, issue) == @choice(0, series, wanted, issue)
+    prove @holiday_choice(longer, wanted, paper, issue)
+      == @holiday_choice(series, wanted, paper, issue)
     if short[done].puzzle is none {
       missing += 1
       prove series.queue.size + missing <= longer.queue.size
-      prove @can_take(
+      prove @can_take_ordinary(
         longer.queue[series.queue.size + missing - 1],
         series.queue.size + missing,
         wanted,
-        none,
       )
       prove supplied[done].puzzle is some(n) and n == series.queue.size + missing
     }
@@ -206,13 +230,14 @@ spec fn Run.is_forecast(
   self,
   series: Series,
   wanted: Subscription?,
+  paper: Paper,
   issues: [Date],
   planned: [Slot],
 ) -> Bool {
   planned.size <= issues.size and every i in 0..planned.size {
     position = @position_before(planned, i)
-    holiday = @choice(0, series, wanted, issues[i])
-    ordinary = @choice(position, series, wanted, none)
+    holiday = @holiday_choice(series, wanted, paper, issues[i])
+    ordinary = @choice(position, series, wanted)
     planned[i].issue == issues[i]
       and planned[i].solution == @puzzle_before(planned, i)
       and planned[i].puzzle == (holiday else ordinary)
@@ -220,14 +245,18 @@ spec fn Run.is_forecast(
   }
 }
 
-spec fn Run.choice(
+spec fn Run.choice(self, position: Position, series: Series, wanted: Subscription?) -> Number? {
+  @first_after(position, series, try wanted)
+}
+
+spec fn Run.holiday_choice(
   self,
-  position: Position,
   series: Series,
   wanted: Subscription?,
-  holiday: Date?,
+  paper: Paper,
+  issue: Date,
 ) -> Number? {
-  @first_after(position, series, try wanted, holiday)
+  @holiday_puzzle(series, try wanted, paper, issue)
 }
 
 spec fn Run.position_before(self, planned: [Slot], at: Int) -> Position {

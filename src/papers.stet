@@ -5,7 +5,7 @@ import time { Date }
 import ./calendar { Calendar, days_after }
 import ./deliveries { DeliveryId }
 import ./names { Name }
-import ./puzzles { Difficulty }
+import ./puzzles { Difficulty, Entry }
 
 pub const max_subscriptions = 20
 
@@ -52,6 +52,19 @@ pub fn Paper.next_issue(self, now: Moment) -> Date {
   }
 
   issue
+}
+
+// The one day on which this paper may run a holiday's puzzle. With `early_days`, that's its last
+// issue on or before the holiday, if that's near enough.
+pub fn Paper.day_for(self, entry: Entry) -> Date? {
+  holiday = try entry.holiday
+  early_days = entry.early_days else return holiday
+  for days in 0..=early_days {
+    day = try holiday.plus_days(-days)
+    if @terms.calendar.publishes_on(day) and not @canceled.has(day) { return day }
+  }
+
+  none
 }
 
 pub fn Paper.needs_package(self, issue: Date) -> Bool {

@@ -15,7 +15,7 @@ import ./runs
 import ./state { State }
 
 // Whether two states agree on the paper's own feed, on the texts that it has been sent, and on the
-// queues, which have each puzzle's difficulty and holiday. All else may differ.
+// queues, which have each puzzle's difficulty, holiday and early days. All else may differ.
 spec fn look_alike(a: State, b: State, name: Name) -> Bool {
   have_same_feed(a, b, name) and have_same_queues(a, b) and have_same_sent_texts(a, b, name)
 }

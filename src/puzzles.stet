@@ -11,6 +11,9 @@ pub const max_content_size = 32 << 10
 pub type Number = Int where 1 <= it <= max_puzzles_per_series
 pub type Difficulty = Int where 1 <= it <= 5
 
+// How many calendar days before its holiday a puzzle may run.
+pub type EarlyDays = Int where 1 <= it <= 14
+
 // The text of a puzzle or a solution, in whatever format the desk and its papers use.
 pub type Content = Text where is_content(it), "must be 1 to 32768 bytes of printable text"
 
@@ -25,7 +28,14 @@ fn is_content(text: Str) -> Bool {
 }
 
 // All that decides when a puzzle runs. It's kept apart from the text, so that choosing is cheap.
-pub data Entry { difficulty: Difficulty, holiday: time.Date? = none }
+pub data Entry { difficulty: Difficulty, holiday: time.Date? = none, early_days: EarlyDays? = none }
+
+// Whether this is a holiday's puzzle that some paper could run between two dates, inclusive.
+pub fn Entry.may_run_between(self, first: time.Date, last: time.Date) -> Bool {
+  @holiday is some(day)
+    and first <= day
+    and (day <= last or (@early_days is some(early) and time.days_between(last, day) <= early))
+}
 
 // Puzzle n is at `queue[n - 1]`. An entry never changes or moves once it's queued.
 pub type Series { pub readonly queue: List<Entry> = [] } where queue.size <= max_puzzles_per_series

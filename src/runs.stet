@@ -3,7 +3,7 @@ part forecasts
 
 import time { Date }
 import server/store
-import ./papers { Subscription }
+import ./papers { Paper, Subscription }
 import ./puzzles { Entry, max_puzzles_per_series, Number, Part, Series }
 
 type Position = Int where 0 <= it <= max_puzzles_per_series
@@ -112,39 +112,68 @@ fn Run.has_run(self, number: Int) -> Bool {
   @slots.any(slot => slot.puzzle is some(n) and n == number)
 }
 
-// Whether the paper could be given this puzzle, as the one for a holiday or as an ordinary one.
-fn Run.can_take(self, entry: Entry, number: Int, wanted: Subscription, holiday: Date?) -> Bool {
-  entry.holiday == holiday
-    and wanted.easiest <= entry.difficulty <= wanted.hardest
-    and not @has_run(number)
+// Whether the puzzle is in the paper's range, and hasn't run.
+fn Run.can_take(self, entry: Entry, number: Int, wanted: Subscription) -> Bool {
+  wanted.easiest <= entry.difficulty <= wanted.hardest and not @has_run(number)
 }
 
-// Finds the first puzzle after `position` that the paper can take.
-fn Run.first_after(
-  self,
-  position: Position,
-  series: Series,
-  wanted: Subscription,
-  holiday: Date?,
-) -> Number? {
+fn Run.can_take_ordinary(self, entry: Entry, number: Int, wanted: Subscription) -> Bool {
+  entry.holiday is none and @can_take(entry, number, wanted)
+}
+
+// Finds the first ordinary puzzle after `position` that the paper can take.
+fn Run.first_after(self, position: Position, series: Series, wanted: Subscription) -> Number? {
   claim if result is some(n) {
-    position < n <= series.queue.size and @can_take(series.queue[n - 1], n, wanted, holiday)
+    position < n <= series.queue.size and @can_take_ordinary(series.queue[n - 1], n, wanted)
   }
 
   claim every i in position..series.queue.size {
-    if @can_take(series.queue[i], i + 1, wanted, holiday) { result is some(n) and n <= i + 1 }
+    if @can_take_ordinary(series.queue[i], i + 1, wanted) { result is some(n) and n <= i + 1 }
   }
 
   for i in position..series.queue.size {
-    if @can_take(series.queue[i], i + 1, wanted, holiday) { return i + 1 }
+    if @can_take_ordinary(series.queue[i], i + 1, wanted) { return i + 1 }
   }
 
   none
 }
 
-// What an issue would carry, or none if there's nothing for it. A puzzle for that very day comes
-// before the ordinary ones. `wanted` is none if the paper no longer takes the series.
-pub fn Run.next_slot(self, series: Series, wanted: Subscription?, issue: Date) -> Slot? {
+// Of the holidays' puzzles that suit the issue, finds the first of the earliest holiday.
+fn Run.holiday_puzzle(
+  self,
+  series: Series,
+  wanted: Subscription,
+  paper: Paper,
+  issue: Date,
+) -> Number? {
+  var best: Number? = none
+  for i, entry in series.queue {
+    if entry.may_run_between(issue, issue)
+        and displaces(entry, best, series)
+        and paper.day_for(entry) == issue
+        and @can_take(entry, i + 1, wanted) {
+      best = i + 1
+    }
+  }
+
+  best
+}
+
+// Whether a holiday's puzzle takes an issue from the best of those that were queued before it.
+fn displaces(entry: Entry, best: Number?, series: Series) -> Bool {
+  number = best else return true
+  entry.holiday is some(day) and series.entry(number).holiday is some(other) and day < other
+}
+
+// What an issue would carry, or none if there's nothing for it. A holiday's puzzle comes before the
+// ordinary ones. `wanted` is none if the paper no longer takes the series.
+pub fn Run.next_slot(
+  self,
+  series: Series,
+  wanted: Subscription?,
+  paper: Paper,
+  issue: Date,
+) -> Slot? {
   claim if result is some(slot) {
     slot.issue == issue and slot.solution == @slots.last()?.puzzle
   }
@@ -152,29 +181,29 @@ pub fn Run.next_slot(self, series: Series, wanted: Subscription?, issue: Date) -
   // A solution that's owed is never left out.
   claim if @slots.last()?.puzzle is not none { result is not none }
 
-  // A paper gets only what it asked for, and a holiday's puzzle only on that day.
+  // A paper gets only what it asked for, and a holiday's puzzle only on its day for that.
   claim if result?.puzzle is some(n) {
     n <= series.queue.size
       and not @has_run(n)
       and wanted is some(range)
       and range.easiest <= series.queue[n - 1].difficulty <= range.hardest
-      and (series.queue[n - 1].holiday is none or series.queue[n - 1].holiday == issue)
+      and (series.queue[n - 1].holiday is none or paper.day_for(series.queue[n - 1]) == issue)
   }
 
-  // **Holidays.** If any puzzle for this day suits the paper, it gets the first of them.
+  // **Holidays.** If any holiday's puzzle suits the issue, it gets the one that comes first.
   claim if wanted is some(range) {
-    every i in 0..series.queue.size {
-      if @can_take(series.queue[i], i + 1, range, issue) {
-        result?.puzzle is some(n) and series.queue[n - 1].holiday == issue and n <= i + 1
+    every i, entry in series.queue {
+      if paper.day_for(entry) == issue and @can_take(entry, i + 1, range) {
+        result?.puzzle is some(n) and comes_first(series, n, i + 1)
       }
     }
   }
 
-  // **No gaps.** Unless it's a holiday, it gets the next ordinary puzzle that suits it.
+  // **No gaps.** Unless it gets a holiday's puzzle, it gets the next ordinary one that suits it.
   claim if wanted is some(range) {
     every i in @position()..series.queue.size {
-      if @can_take(series.queue[i], i + 1, range, none) {
-        result?.puzzle is some(n) and (series.queue[n - 1].holiday == issue or n <= i + 1)
+      if @can_take_ordinary(series.queue[i], i + 1, range) {
+        result?.puzzle is some(n) and (paper.day_for(series.queue[n - 1]) == issue or n <= i + 1)
       }
     }
   }
@@ -191,11 +220,11 @@ pub fn Run.next_slot(self, series: Series, wanted: Subscription?, issue: Date) -
   solution = @slots.last()?.puzzle
   position = @position()
   if wanted is some(range) {
-    if @first_after(0, series, range, issue) is some(number) {
+    if @holiday_puzzle(series, range, paper, issue) is some(number) {
       return Slot { issue, puzzle: number, solution, position }
     }
 
-    if @first_after(position, series, range, none) is some(number) {
+    if @first_after(position, series, range) is some(number) {
       return Slot { issue, puzzle: number, solution, position: number }
     }
   }
@@ -203,41 +232,63 @@ pub fn Run.next_slot(self, series: Series, wanted: Subscription?, issue: Date) -
   if solution is none { none } else { Slot { issue, puzzle: none, solution, position } }
 }
 
+// Whether both puzzles are for holidays, and `a` is for an earlier one, or for the same one and was
+// queued no later.
+spec fn comes_first(series: Series, a: Int, b: Int) -> Bool {
+  series.queue.get(a - 1)?.holiday is some(day)
+    and series.queue.get(b - 1)?.holiday is some(other)
+    and (day < other or (day == other and a <= b))
+}
+
 // Those of `issues` that would carry something if they came next. It reads the queue twice at most,
 // where asking `next_slot` would read it for each issue.
-pub fn Run.fillable(self, series: Series, wanted: Subscription?, issues: [Date]) -> Set<Date> {
+pub fn Run.fillable(
+  self,
+  series: Series,
+  wanted: Subscription?,
+  paper: Paper,
+  issues: [Date],
+) -> Set<Date> {
   claim every issue: Date {
-    result.has(issue) == (issues.has(issue) and @next_slot(series, wanted, issue) is not none)
+    result.has(issue)
+      == (issues.has(issue) and @next_slot(series, wanted, paper, issue) is not none)
   }
 
   earliest = issues.min() else return Set()
+  latest = issues.max() else return Set()
   if @slots.last()?.puzzle is not none { return Set.of(issues) }
   range = wanted else return Set()
-  if @first_after(@position(), series, range, none) is not none { return Set.of(issues) }
+  if @first_after(@position(), series, range) is not none { return Set.of(issues) }
 
   var holidays = Set<Date>()
   for i, entry in series.queue {
     invariant every issue in holidays {
-      issues.has(issue) and @first_after(0, series, range, issue) is not none
+      issues.has(issue) and @holiday_puzzle(series, range, paper, issue) is not none
     }
 
     invariant every k in 0..i {
-      if series.queue[k].holiday is some(day) and issues.has(day) {
-        if @can_take(series.queue[k], k + 1, range, day) { holidays.has(day) }
+      if paper.day_for(series.queue[k]) is some(day) and issues.has(day) {
+        if @can_take(series.queue[k], k + 1, range) { holidays.has(day) }
       }
     }
 
-    day = entry.holiday else continue
-    if day < earliest { continue }  // In an old series, most holidays are past.
-    if issues.has(day) and @can_take(entry, i + 1, range, day) { holidays.add(day) }
+    if not entry.may_run_between(earliest, latest) { continue }  // Most are ordinary, or past.
+    day = paper.day_for(entry) else continue
+    if issues.has(day) and @can_take(entry, i + 1, range) { holidays.add(day) }
   }
 
   holidays
 }
 
-pub fn Run.assign(edit self, series: Series, wanted: Subscription?, issue: Date) -> Slot? {
+pub fn Run.assign(
+  edit self,
+  series: Series,
+  wanted: Subscription?,
+  paper: Paper,
+  issue: Date,
+) -> Slot? {
   require @slots.last()?.issue is none or @slots[@slots.size - 1].issue < issue
-  claim result == (old self).next_slot(series, wanted, issue)
+  claim result == (old self).next_slot(series, wanted, paper, issue)
   claim @slots == if result is some(slot) { old @slots + [slot] } else { old @slots }
   claim if result?.puzzle is some(n) { @was_sent(n, :body) }
   claim if result?.solution is some(n) { @was_sent(n, :solution) }
@@ -249,7 +300,7 @@ pub fn Run.assign(edit self, series: Series, wanted: Subscription?, issue: Date)
       and @was_sent(n, :solution) == ((old self).was_sent(n, :solution) or result?.solution == n)
   }
 
-  slot = try @next_slot(series, wanted, issue)
+  slot = try @next_slot(series, wanted, paper, issue)
   @slots.push(slot)
   slot
 }
@@ -275,11 +326,12 @@ pub proof fn withdrawn_slots_are_ignored(
   b: Run,
   series: Series,
   wanted: Subscription?,
+  paper: Paper,
   issue: Date,
 ) {
   require a.slots == b.slots
 
-  claim a.next_slot(series, wanted, issue) == b.next_slot(series, wanted, issue)
+  claim a.next_slot(series, wanted, paper, issue) == b.next_slot(series, wanted, paper, issue)
 }
 
 // ## Comparing a run with an earlier one

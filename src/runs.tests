@@ -1,3 +1,6 @@
+import ./calendar { Calendar, Weekday, Weekdays }
+import ./papers { Terms }
+
 fn day(n: Int) -> Date { Date.of(2030, 1, n) else panic("not a day in January") }
 
 fn series_of(entries: [Entry]) -> Series {
@@ -10,11 +13,22 @@ fn series_of(entries: [Entry]) -> Series {
 const easy = Entry { difficulty: 1 }
 const hard = Entry { difficulty: 5 }
 
+fn paper_on(days: [Weekday], canceled: [Int] = []) -> Paper {
+  calendar = Calendar { zone: "UTC", days: Weekdays(copy days), lead_hours: 1 }
+  Paper { terms: Terms { calendar, series: Map() }, canceled: Set.of(canceled.map(n => day(n))) }
+}
+
 // Assigns an issue for each of the days, and describes each as "puzzle/solution", or "-".
-fn assign_days(edit run: Run, series: Series, wanted: Subscription?, days: [Int]) -> Text {
+fn assign_days(
+  edit run: Run,
+  series: Series,
+  wanted: Subscription?,
+  days: [Int],
+  weekdays: [Weekday] = Weekday.all,
+) -> Text {
   var described = List<Text>()
   for n in days {
-    described.push(match run.assign(series, wanted, day(n)) {
+    described.push(match run.assign(series, wanted, paper_on(weekdays), day(n)) {
       some(slot) => "{slot.puzzle else 0}/{slot.solution else 0}"
       none => "-"
     })
@@ -52,6 +66,47 @@ test "of two puzzles for one holiday, a paper gets the first that suits it" {
   expect assign_days(edit gentle, series, Subscription { hardest: 2 }, [1, 2]) == "2/0 0/2"
 }
 
+// January 12 is a Saturday.
+const early = Entry { difficulty: 3, holiday: day(12), early_days: 3 }
+
+test "a puzzle's day is the paper's last issue on or before its holiday, if that's near enough" {
+  expect paper_on([:fri, :sat]).day_for(early) == day(12)
+  expect paper_on([:wed, :sun]).day_for(early) == day(9)
+  expect paper_on([:tue]).day_for(early) is none
+  expect paper_on([:thu, :fri, :sat], canceled: [12]).day_for(early) == day(11)
+  expect paper_on([:sat], canceled: [12]).day_for(early) is none
+
+  earliest = Entry { ..easy, holiday: day(15), early_days: 14 }
+  expect paper_on([:tue], canceled: [8, 15]).day_for(earliest) == day(1)
+  expect paper_on([:mon], canceled: [7, 14]).day_for(earliest) is none
+}
+
+test "early days are counted across the end of a year, and up to the last date that there is" {
+  expect paper_on([:sun]).day_for(Entry { ..early, holiday: day(1) }) == Date.of(2029, 12, 30)
+  expect paper_on([:wed]).day_for(Entry { ..early, holiday: Date.of(9999, 12, 31) })
+    == Date.of(9999, 12, 29)
+}
+
+test "an issue takes the first puzzle of the earliest holiday, and the others aren't moved" {
+  friday = Entry { ..early, holiday: day(11) }
+  series = series_of([easy, easy, early, friday, friday])
+  var run = Run.new()
+  expect assign_days(edit run, series, Subscription {}, [8, 9, 13], [:tue, :wed, :sun])
+    == "1/0 4/1 2/4"
+}
+
+test "a paper that has run a puzzle early doesn't get it again if it adds the holiday to its days" {
+  series = series_of([easy, early])
+  var run = Run.new()
+  expect assign_days(edit run, series, Subscription {}, [9], [:wed]) == "2/0"
+  var with_second = copy run
+  expect assign_days(edit run, series, Subscription {}, [12], [:wed, :sat]) == "1/2"
+
+  // NOTES.md asks whether this is wanted.
+  longer = series_of([easy, early, early])
+  expect assign_days(edit with_second, longer, Subscription {}, [12], [:wed, :sat]) == "3/2"
+}
+
 test "a paper that drops a series still gets its last solution" {
   var run = Run.new()
   series = series_of([easy, easy])
@@ -71,21 +126,26 @@ test "a slot doesn't count as added if its puzzle has run before" {
 type Day = Int where 1 <= it <= 12
 
 test "a forecast is what assigning each issue in turn would give" (
-  queued: List<(puzzles.Difficulty, Day?)>,
+  queued: List<(puzzles.Difficulty, Day?, puzzles.EarlyDays?)>,
+  weekdays: Weekdays,
+  canceled: List<Day>,
   days: Set<Day>,
   first_unsent: Day,
   wanted_before: Subscription,
   wanted: Subscription?,
 ) {
-  series = series_of(queued.map(((difficulty, holiday)) => {
-    Entry { difficulty, holiday: holiday.map(n => day(n)) }
+  series = series_of(queued.map(((difficulty, holiday, early_days)) => {
+    Entry { difficulty, holiday: holiday.map(n => day(n)), early_days }
   }))
 
   var run = Run.new()
-  for n in 1..first_unsent { _ = run.assign(series, wanted_before, day(n)) }
+  for n in 1..first_unsent {
+    _ = run.assign(series, wanted_before, paper_on(Weekday.all), day(n))
+  }
 
   issues = days.keys().filter(n => n >= first_unsent).sorted().map(n => day(n))
-  planned = run.forecast(series, wanted, issues)
+  paper = paper_on(weekdays, canceled)
+  planned = run.forecast(series, wanted, paper, issues)
   expect planned.map(slot => if slot.is_empty() { none } else { slot })
-    == issues.map(issue => run.assign(series, wanted, issue))
+    == issues.map(issue => run.assign(series, wanted, paper, issue))
 }

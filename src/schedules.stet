@@ -112,7 +112,8 @@ fn packages_by_issue(
     }
 
     run = state.run(name, series)
-    planned = run.forecast(state.known_series(series), paper.terms.series.get(series), unsent)
+    wanted = paper.terms.series.get(series)
+    planned = run.forecast(state.known_series(series), wanted, paper, unsent)
     for slot in run.slots + planned.filter(it => not it.is_empty()) {
       item = Item { series, puzzle: slot.puzzle, solution: slot.solution }
       packages.get_or_insert(slot.issue, []).push(item)

@@ -30,7 +30,7 @@ fn shortages_of(state: State, name: Name, now: Moment, cutoff: Moment) -> List<S
   schedule = paper.terms.calendar
   issues = schedule.issues_released_by(now, cutoff).filter(issue => paper.needs_package(issue))
   paper.terms.series.filter_map((series, range) => {
-    planned = state.run(name, series).forecast(state.known_series(series), range, issues)
+    planned = state.run(name, series).forecast(state.known_series(series), range, paper, issues)
     short = planned.filter(slot => slot.puzzle is none)
     issue = try short.first()?.issue
     Shortage {
