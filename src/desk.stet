@@ -4,7 +4,7 @@ import sha256
 import time
 import ./names { Name }
 import ./papers { Paper, Terms, TokenHash }
-import ./puzzles { Content, Difficulty, Edition, Entry, Number, Puzzle, Series }
+import ./puzzles { Content, Difficulty, EarlyDays, Edition, Entry, Number, Puzzle, Series }
 import ./rejection { Rejection }
 import ./state { max_papers, max_series, PuzzleId, State }
 
@@ -18,6 +18,7 @@ pub fn add_series(edit state: State, name: Name) {
 pub data Submission is Json {
   difficulty: Difficulty,
   holiday: time.Date? = none,
+  early_days: EarlyDays? = none,
   body: Content,
   solution: Content,
 }
@@ -31,10 +32,12 @@ pub fn queue(edit state: State, name: Name, submission: Submission, now: Moment)
     fail Rejection.duplicate(first.series, first.number)
   }
 
-  number = series.add(Entry { difficulty: submission.difficulty, holiday: submission.holiday })
+  Submission { difficulty, holiday, early_days, .. } = submission
+  number = series.add(Entry { difficulty, holiday, early_days })
 
   // The other refusals come first, so a request that's repeated after its holiday is a duplicate.
-  if submission.holiday is some(day) and day < time.date(now) { fail Rejection.bad("holiday") }
+  if holiday is some(day) and day < time.date(now) { fail Rejection.bad("holiday") }
+  if holiday is none and early_days is not none { fail Rejection.bad("holiday") }
 
   state.series.put(name, series)
   state.fingerprints.insert(fingerprint, PuzzleId { series: name, number })

@@ -4,13 +4,14 @@ import time
 import ./deliveries { Delivery, DeliveryId, Item, Notice }
 import ./names { Name }
 import ./papers { Terms }
-import ./puzzles { Content, Difficulty, Edition, max_content_size, Note, Number, Part }
+import ./puzzles { Content, Difficulty, EarlyDays, Edition, max_content_size, Note, Number, Part }
 import ./rejection { Rejection }
 import ./state { State }
 
 data PuzzleView is Json {
   difficulty: Difficulty,
   holiday: time.Date?,
+  early_days: EarlyDays?,
   body: Edition,
   solution: Edition,
 }
@@ -22,6 +23,7 @@ pub fn puzzle(state: State, name: Name, number: Number) -> Text {
   json.encode(PuzzleView {
     difficulty: entry.difficulty,
     holiday: entry.holiday,
+    early_days: entry.early_days,
     body: found.body,
     solution: found.solution,
   })
