@@ -16,13 +16,15 @@ type Title = times | post
 type Topic = words | sums
 type Hours = Int where 1 <= it <= 130
 type DaysAhead = Int where -2 <= it <= 5
-type Week = daily | weekend | alternate
+type Span = Int where 0 <= it <= 14
+type Week = daily | weekend | alternate | weekly
 type Edit = new_text | left_out | same_text
 
 type Step =
   | wait(Hours)
   | wait_for_press(Title, stops_short: Bool)
   | queue(Topic, Difficulty, holiday: DaysAhead?)
+  | queue_early(Topic, Difficulty, holiday: Span, EarlyDays)
   | enroll(Title, Clocks, Week, lead: Hours, words: Subscription, sums: Subscription?)
   | read(Title)
   | confirm(Title, which: u8)
@@ -55,6 +57,8 @@ fn World.take_step(edit self, step: Step) {
       @minute = room.press_minute(room.tomorrow(@minute)) - if stops_short { 1 } else { 0 }
     }
     :queue(topic, difficulty, ahead) => @queue(topic, difficulty, ahead.map(n => @day_ahead(n)))
+    :queue_early(topic, difficulty, ahead, early_days) =>
+      @queue(topic, difficulty, @day_ahead(ahead), early_days)
     :enroll(title, clocks, week, lead, words, sums) =>
       @enroll(title, clocks, week, lead, words, sums)
     :read(title) => @read(title)
@@ -71,10 +75,23 @@ fn World.take_step(edit self, step: Step) {
   }
 }
 
-fn World.queue(edit self, topic: Topic, difficulty: Difficulty, holiday: Int?) {
+fn World.queue(
+  edit self,
+  topic: Topic,
+  difficulty: Difficulty,
+  holiday: Int?,
+  early_days: EarlyDays? = none,
+) {
   body = @new_text()
   solution = @new_text()
-  submission = Submission { difficulty, holiday: holiday.map(n => date_of(n)), body, solution }
+  submission = Submission {
+    difficulty,
+    holiday: holiday.map(n => date_of(n)),
+    early_days,
+    body,
+    solution,
+  }
+
   if holiday is some(day) and day < @day_ahead(0) {
     expect desk.queue(edit @state, Name(topic.name), submission, @now()) fails Rejection.bad(
       "holiday"
@@ -86,6 +103,7 @@ fn World.queue(edit self, topic: Topic, difficulty: Difficulty, holiday: Int?) {
   @catalog.get_or_insert(topic.name, []).push(Queued {
     difficulty,
     holiday,
+    early_days: early_days else 0,
     body: Wording { text: body },
     solution: Wording { text: solution },
   })
@@ -106,6 +124,7 @@ fn World.enroll(
     :daily => [0, 1, 2, 3, 4, 5, 6]
     :weekend => [5, 6]
     :alternate => [0, 2, 4]
+    :weekly => [2]
   }
 
   var series = Map<Name, Subscription>()
@@ -220,6 +239,21 @@ test "whatever the desk and the papers do, each paper is sent what the model exp
   for title in Title.all { world.catch_up(title) }
 }
 
+test "holidays' puzzles cost a paper no ordinary puzzle" (
+  holidays: List<(Span, EarlyDays?)>,
+  week: Week,
+  canceled: List<Span>,
+) {
+  var world = busy_world()
+  world.enroll(:post, :utc, week, 30, Subscription {}, none)
+  for ahead in canceled { world.cancel(:post, world.day_ahead(ahead), :paper) }
+  for (ahead, early_days) in holidays { world.queue(:words, 3, world.day_ahead(ahead), early_days) }
+
+  world.follow_through(:post, world.day_ahead(9 * 7))
+  printed = world.rooms[:post].puzzles_run("words")
+  expect printed.filter(number => number <= 6) == [1, 2, 3, 4, 5, 6]
+}
+
 // ## Reports
 
 const titles_by_name: List<Title> = [:post, :times]
@@ -246,8 +280,6 @@ fn World.schedule(self, title: Title, first: Int, last: Int) -> List<newsroom.Is
   issues = schedules.schedule(@state, Name(title.name), date_of(first), date_of(last), @now())
   json.decode_strict<List<newsroom.Issue>>(json.encode(issues))
 }
-
-type Span = Int where 0 <= it <= 14
 
 test "whatever has happened, each schedule is what the model expects" (
   steps: List<Step>,

@@ -5,7 +5,14 @@ import json { Json }
 import time { Date }
 
 pub data Wording { text: Text, version: Int = 1, note: Text? = none }
-pub data Queued { difficulty: Int, holiday: Int?, body: Wording, solution: Wording }
+
+pub data Queued {
+  difficulty: Int,
+  holiday: Int?,
+  early_days: Int,
+  body: Wording,
+  solution: Wording,
+}
 
 // The puzzles in each series, with their latest texts.
 pub type Catalog = Map<Text, List<Queued>>
@@ -227,11 +234,19 @@ fn Newsroom.next_puzzle(self, name: Str, queue: [Queued], day: Int) -> Int? {
     .filled_by(queue.size, i => i + 1)
     .filter(n => easiest <= queue[n - 1].difficulty <= hardest)
   furthest = @puzzles_run(name).filter(n => queue[n - 1].holiday is none).max() else 0
-  suitable.first_where(n => queue[n - 1].holiday == day)
+  festive = suitable.filter(n => @is_issue_for(queue[n - 1], day) and not @puzzles_run(name).has(n))
+  festive.min_by(n => (queue[n - 1].holiday else panic("not a holiday's"), n))
     else suitable.first_where(n => queue[n - 1].holiday is none and n > furthest)
 }
 
-fn Newsroom.puzzles_run(self, name: Str) -> List<Int> {
+// Whether the issue of `day` is near enough to the puzzle's holiday, with no other up to that.
+fn Newsroom.is_issue_for(self, queued: Queued, day: Int) -> Bool {
+  holiday = queued.holiday else return false
+  day <= holiday <= day + queued.early_days
+    and every later in day + 1..=holiday { @canceled.has(later) or not @publishes_on(later) }
+}
+
+pub fn Newsroom.puzzles_run(self, name: Str) -> List<Int> {
   @pages.filter_map(page => page.series.get(name)?.0)
 }
 
@@ -269,6 +284,10 @@ pub fn Newsroom.expect_no_harm(self, catalog: Catalog) {
     expect Set.of(puzzles).size == puzzles.size
     solutions = @pages.filter_map(page => page.series.get(name)?.1)
     expect solutions == puzzles[..solutions.size] and puzzles.size <= solutions.size + 1
+    for page in @pages {
+      queued = catalog[name][(page.series.get(name)?.0 else continue) - 1]
+      if queued.holiday is some(day) { expect day - queued.early_days <= page.day <= day }
+    }
   }
 
   for id, text in @texts { expect text == latest(catalog, id).text }
