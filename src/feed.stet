@@ -59,7 +59,7 @@ fn fillable_issues(state: State, name: Name, paper: Paper, issues: [Date]) -> Se
 
     wanted = paper.terms.series.get(series)
     run = state.run(name, series)
-    fillable.add_all(run.fillable(state.known_series(series), wanted, paper, issues))
+    fillable.add_all(state.read_series(series, it => run.fillable(it, wanted, paper, issues)))
   }
 
   fillable

@@ -30,7 +30,8 @@ fn shortages_of(state: State, name: Name, now: Moment, cutoff: Moment) -> List<S
   schedule = paper.terms.calendar
   issues = schedule.issues_released_by(now, cutoff).filter(issue => paper.needs_package(issue))
   paper.terms.series.filter_map((series, range) => {
-    planned = state.run(name, series).forecast(state.known_series(series), range, paper, issues)
+    run = state.run(name, series)
+    planned = state.read_series(series, it => run.forecast(it, range, paper, issues))
     short = planned.filter(slot => slot.puzzle is none)
     issue = try short.first()?.issue
     Shortage {

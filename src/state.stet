@@ -56,6 +56,11 @@ pub fn State.known_series(self, name: Name) -> Series {
   @series.get(name) else panic("a series is never removed")
 }
 
+// Like `known_series`, but doesn't copy the queue.
+pub fn State.read_series<R: Owned>(self, name: Name, look: fn(Series) -> R) -> R {
+  @series.read(name, look) else panic("a series is never removed")
+}
+
 pub fn State.known_puzzle(self, series: Name, number: Number) -> Puzzle {
   @puzzles.get((series, number)) else panic("a puzzle is never removed")
 }
