@@ -57,14 +57,36 @@ pub fn Paper.next_issue(self, now: Moment) -> Date {
 // The one day on which this paper may run a holiday's puzzle. With `early_days`, that's its last
 // issue on or before the holiday, if that's near enough.
 pub fn Paper.day_for(self, entry: Entry) -> Date? {
+  claim if entry.holiday is none or entry.early_days is none { result == entry.holiday }
+  claim if entry.holiday is some(holiday) and entry.early_days is some(early_days) {
+    every day: Date {
+      (result == day)
+        == (@is_last_issue_by(day, holiday) and time.days_between(day, holiday) <= early_days)
+    }
+  }
+
   holiday = try entry.holiday
   early_days = entry.early_days else return holiday
-  for days in 0..=early_days {
+  for days in 0..early_days + 1 {
+    invariant every later: Date {
+      if 0 <= time.days_between(later, holiday) < days { not @comes_out_on(later) }
+    }
+
     day = try holiday.plus_days(-days)
     if @terms.calendar.publishes_on(day) and not @canceled.has(day) { return day }
   }
 
   none
+}
+
+spec fn Paper.comes_out_on(self, day: Date) -> Bool {
+  @terms.calendar.publishes_on(day) and not @canceled.has(day)
+}
+
+spec fn Paper.is_last_issue_by(self, issue: Date, holiday: Date) -> Bool {
+  issue <= holiday and @comes_out_on(issue) and every later: Date {
+    if issue < later <= holiday { not @comes_out_on(later) }
+  }
 }
 
 pub fn Paper.needs_package(self, issue: Date) -> Bool {

@@ -146,8 +146,32 @@ fn Run.holiday_puzzle(
   paper: Paper,
   issue: Date,
 ) -> Number? {
+  claim if result is some(n) {
+    n <= series.queue.size
+      and paper.day_for(series.queue[n - 1]) == issue
+      and @can_take(series.queue[n - 1], n, wanted)
+  }
+
+  claim every i, entry in series.queue {
+    if paper.day_for(entry) == issue and @can_take(entry, i + 1, wanted) {
+      result is some(n) and comes_first(series, n, i + 1)
+    }
+  }
+
   var best: Number? = none
   for i, entry in series.queue {
+    invariant if best is some(n) {
+      n <= i
+        and paper.day_for(series.queue[n - 1]) == issue
+        and @can_take(series.queue[n - 1], n, wanted)
+    }
+
+    invariant every k in 0..i {
+      if paper.day_for(series.queue[k]) == issue and @can_take(series.queue[k], k + 1, wanted) {
+        best is some(n) and comes_first(series, n, k + 1)
+      }
+    }
+
     if entry.may_run_between(issue, issue)
         and displaces(entry, best, series)
         and paper.day_for(entry) == issue
@@ -188,6 +212,13 @@ pub fn Run.next_slot(
       and wanted is some(range)
       and range.easiest <= series.queue[n - 1].difficulty <= range.hardest
       and (series.queue[n - 1].holiday is none or paper.day_for(series.queue[n - 1]) == issue)
+  }
+
+  // No reader sees a holiday's puzzle after the holiday, or sooner than its editor allowed.
+  claim if result?.puzzle is some(n)
+      and series.queue.get(n - 1) is some(entry)
+      and entry.holiday is some(day) {
+    0 <= time.days_between(issue, day) <= (entry.early_days else 0)
   }
 
   // **Holidays.** If any holiday's puzzle suits the issue, it gets the one that comes first.
