@@ -199,6 +199,34 @@ fn serve_others_during_shortages(edit desk: Client, port: net.Port) {
   check(waited < (Clock.monotonic() - start) / 2, "an editor waited {waited} for another's report")
 }
 
+// Ten puzzles for each of the next 400 days, and all may run 14 days early. So each issue of a
+// weekly paper has 70 to choose from, and takes the first for its own day.
+fn choose_among_early_holidays(edit desk: Client, port: net.Port) {
+  check(desk.ask("SERIES feasts") == "OK", "a series wasn't added")
+  request =
+    `QUEUE feasts {"difficulty":3,"holiday":"%","early_days":14,"body":"feast #","solution":"s"}`
+  start = Clock.now()
+  for i in 0..4_000 {
+    holiday = time.date(start + 24h * (400 - i % 400))
+    reply = desk.ask(request.replace("%", "{holiday}").replace("#", "{i}"))
+    check(reply == "OK {i + 1}", "a holiday's puzzle wasn't queued")
+  }
+
+  terms = `{"calendar":{"zone":"UTC","lead_hours":2160,"days":["wed"]},"series":{"feasts":{}}}`
+  check(desk.ask("ENROLL weekly {terms}") == "OK", "a paper wasn't enrolled")
+  reply = desk.ask("SCHEDULE weekly 0000-01-01 {time.date(start + 24h * 365)}")
+  issues = json.parse(reply.trim_prefix("OK "))
+  check(reply.count(`"state":"planned"`) >= 52, "a schedule was cut short")
+  for issue in issues.root().items() {
+    day = time.Date.parse(issue.at("issue").text()) else panic("not a date")
+    number = issue.at("items").item(0).at("puzzle").opt_int()
+    check(number == 401 - time.days_between(time.date(start), day), "{day} has the wrong puzzle")
+  }
+
+  var paper = connect(port, "PAPER weekly {desk.ask("TOKEN weekly").trim_prefix("OK ")}")
+  check(paper.ask("FOLLOW") == "OK" and paper.read().contains(`"text":"feast `), "no package")
+}
+
 fn report_on_large_desk(port: net.Port) {
   fill_long_queues(port)
   var desk = connect(port, "EDITOR {editor_token}")
@@ -210,6 +238,7 @@ fn report_on_large_desk(port: net.Port) {
   check(schedule.count(`"state":"planned"`) >= 363, "a schedule was cut short")
   holders = desk.ask("TRACE s0 1")
   check(holders.count(`"unconfirmed":["body"]`) == paper_count + 1, "a trace missed a notice")
+  choose_among_early_holidays(edit desk, port)
 }
 
 fn main() {
