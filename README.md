@@ -8,7 +8,7 @@ A puzzle desk's TCP feed to its newspapers. Editors queue puzzles in series. Eac
     export EDITOR_TOKENS=eve:use-32-random-hex-digits-instead
     tmp/main --listen 127.0.0.1:7400 --data data
 
-EDITOR_TOKENS is a comma-separated list of `name:token`. All that the server has replied to or sent is saved in the data folder first. It speaks plain TCP, so put it behind a TLS proxy or on a private network.
+EDITOR_TOKENS is a comma-separated list of `name:token`. All that the server has replied to or sent is saved in the data folder first. Once a puzzle has `early_days`, a build from before that option won't start on the data. It speaks plain TCP, so put it behind a TLS proxy or on a private network.
 
 To try it, run this in bash from another terminal:
 
@@ -63,6 +63,20 @@ Nobody is short now, but the herald has that riddle in its issue of January 13, 
 
 **Queue before the deadline.** After it, a paper that's following is sent each issue as soon as it has anything to carry, even just a solution, and a package is never added to.
 
+## A holiday's puzzle
+
+A puzzle with a `"holiday"` takes an ordinary puzzle's place in the issue of that date, which most weekly papers don't have. Add `"early_days"` to let it run up to that many days sooner:
+
+```bash
+desk 'QUEUE riddles {"difficulty":1,"holiday":"2027-12-25","early_days":6,"body":"What do elves learn at school?","solution":"The elf-abet"}'
+```
+
+Each paper then gets it in its **last issue on or before the holiday**, not counting canceled issues, if that issue is at most `early_days` calendar days before. Otherwise that paper doesn't get it. Christmas 2027 is a Saturday, so the herald gets this one on Wednesday the 22nd. A daily gets it on the day, or on the 24th if it cancels the 25th.
+
+- It has to be in the paper's range of difficulties, and its solution follows in the next issue. The ordinary puzzles resume after it, and none is lost.
+- If several holidays' puzzles suit one issue, with or without `early_days`, it takes the one with the earliest holiday, and of those the first that was queued. The others aren't moved to another issue.
+- A package that has been made stays as it is. So queue the puzzle, and cancel the holiday's issue, before the release time of the issue that should carry it.
+
 ## The protocol
 
 A request is one line of UTF-8: some words, and for three commands a JSON object. Its reply is one line, `OK …` or `ERR word …`. The first line signs in, as `EDITOR token` or `PAPER name token`. A name has up to 40 of `a-z`, `0-9` and `-`, and a date is `yyyy-mm-dd`.
@@ -70,8 +84,8 @@ A request is one line of UTF-8: some words, and for three commands a JSON object
 | An editor sends | What it does | After `OK` |
 |-|-|-|
 | `SERIES name` | Adds a series | |
-| `QUEUE series {"difficulty", "body", "solution", "holiday"}` | Adds a puzzle. The difficulty is 1 to 5, and the holiday's date is optional. One before today in UTC gets `ERR bad holiday` | Its number |
-| `SHOW series number` | Reads a puzzle back | JSON |
+| `QUEUE series {"difficulty", "body", "solution", "holiday", "early_days"}` | Adds a puzzle. The difficulty is 1 to 5. The holiday's date is optional, and so is `early_days`, a whole number from 1 to 14. A holiday before today in UTC gets `ERR bad holiday`, as does `early_days` with no holiday | Its number |
+| `SHOW series number` | Reads a puzzle back, with its `holiday` and `early_days` if it has them | JSON |
 | `CORRECT series number {"body", "solution", "note"}` | Replaces one text or both. The note is optional, and goes with the text that changes, or with the solution alone if both do | How many papers get a notice |
 | `ENROLL paper {"calendar", "series"}` | Adds a paper, or replaces its terms, as above. A series may have an `"easiest"` and a `"hardest"` difficulty | |
 | `TOKEN paper` | Gives a paper a new token, and cuts off the old one | The token |
@@ -140,7 +154,8 @@ The rules in src/change_rules.stet are also checked at run time, and a change th
 **Of today's commands:**
 
 - Press time is the first moment at which the paper's clocks reach the issue's day, and release time is exactly its lead before that. That trusts the built-in time zone database, and covers the years 1 to 9998.
-- A puzzle that's chosen for a paper is within its range of difficulties, and a holiday's puzzle is chosen only for that date. It's the first of that date's puzzles that suits, or else the next ordinary one that suits, and what was withdrawn makes no difference to the choice.
+- A puzzle that's chosen for a paper is within its range of difficulties. A holiday's puzzle is never chosen for an issue after its holiday, or more than its `early_days` before it. With `early_days`, it's chosen only for the last day up to the holiday that's on the paper's calendar and isn't canceled, and without, only for the holiday itself.
+- Of the holidays' puzzles that suit an issue and haven't run, it gets the first of the earliest holiday, or else the next ordinary one that suits. A holiday's puzzle leaves the paper's place among the ordinary ones alone, and what was withdrawn makes no difference to the choice.
 - No editor's command takes back an issue that has gone to press, by the paper's current zone, once the package that stands for it is confirmed.
 - A package has every series that has something for its issue, including each solution that's owed. Each item is filled in with the latest text and version of its own puzzle and solution.
 - The list of a paper's connections never has more than 16. A sign-in always joins it, and drops nothing from it but the oldest of 16, and nothing from another paper's.
@@ -155,7 +170,7 @@ The rules in src/change_rules.stet are also checked at run time, and a change th
 
 The proofs trust the store, the listener and the other libraries to do what they say. A server that refused every command would keep most of these rules, so it's tests that show that it doesn't.
 
-**Only tested:** that no issue is missed when its release time comes, and a follower is woken for it; which other cancellations are refused, and that a cancellation shifts no later issue that has gone to press; that `QUEUE` and `CORRECT` store the texts that they're given; parsing, and the JSON on the wire, including `late` and a notice's text and note; the count that `CORRECT` returns; the quotas on series and papers; what a waiting paper costs the server; that a connection is on that list just while it's signed in, and is closed when it's dropped from it; that the feed takes the same issues as the forecast, so that it comes true as a whole; a schedule's items and its other states; which entries `SHORTAGES` has, and what's in them; the order of entries in that and in `TRACE`; the reports' refusals and speed; and that nothing is lost in a crash or a race. src/messages.tests runs generated histories in five time zones against a model of a newsroom, which checks every delivery, every cancellation's reply, `STATUS` and the three reports. It also has a paper follow for three weeks after each history, to see its schedule come true. src/state.tests breaks each run-time rule on purpose, src/main.tests runs the server under simulated faults, and test/run.stet runs the real build.
+**Only tested:** that no issue is missed when its release time comes, and a follower is woken for it; which other cancellations are refused, and that a cancellation shifts no later issue that has gone to press; that `QUEUE` and `CORRECT` store the texts that they're given, and `QUEUE` the holiday and `early_days`; that `early_days` with no holiday is refused; parsing, and the JSON on the wire, including `late` and a notice's text and note; the count that `CORRECT` returns; the quotas on series and papers; what a waiting paper costs the server; that a connection is on that list just while it's signed in, and is closed when it's dropped from it; that the feed takes the same issues as the forecast, so that it comes true as a whole; a schedule's items and its other states; which entries `SHORTAGES` has, and what's in them; the order of entries in that and in `TRACE`; the reports' refusals and speed; and that nothing is lost in a crash or a race. src/messages.tests runs generated histories in five time zones against a model of a newsroom, which checks every delivery, every cancellation's reply, `STATUS` and the three reports. It also has a paper follow for three weeks after each history, to see its schedule come true. src/state.tests breaks each run-time rule on purpose, src/main.tests runs the server under simulated faults, and test/run.stet runs the real build.
 
 ## The code
 
