@@ -100,7 +100,7 @@ A request is one line of UTF-8: some words, and for three commands a JSON object
 The three reports change nothing, and are never cut short. A *forecast* is what a paper would be sent if it followed from now on, confirmed each delivery at once, and nothing else changed.
 
 - `SCHEDULE` lists the issues between the two dates, inclusive, with the numbers of their puzzles and solutions. An issue is `sent` if its package stands and is unconfirmed, `confirmed`, `canceled`, `planned` if the forecast gives it a package, or `empty` if it hasn't gone to press and will get none. `to` can't be before `from`, or over 366 days after today in UTC.
-- `SHORTAGES` looks at the issues that can still get a package, and whose release time is past or within `days`, from 1 to 366. It lists each paper and series that it takes, where the forecast leaves any of those without a puzzle, in order of deadline, paper and series. An entry has the first such `issue`, its release time as the `deadline`, how many puzzles are `needed`, and the paper's range. One puzzle can serve every paper that it suits. That takes about 0.2 s for 500 papers with 10 series of 4,000 puzzles, and about 10 s at the limits below.
+- `SHORTAGES` looks at the issues that can still get a package, and whose release time is past or within `days`, from 1 to 366. It lists each paper and series that it takes, where the forecast leaves any of those without a puzzle, in order of deadline, paper and series. An entry has the first such `issue`, its release time as the `deadline`, how many puzzles are `needed`, and the paper's range. One puzzle can serve every paper that it suits. That takes about 0.2 s for 500 papers with 10 series of 4,000 puzzles, and about 10 s at the limits below, or 90 s if all of those puzzles are for the coming year's holidays, with `early_days`.
 - `TRACE` lists each paper that counts as having been sent the puzzle's body or solution, by name. It has the `issue` and the `solution_issue` whose packages stand with them, if any, and the parts of which the paper has an `unconfirmed` notice.
 
 | A paper sends | What it does |
