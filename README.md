@@ -132,49 +132,65 @@ A paper may be signed in on 16 connections, following or not. A further sign-in 
 
 ## What's proved
 
+These rules are about the packages that the server makes, and it can't know what a paper prints. A package *stands* from when it's made until a cancellation withdraws it. So if a paper prints one that's withdrawn, its puzzles may run twice.
+
+A rule goes by the paper's terms and cancellations at the time. A package that has been made is still sent after its paper's lead is shortened, and a move west can put an issue back before its press time.
+
 **Of every change to the stored data,** including those of commands that are added later:
 
-- No package is made before its issue's release time, for a canceled issue, or for one that's no later than an issue that stands.
-- No paper has a puzzle of a series in two issues that stand, and each solution is to the puzzle before it in that paper's record of the series.
+- No package is made before its issue's release time, or for a canceled issue. Each is for a later issue than all that stand, and none is empty.
+- No paper has a puzzle in two packages that stand. Each solution is to the puzzle before it in that paper's packages, in that series.
 - No two puzzles have the same body, byte for byte, and none is given a body that another once had.
-- No puzzle is queued for a holiday before that day's date in UTC.
-- A paper's record gains just what a new package carries, and a package is never empty. It loses only issues that a `WITHDRAWN` lists, and then nothing from the canceled issue on is left in it, or held for the paper.
-- A delivery is held until its paper confirms it. The only other ways out are a withdrawal, for a package, and a newer notice of the same text, for a notice. No id is used twice. The rule learns of a confirmation from the table `confirmed`, so only `feed.confirm` should write that.
-- A text counts as sent to a paper from when a package for it first carries the text, for good, and never otherwise. When a text changes, a notice is queued for exactly those papers.
-
-The rules in src/change_rules.stet are also checked at run time, and a change that broke one wouldn't be saved. Those in src/valid_states.stet aren't. They're proved of a new server and of each change, so they take on trust any data that was saved before they were written.
+- No puzzle is queued for a holiday that's already past in UTC.
+- The server's record of what a paper has gains just what a new package carries, and loses only issues that a `WITHDRAWN` lists. After that, no package stands or is held from the canceled issue on.
+- A delivery is held until its paper confirms it, unless it's a package that's withdrawn, or a notice that's replaced by a newer one of the same text. A paper's ids are never used twice.
+- A text counts as sent to a paper just when a package for it has carried that text, even one that was withdrawn. When a text changes, a notice is held for exactly those papers.
 
 **Of what a paper can see or do:**
 
-- Its deliveries, its `STATUS`, and the replies to its commands, including refusals, don't depend on any text that it hasn't been sent, or on any other paper's feed. They do depend on the queues: a puzzle's number shows how many were queued before it, and an issue with no puzzle shows that none suited. A note on a body shows that its correction left the solution alone. The proof says nothing of timing, a panic or `ERR down`.
-- It can't read the note of a correction that changed both texts, unless it was sent that solution. That leaves out notes that an older build saved.
-- Its commands change no puzzle, and no other paper's feed. The compiler keeps its connection from the editors' commands.
-- Once signed in, a connection acts only for its own paper, and only while its token is the current one. A delivery counts as confirmed only if that connection read a `CONFIRM` with its id. An editor's session starts only after the library has accepted the token.
+- Nothing that it's told depends on a text that it hasn't been sent, or on another paper's feed. That covers its deliveries, `STATUS` and refusals, but not timing, a panic or `ERR down`. It can learn how many puzzles were queued before one of its own, that none suited an issue, and that a correction with a note on the body left the solution alone.
+- It can't read the note of a correction that changed both texts, unless it was sent that solution. **That doesn't cover a correction that gives both texts and changes only the body,** as a repeat does if someone else has corrected the body in between. That note goes with the body.
+- Its commands change no puzzle, and no other paper's feed. It can't use the editors' commands, which need a token that the library has accepted as an editor's.
+- A connection acts only for the paper that it signed in as, and only while its token is the current one.
+- A delivery counts as confirmed only if its paper sent `CONFIRM` with that id. The paper is taken at its word, even for one that it hasn't been sent yet.
 
 **Of today's commands:**
 
-- Press time is the first moment at which the paper's clocks reach the issue's day, and release time is exactly its lead before that. That trusts the built-in time zone database, and covers the years 1 to 9998.
-- A puzzle that's chosen for a paper is within its range of difficulties. A holiday's puzzle is never chosen for an issue after its holiday, or more than its `early_days` before it. With `early_days`, it's chosen only for the last day up to the holiday that's on the paper's calendar and isn't canceled, and without, only for the holiday itself.
-- Of the holidays' puzzles that suit an issue and haven't run, it gets the first of the earliest holiday, or else the next ordinary one that suits. A holiday's puzzle leaves the paper's place among the ordinary ones alone, and what was withdrawn makes no difference to the choice.
-- No editor's command takes back an issue that has gone to press, by the paper's current zone, once the package that stands for it is confirmed.
-- A package has every series that has something for its issue, including each solution that's owed. Each item is filled in with the latest text and version of its own puzzle and solution.
-- The list of a paper's connections never has more than 16. A sign-in always joins it, and drops nothing from it but the oldest of 16, and nothing from another paper's.
+- Press time is the first moment at which the paper's clocks reach the issue's day, and release time is exactly its lead before that. That trusts the time zone database that's built in, and covers the years 1 to 9998.
+- A puzzle that's chosen for a paper is within its range of difficulties.
+- A holiday's puzzle is never chosen for an issue after its holiday, or more than its `early_days` before it. With `early_days`, it's chosen only for the paper's last issue on or before the holiday that isn't canceled. Without, it's chosen only for the day itself.
+- If any holidays' puzzles suit an issue and haven't run, it gets the one with the earliest holiday, and of those the first that was queued. Otherwise it gets the next ordinary puzzle that suits.
+- Neither a holiday's puzzle nor a withdrawn package moves a paper on among the ordinary puzzles.
+- No editor's command takes back a confirmed package whose issue has gone to press.
+- A package has every series that has something for its issue, including each solution that's owed. Each puzzle and solution is filled in with its own latest text and version.
+- The server's list of a paper's connections never has more than 16. A sign-in always joins it, and pushes out only the oldest of that paper's 16.
 
 **Of the desk's reports:**
 
-- For one series and a list of issues, the forecast gives each issue just what the feed would assign it, if the feed took them in turn.
-- One more suitable ordinary puzzle for each issue that such a forecast leaves without one leaves none without. That takes on trust that a paper's record names only puzzles that were queued.
-- A schedule is in date order, and within its dates. Within those, it calls an issue `sent` or `confirmed` exactly when its package stands, and `sent` exactly when that package is still held.
-- A trace lists just the papers that count as having been sent either text, with the issues that stand, and just the notices that are held.
-- None of the three starts a change to the stored data, and the compiler keeps a paper's connection from them.
+- Given one series and a list of issues, the forecast gives each issue just what the feed would, if the feed took those issues in turn.
+- If that forecast leaves some issues without a puzzle, queuing that many suitable ordinary puzzles leaves none without. That assumes that a paper's packages have only puzzles that were queued.
+- A schedule is in date order, and within its dates. It calls an issue `sent` exactly when its package stands and is unconfirmed, and `confirmed` exactly when it stands and is confirmed.
+- A trace lists just the papers that count as having been sent either text, with the issues that stand, and just the notices that are unconfirmed.
+- No report changes the stored data.
 
-The proofs trust the store, the listener and the other libraries to do what they say. A server that refused every command would keep most of these rules, so it's tests that show that it doesn't.
+**What the proofs assume.** They trust the store, the listener and the other libraries to do what they say. They also trust that data from an older build keeps the rules, and it may not: it can have two puzzles with one body, or a note for both texts on a body. The rules in src/change_rules.stet are checked at run time as well, and a change that broke one wouldn't be saved. Those in src/valid_states.stet aren't. A server that refused every command would keep most of these rules, so it's tests that show that it doesn't.
 
-**Only tested:** that no issue is missed when its release time comes, and a follower is woken for it; which other cancellations are refused, and that a cancellation shifts no later issue that has gone to press; that `QUEUE` and `CORRECT` store the texts that they're given, and `QUEUE` the holiday and `early_days`; that `early_days` with no holiday is refused; parsing, and the JSON on the wire, including `late` and a notice's text and note; the count that `CORRECT` returns; the quotas on series and papers; what a waiting paper costs the server; that a connection is on that list just while it's signed in, and is closed when it's dropped from it; that the feed takes the same issues as the forecast, so that it comes true as a whole; a schedule's items and its other states; which entries `SHORTAGES` has, and what's in them; the order of entries in that and in `TRACE`; the reports' refusals and speed; and that nothing is lost in a crash or a race. src/messages.tests runs generated histories in five time zones against a model of a newsroom, which checks every delivery, every cancellation's reply, `STATUS` and the three reports. It also has a paper follow for three weeks after each history, to see its schedule come true. src/state.tests breaks each run-time rule on purpose, src/main.tests runs the server under simulated faults, and test/run.stet runs the real build.
+**Only tested:**
+
+- That a paper gets each package when its release time comes, that a follower is sent all that's held for it, including corrections, and that nothing is lost in a crash or a race.
+- That a cancellation shifts no later issue that has gone to press, and which other cancellations are refused.
+- That `QUEUE` and `CORRECT` store what they're given, that `early_days` with no holiday is refused, the count that `CORRECT` returns, and the quotas on series and papers.
+- Parsing, and the JSON on the wire, including `late` and a notice's text and note.
+- That a paper's 17th sign-in really closes its oldest connection, and that one that has ended no longer counts.
+- That the feed takes the same issues as the forecast, so that the forecast comes true as a whole.
+- A schedule's items and its other states, the entries of `SHORTAGES`, the order of a trace, and the reports' refusals.
+- The reports' speed, and what it costs the server to check on a waiting paper.
+
+src/messages.tests runs generated histories in five time zones against a model of a newsroom, which checks every delivery, every cancellation's reply, `STATUS` and the three reports. It also has a paper follow for three weeks after each history, to see its schedule come true. src/state.tests breaks each run-time rule on purpose, src/main.tests runs the server under simulated faults, and test/run.stet runs the real build.
 
 ## The code
 
-- **calendar**, **puzzles**, **papers**, **runs** and **deliveries** are the plain values and their rules. **state** stores them, and its parts **change_rules** and **valid_states** say what every change has to keep true.
+- **calendar**, **puzzles**, **papers**, **runs** and **deliveries** are the plain values and their rules. **state** stores them, and its parts **change_rules** and **valid_states** say what every change has to keep true. The rules learn of a confirmation from the table `confirmed`, so only `feed.confirm` should write that.
 - **desk**, **feed**, **cancellations** and **corrections** are the changes. Nothing in them waits.
 - **schedules**, **shortages** and **traces** are the editors' reports, which only read. The first two use **forecasts**, a part of runs, which has to choose as the feed does.
 - **protocol** reads requests and **messages** writes JSON. **talk** signs a caller in, and hands over to **editor_session** or **paper_session**. **roster** limits each paper's connections.
