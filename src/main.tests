@@ -534,11 +534,77 @@ test "the note of a correction that changes both texts goes with the solution al
   })
 }
 
-test "a correction that gives both texts and changes only the body has its note there" {
-  with_sunday_paper(token => {
-    expect visit("p", token, "CONFIRM 1") == "OK"
-    expect send("desk", `CORRECT x 1 {"body":"B1","solution":"s1","note":"A typo."}`) == "OK 1"
-    expect visit("p", token, "FOLLOW") == "OK\n" + body_notice.replace("}", `,"note":"A typo."}`)
+// Runs `scenario` at noon on Friday 2030-01-04, with p's token. The series x has six easy puzzles.
+// The dailies p and q follow it on connections of their own names, with leads of 24 and 48 hours.
+// So p has confirmed the first body, and q the first two and the first solution.
+fn with_two_dailies(scenario: fn(Str)) {
+  with_server(() => {
+    set_clock("2030-01-04T12:00:00Z")
+    expect send("desk", "SERIES x") == "OK"
+    for n in 1..=6 {
+      object = `{"difficulty":1,"body":"body #","solution":"solution #"}`.replace("#", "{n}")
+      expect send("desk", "QUEUE x {object}") == "OK {n}"
+    }
+
+    token = follow_daily("p", days_ahead: 1)
+    _ = follow_daily("q", days_ahead: 2)
+    scenario(token)
+  })
+}
+
+// Enrolls a daily that takes x, has it confirm all that's due, and returns its token.
+fn follow_daily(paper: Str, days_ahead: Int) -> Text {
+  token = enroll_with(paper, terms(24 * days_ahead).replace("crossword", "x"))
+  expect send(paper, "PAPER {paper} {token}") == "OK"
+  confirmations = List.filled_by(days_ahead, i => "\nCONFIRM {i + 1}").join("")
+  expect send(paper, "FOLLOW{confirmations}").count("PACKAGE") == days_ahead
+  token
+}
+
+fn notice_of(id: Int, part: Str, version: Int, text: Str, note: Str? = none) -> Text {
+  ending = if note is some(words) { ",\"note\":\"{words}\"}" } else { "}" }
+  "CORRECTION {id} \{\"series\":\"x\",\"number\":1,\"part\":\"{part}\",\"version\":{version},"
+    + "\"text\":\"{text}\"{ending}"
+}
+
+test "a correction that's repeated after another keeps its note with the solution" {
+  with_two_dailies(_ => {
+    first = `CORRECT x 1 {"body":"b2","solution":"PIANO","note":"The answer is PIANO"}`
+    expect send("desk", first) == "OK 2"
+    expect receive("p") == notice_of(2, "body", 2, "b2")
+    expect receive("q").lines() == [
+      notice_of(3, "body", 2, "b2"),
+      notice_of(4, "solution", 2, "PIANO", "The answer is PIANO"),
+    ]
+
+    expect send("desk", `CORRECT x 1 {"body":"b3"}`) == "OK 2"
+    expect receive("p") == notice_of(3, "body", 3, "b3")
+    expect receive("q") == notice_of(5, "body", 3, "b3")
+
+    expect send("desk", first) == "OK 2"
+    expect receive("p") == notice_of(4, "body", 4, "b2")
+    expect receive("q") == notice_of(6, "body", 4, "b2")
+    expect send("desk", "SHOW x 1")
+      == `OK {"difficulty":1,"body":{"text":"b2","version":4},`
+        + `"solution":{"text":"PIANO","version":2,"note":"The answer is PIANO"}}`
+
+    expect send("desk", first) == "OK 0"
+    expect receive("p") == "" and receive("q") == ""
+  })
+}
+
+test "a note is dropped if its correction gives the solution that the puzzle already has" {
+  with_two_dailies(_ => {
+    expect send("desk", `CORRECT x 1 {"body":"b2","solution":"solution 1","note":"n"}`) == "OK 2"
+    expect receive("p") == notice_of(2, "body", 2, "b2")
+    expect receive("q") == notice_of(3, "body", 2, "b2")
+    expect send("desk", "SHOW x 1")
+      == `OK {"difficulty":1,"body":{"text":"b2","version":2},`
+        + `"solution":{"text":"solution 1","version":1}}`
+
+    expect send("desk", `CORRECT x 1 {"body":"b4","note":"A typo."}`) == "OK 2"
+    expect receive("p") == notice_of(3, "body", 3, "b4", "A typo.")
+    expect receive("q") == notice_of(4, "body", 3, "b4", "A typo.")
   })
 }
 
