@@ -165,7 +165,7 @@ fn World.correct(edit self, topic: Topic, number: Int, body: Edit, solution: Edi
     edit wording = if part == "body" { queued.body } else { queued.solution }
     if change is :new_text {
       wording = Wording { text, version: wording.version + 1, note }
-      if part == "body" and solution is :new_text { wording.note = none }
+      if part == "body" and solution is not :left_out { wording.note = none }
       for title in Title.all {
         if @rooms[title].correct((topic.name, number, part)) { notified.add(title) }
       }

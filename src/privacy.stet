@@ -248,8 +248,8 @@ pub fn changes_one_feed(
 }
 
 // A paper can't tell whether a text that it wasn't sent has been corrected, or to what, even by a
-// correction that also changes a text that it was sent. Nor can it read that correction's note,
-// unless it has the solution. It does know that a note on a body came with no new solution.
+// correction that also changes a text that it was sent. Nor can it read the note of a correction
+// that gives a solution, unless it has that solution, whatever the texts were before.
 pub fn same_correction(
   edit a: State,
   edit b: State,
@@ -261,8 +261,7 @@ pub fn same_correction(
 ) -> ProofOnly<Bool> {
   proved require look_alike(a, b, name)
   proved require if a.was_sent(name, series, number, :body) {
-    in_a.body == in_b.body
-      and note_on_body_alone(a, series, number, in_a) == note_on_body_alone(b, series, number, in_b)
+    in_a.body == in_b.body and note_without_solution(in_a) == note_without_solution(in_b)
   }
 
   proved require if a.was_sent(name, series, number, :solution) {
@@ -276,10 +275,6 @@ pub fn same_correction(
   proof_only(look_alike(a, b, name))
 }
 
-// The correction's note, if the body is all that it changes.
-spec fn note_on_body_alone(state: State, series: Name, number: Number, given: Correction) -> Note? {
-  puzzle = try state.puzzles.row((series, number))
-  changes_body = given.body is some(body) and body != puzzle.body.text
-  changes_solution = given.solution is some(solution) and solution != puzzle.solution.text
-  if changes_body and not changes_solution { given.note } else { none }
+spec fn note_without_solution(given: Correction) -> Note? {
+  if given.solution is none { given.note } else { none }
 }
