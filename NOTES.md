@@ -10,9 +10,9 @@
 4. Everyone who was sent a faulty version gets its correction, and nobody else is sent a notice.
 5. A package is held until its paper confirms it or a cancellation withdraws it, and a notice until it's confirmed or replaced, whatever crashes or disconnects.
 6. A canceled issue costs a paper no ordinary puzzle: the sequence shifts to its next issue.
-7. Only editors change the puzzles, and a paper sees and changes only its own feed. Nothing that it's told depends on a text that it hasn't been sent, except that a body's notice has a note only if that correction left the solution alone.
+7. Only editors change the puzzles, and a paper sees and changes only its own feed. Nothing that it's told depends on a text that it hasn't been sent, except that a body's notice has a note only if that correction gave no solution.
 8. No editor's command takes back an issue that the paper confirmed and that has gone to press, by the paper's current zone.
-9. The note of a correction that changed both texts reaches only papers that were sent that solution.
+9. The note of a correction that gives a solution reaches only papers that were sent that solution.
 10. However many connections one paper signs in on, editors and other papers are served, and closing one loses no delivery.
 11. The forecast comes true. A paper that follows, and confirms at once, gets exactly the packages that `SCHEDULE` calls planned, and none for an empty issue, unless an editor or the paper changes something.
 12. `SHORTAGES` agrees with `SCHEDULE`, and queuing `needed` ordinary puzzles in an entry's range clears that entry, if the series has room for them.
@@ -40,7 +40,7 @@
 - A package that's sent again has the latest texts. A newer notice for the same text replaces an unconfirmed one, under a new id.
 - Confirming a package that has been withdrawn, or a notice that has been replaced, succeeds and does nothing.
 - A correction changes only the texts. A puzzle's difficulty, holiday, `early_days` and place in the queue are fixed, and no puzzle, series or paper is ever removed. To end a paper's service, enroll it with no series.
-- A text has the note of the correction that last changed it, if any. A body that an older build saved with a note for both texts keeps that note.
+- A text that changes loses its old note, and one that doesn't keeps it. That includes a note that an older build saved on a body, though it came with a solution. A `solution` of `null` counts as left out.
 - Two bodies are the same only if they match byte for byte. A copy with one more space or line break is a new puzzle, and a paper can run both.
 - A body stays its puzzle's for good, even once it's corrected, so neither `QUEUE` nor `CORRECT` can give it to another, in any series. If two puzzles were queued with each other's bodies, swap their solutions.
 - `SCHEDULE` shows a canceled issue whatever its date, even on a day that the paper has since dropped. An issue that went to press with no package is left out.

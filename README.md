@@ -86,7 +86,7 @@ A request is one line of UTF-8: some words, and for three commands a JSON object
 | `SERIES name` | Adds a series | |
 | `QUEUE series {"difficulty", "body", "solution", "holiday", "early_days"}` | Adds a puzzle. The difficulty is 1 to 5. The holiday's date is optional, and so is `early_days`, a whole number from 1 to 14. A holiday before today in UTC gets `ERR bad holiday`, as does `early_days` with no holiday | Its number |
 | `SHOW series number` | Reads a puzzle back, with its `holiday` and `early_days` if it has them | JSON |
-| `CORRECT series number {"body", "solution", "note"}` | Replaces one text or both. The note is optional, and goes with the text that changes, or with the solution alone if both do | How many papers get a notice |
+| `CORRECT series number {"body", "solution", "note"}` | Replaces one text or both. The note is optional. If a solution is given, the note goes with that alone, and is dropped if the solution doesn't change. Otherwise it goes with the body | How many papers get a notice |
 | `ENROLL paper {"calendar", "series"}` | Adds a paper, or replaces its terms, as above. A series may have an `"easiest"` and a `"hardest"` difficulty | |
 | `TOKEN paper` | Gives a paper a new token, and cuts off the old one | The token |
 | `PAPERS` | Lists the papers | JSON |
@@ -126,7 +126,9 @@ After `FOLLOW`, deliveries arrive between the replies, as `KIND id {…}`. Each 
 | `unknown`, `denied`, `too_long`, `busy` | The command or token is wrong, the line is too long, or try later. `busy` also ends a paper's oldest connection. The connection is closed |
 | `down` | The change may or may not have been saved. The connection is closed |
 
-Every request is safe to repeat after `down`, `busy` or a lost reply. The limits are 200 series of 20,000 puzzles, 32 KiB for a text, 500 bytes for a note, 5,000 papers with 20 series each, and a lead of 1 hour to 90 days. The data has to fit in memory, and when that's nearly full, `QUEUE` and `CORRECT` get `down`. A connection that isn't following is closed after five silent minutes.
+Every request can be repeated after `down`, `busy` or a lost reply. But the last correction wins, so **repeating a `CORRECT` can undo a change that was made in between,** and so can repeating an `ENROLL`. If another editor may have been at work, look first with `SHOW` or `STATUS`.
+
+The limits are 200 series of 20,000 puzzles, 32 KiB for a text, 500 bytes for a note, 5,000 papers with 20 series each, and a lead of 1 hour to 90 days. The data has to fit in memory, and when that's nearly full, `QUEUE` and `CORRECT` get `down`. A connection that isn't following is closed after five silent minutes.
 
 A paper may be signed in on 16 connections, following or not. A further sign-in succeeds, and that paper's oldest connection is sent `ERR busy` and closed. Editors have no such limit.
 
@@ -148,8 +150,8 @@ A rule goes by the paper's terms and cancellations at the time. A package that h
 
 **Of what a paper can see or do:**
 
-- Nothing that it's told depends on a text that it hasn't been sent, or on another paper's feed. That covers its deliveries, `STATUS` and refusals, but not timing, a panic or `ERR down`. It can learn how many puzzles were queued before one of its own, that none suited an issue, and that a correction with a note on the body left the solution alone.
-- It can't read the note of a correction that changed both texts, unless it was sent that solution. **That doesn't cover a correction that gives both texts and changes only the body,** as a repeat does if someone else has corrected the body in between. That note goes with the body.
+- Nothing that it's told depends on a text that it hasn't been sent, or on another paper's feed. That covers its deliveries, `STATUS` and refusals, but not timing, a panic or `ERR down`. It can learn how many puzzles were queued before one of its own, that none suited an issue, and that a correction with a note on the body gave no solution.
+- It can't read the note of a correction that gives a solution, changed or not, unless it was sent that solution.
 - Its commands change no puzzle, and no other paper's feed. It can't use the editors' commands, which need a token that the library has accepted as an editor's.
 - A connection acts only for the paper that it signed in as, and only while its token is the current one.
 - A delivery counts as confirmed only if its paper sent `CONFIRM` with that id. The paper is taken at its word, even for one that it hasn't been sent yet.
@@ -173,7 +175,7 @@ A rule goes by the paper's terms and cancellations at the time. A package that h
 - A trace lists just the papers that count as having been sent either text, with the issues that stand, and just the notices that are unconfirmed.
 - No report changes the stored data.
 
-**What the proofs assume.** They trust the store, the listener and the other libraries to do what they say. They also trust that data from an older build keeps the rules, and it may not: it can have two puzzles with one body, or a note for both texts on a body. The rules in src/change_rules.stet are checked at run time as well, and a change that broke one wouldn't be saved. Those in src/valid_states.stet aren't. A server that refused every command would keep most of these rules, so it's tests that show that it doesn't.
+**What the proofs assume.** They trust the store, the listener and the other libraries to do what they say. They also trust that data from an older build keeps the rules, and it may not: it can have two puzzles with one body, or a body with a note that came with a solution. The rules in src/change_rules.stet are checked at run time as well, and a change that broke one wouldn't be saved. Those in src/valid_states.stet aren't. A server that refused every command would keep most of these rules, so it's tests that show that it doesn't.
 
 **Only tested:**
 

@@ -13,13 +13,14 @@ pub data Correction is Json { body: Content? = none, solution: Content? = none, 
   where body is not none or solution is not none, "needs a body or a solution"
 
 // Returns the number of papers that get a notice. A part whose text is the same is left alone, so
-// it's safe to repeat a correction.
+// a repeat changes nothing, unless another correction came in between.
 pub fn correct(edit state: State, series: Name, number: Number, correction: Correction) -> Size {
   var puzzle = state.puzzles.get((series, number)) else fail Rejection.missing("puzzle")
   has_new_solution = puzzle.solution.revise(correction.solution, correction.note)
 
-  // A note may give away the new solution, and the body's notice goes to papers that don't have it.
-  body_note = if has_new_solution { none } else { correction.note }
+  // A note may give away the solution that came with it, even one that hasn't changed, and the
+  // body's notice goes to papers that don't have that.
+  body_note = if correction.solution is none { correction.note } else { none }
   var notified = Set<Name>()
   if puzzle.body.revise(correction.body, body_note) {
     record_body(edit state, PuzzleId { series, number }, puzzle.body.text)

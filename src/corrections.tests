@@ -57,7 +57,8 @@ test "a text that changes loses its old note, and one that doesn't keeps it" {
   (correction, body_note, solution_note) = each(
     (both_parts, "", "new"),
     (Correction { ..both_parts, body: "second body" }, "on the body", "new"),
-    (Correction { ..both_parts, solution: "second solution" }, "new", "on the solution"),
+    (Correction { ..both_parts, solution: "second solution" }, "", "on the solution"),
+    (Correction { body: "new body" }, "new", "on the solution"),
   )
 
   var state = one_paper(lead_hours: 24)
