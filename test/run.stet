@@ -1,74 +1,22 @@
 // Checks the built server for what a simulation can't show: real sockets, a real kill, the largest
 // package, many papers at once, what a waiting paper costs, a client that leaks connections, and
-// the reports of a large desk. The runner gives its path in PROGRAM, and a free port in PORT.
+// the reports of a large desk.
 import exec
 import json
 import net
-import settings
 import tasks
 import time
-import server/listener { Connection }
+import ./harness { check, Client, connect, connect_editor, enroll, first_series, start_server }
 
-const editor_token: Literal = "an-editors-test-token"
 const paper_count = 200
 const series_count = 20
 const text_size = 32 << 10
 const max_open_files = 600  // That gives the server few enough slots for a test to fill.
 
-unique type Client { socket: net.Conn, connection: Connection }
-
-fn connect(port: net.Port, sign_in: Str) -> Client {
-  socket = net.connect("127.0.0.1", port)
-  connection = listener.wrap_outgoing(socket.id(), 30s)
-  var client = Client { socket, connection }
-  check(client.ask(sign_in) == "OK", "a sign-in was refused")
-  client
-}
-
-fn Client.read(edit self) -> Text { @connection.read_line(16 << 20).utf8_lossy() }
-
-fn Client.ask(edit self, request: Str) -> Text {
-  @connection.send("{request}\n")
-  @read()
-}
-
-fn check(holds: Bool, problem: Str) {
-  if not holds { panic("{problem}") }
-}
-
-fn start_server(port: net.Port) -> exec.Child {
-  program = Env.get("PROGRAM") else panic("PROGRAM isn't set")
-  script = "ulimit -n {max_open_files} && exec \"$0\" --listen 127.0.0.1:{port}"
-  command = exec.any_program("/bin/sh", ["-c", script, "{program}"])
-  tokens = exec.EnvVar { name: "EDITOR_TOKENS", value: "eve:{editor_token}" }
-  :started(server) = exec.start(command, exec.Start {
-    output: :pipe,
-    error: :inherit,
-    settings: [tokens],
-  }) else panic("the server didn't start")
-
-  check(Exec.stream(server, :output)?.next() is not none, "the server didn't listen")
-  server
-}
-
 // The largest text, in its longest spelling in JSON. Its first character is `mark`, from 0 to 63.
 fn largest_text(mark: Int) -> Text {
   `"\u` + (48 + mark).hex(4) + `\u0022`.repeat(text_size - 1) + `"`
 }
-
-// Enrolls a daily paper with the longest lead, and returns the line that signs it in.
-fn enroll(edit desk: Client, name: Str, taken: Str) -> Text {
-  days = `["mon","tue","wed","thu","fri","sat","sun"]`
-  terms = `{"calendar":{"zone":"Europe/London","lead_hours":2160,"days":`
-    + days
-    + `},"series":{`
-    + taken
-    + "}}"
-  check(desk.ask("ENROLL {name} {terms}") == "OK", "a paper wasn't enrolled")
-  "PAPER {name} {desk.ask("TOKEN {name}").trim_prefix("OK ")}"
-}
-
-fn first_series(count: Int) -> Text { List.filled_by(count, i => `"s` + "{i}" + `":{}`).join(",") }
 
 fn fill_every_series(edit desk: Client) {
   for i in 0..series_count {
@@ -144,7 +92,7 @@ fn leak_followers(edit desk: Client, port: net.Port, name: Str, series: Int) -> 
     leaked.push(paper)
   }
 
-  _ = connect(port, "EDITOR {editor_token}")
+  _ = connect_editor(port)
   _ = connect(port, enroll(edit desk, "other", first_series(1)))
   leaked
 }
@@ -163,7 +111,7 @@ fn survive_leaks(edit desk: Client, port: net.Port) {
 // Gives each of the first ten series 4,000 puzzles. An editor for each lets them share their syncs.
 fn fill_long_queues(port: net.Port) {
   tasks.each_index(10, i => {
-    var desk = connect(port, "EDITOR {editor_token}")
+    var desk = connect_editor(port)
     for n in 3..=4_000 {
       reply = desk.ask("QUEUE s{i} " + `{"difficulty":3,"solution":"s","body":"` + "{i} {n}" + `"}`)
       check(reply == "OK {n}", "a puzzle wasn't queued")
@@ -189,7 +137,7 @@ fn find_shortages_quickly(edit desk: Client) {
 fn serve_others_during_shortages(edit desk: Client, port: net.Port) {
   for i in 0..4_000 { _ = enroll(edit desk, "wide{i}", first_series(series_count)) }
 
-  var other = connect(port, "EDITOR {editor_token}")
+  var other = connect_editor(port)
   start = Clock.monotonic()
   desk.connection.send("SHORTAGES 366\n")
   for _ in 0..10 { check(other.ask("PING") == "OK", "an editor wasn't served") }
@@ -229,7 +177,7 @@ fn choose_among_early_holidays(edit desk: Client, port: net.Port) {
 
 fn report_on_large_desk(port: net.Port) {
   fill_long_queues(port)
-  var desk = connect(port, "EDITOR {editor_token}")
+  var desk = connect_editor(port)
   find_shortages_quickly(edit desk)
   serve_others_during_shortages(edit desk, port)
 
@@ -242,9 +190,9 @@ fn report_on_large_desk(port: net.Port) {
 }
 
 fn main() {
-  port = settings.port("PORT") else panic("PORT isn't set")
-  first_server = start_server(port)
-  var desk = connect(port, "EDITOR {editor_token}")
+  port = harness.free_port(0)
+  first_server = start_server(port, max_open_files)
+  var desk = connect_editor(port)
   fill_every_series(edit desk)
   sign_in = enroll(edit desk, "large", first_series(series_count))
   var paper = connect(port, sign_in)
@@ -254,7 +202,7 @@ fn main() {
   survive_leaks(edit desk, port)
 
   _ = exec.stop(first_server, :kill, 10s)
-  second_server = start_server(port)
+  second_server = start_server(port, max_open_files)
   paper = connect(port, sign_in)
   check(paper.ask("FOLLOW") == "OK" and paper.read() == package, "the kill lost a package")
   check(paper.read().starts_with("CORRECTION 3 "), "the kill lost a correction")

@@ -1,0 +1,72 @@
+// What the scripts share: starting the built server, and talking to it. The runner gives a script
+// the server's path in PROGRAM, and the first of a few free ports in PORT.
+import exec
+import net
+import settings
+import server/listener { Connection }
+
+const editor_token: Literal = "an-editors-test-token"
+
+pub fn check(holds: Bool, problem: Str) {
+  if not holds { panic("{problem}") }
+}
+
+pub fn free_port(index: Int) -> net.Port {
+  first = settings.port("PORT") else panic("PORT isn't set")
+  net.Port.of(first.number() + index) else panic("PORT is too high")
+}
+
+// Each port has a data folder of its own.
+pub fn start_server(port: net.Port, open_files: Int) -> exec.Child {
+  program = Env.get("PROGRAM") else panic("PROGRAM isn't set")
+  script = "ulimit -n {open_files} && exec \"$0\" --listen 127.0.0.1:{port} --data data{port}"
+  command = exec.any_program("/bin/sh", ["-c", script, "{program}"])
+  tokens = exec.EnvVar { name: "EDITOR_TOKENS", value: "eve:{editor_token}" }
+  :started(server) = exec.start(command, exec.Start {
+    output: :pipe,
+    error: :inherit,
+    settings: [tokens],
+  }) else panic("the server didn't start")
+
+  check(Exec.stream(server, :output)?.next() is not none, "the server didn't listen")
+  server
+}
+
+pub unique type Client { socket: net.Conn, pub connection: Connection }
+
+pub fn connect(port: net.Port, sign_in: Str) -> Client {
+  socket = net.connect("127.0.0.1", port)
+  connection = listener.wrap_outgoing(socket.id(), 30s)
+  var client = Client { socket, connection }
+  reply = client.ask(sign_in)
+  check(reply == "OK", "a sign-in got {reply}")
+  client
+}
+
+pub fn connect_editor(port: net.Port) -> Client { connect(port, "EDITOR {editor_token}") }
+
+pub fn Client.read(edit self) -> Text { @connection.read_line(16 << 20).utf8_lossy() }
+
+pub fn Client.ask(edit self, request: Str) -> Text {
+  @connection.send("{request}\n")
+  @read()
+}
+
+// Enrolls a daily paper, by default with the longest lead, and returns the line that signs it in.
+pub fn enroll(edit desk: Client, name: Str, taken: Str, lead_hours: Int = 2160) -> Text {
+  days = `["mon","tue","wed","thu","fri","sat","sun"]`
+  terms = `{"calendar":{"zone":"Europe/London","lead_hours":`
+    + "{lead_hours}"
+    + `,"days":`
+    + days
+    + `},"series":{`
+    + taken
+    + "}}"
+  check(desk.ask("ENROLL {name} {terms}") == "OK", "a paper wasn't enrolled")
+  "PAPER {name} {desk.ask("TOKEN {name}").trim_prefix("OK ")}"
+}
+
+// The series s0, s1 and so on, for `enroll`.
+pub fn first_series(count: Int) -> Text {
+  List.filled_by(count, i => `"s` + "{i}" + `":{}`).join(",")
+}
