@@ -807,6 +807,15 @@ test "when a paper signs in on many connections at once, 16 are left" {
   })
 }
 
+test "a client that stops at its bad line gets its earlier replies and its refusal" {
+  with_two_dailies(token => {
+    var last = write_bytes("rude", "PAPER p {token}\nPING\nHELLO\n", 10s)
+    expect last.bytes().utf8_lossy() == "OK\nOK\nERR unknown\n" and last.is_closed()
+    last = write_bytes("guesser", "PAPER p wrong\n", 10s)
+    expect last.bytes().utf8_lossy() == "ERR denied\n" and last.is_closed()
+  })
+}
+
 test "editors may have any number of connections" {
   with_server(() => {
     for i in 0..20 { sign_in_editor("desk{i}") }
