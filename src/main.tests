@@ -816,6 +816,18 @@ test "a client that stops at its bad line gets its earlier replies and its refus
   })
 }
 
+test "a refused paper that's slow to read still gets all of its lines, whoever else is refused" {
+  (bad_line, refusal) = each(("HELLO", "ERR unknown"), ("x".repeat(300), "ERR too_long"))
+  with_sunday_paper(token => {
+    status = visit("p", token, "STATUS")
+    count = each(300, 400, 500)  // A socket holds about 300 of those replies.
+    _ = write_bytes("slow", "PAPER p {token}\n{"STATUS\n".repeat(count)}{bad_line}\n", 0ms)
+    for i in 0..20 { expect_cut_off("stranger{i}", "HELLO", "ERR unknown") }
+
+    expect_closed("slow", "OK\n{"{status}\n".repeat(count)}{refusal}\n")
+  })
+}
+
 test "editors may have any number of connections" {
   with_server(() => {
     for i in 0..20 { sign_in_editor("desk{i}") }

@@ -21,6 +21,11 @@ pub const options: listener.Options = listener.Options {
 }
 
 pub fn handle_connection(edit connection: listener.Connection, editors: config.Tokens) {
+  // The listener lets a refused peer keep its slot for as long as it goes on writing, up to several
+  // seconds, and doesn't limit how many do. So no refused connection is left for it to close.
+  claim if succeeds { Net.close called }
+  claim never fails :too_long
+
   serve(edit connection, editors) catch e {
     match e {
       listener.EndReason(reason) => fail reason
