@@ -19,6 +19,7 @@
 13. Looking changes nothing. `SCHEDULE`, `SHORTAGES` and `TRACE` make no package, and no text comes to count as sent.
 14. A holiday's puzzle never runs after its holiday, or more than its `early_days` before it. One with no `early_days` runs only on the day.
 15. A holiday's puzzle costs a paper no ordinary puzzle.
+16. Refused connections keep no paper from its packages, and no editor out, whatever they go on sending.
 
 ## Other rules that a user would notice
 - An issue goes to press as its day begins in the paper's time zone. Lead time is in elapsed hours, so a change of the clocks doesn't shorten it.
@@ -48,4 +49,5 @@
 - A report shows the saved data as it was when its request was read. Other connections are served while `SHORTAGES` works, and if the server stops first, the connection is closed with no reply.
 - `TRACE` lists a paper whose package was withdrawn, since the text still counts as sent.
 - A paper's oldest connection is the one that signed in first. A failed sign-in closes no other, and one that has ended no longer counts.
+- A refused connection counts among its paper's 16 until its `ERR` line has been written, which takes time only if its peer is behind in reading.
 - A connection that makes way for a newer one first gets the reply to a change that's being saved. If its peer is too far behind to be sent `ERR busy` at once, it's reset instead, perhaps partway through a line.

@@ -132,6 +132,10 @@ The limits are 200 series of 20,000 puzzles, 32 KiB for a text, 500 bytes for a 
 
 A paper may be signed in on 16 connections, following or not. A further sign-in succeeds, and that paper's oldest connection is sent `ERR busy` and closed. Editors have no such limit.
 
+When a refusal closes a connection, a client that stops at its bad line and reads gets its earlier replies and the `ERR` line. One that keeps writing may be reset instead. The server discards what such clients send for up to 8 s, and for only the 16 that were refused last, so they can't fill it.
+
+**A flood of strangers can still slow the server,** since it has to accept and refuse each one, and nothing limits their rate. Strangers that never finish a first line can also take every free connection. Newcomers then push them out, but a client that's slow to sign in may be pushed out too, and in a fast enough flood a new one may have to wait, get `ERR busy` or be reset. Those that are signed in keep their connections. If strangers can reach the port, limit them at a firewall or the proxy.
+
 ## What's proved
 
 These rules are about the packages that the server makes, and it can't know what a paper prints. A package *stands* from when it's made until a cancellation withdraws it. So if a paper prints one that's withdrawn, its puzzles may run twice.
@@ -165,7 +169,7 @@ A rule goes by the paper's terms and cancellations at the time. A package that h
 - Neither a holiday's puzzle nor a withdrawn package moves a paper on among the ordinary puzzles.
 - No editor's command takes back a confirmed package whose issue has gone to press.
 - A package has every series that has something for its issue, including each solution that's owed. Each puzzle and solution is filled in with its own latest text and version.
-- The server's list of a paper's connections never has more than 16. A sign-in always joins it, and pushes out only the oldest of that paper's 16.
+- The server's list of a paper's connections never has more than 16. A sign-in always joins it, and pushes out only the oldest of that paper's 16. Refused connections that are closing have one such list between them.
 
 **Of the desk's reports:**
 
@@ -184,16 +188,17 @@ A rule goes by the paper's terms and cancellations at the time. A package that h
 - That `QUEUE` and `CORRECT` store what they're given, that `early_days` with no holiday is refused, the count that `CORRECT` returns, and the quotas on series and papers.
 - Parsing, and the JSON on the wire, including `late` and a notice's text and note.
 - That a paper's 17th sign-in really closes its oldest connection, and that one that has ended no longer counts.
+- That refused connections keep nobody out, and that a refused client gets its last lines.
 - That the feed takes the same issues as the forecast, so that the forecast comes true as a whole.
 - A schedule's items and its other states, the entries of `SHORTAGES`, the order of a trace, and the reports' refusals.
 - The reports' speed, and what it costs the server to check on a waiting paper.
 
-src/messages.tests runs generated histories in five time zones against a model of a newsroom, which checks every delivery, every cancellation's reply, `STATUS` and the three reports. It also has a paper follow for three weeks after each history, to see its schedule come true. src/state.tests breaks each run-time rule on purpose, src/main.tests runs the server under simulated faults, and test/run.stet runs the real build.
+src/messages.tests runs generated histories in five time zones against a model of a newsroom, which checks every delivery, every cancellation's reply, `STATUS` and the three reports. It also has a paper follow for three weeks after each history, to see its schedule come true. src/state.tests breaks each run-time rule on purpose, src/main.tests runs the server under simulated faults, and the scripts in test/ run the real build.
 
 ## The code
 
 - **calendar**, **puzzles**, **papers**, **runs** and **deliveries** are the plain values and their rules. **state** stores them, and its parts **change_rules** and **valid_states** say what every change has to keep true. The rules learn of a confirmation from the table `confirmed`, so only `feed.confirm` should write that.
 - **desk**, **feed**, **cancellations** and **corrections** are the changes. Nothing in them waits.
 - **schedules**, **shortages** and **traces** are the editors' reports, which only read. The first two use **forecasts**, a part of runs, which has to choose as the feed does.
-- **protocol** reads requests and **messages** writes JSON. **talk** signs a caller in, and hands over to **editor_session** or **paper_session**. **roster** limits each paper's connections.
+- **protocol** reads requests and **messages** writes JSON. **talk** signs a caller in, and hands over to **editor_session** or **paper_session**. **refusals** ends a connection that's refused, and **roster** limits those, and each paper's.
 - **privacy** has only proofs, which compare what a paper is told in two states. A new command or line for papers needs a proof there.

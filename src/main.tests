@@ -761,6 +761,18 @@ test "a connection that's displaced during a save gets its replies first" {
   })
 }
 
+test "a connection that's displaced with more requests waiting is told only that" {
+  next = each("CONFIRM 1", "HELLO", "x".repeat(300))
+  with_sunday_paper(token => {
+    sign_in_many(token, 0, 16)
+    set_disk_fault(:slow(2s))
+    expect write_bytes("p0", "CANCEL 2030-01-06\n{next}\nPING\n", 1ms).bytes().is_empty()
+    sign_in_many(token, 16, 17)
+    wait(10s)
+    expect_closed("p0", "OK\nERR busy\n")
+  })
+}
+
 test "a connection that's displaced while it waits behind another's save spoils neither" {
   with_sunday_paper(token => {
     sign_in_many(token, 0, 16)

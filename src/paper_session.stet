@@ -8,6 +8,7 @@ import ./messages
 import ./names { Name }
 import ./papers { TokenHash }
 import ./protocol { PaperRequest }
+import ./refusals
 import ./rejection { Rejection }
 import ./roster
 import ./state { database, State }
@@ -56,6 +57,8 @@ pub fn serve(edit connection: listener.Connection, name: Name, token: Str) {
   // It sends no other kind of line.
   claim before listener.Connection.send(_, line) {
     line == "OK\n"
+      or line == "ERR too_long\n"
+      or line == "ERR down\n"
       or any messages.delivery returned text { line == "{text}\n" }
       or any messages.status returned text { line == "OK {text}\n" }
       or any Rejection.reply returned text { line == "{text}\n" }
@@ -63,7 +66,9 @@ pub fn serve(edit connection: listener.Connection, name: Name, token: Str) {
 
   var session = Session { caller: Caller { name, token_hash: papers.hash_token(token) } }
   _ = session.caller.paper(database.state())
-  roster.hold_place(name, () => session.converse(edit connection))
+  roster.hold_place(:paper(name), () => {
+    refusals.explain(edit connection, it => session.converse(edit it))
+  })
 }
 
 fn Session.converse(edit self, edit connection: listener.Connection) {

@@ -1,67 +1,70 @@
-// The connections that each paper is signed in on. They're limited, so that one paper can't take
-// all of the server's. The oldest makes way for a new one, so dead ones never lock a paper out.
+// The connections that each paper is signed in on, and those that are closing after a refusal. Each
+// group is limited, so that none can take all of the server's. The oldest makes way for a new one,
+// so dead ones never lock a paper out.
 must only panic explicitly
 
 import tasks
 import ./names { Name }
 
-const max_per_paper = 16
+const max_per_group = 16
 const place_lost = tasks.Notify.new()
 
-// A newer connection of the same paper has taken this one's place.
+pub type Group = paper(Name) | refused
+
+// A newer connection has taken this one's place.
 pub data Displaced {}
 
 pub shared port Roster = Places { add, remove, has }
 
-// The ids of each paper's places, oldest first.
-pub type Places { by_paper: Map<Name, List<Int>> = Map(), last_id: Int = 0 }
-  claim every _, ids in @by_paper { ids.size <= 16 }
+// The ids of each group's places, oldest first.
+pub type Places { by_group: Map<Group, List<Int>> = Map(), last_id: Int = 0 }
+  claim every _, ids in @by_group { ids.size <= 16 }
 
 pub fn Places.new() -> Places { Places {} }
 
-spec fn Places.ids(self, paper: Name) -> [Int] { @by_paper.get(paper) else [] }
+spec fn Places.ids(self, group: Group) -> [Int] { @by_group.get(group) else [] }
 
-fn Places.add(edit self, paper: Name) -> Int {
-  // The newcomer always gets a place, and it costs no other paper one, nor this paper's 15 newest.
-  claim @ids(paper) == (old self).ids(paper).last_items(15) + [result]
-  claim every other: Name { other == paper or @ids(other) == (old self).ids(other) }
+fn Places.add(edit self, group: Group) -> Int {
+  // The newcomer always gets a place, and it costs no other group one, nor this group's 15 newest.
+  claim @ids(group) == (old self).ids(group).last_items(15) + [result]
+  claim every other: Group { other == group or @ids(other) == (old self).ids(other) }
 
   @last_id += 1
-  edit ids = @by_paper.get_or_insert(paper, [])
-  if ids.size >= max_per_paper { place_lost.derive(ids.remove(0)).wake_all() }
+  edit ids = @by_group.get_or_insert(group, [])
+  if ids.size >= max_per_group { place_lost.derive(ids.remove(0)).wake_all() }
   ids.push(@last_id)
   @last_id
 }
 
-fn Places.remove(edit self, paper: Name, id: Int) {
-  edit ids = @by_paper.get(paper) else return
+fn Places.remove(edit self, group: Group, id: Int) {
+  edit ids = @by_group.get(group) else return
   ids.retain(other => other != id)
 }
 
-fn Places.has(self, paper: Name, id: Int) -> Bool {
-  @by_paper.get(paper) is some(ids) and ids.has(id)
+fn Places.has(self, group: Group, id: Int) -> Bool {
+  @by_group.get(group) is some(ids) and ids.has(id)
 }
 
 // One connection's place. It's given up however that connection ends.
-unique type Place { paper: Name, id: Int } cleanup Roster.remove(paper, id)
+unique type Place { group: Group, id: Int } cleanup Roster.remove(group, id)
 
-// Runs a session in one of the paper's places. Losing the place cancels whatever the session is
+// Runs a session in one of the group's places. Losing the place cancels whatever the session is
 // waiting for, even a peer that has stopped reading.
-pub fn hold_place<E>(paper: Name, session: fn() fails E) {
-  // If the paper closed a connection just before it opened this one, that session ends meanwhile.
+pub fn hold_place<E>(group: Group, session: fn() fails E) {
+  // If a paper closed a connection just before it opened this one, that session ends meanwhile.
   _ = tasks.sleep(100us)
 
-  id = Roster.add(paper)
+  id = Roster.add(group)
   tasks.cancel_when(
     () => {
-      place = Place { paper, id }  // Here it's dropped with no wait for the other task to end.
+      place = Place { group, id }  // Here it's dropped with no wait for the other task to end.
       session() catch e {
-        if not Roster.has(place.paper, place.id) { fail Displaced {} }
+        if not Roster.has(place.group, place.id) { fail Displaced {} }
         fail e
       }
     },
     () => {
-      _ = place_lost.derive(id).wait_until(forever, () => not Roster.has(paper, id))
+      _ = place_lost.derive(id).wait_until(forever, () => not Roster.has(group, id))
     },
   )
 }

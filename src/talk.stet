@@ -1,5 +1,4 @@
 // Handles one connection: it signs the caller in, and then answers each of their lines.
-import error
 import net
 import server/auth_throttle
 import server/config
@@ -7,6 +6,7 @@ import server/listener
 import ./editor_session
 import ./paper_session
 import ./protocol
+import ./refusals
 import ./rejection { Rejection }
 import ./roster
 
@@ -22,21 +22,15 @@ pub const options: listener.Options = listener.Options {
 
 pub fn handle_connection(edit connection: listener.Connection, editors: config.Tokens) {
   // The listener lets a refused peer keep its slot for as long as it goes on writing, up to several
-  // seconds, and doesn't limit how many do. So no refused connection is left for it to close.
+  // seconds, and doesn't limit how many do. So a connection that we refuse is never left to it.
   claim if succeeds { Net.close called }
   claim never fails :too_long
 
-  serve(edit connection, editors) catch e {
-    match e {
-      listener.EndReason(reason) => fail reason
-      Rejection(reason) => connection.send("{reason.reply()}\n")
-      roster.Displaced(_) => hang_up(edit connection)
-      error.Error(failure) => {
-        Log.line("can't save a change: {failure}")
-        connection.send("ERR down\n")
-      }
-    }
+  refusals.explain(edit connection, it => serve(edit it, editors)) catch roster.Displaced(_) {
+    return refusals.hang_up(edit connection)
   }
+
+  refusals.close(edit connection)
 }
 
 fn serve(edit connection: listener.Connection, editors: config.Tokens) {
@@ -46,7 +40,10 @@ fn serve(edit connection: listener.Connection, editors: config.Tokens) {
   }
 
   connection.mark_idle()
-  match protocol.parse_sign_in(connection.read_line(max_sign_in_size)) {
+
+  // The listener refuses a peer that speaks HTTP with `:closed`, though it may still be writing.
+  line = connection.read_line(max_sign_in_size) catch :closed { return }
+  match protocol.parse_sign_in(line) {
     :editor(token) => {
       match auth_throttle.verify_token_text(connection.socket, token, editors) {
         :valid(_) => editor_session.serve(edit connection)
@@ -58,23 +55,9 @@ fn serve(edit connection: listener.Connection, editors: config.Tokens) {
   }
 }
 
-// Frees the connection's slot at once. The listener would wait some seconds for a peer that's still
-// sending, or has output to read, and a paper could fill the server with those.
-fn hang_up(edit connection: listener.Connection) {
-  connection.write_timeout = 0s
-  {
-    connection.send("ERR busy\n")
-    connection.flush()
-  } catch :aborted {}  // A peer that's too far behind can't be told.
-
-  Net.shutdown(connection.socket)
-  Net.close(connection.socket)
-}
-
 pub fn send_goodbye(socket: net.Conn, reason: listener.EndReason) {
   match reason {
     :full => _ = Net.write(socket, "ERR busy\n")
-    :too_long => _ = Net.write(socket, "ERR too_long\n")
-    :draining | :idle | :stopped(_) | :closed | :aborted => {}
+    :too_long | :draining | :idle | :stopped(_) | :closed | :aborted => {}
   }
 }
