@@ -17,7 +17,7 @@ pub fn free_port(index: Int) -> net.Port {
 }
 
 // Each port has a data folder of its own.
-pub fn start_server(port: net.Port, open_files: Int) -> exec.Child {
+pub fn start_server(port: net.Port, open_files: Int, memory: Setting = "8G") -> exec.Child {
   program = Env.get("PROGRAM") else panic("PROGRAM isn't set")
   script = "ulimit -n {open_files} && exec \"$0\" --listen 127.0.0.1:{port} --data data{port}"
   command = exec.any_program("/bin/sh", ["-c", script, "{program}"])
@@ -25,7 +25,7 @@ pub fn start_server(port: net.Port, open_files: Int) -> exec.Child {
   :started(server) = exec.start(command, exec.Start {
     output: :pipe,
     error: :inherit,
-    settings: [tokens],
+    settings: [tokens, exec.EnvVar { name: "STET_MEMORY", value: memory }],
   }) else panic("the server didn't start")
 
   check(Exec.stream(server, :output)?.next() is not none, "the server didn't listen")
