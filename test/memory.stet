@@ -2,21 +2,26 @@
 import exec
 import json
 import net
+import tasks
 import ./harness {
   check, Client, connect, connect_editor, enroll, first_series, free_port, start_server,
 }
 
 const series_count = 20
 
-// Returns the papers' sign-ins. Five take the first series, and the sixth takes them all.
-fn set_up(port: net.Port) -> List<Text> {
-  var desk = connect_editor(port)
+// A small paper takes the first series, and a large one takes them all.
+data Desk { memory: Setting, editors: Size, small_papers: Size, large_papers: Size }
+
+// Returns the papers' sign-ins.
+fn set_up(port: net.Port, desk: Desk) -> List<Text> {
+  var editor = connect_editor(port)
   for i in 0..series_count {
-    check(desk.ask("SERIES s{i}") == "OK", "a series wasn't added")
+    check(editor.ask("SERIES s{i}") == "OK", "a series wasn't added")
   }
 
-  List.filled_by(6, i => {
-    enroll(edit desk, "p{i}", first_series(if i < 5 { 1 } else { series_count }), lead_hours: 168)
+  List.filled_by(desk.small_papers + desk.large_papers, i => {
+    taken = first_series(if i < desk.small_papers { 1 } else { series_count })
+    enroll(edit editor, "p{i}", taken, lead_hours: 168)
   })
 }
 
@@ -25,14 +30,17 @@ fn queue_request(n: Int) -> Text {
   "QUEUE s{n % series_count} " + `{"difficulty":1,"body":` + text + `,"solution":` + text + "}"
 }
 
-fn fill_queue(port: net.Port) {
-  var desk = connect_editor(port), n = 0
-  loop {
-    reply = desk.ask(queue_request(n))
-    if reply == "ERR down" { return }
-    check(reply.starts_with("OK "), "a puzzle got {reply}")
-    n += 1
-  }
+// The editors queue at once, until each has been refused.
+fn fill_queue(port: net.Port, editors: Size) {
+  tasks.each_index(editors, first => {
+    var editor = connect_editor(port), n = first
+    loop {
+      reply = editor.ask(queue_request(n))
+      if reply == "ERR down" { return }
+      check(reply.starts_with("OK "), "a puzzle got {reply}")
+      n += editors
+    }
+  })
 }
 
 // The paper takes a week's packages, and cancels the last.
@@ -51,15 +59,32 @@ fn take_week(edit paper: Client) {
   check(paper.ask("CONFIRM 8") == "OK", "a withdrawal wasn't confirmed")
 }
 
-fn main() {
-  port = free_port(0)
-  server = start_server(port, open_files: 512, memory: "256M")
-  sign_ins = set_up(port)
-  fill_queue(port)
-  for sign_in in sign_ins {
-    var paper = connect(port, sign_in)
-    take_week(edit paper)
+fn feed_papers_when_full(port: net.Port, desk: Desk) {
+  server = start_server(port, open_files: 4_000, memory: desk.memory)
+  sign_ins = set_up(port, desk)
+  fill_queue(port, desk.editors)
+
+  var papers = sign_ins.map(sign_in => connect(port, sign_in))
+  tasks.each(edit papers, max_tasks: 8, (_, paper) => take_week(edit paper))
+
+  var editor = connect_editor(port)
+  check(editor.ask(queue_request(0)).starts_with("ERR duplicate s0 "), "a repeat wasn't known")
+  reply = editor.ask(`CORRECT s0 1 {"body":"mended"}`)
+  check(reply == "OK {papers.size}", "a correction got {reply}")
+  for edit paper in papers {
+    check(paper.read().starts_with("CORRECTION 9 "), "no correction")
   }
 
   check(exec.stop(server, :term, 10s) is :exited(0), "the server didn't stop cleanly")
+}
+
+fn main() {
+  for i, desk in [
+    Desk { memory: "64M", editors: 1, small_papers: 0, large_papers: 3 },
+    Desk { memory: "128M", editors: 20, small_papers: 5, large_papers: 8 },
+    Desk { memory: "128M", editors: 1, small_papers: 1_500, large_papers: 1 },
+    Desk { memory: "256M", editors: 1, small_papers: 5, large_papers: 1 },
+  ] {
+    feed_papers_when_full(free_port(i), desk)
+  }
 }
