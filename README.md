@@ -33,6 +33,14 @@ The paper gets these, with the dates of its next two issues:
     PACKAGE 2 {"issue":"2027-01-13","late":false,"items":[{"series":"riddles","puzzle":{"number":2,"version":1,"difficulty":2,"text":"What has a neck but no haed?"},"solution":{"number":1,"version":1,"text":"A piano"}}]}
     CORRECTION 3 {"series":"riddles","number":2,"part":"body","version":2,"text":"What has a neck but no head?","note":"A typo."}
 
+## Memory
+
+All of the data has to fit in memory, and no command frees any. The limit is the container's or the machine's, unless `STET_MEMORY` sets it. **To give the server more, restart it on the same data with a higher limit,** such as `STET_MEMORY=4G`, on a machine that has that much. Its log warns when half is used.
+
+- **`QUEUE` is refused first,** with `ERR down`, to leave room for the feeds. That's at 70% of the limit, less 13 MB for the largest packages and 32 KB for each paper. With 256 MB and a few papers, about 2,600 of the largest puzzles fit. Papers are still sent their deliveries, and can confirm and cancel. The editors' other commands work too, so `ENROLL`, or a `CORRECT` that lengthens a text, can use some of that room.
+- **The papers' history grows too,** by 50 to 120 bytes for each series in each issue. That's up to 1 MB a day for 1,000 dailies with 10 series, and 2 to 4 GB a year at the limits. With 256 MB, those dailies would use up the room in a few weeks, so add memory as soon as `QUEUE` is refused.
+- **When the room is gone,** at 75% of the limit, any change that adds data gets `ERR down`. Followers get that in place of their packages, and a little earlier, a large package may end in `ERR busy` or a reset. Nothing that was saved is lost, but an issue that goes to press meanwhile gets no package.
+
 ## An editor's morning check
 
 Ask who will run short in the next week, and look at that paper's issues. With the desk above, on 2027-01-07:
@@ -128,7 +136,7 @@ After `FOLLOW`, deliveries arrive between the replies, as `KIND id {…}`. Each 
 
 Every request can be repeated after `down`, `busy` or a lost reply. But the last correction wins, so **repeating a `CORRECT` can undo a change that was made in between,** and so can repeating an `ENROLL`. If another editor may have been at work, look first with `SHOW` or `STATUS`.
 
-The limits are 200 series of 20,000 puzzles, 32 KiB for a text, 500 bytes for a note, 5,000 papers with 20 series each, and a lead of 1 hour to 90 days. The data has to fit in memory, and when that's nearly full, `QUEUE` and `CORRECT` get `down`. A connection that isn't following is closed after five silent minutes.
+The limits are 200 series of 20,000 puzzles, 32 KiB for a text, 500 bytes for a note, 5,000 papers with 20 series each, and a lead of 1 hour to 90 days. A connection that isn't following is closed after five silent minutes.
 
 A paper may be signed in on 16 connections, following or not. A further sign-in succeeds, and that paper's oldest connection is sent `ERR busy` and closed. Editors have no such limit.
 
@@ -188,6 +196,7 @@ A rule goes by the paper's terms and cancellations at the time. A package that h
 - That `QUEUE` and `CORRECT` store what they're given, that `early_days` with no holiday is refused, the count that `CORRECT` returns, and the quotas on series and papers.
 - Parsing, and the JSON on the wire, including `late` and a notice's text and note.
 - That a paper's 17th sign-in really closes its oldest connection, and that one that has ended no longer counts.
+- That papers are fed once `QUEUE` is refused for lack of memory.
 - That refused connections keep nobody out, and that a refused client gets its last lines.
 - That the feed takes the same issues as the forecast, so that the forecast comes true as a whole.
 - A schedule's items and its other states, the entries of `SHORTAGES`, the order of a trace, and the reports' refusals.

@@ -1,7 +1,9 @@
 // An editor's connection, after sign-in. A change gets its reply only once it's on disk.
 import codec
 import cores
+import error
 import json
+import server/config
 import server/listener
 import server/rules
 import server/saved_state
@@ -9,9 +11,10 @@ import ./cancellations
 import ./corrections
 import ./desk
 import ./messages
+import ./names { Name }
 import ./papers
 import ./protocol { EditorRequest }
-import ./puzzles
+import ./puzzles { Number }
 import ./rejection { Rejection }
 import ./schedules
 import ./shortages
@@ -20,6 +23,8 @@ import ./traces
 
 // A line has room for a body and a solution, even if JSON spends six bytes on each of theirs.
 const max_line_size = 2 * 6 * puzzles.max_content_size + 4_096
+
+const memory_per_follower = 32 << 10  // That was measured, with its first packages.
 
 pub fn serve(edit connection: listener.Connection) {
   // An editor never cancels with a paper's rights.
@@ -50,13 +55,7 @@ fn respond(request: EditorRequest) -> Text {
       database.change(rules.no_caller(), (state, _) => desk.add_series(edit state, name))
       "OK"
     }
-    :queue(series, submission) => {
-      number = database.change(rules.no_caller(), (state, tx) => {
-        desk.queue(edit state, series, submission, tx.now)
-      })
-
-      "OK {number}"
-    }
+    :queue(series, submission) => "OK {queue(series, submission)}"
     :show(series, number) => "OK {messages.puzzle(database.state(), series, number)}"
     :correct(series, number, correction) => {
       notified = database.change(rules.no_caller(), (state, _) => {
@@ -95,4 +94,25 @@ fn respond(request: EditorRequest) -> Text {
     }
     :trace(series, number) => "OK {json.encode(traces.holders(database.state(), series, number))}"
   }
+}
+
+// The store refuses every change that adds data once memory is nearly full, and a package is such
+// a change. So QUEUE is refused well before that.
+fn queue(series: Name, submission: desk.Submission) -> Number {
+  has_room = config.has_memory_for_growth(memory_for_feeds(database.state().papers.size()))
+  database.change(rules.no_caller(), (state, tx) => {
+    number = desk.queue(edit state, series, submission, tx.now)
+
+    // This comes last, so that a repeated request still learns that it's a duplicate.
+    if not has_room {
+      fail error.new(507, "the rest of memory is kept for the papers' feeds")
+    }
+
+    number
+  })
+}
+
+// Enough for every paper to connect, and for two of the largest packages to be sent at once.
+fn memory_for_feeds(paper_count: Size) -> Int {
+  paper_count * memory_per_follower + 2 * messages.memory_for_texts(2 * papers.max_subscriptions)
 }

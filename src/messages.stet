@@ -139,14 +139,14 @@ fn item_view(state: State, item: Item) -> ItemView {
   }
 }
 
-// Roughly the most memory that it takes to send a delivery. JSON may double a text's size, and the
-// line is copied as it's built.
 pub fn memory_for(held: Delivery) -> Int {
-  texts = match held {
-    :package(package) => 2 * package.items.size
+  match held {
+    :package(package) => memory_for_texts(2 * package.items.size)
     :withdrawal(_) => 0
-    :correction(_) => 1
+    :correction(_) => memory_for_texts(1)
   }
-
-  texts * 5 * max_content_size
 }
+
+// Roughly the most memory that it takes to send that many texts in a line. JSON may double a text's
+// size, and the line is copied as it's built.
+pub fn memory_for_texts(count: Int) -> Int { count * 5 * max_content_size }

@@ -82,7 +82,7 @@ fn main() {
   for i, desk in [
     Desk { memory: "64M", editors: 1, small_papers: 0, large_papers: 3 },
     Desk { memory: "128M", editors: 20, small_papers: 5, large_papers: 8 },
-    Desk { memory: "128M", editors: 1, small_papers: 1_500, large_papers: 1 },
+    Desk { memory: "64M", editors: 1, small_papers: 600, large_papers: 1 },
     Desk { memory: "256M", editors: 1, small_papers: 5, large_papers: 1 },
   ] {
     feed_papers_when_full(free_port(i), desk)
