@@ -1,5 +1,6 @@
 // These tests run the real main on a simulated network, disk and clock.
 import json
+import sim
 import tasks
 import time
 import server/scenarios {
@@ -1286,6 +1287,54 @@ test "early days have to be a whole number from 1 to 14, and need a holiday" {
     expect queue_with("b8", with_holiday + "14") == "OK 8"
     expect queue_with("b9", with_holiday + "1") == "OK 9"
     expect queue_with("b10", `"difficulty":1,"early_days":null`) == "OK 10"
+  })
+}
+
+// ## Waiting for puzzles
+
+type Level = Int where 1 <= it <= 5
+type DayOfMonth = Int where 4 <= it <= 12
+type Earliness = Int where 1 <= it <= 4
+data Arrival { difficulty: Level, holiday: (DayOfMonth, Earliness?)? }
+
+fn Arrival.fields(self) -> Text {
+  var fields = `"difficulty":` + "{@difficulty}"
+  if @holiday is some((day, early_days)) {
+    fields.add(`,"holiday":"2030-01-` + "{day.zero_pad(2)}\"")
+    if early_days is some(days) { fields.add(`,"early_days":` + "{days}") }
+  }
+
+  fields
+}
+
+// Whatever the server does allocates, so bytes stand in for its work here.
+fn cost_of_queuing(series: Str, body: Str, arrival: Arrival) -> Int {
+  request = "QUEUE {series} " + `{"solution":"s","body":"` + body + `",` + arrival.fields() + "}"
+  sim.bytes_allocated(() => { expect send("desk", request).starts_with("OK ") })
+}
+
+// The paper has three or four issues open, and follows on eight connections. Nobody takes y.
+test "a puzzle is sent at once to followers that it suits, and the others cost its editor nothing" (
+  arrivals: [Arrival; 4],
+  is_daily: Bool,
+  canceled: DayOfMonth,
+) {
+  with_server(() => {
+    set_clock("2030-01-04T12:00:00Z")
+    expect send("desk", "SERIES x\nSERIES y") == "OK\nOK"
+    days = if is_daily { every_day } else { `["sat","mon","tue","fri"]` }
+    wanted = terms(4 * 24, days).replace("crossword", "x").replace(`1,"hardest":5`, `2,"hardest":4`)
+    token = enroll_with("p", wanted)
+    for i in 0..8 { expect send("p{i}", "PAPER p {token}\nFOLLOW") == "OK\nOK" }
+
+    _ = send("desk", "CANCEL p 2030-01-{canceled.zero_pad(2)}")
+    for i, arrival in arrivals {
+      unwatched = cost_of_queuing("y", "y{i}", arrival)
+      watched = cost_of_queuing("x", "x{i}", arrival)
+      if receive("p0").starts_with("PACKAGE 1 ") { return }
+      expect watched <= unwatched + 8_000  // One follower that looks at its feed takes about 3,000.
+      expect send("p1", "PING") == "OK"
+    }
   })
 }
 
