@@ -175,6 +175,7 @@ A rule goes by the paper's terms and cancellations at the time. A package that h
 - A holiday's puzzle is never chosen for an issue after its holiday, or more than its `early_days` before it. With `early_days`, it's chosen only for the paper's last issue on or before the holiday that isn't canceled. Without, it's chosen only for the day itself.
 - If any holidays' puzzles suit an issue and haven't run, it gets the one with the earliest holiday, and of those the first that was queued. Otherwise it gets the next ordinary puzzle that suits.
 - Neither a holiday's puzzle nor a withdrawn package moves a paper on among the ordinary puzzles.
+- If a paper's open issues have nothing from a series, and a puzzle is queued there that the server wouldn't wake that paper for, they still have nothing.
 - No editor's command takes back a confirmed package whose issue has gone to press.
 - A package has every series that has something for its issue, including each solution that's owed. Each puzzle and solution is filled in with its own latest text and version.
 - The server's list of a paper's connections never has more than 16. A sign-in always joins it, and pushes out only the oldest of that paper's 16. Refused connections that are closing have one such list between them.
@@ -200,6 +201,7 @@ A rule goes by the paper's terms and cancellations at the time. A package that h
 - That refused connections keep nobody out, and that a refused client gets its last lines.
 - That the feed takes the same issues as the forecast, so that the forecast comes true as a whole.
 - A schedule's items and its other states, the entries of `SHORTAGES`, the order of a trace, and the reports' refusals.
+- That a waiting follower really is woken for a puzzle that suits it, and for no other.
 - The reports' speed, and what it costs the server to check on a waiting paper.
 
 src/messages.tests runs generated histories in five time zones against a model of a newsroom, which checks every delivery, every cancellation's reply, `STATUS` and the three reports. It also has a paper follow for three weeks after each history, to see its schedule come true. src/state.tests breaks each run-time rule on purpose, src/main.tests runs the server under simulated faults, and the scripts in test/ run the real build.
@@ -209,5 +211,5 @@ src/messages.tests runs generated histories in five time zones against a model o
 - **calendar**, **puzzles**, **papers**, **runs** and **deliveries** are the plain values and their rules. **state** stores them, and its parts **change_rules** and **valid_states** say what every change has to keep true. The rules learn of a confirmation from the table `confirmed`, so only `feed.confirm` should write that.
 - **desk**, **feed**, **cancellations** and **corrections** are the changes. Nothing in them waits.
 - **schedules**, **shortages** and **traces** are the editors' reports, which only read. The first two use **forecasts**, a part of runs, which has to choose as the feed does.
-- **protocol** reads requests and **messages** writes JSON. **talk** signs a caller in, and hands over to **editor_session** or **paper_session**. **refusals** ends a connection that's refused, and **roster** limits those, and each paper's.
+- **protocol** reads requests and **messages** writes JSON. **talk** signs a caller in, and hands over to **editor_session** or **paper_session**. **refusals** ends a connection that's refused, and **roster** limits those, and each paper's. **waiting** wakes a follower for a puzzle that suits it, so any new way to add a puzzle has to call `waiting.announce`.
 - **privacy** has only proofs, which compare what a paper is told in two states. A new command or line for papers needs a proof there.

@@ -23,6 +23,10 @@ pub data Submission is Json {
   solution: Content,
 }
 
+pub fn Submission.entry(self) -> Entry {
+  Entry { difficulty: @difficulty, holiday: @holiday, early_days: @early_days }
+}
+
 // A puzzle that was queued twice would reach each paper twice, under two numbers. So a body that
 // the desk already has is refused, which also makes it safe to repeat a request after a lost reply.
 pub fn queue(edit state: State, name: Name, submission: Submission, now: Moment) -> Number {
@@ -32,8 +36,8 @@ pub fn queue(edit state: State, name: Name, submission: Submission, now: Moment)
     fail Rejection.duplicate(first.series, first.number)
   }
 
-  Submission { difficulty, holiday, early_days, .. } = submission
-  number = series.add(Entry { difficulty, holiday, early_days })
+  Submission { holiday, early_days, .. } = submission
+  number = series.add(submission.entry())
 
   // The other refusals come first, so a request that's repeated after its holiday is a duplicate.
   if holiday is some(day) and day < time.date(now) { fail Rejection.bad("holiday") }

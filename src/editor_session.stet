@@ -20,6 +20,7 @@ import ./schedules
 import ./shortages
 import ./state { database }
 import ./traces
+import ./waiting
 
 // A line has room for a body and a solution, even if JSON spends six bytes on each of theirs.
 const max_line_size = 2 * 6 * puzzles.max_content_size + 4_096
@@ -55,7 +56,11 @@ fn respond(request: EditorRequest) -> Text {
       database.change(rules.no_caller(), (state, _) => desk.add_series(edit state, name))
       "OK"
     }
-    :queue(series, submission) => "OK {queue(series, submission)}"
+    :queue(series, submission) => {
+      number = queue(series, submission)
+      waiting.announce(series, submission.entry())
+      "OK {number}"
+    }
     :show(series, number) => "OK {messages.puzzle(database.state(), series, number)}"
     :correct(series, number, correction) => {
       notified = database.change(rules.no_caller(), (state, _) => {

@@ -65,7 +65,7 @@ fn fillable_issues(state: State, name: Name, paper: Paper, issues: [Date]) -> Se
   fillable
 }
 
-fn is_caught_up(state: State, name: Name) -> Bool {
+pub fn is_caught_up(state: State, name: Name) -> Bool {
   claim result == has_empty_outbox(state, name)
 
   state.outbox.count_under(name) == 0

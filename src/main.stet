@@ -16,6 +16,7 @@ import ./roster
 import ./runs
 import ./state { database }
 import ./talk
+import ./waiting
 
 // A delivery is confirmed only in reply to a paper's request.
 claim never uses feed.confirm except [paper_session.serve]
@@ -48,7 +49,8 @@ fn main() {
   editors = config.tokens_from_env("EDITOR_TOKENS")
   data: Path = options.data?.path() else "data"
   with saved_state.Store = database.open_in(data, saved_state.Options {}),
-      roster.Roster = roster.Places.new() {
+      roster.Roster = roster.Places.new(),
+      waiting.Waiting = waiting.Waiters.new() {
     database.upkeep().run(() => run_listener(options.listen, editors))
   }
 }

@@ -1,6 +1,7 @@
 // A paper's connection, after sign-in. A change gets its reply only once it's on disk.
 import server/listener
 import server/rules
+import server/saved_state
 import ./cancellations
 import ./deliveries { DeliveryId }
 import ./feed
@@ -12,6 +13,7 @@ import ./refusals
 import ./rejection { Rejection }
 import ./roster
 import ./state { database, State }
+import ./waiting
 
 const max_line_size = 256
 
@@ -114,33 +116,49 @@ fn Session.respond(edit self, request: PaperRequest) -> Text {
 // All that's due is sent before the next request is read, so the reply to a PING tells a paper that
 // it has everything.
 fn Session.push_until_input(edit self, edit connection: listener.Connection) {
+  name = @caller.name
   loop {
-    now = Clock.now()
-    @release_if_due(now)
     @send_outbox(edit connection)
+    was_caught_up = feed.is_caught_up(database.state(), name)
+    news = database.watch(state => @has_news(state, was_caught_up))
+    now = Clock.now()
+    if @release_if_due(now) { continue }
+
+    // Nothing has waited since that check, so no puzzle can have been queued unseen.
+    paper = database.state().paper_named(name)
+    issues = if was_caught_up { paper.open_issues(now) } else { [] }
+    puzzle = waiting.for_puzzle(paper, issues, news.key)
 
     // Release times fall on whole minutes. Waking for each also catches a clock that has been set.
     next_minute = now.round_down(1m) + 1m
-    news = database.watch(state => @has_news(state, now))
     connection.mark_idle()
     woken_by =
-      connection.wait_for_input_or(news.key, next_minute - Clock.now(), () => news.is_due())
-    if woken_by is :input and not news.is_due() { return }
+      connection.wait_for_input_or(news.key, next_minute - Clock.now(), () => is_due(news, puzzle))
+    if woken_by is :input and not is_due(news, puzzle) { return }
   }
 }
 
-fn Session.has_news(self, state: State, now: Moment) -> Bool {
-  not @caller.is_valid(state)
-    or feed.next_unsent(state, @caller.name, @last_sent) is not none
-    or feed.due_issue(state, @caller.name, now) is not none
+fn is_due(news: saved_state.Watch, puzzle: waiting.Wait?) -> Bool {
+  news.is_due() or (puzzle is some(wait) and wait.is_over())
 }
 
-// A package is saved before it's sent, so the desk never forgets what a paper may have seen.
-fn Session.release_if_due(self, now: Moment) {
-  if feed.due_issue(database.state(), @caller.name, now) is none { return }
+// A watch on this is due at any change to the paper's own row or outbox. It mustn't read a series,
+// or each puzzle that's queued there would wake all of its followers.
+fn Session.has_news(self, state: State, was_caught_up: Bool) -> Bool {
+  not @caller.is_valid(state)
+    or feed.next_unsent(state, @caller.name, @last_sent) is not none
+    or feed.is_caught_up(state, @caller.name) != was_caught_up
+}
+
+// Returns whether a package was due. It's saved before it's sent, so the desk never forgets what a
+// paper may have seen.
+fn Session.release_if_due(self, now: Moment) -> Bool {
+  if feed.due_issue(database.state(), @caller.name, now) is none { return false }
   database.change(rules.no_caller(), (state, tx) => {
     feed.release(edit state, @caller.paper(state), tx.now)
   })
+
+  true
 }
 
 // A send may wait, so each delivery is read from the latest state.

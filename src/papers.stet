@@ -79,6 +79,13 @@ pub fn Paper.day_for(self, entry: Entry) -> Date? {
   none
 }
 
+// Whether a puzzle that the paper hasn't run could go in one of these issues.
+pub fn Paper.can_use(self, series: Name, entry: Entry, issues: [Date]) -> Bool {
+  @terms.series.get(series) is some(range)
+    and range.easiest <= entry.difficulty <= range.hardest
+    and (entry.holiday is none or (@day_for(entry) is some(day) and issues.has(day)))
+}
+
 spec fn Paper.comes_out_on(self, day: Date) -> Bool {
   @terms.calendar.publishes_on(day) and not @canceled.has(day)
 }

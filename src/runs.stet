@@ -3,6 +3,7 @@ part forecasts
 
 import time { Date }
 import server/store
+import ./names { Name }
 import ./papers { Paper, Subscription }
 import ./puzzles { Entry, max_puzzles_per_series, Number, Part, Series }
 
@@ -363,6 +364,28 @@ pub proof fn withdrawn_slots_are_ignored(
   require a.slots == b.slots
 
   claim a.next_slot(series, wanted, paper, issue) == b.next_slot(series, wanted, paper, issue)
+}
+
+// **Waking.** If an issue has nothing, and one more puzzle is queued, it still has nothing unless
+// `can_use` accepts that puzzle. So a follower that sleeps through the others misses nothing.
+pub proof fn only_a_usable_puzzle_fills_an_issue(
+  run: Run,
+  name: Name,
+  before: Series,
+  after: Series,
+  entry: Entry,
+  paper: Paper,
+  issues: [Date],
+) {
+  require after.queue == before.queue + [entry]
+  require every issue in issues {
+    run.next_slot(before, paper.terms.series.get(name), paper, issue) is none
+  }
+
+  claim every issue in issues {
+    run.next_slot(after, paper.terms.series.get(name), paper, issue) is none
+      or paper.can_use(name, entry, issues)
+  }
 }
 
 // ## Comparing a run with an earlier one
