@@ -1,5 +1,4 @@
 // Checks that followers who wait for puzzles don't slow down a batch that has none for them.
-import exec
 import net
 import ./harness { check, Client, connect, connect_editor, enroll, free_port, start_server }
 
@@ -53,7 +52,5 @@ fn main() {
   }
 
   check(Clock.monotonic() - start < 10s, "a puzzle that suits the papers was held up")
-  for server in servers {
-    check(exec.stop(server, :term, 10s) is :exited(0), "a server didn't stop cleanly")
-  }
+  for server in servers { harness.stop_server(server) }
 }

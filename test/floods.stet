@@ -1,7 +1,7 @@
 // Checks that the built server's refused connections keep nobody out, though they go on writing.
 import net
 import tasks
-import ./harness { check, connect, connect_editor, enroll, free_port, start_server }
+import ./harness { check, connect, connect_editor, enroll, free_port, start_server, stop_server }
 
 // Adds a connection that has sent `opening`.
 fn open_another(edit flood: List<net.Conn>, port: net.Port, opening: Str) {
@@ -18,7 +18,7 @@ fn keep_writing(edit flood: List<net.Conn>, more: Str) {
 // For 12 seconds, p opens 300 connections a second, and writes on each every half second. In the
 // last six, an editor and q sign in once a second. An "@" in `opening` is p's sign-in.
 fn sign_in_during_flood(port: net.Port, opening: Str) {
-  _server = start_server(port, open_files: 512)
+  server = start_server(port, open_files: 512)
   var desk = connect_editor(port)
   p = enroll(edit desk, "p", "")
   q = enroll(edit desk, "q", "")
@@ -35,6 +35,8 @@ fn sign_in_during_flood(port: net.Port, opening: Str) {
 
     _ = tasks.sleep(start + 100ms * tick - Clock.monotonic())
   }
+
+  stop_server(server)
 }
 
 const long_line: Text = "x".repeat(600)
@@ -65,7 +67,7 @@ fn read_to_end(socket: net.Conn) -> Text {
 // More connections than the server has slots are refused in each way, and then write without end.
 // None may be told that the server is full, and p's follower has to keep its place.
 fn refuse_in_every_way(port: net.Port) {
-  _server = start_server(port, open_files: 256)
+  server = start_server(port, open_files: 256)
   var desk = connect_editor(port)
   p = enroll(edit desk, "p", "")
   var follower = connect(port, p)
@@ -87,6 +89,7 @@ fn refuse_in_every_way(port: net.Port) {
   socket = net.connect("127.0.0.1", port)
   socket.add("{p}\nPING\n{"x".repeat(16 << 20)}\n")
   check(read_to_end(socket) == "OK\nOK\nERR too_long\n", "a huge line lost its replies")
+  stop_server(server)
 }
 
 fn main() {

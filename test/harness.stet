@@ -32,6 +32,10 @@ pub fn start_server(port: net.Port, open_files: Int, memory: Setting = "8G") -> 
   server
 }
 
+pub fn stop_server(server: exec.Child) {
+  check(exec.stop(server, :term, 10s) is :exited(0), "the server didn't stop cleanly")
+}
+
 pub unique type Client { socket: net.Conn, pub connection: Connection }
 
 pub fn connect(port: net.Port, sign_in: Str) -> Client {

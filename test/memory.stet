@@ -1,5 +1,4 @@
 // Checks that the built server still feeds its papers once editors have queued all that it takes.
-import exec
 import json
 import net
 import tasks
@@ -75,7 +74,7 @@ fn feed_papers_when_full(port: net.Port, desk: Desk) {
     check(paper.read().starts_with("CORRECTION 9 "), "no correction")
   }
 
-  check(exec.stop(server, :term, 10s) is :exited(0), "the server didn't stop cleanly")
+  harness.stop_server(server)
 }
 
 fn main() {

@@ -207,5 +207,5 @@ fn main() {
   check(paper.ask("FOLLOW") == "OK" and paper.read() == package, "the kill lost a package")
   check(paper.read().starts_with("CORRECTION 3 "), "the kill lost a correction")
   report_on_large_desk(port)
-  check(exec.stop(second_server, :term, 10s) is :exited(0), "the server didn't stop cleanly")
+  harness.stop_server(second_server)
 }
