@@ -1290,6 +1290,38 @@ test "early days have to be a whole number from 1 to 14, and need a holiday" {
   })
 }
 
+// ## PING
+
+const sundays_package = `PACKAGE 2 {"issue":"2030-01-06","late":false,"items":[{"series":"x",`
+  + `"puzzle":{"number":2,"version":1,"difficulty":1,"text":"body 2"},`
+  + `"solution":{"number":1,"version":1,"text":"solution 1"}}]}`
+
+// Setting the clock leaves a follower's timer to run on. That's how a busy server sees a release
+// time: a PING is there to be read before the timer has had its turn.
+test "a PING at the release time is answered after the package, and one before it has none" {
+  (now, is_due) = each(
+    ("2030-01-04T23:59:59Z", false),
+    ("2030-01-05T00:00:00Z", true),
+    ("2030-01-05T23:59:59Z", true),
+  )
+
+  with_two_dailies(_ => {
+    set_clock(now)
+    expect send("p", "PING") == if is_due { "{sundays_package}\nOK" } else { "OK" }
+  })
+}
+
+test "papers that send PING together each get the package first" {
+  with_two_dailies(_ => {
+    papers = List.filled_by(200, i => "daily{i}")
+    for paper in papers { _ = follow_daily(paper, days_ahead: 1) }
+
+    set_clock("2030-01-05T00:00:00.2Z")
+    replies = tasks.map(papers, paper => send(paper, "PING"))
+    expect replies.all(reply => reply == "{sundays_package}\nOK")
+  })
+}
+
 // ## Waiting for puzzles
 
 type Level = Int where 1 <= it <= 5
