@@ -5,6 +5,7 @@ import tasks
 import time
 import server/scenarios {
   checkpoint, close, move_clock, power_loss, send_sigterm, set_disk_fault, start, wait, write_bytes,
+  write_bytes_until,
 }
 
 with scenarios
@@ -1308,6 +1309,28 @@ test "a PING at the release time is answered after the package, and one before i
   with_two_dailies(_ => {
     set_clock(now)
     expect send("p", "PING") == if is_due { "{sundays_package}\nOK" } else { "OK" }
+  })
+}
+
+test "whatever comes due while a PING is on its way is sent before the reply" {
+  (start, rest) = each(("", "PING"), ("PI", "NG"), ("PING", ""))
+  cause = each("a release", "a slow release", "a correction", "a cancellation", "new terms")
+  with_two_dailies(token => {
+    expect send("twin", "PAPER p {token}\nFOLLOW") == "OK\nOK"
+    expect write_bytes("p", start, 1ms).bytes().is_empty()
+    if cause == "a slow release" { set_disk_fault(:slow(2s)) }
+    match cause {
+      "a correction" => _ = send("desk", `CORRECT x 1 {"body":"b2"}`)
+      "a cancellation" => _ = send("desk", "CANCEL p 2030-01-05")
+      "new terms" => _ = send("desk", "ENROLL p {terms(48).replace("crossword", "x")}")
+      else => set_clock("2030-01-05T00:00:00Z")
+    }
+
+    // The paper's other connection gets there first, and may be the one that makes the package.
+    _ = write_bytes("twin", "PING\n", 1ms)
+    heard = write_bytes_until("p", "{rest}\n", 10s, it => it.bytes().contains("OK\n"))
+    expect heard.bytes().utf8_lossy().lines().map(line => line.words().get(1) else line)
+      == ["2", "OK"]
   })
 }
 

@@ -93,6 +93,20 @@ spec fn is_signed_in(state: State, paper: Name, name: Name, token: Str) -> Bool 
 }
 
 fn Session.respond(edit self, request: PaperRequest) -> Text {
+  // **PING.** A follower gets its reply only once nothing is due or unsent, by a clock that was
+  // read after the PING was.
+  claim if succeeds and request is :ping and old @is_following {
+    last feed.due_issue(_, paper, now) returned none
+      and paper == @caller.name
+      and Clock.now returned now
+  }
+
+  claim if succeeds and request is :ping and old @is_following {
+    last feed.next_unsent(_, paper, sent) returned none
+      and paper == @caller.name
+      and sent == @last_sent
+  }
+
   caller = @caller
   latest = database.state()
   name = caller.paper(latest)
