@@ -21,6 +21,7 @@
 15. A holiday's puzzle costs a paper no ordinary puzzle.
 16. Refused connections keep no paper from its packages, and no editor out, whatever they go on sending.
 17. An editor's queuing keeps no paper from its packages. When `QUEUE` is refused for lack of memory, papers still get their deliveries, and can confirm and cancel.
+18. A follower is sent all that was due when its `PING` arrived, before that `PING`'s reply.
 
 ## Other rules that a user would notice
 - An issue goes to press as its day begins in the paper's time zone. Lead time is in elapsed hours, so a change of the clocks doesn't shorten it.

@@ -117,7 +117,7 @@ The three reports change nothing, and are never cut short. A *forecast* is what 
 | `CONFIRM id` | Says that the paper has that delivery, and will act on it |
 | `CANCEL date` | Says that the issue won't come out, or didn't, or won't carry its package |
 | `STATUS` | Gives its terms, upcoming cancellations, next issue, release time and unconfirmed ids, as JSON |
-| `PING` | Nothing. All that's due is sent before the reply, so a client that polls can use it to tell when it's done |
+| `PING` | After `FOLLOW`, all that was due when it arrived is sent before the reply, however busy the server is. So a client that polls can use it to tell when it's done |
 
 After `FOLLOW`, deliveries arrive between the replies, as `KIND id {…}`. Each is sent on every new connection until it's confirmed, so use its id to ignore a repeat. The next package waits until all before it are confirmed.
 
@@ -178,6 +178,7 @@ A rule goes by the paper's terms and cancellations at the time. A package that h
 - If a paper's open issues have nothing from a series, and a puzzle is queued there that the server wouldn't wake that paper for, they still have nothing.
 - No editor's command takes back a confirmed package whose issue has gone to press.
 - A package has every series that has something for its issue, including each solution that's owed. Each puzzle and solution is filled in with its own latest text and version.
+- A follower's `PING` gets `OK` only after the server has read the clock again, found no package due by it, and found no held delivery later than the last that it sent on that connection.
 - The server's list of a paper's connections never has more than 16. A sign-in always joins it, and pushes out only the oldest of that paper's 16. Refused connections that are closing have one such list between them.
 
 **Of the desk's reports:**

@@ -79,7 +79,7 @@ fn Session.converse(edit self, edit connection: listener.Connection) {
     if @is_following { @push_until_input(edit connection) }
     connection.mark_idle()
     line = connection.read_line(max_line_size)
-    reply = @respond(protocol.parse_paper_request(line)) catch Rejection(reason) {
+    reply = @respond(edit connection, protocol.parse_paper_request(line)) catch Rejection(reason) {
       if reason.ends_connection() { fail reason }
       reason.reply()
     }
@@ -92,13 +92,11 @@ spec fn is_signed_in(state: State, paper: Name, name: Name, token: Str) -> Bool 
   paper == name and state.papers.row(name)?.token_hash == papers.hash_token(token)
 }
 
-fn Session.respond(edit self, request: PaperRequest) -> Text {
+fn Session.respond(edit self, edit connection: listener.Connection, request: PaperRequest) -> Text {
   // **PING.** A follower gets its reply only once nothing is due or unsent, by a clock that was
   // read after the PING was.
   claim if succeeds and request is :ping and old @is_following {
-    last feed.due_issue(_, paper, now) returned none
-      and paper == @caller.name
-      and Clock.now returned now
+    last Session.release_if_due(_, now) returned false and Clock.now returned now
   }
 
   claim if succeeds and request is :ping and old @is_following {
@@ -111,7 +109,7 @@ fn Session.respond(edit self, request: PaperRequest) -> Text {
   latest = database.state()
   name = caller.paper(latest)
   match request {
-    :ping => {}
+    :ping => if @is_following { @catch_up(edit connection) }
     :status => return "OK {messages.status(latest, name, Clock.now())}"
     :follow => @is_following = true
     :confirm(id) => database.change(rules.no_caller(), (state, _) => {
@@ -127,8 +125,16 @@ fn Session.respond(edit self, request: PaperRequest) -> Text {
 
 // ## Following
 
-// All that's due is sent before the next request is read, so the reply to a PING tells a paper that
-// it has everything.
+// Sends all that's due now. What `push_until_input` last saw may be old by the time that a request
+// has been read, since a release time can pass before a busy server gets to its timer.
+fn Session.catch_up(edit self, edit connection: listener.Connection) {
+  loop {
+    @send_outbox(edit connection)
+    if not @release_if_due(Clock.now()) { return }
+  }
+}
+
+// Sends each delivery as it comes due, until there's a request to read.
 fn Session.push_until_input(edit self, edit connection: listener.Connection) {
   name = @caller.name
   loop {
@@ -167,6 +173,8 @@ fn Session.has_news(self, state: State, was_caught_up: Bool) -> Bool {
 // Returns whether a package was due. It's saved before it's sent, so the desk never forgets what a
 // paper may have seen.
 fn Session.release_if_due(self, now: Moment) -> Bool {
+  claim if succeeds and not result { feed.due_issue(_, @caller.name, now) returned none }
+
   if feed.due_issue(database.state(), @caller.name, now) is none { return false }
   database.change(rules.no_caller(), (state, tx) => {
     feed.release(edit state, @caller.paper(state), tx.now)
