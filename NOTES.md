@@ -1,7 +1,7 @@
 # Notes
 
 ## Open questions about the spec
-1. **May a paper that changes its days get two puzzles for one holiday?** Say that Wednesday's package has the first of two puzzles for Friday, and the paper then adds Fridays. Friday is now its last issue on or before the holiday, so we give it the second, though that lost to the first on Wednesday. It never gets the first again.
+None.
 
 ## What must always hold
 1. No paper receives a puzzle before its release time.
@@ -31,9 +31,9 @@
 - A new subscriber starts at a series' first puzzle. Ordinary puzzles run in the order that they were queued. One outside the paper's range of difficulties is passed over, and doesn't come back.
 - A holiday's puzzle takes an ordinary one's place, and the ordinary ones resume after it. With `early_days`, it's for the paper's last issue on or before the holiday that isn't canceled, if that's at most so many calendar days before. Of several that suit one issue, it takes the one with the earliest holiday, and of those the first that was queued. The others aren't moved.
 - Which issue is the last goes by the paper's days and cancellations when a package is made. If that issue is missed, or its package was made before the puzzle was queued or a later issue was canceled, the paper doesn't get the puzzle.
-- `QUEUE` looks last at a holiday's date, and at whether `early_days` has a holiday, so repeating an old request still gets `ERR duplicate`. An `early_days` of `null` counts as left out. A puzzle that an older build saved with a past holiday stays, and never runs.
+- A paper that changes its days may get two puzzles for one holiday. If Wednesday's package has the first of two for Friday, and the paper then adds Fridays, Friday's has the second. It never gets the first again.
+- `QUEUE` looks for a duplicate before it looks at a holiday's date, at whether `early_days` has a holiday, and last of all at memory. So repeating an old request still gets `ERR duplicate`, on a full desk too. An `early_days` of `null` counts as left out. A puzzle that an older build saved with a past holiday stays, and never runs.
 - A puzzle that suits a waiting follower goes out at once. One that doesn't takes hardly longer to queue for that follower's being there.
-- A lack of memory is the very last of `QUEUE`'s refusals, so a repeat gets `ERR duplicate` on a full desk too.
 - The release time is the editors' deadline. A package is never added to once it's made, and one with only a solution doesn't wait for a puzzle. But an issue with nothing at all to carry waits for a puzzle until it goes to press or a later issue is sent.
 - A later issue that has something goes ahead of an empty one. So with a dry queue, a holiday's puzzle that's released 70 days ahead leaves a follower nothing for the issues before it. And puzzles that are queued one at a time may run in every other issue, since each solution goes out alone.
 - When a series runs dry, or a paper drops it, the next issue still carries the last solution.

@@ -1215,6 +1215,14 @@ test "a package that has been made stays as it is when the holiday's issue is ca
   })
 }
 
+test "a paper that adds a day may get a second puzzle for one holiday" {
+  with_early_holiday(() => {
+    expect queue_with("b8", `"difficulty":1,"holiday":"2030-01-12","early_days":3`) == "OK 8"
+    expect follow_from(enroll_on(wed_and_sun), 4, 7) == ["01-06 1/-", "01-09 7/1"]
+    expect follow_from(enroll_on(wed_and_sun + `,"sat"`), 8, 11) == ["01-12 8/7", "01-13 2/8"]
+  })
+}
+
 test "of the puzzles in a paper's range, an issue takes the first of the earliest holiday" {
   (hardest, packages) = each(
     (5, "01-06 1/-, 01-09 8/1, 01-13 2/8, 01-16 3/2"),
