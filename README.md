@@ -37,7 +37,7 @@ The paper gets these, with the dates of its next two issues:
 
 All of the data has to fit in memory, and no command frees any. The limit is the container's or the machine's, unless `STET_MEMORY` sets it. **To give the server more, restart it on the same data with a higher limit,** such as `STET_MEMORY=4G`, on a machine that has that much. Its log warns when half is used.
 
-- **`QUEUE` is refused first,** with `ERR down`, to leave room for the feeds. That's at 70% of the limit, less 13 MB for the largest packages and 32 KB for each paper. With 256 MB and a few papers, about 2,600 of the largest puzzles fit. Papers are still sent their deliveries, and can confirm and cancel. The editors' other commands work too, so `ENROLL`, or a `CORRECT` that lengthens a text, can use some of that room.
+- **`QUEUE` is refused first,** with `ERR down`, to leave room for the feeds. That's at 70% of the limit, less 13 MB for the largest packages and 32 KB for each paper. With 256 MB and a few papers, about 2,600 of the largest puzzles fit. Papers are still sent their deliveries, and can confirm and cancel. The editors' other commands work too, so `ENROLL`, or a `CORRECT` that lengthens a text, can use some of that room. A desk that an older build filled has none, and needs a higher limit.
 - **The papers' history grows too,** by 50 to 120 bytes for each series in each issue. That's up to 1 MB a day for 1,000 dailies with 10 series, and 2 to 4 GB a year at the limits. With 256 MB, those dailies would use up the room in a few weeks, so add memory as soon as `QUEUE` is refused.
 - **When the room is gone,** at 75% of the limit, any change that adds data gets `ERR down`. Followers get that in place of their packages, and a little earlier, a large package may end in `ERR busy` or a reset. Nothing that was saved is lost, but an issue that goes to press meanwhile gets no package.
 
