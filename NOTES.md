@@ -28,7 +28,7 @@ None.
 - A puzzle's release time is each paper's own: its lead time before the issue goes to press. There's no national embargo on top of that.
 - A package is made when its paper is following, between the release time and press time. An issue that's missed gets none, and costs the paper no ordinary puzzle.
 - A package counts as run unless its issue is canceled, so a paper that doesn't print one has to cancel that issue.
-- A new subscriber starts at a series' first puzzle. Ordinary puzzles run in the order that they were queued. One outside the paper's range of difficulties is passed over, and doesn't come back.
+- A new subscriber starts at a series' first puzzle. Ordinary puzzles run in the order that they were queued. One outside the paper's range of difficulties is passed over. It comes back if the range is widened to include it while no later ordinary puzzle stands in that paper's packages.
 - A holiday's puzzle takes an ordinary one's place, and the ordinary ones resume after it. With `early_days`, it's for the paper's last issue on or before the holiday that isn't canceled, if that's at most so many calendar days before. Of several that suit one issue, it takes the one with the earliest holiday, and of those the first that was queued. The others aren't moved.
 - Which issue is the last goes by the paper's days and cancellations when a package is made. If that issue is missed, or its package was made before the puzzle was queued or a later issue was canceled, the paper doesn't get the puzzle.
 - A paper that changes its days may get two puzzles for one holiday. If Wednesday's package has the first of two for Friday, and the paper then adds Fridays, Friday's has the second. It never gets the first again.
