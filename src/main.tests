@@ -12,12 +12,12 @@ with scenarios
 
 const editor_token = "an-editors-test-token"
 
-// Runs `scenario` against a new server, at noon on 2030-01-01, with an editor signed in on the
-// connection "desk".
+// Runs `scenario` against a new server, at noon on Friday 2030-01-04, with an editor signed in on
+// the connection "desk".
 fn with_server(scenario: fn()) {
   settings = ["--listen", "127.0.0.1:8090", "EDITOR_TOKENS=eve:{editor_token}"]
   scenarios.run(main, settings: settings, () => {
-    set_clock("2030-01-01T12:00:00Z")
+    set_clock("2030-01-04T12:00:00Z")
     sign_in_editor("desk")
     scenario()
   })
@@ -50,7 +50,7 @@ fn expect_cut_off(connection: Str, request: Str, reply: Str) {
 
 test "nothing works before a good sign-in" {
   with_server(() => {
-    expect_cut_off("stranger", "SERIES crossword", "ERR unknown")
+    expect_cut_off("stranger", "SERIES x", "ERR unknown")
     expect_cut_off("guesser", "EDITOR not-the-editors-token", "ERR denied")
     expect_cut_off("flooder", "EDITOR {"x".repeat(600)}", "ERR too_long")
   })
@@ -76,58 +76,55 @@ test "a shutdown doesn't wait for an idle client" {
 
 // ## Queuing
 
-// Queues an easy puzzle whose body is `name` and whose solution is `name` with a "!".
-fn queue(connection: Str, name: Str) -> Text {
-  send(
-    connection,
-    `QUEUE crossword {"difficulty":1,"body":"` + name + `","solution":"` + name + `!"}`,
-  )
+// Queues the easy puzzle whose body is "b1" and whose solution is "s1", or the like.
+fn queue(connection: Str, n: Int) -> Text {
+  send(connection, `QUEUE x {"difficulty":1,"body":"b#","solution":"s#"}`.replace("#", "{n}"))
 }
 
 test "puzzles are numbered in the order that they're queued, and survive a power failure" {
   with_server(() => {
-    expect queue("desk", "A") == "ERR missing series"
-    expect send("desk", "SERIES crossword") == "OK"
-    expect queue("desk", "A") == "OK 1"
-    yule = `{"difficulty":5,"holiday":"2030-12-25","body":"é\n#","solution":"B!"}`
-    expect send("desk", "QUEUE crossword {yule}") == "OK 2"
+    expect queue("desk", 1) == "ERR missing series"
+    expect send("desk", "SERIES x") == "OK"
+    expect queue("desk", 1) == "OK 1"
+    yule = `{"difficulty":5,"holiday":"2030-12-25","body":"é\n#","solution":"s2"}`
+    expect send("desk", "QUEUE x {yule}") == "OK 2"
 
     power_loss()
     start([])
     sign_in_editor("after")
-    expect send("after", "SHOW crossword 2")
+    expect send("after", "SHOW x 2")
       == `OK {"difficulty":5,"holiday":"2030-12-25","body":{"text":"é\n#","version":1},`
-        + `"solution":{"text":"B!","version":1}}`
-    expect send("after", "SHOW crossword 3") == "ERR missing puzzle"
+        + `"solution":{"text":"s2","version":1}}`
+    expect send("after", "SHOW x 3") == "ERR missing puzzle"
   })
 }
 
 test "a malformed puzzle is refused with one line" {
   with_server(() => {
-    expect send("desk", "SERIES crossword") == "OK"
+    expect send("desk", "SERIES x") == "OK"
     for object in [
       "",
-      `{"difficulty":6,"body":"A","solution":"a"}`,
-      `{"difficulty":1,"body":"A"}`,
+      `{"difficulty":6,"body":"b1","solution":"a"}`,
+      `{"difficulty":1,"body":"b1"}`,
       `{"difficulty":1,"body":" ","solution":"a"}`,
       `{"difficulty":1,"body":"A\u001b","solution":"a"}`,
-      `{"difficulty":1,"body":"A","solution":"a","holiday":"2030-02-30"}`,
-      `{"difficulty":1,"body":"A","solution":"a","holi\nday":"2030-12-25"}`,
+      `{"difficulty":1,"body":"b1","solution":"a","holiday":"2030-02-30"}`,
+      `{"difficulty":1,"body":"b1","solution":"a","holi\nday":"2030-12-25"}`,
     ] {
-      reply = send("desk", "QUEUE crossword {object}")
+      reply = send("desk", "QUEUE x {object}")
       expect reply.starts_with("ERR bad json ") and reply.lines().size == 1
     }
 
-    expect send("desk", "SHOW crossword 1") == "ERR missing puzzle"
+    expect send("desk", "SHOW x 1") == "ERR missing puzzle"
   })
 }
 
 test "when two editors queue the same puzzle at once, it's queued once" {
   with_server(() => {
     sign_in_editor("other")
-    expect send("desk", "SERIES crossword") == "OK"
-    replies = simulate(only: [], () => tasks.map(["desk", "other"], editor => queue(editor, "A")))
-    expect replies.sorted() == ["ERR duplicate crossword 1", "OK 1"]
+    expect send("desk", "SERIES x") == "OK"
+    replies = simulate(only: [], () => tasks.map(["desk", "other"], editor => queue(editor, 1)))
+    expect replies.sorted() == ["ERR duplicate x 1", "OK 1"]
   })
 }
 
@@ -140,12 +137,12 @@ fn terms(lead_hours: Int, days: Str = every_day) -> Text {
     + days
     + `,"lead_hours":`
     + "{lead_hours}"
-    + `},"series":{"crossword":{"easiest":1,"hardest":5}}}`
+    + `},"series":{"x":{"easiest":1,"hardest":5}}}`
 }
 
 // Enrolls a daily paper, signs it in on a connection with its own name, and returns its token.
 fn enroll(paper: Str, lead_hours: Int) -> Text {
-  expect send("desk", "SERIES crossword") == "OK"
+  expect send("desk", "SERIES x") == "OK"
   expect send("desk", "ENROLL {paper} {terms(lead_hours)}") == "OK"
   token: Text = send("desk", "TOKEN {paper}").trim_prefix("OK ")
   expect send(paper, "PAPER {paper} {token}") == "OK"
@@ -154,33 +151,33 @@ fn enroll(paper: Str, lead_hours: Int) -> Text {
 
 test "a paper signs in with its own token alone, and can't act as an editor" {
   with_server(() => {
-    token = enroll("times", 24)
+    token = enroll("p", 24)
     _ = enroll("post", 24)
     expect send("desk", "ENROLL globe {terms(24)}") == "OK"
-    expect send("desk", "PAPERS") == `OK ["globe","post","times"]`
+    expect send("desk", "PAPERS") == `OK ["globe","p","post"]`
     expect_cut_off("a", "PAPER post {token}", "ERR denied")
     expect_cut_off("b", "PAPER globe {token}", "ERR denied")
     expect_cut_off("c", "PAPER nobody {token}", "ERR denied")
     expect_cut_off("d", "EDITOR {token}", "ERR denied")
-    expect send("times", "STATUS post") == "ERR bad arguments"
-    expect_cut_off("times", "SHOW crossword 1", "ERR unknown")
+    expect send("p", "STATUS post") == "ERR bad arguments"
+    expect_cut_off("p", "SHOW x 1", "ERR unknown")
   })
 }
 
 test "new terms keep a paper signed in, and a new token cuts it off" {
   with_server(() => {
-    _ = enroll("times", 24)
-    expect send("desk", "ENROLL times {terms(48, `["sun"]`)}") == "OK"
-    expect send("times", "STATUS").contains(terms(48, `["sun"]`))
-    expect send("desk", "TOKEN times").starts_with("OK ")
-    expect_cut_off("times", "STATUS", "ERR denied")
+    _ = enroll("p", 24)
+    expect send("desk", "ENROLL p {terms(48, `["sun"]`)}") == "OK"
+    expect send("p", "STATUS").contains(terms(48, `["sun"]`))
+    expect send("desk", "TOKEN p").starts_with("OK ")
+    expect_cut_off("p", "STATUS", "ERR denied")
   })
 }
 
 test "terms that can't be met are refused" {
   with_server(() => {
-    expect send("desk", "ENROLL times {terms(24)}") == "ERR missing series"
-    expect send("desk", "SERIES crossword") == "OK"
+    expect send("desk", "ENROLL p {terms(24)}") == "ERR missing series"
+    expect send("desk", "SERIES x") == "OK"
     for object in [
       terms(0),
       terms(2161),
@@ -188,34 +185,33 @@ test "terms that can't be met are refused" {
       terms(24).replace("UTC", "Mars/Olympus"),
       terms(24).replace(`"easiest":1,"hardest":5`, `"easiest":3,"hardest":2`),
     ] {
-      expect send("desk", "ENROLL times {object}").starts_with("ERR bad json ")
+      expect send("desk", "ENROLL p {object}").starts_with("ERR bad json ")
     }
 
-    expect send("desk", "TOKEN times") == "ERR missing paper"
+    expect send("desk", "TOKEN p") == "ERR missing paper"
   })
 }
 
 // ## Following
 
-const first_package = `PACKAGE 1 {"issue":"2030-01-02","late":false,"items":[{"series":"crossword",`
-  + `"puzzle":{"number":1,"version":1,"difficulty":1,"text":"A"}}]}`
+const first_package = `PACKAGE 1 {"issue":"2030-01-05","late":false,"items":[{"series":"x",`
+  + `"puzzle":{"number":1,"version":1,"difficulty":1,"text":"b1"}}]}`
 
-const second_package =
-  `PACKAGE 2 {"issue":"2030-01-03","late":false,"items":[{"series":"crossword",`
-    + `"puzzle":{"number":2,"version":1,"difficulty":1,"text":"B"},`
-    + `"solution":{"number":1,"version":1,"text":"A!"}}]}`
+const second_package = `PACKAGE 2 {"issue":"2030-01-06","late":false,"items":[{"series":"x",`
+  + `"puzzle":{"number":2,"version":1,"difficulty":1,"text":"b2"},`
+  + `"solution":{"number":1,"version":1,"text":"s1"}}]}`
 
-// Enrolls "times", queues the puzzles A, B and C, and returns the paper's token.
+// Enrolls "p", queues three puzzles, and returns the paper's token.
 fn set_up(lead_hours: Int) -> Text {
-  token = enroll("times", lead_hours)
-  for name in ["A", "B", "C"] { expect queue("desk", name).starts_with("OK ") }
+  token = enroll("p", lead_hours)
+  for n in 1..=3 { expect queue("desk", n) == "OK {n}" }
 
   token
 }
 
-// Signs "times" in on a new connection, and returns what it's sent when it follows.
+// Signs "p" in on a new connection, and returns what it's sent when it follows.
 fn follow_again(connection: Str, token: Str) -> Text {
-  expect send(connection, "PAPER times {token}") == "OK"
+  expect send(connection, "PAPER p {token}") == "OK"
   reply = send(connection, "FOLLOW")
   expect reply.starts_with("OK")
   reply.trim_prefix("OK").trim_start()
@@ -224,47 +220,47 @@ fn follow_again(connection: Str, token: Str) -> Text {
 test "a waiting paper is sent its package at the release time, and not before" {
   with_server(() => {
     _ = set_up(lead_hours: 11)
-    expect send("times", "STATUS").ends_with(
-      `"next_issue":"2030-01-02","release_time":"2030-01-01T13:00:00Z","unconfirmed":[]}`
+    expect send("p", "STATUS").ends_with(
+      `"next_issue":"2030-01-05","release_time":"2030-01-04T13:00:00Z","unconfirmed":[]}`
     )
-    set_clock("2030-01-01T12:49:30Z")
-    expect send("times", "FOLLOW") == "OK"
+    set_clock("2030-01-04T12:49:30Z")
+    expect send("p", "FOLLOW") == "OK"
     wait(10m + 27s)  // That's longer than a connection that isn't following may be idle.
-    expect receive("times") == ""
+    expect receive("p") == ""
     wait(2s)
-    expect receive("times") == first_package
-    expect send("times", "STATUS").ends_with(`"2030-01-02T13:00:00Z","unconfirmed":[1]}`)
+    expect receive("p") == first_package
+    expect send("p", "STATUS").ends_with(`"2030-01-05T13:00:00Z","unconfirmed":[1]}`)
   })
 }
 
 test "a waiting paper notices within a minute that the clock has been set forward" {
   with_server(() => {
     _ = set_up(lead_hours: 1)
-    expect send("times", "FOLLOW") == "OK"
-    set_clock("2030-01-01T23:30:00Z")
+    expect send("p", "FOLLOW") == "OK"
+    set_clock("2030-01-04T23:30:00Z")
     wait(1m)
-    expect receive("times") == first_package
+    expect receive("p") == first_package
   })
 }
 
 test "a follower keeps its connection when a slow save runs into the next minute" {
   with_server(() => {
     _ = set_up(lead_hours: 24)
-    set_clock("2030-01-01T12:30:59Z")
+    set_clock("2030-01-04T12:30:59Z")
     set_disk_fault(:slow(2s))
-    reply = send("times", "FOLLOW")
+    reply = send("p", "FOLLOW")
     wait(10s)
-    expect "{reply}\n{receive("times")}".trim_end() == "OK\n{first_package}"
-    expect send("times", "PING") == "OK"
+    expect "{reply}\n{receive("p")}".trim_end() == "OK\n{first_package}"
+    expect send("p", "PING") == "OK"
   })
 }
 
 test "a new follower is sent a package that's being saved once it's on disk, and no sooner" {
   with_server(() => {
     token = set_up(lead_hours: 48)
-    expect send("times", "FOLLOW") == "OK\n{first_package}"
+    expect send("p", "FOLLOW") == "OK\n{first_package}"
     set_disk_fault(:slow(700ms))
-    expect send("times", "CONFIRM 1") == "OK"
+    expect send("p", "CONFIRM 1") == "OK"
     expect follow_again("again", token) == ""
     expect send("again", "PING") == "{second_package}\nOK"
   })
@@ -273,10 +269,10 @@ test "a new follower is sent a package that's being saved once it's on disk, and
 test "a delivery is sent again until its confirmation is on disk" {
   with_server(() => {
     token = set_up(lead_hours: 48)
-    expect send("times", "FOLLOW") == "OK\n{first_package}"
+    expect send("p", "FOLLOW") == "OK\n{first_package}"
     set_disk_fault(:slow(700ms))
-    expect write_bytes("times", "CONFIRM 1\n", 1ms).bytes().is_empty()
-    close("times")
+    expect write_bytes("p", "CONFIRM 1\n", 1ms).bytes().is_empty()
+    close("p")
     expect follow_again("again", token) == first_package
     wait(2s)
     expect receive("again") == second_package
@@ -285,18 +281,18 @@ test "a delivery is sent again until its confirmation is on disk" {
 
 test "a puzzle that's queued after the release time is sent at once" {
   with_server(() => {
-    _ = enroll("times", 24)
-    expect send("times", "FOLLOW") == "OK"
-    expect queue("desk", "A") == "OK 1"
-    expect receive("times") == first_package
+    _ = enroll("p", 24)
+    expect send("p", "FOLLOW") == "OK"
+    expect queue("desk", 1) == "OK 1"
+    expect receive("p") == first_package
   })
 }
 
 test "a package is sent again on each new connection until it's confirmed" {
   with_server(() => {
     token = set_up(lead_hours: 48)
-    expect send("times", "FOLLOW") == "OK\n{first_package}"
-    close("times")
+    expect send("p", "FOLLOW") == "OK\n{first_package}"
+    close("p")
     expect follow_again("second", token) == first_package
     power_loss()
     start([])
@@ -311,8 +307,8 @@ test "a package is sent again on each new connection until it's confirmed" {
 test "a package that's still unconfirmed at press time is marked late" {
   with_server(() => {
     token = set_up(lead_hours: 24)
-    expect send("times", "FOLLOW") == "OK\n{first_package}"
-    set_clock("2030-01-02T00:00:00Z")
+    expect send("p", "FOLLOW") == "OK\n{first_package}"
+    set_clock("2030-01-05T00:00:00Z")
     expect follow_again("again", token) == first_package.replace("false", "true")
   })
 }
@@ -320,11 +316,11 @@ test "a package that's still unconfirmed at press time is marked late" {
 test "two connections of one paper share one feed" {
   with_server(() => {
     token = set_up(lead_hours: 48)
-    expect send("backup", "PAPER times {token}") == "OK"
+    expect send("backup", "PAPER p {token}") == "OK"
     simulate(only: [], () => {
-      replies = tasks.map(["times", "backup"], connection => send(connection, "FOLLOW"))
+      replies = tasks.map(["p", "backup"], connection => send(connection, "FOLLOW"))
       expect replies.all(reply => reply == "OK\n{first_package}")
-      confirmed = tasks.map(["times", "backup"], connection => send(connection, "CONFIRM 1"))
+      confirmed = tasks.map(["p", "backup"], connection => send(connection, "CONFIRM 1"))
       expect confirmed.all(reply => reply.lines().sorted() == ["OK", second_package])
     })
   })
@@ -332,11 +328,11 @@ test "two connections of one paper share one feed" {
 
 test "a follower whose token is replaced is cut off without another package" {
   with_server(() => {
-    _ = enroll("times", 24)
-    expect send("times", "FOLLOW") == "OK"
-    expect send("desk", "TOKEN times").starts_with("OK ")
-    expect queue("desk", "A") == "OK 1"
-    expect receive("times") == "ERR denied"
+    _ = enroll("p", 24)
+    expect send("p", "FOLLOW") == "OK"
+    expect send("desk", "TOKEN p").starts_with("OK ")
+    expect queue("desk", 1) == "OK 1"
+    expect receive("p") == "ERR denied"
   })
 }
 
@@ -344,7 +340,7 @@ test "a package that can't be saved isn't sent" {
   with_server(() => {
     token = set_up(lead_hours: 24)
     set_disk_fault(:full)
-    expect send("times", "FOLLOW") == "OK\nERR down"
+    expect send("p", "FOLLOW") == "OK\nERR down"
     set_disk_fault(:ok)
     expect follow_again("again", token) == first_package
   })
@@ -357,7 +353,6 @@ test "a package that can't be saved isn't sent" {
 // disconnected.
 fn with_sunday_paper(scenario: fn(Str)) {
   with_server(() => {
-    set_clock("2030-01-04T12:00:00Z")
     expect send("desk", "SERIES x") == "OK"
     for n in 1..=3 {
       object = `{"difficulty":1,"body":"b#","solution":"s#"}`.replace("#", "{n}")
@@ -371,7 +366,7 @@ fn with_sunday_paper(scenario: fn(Str)) {
 }
 
 fn enroll_for_sundays(paper: Str, lead_hours: Int) -> Text {
-  enroll_with(paper, terms(lead_hours, `["sun"]`).replace("crossword", "x"))
+  enroll_with(paper, terms(lead_hours, `["sun"]`))
 }
 
 // Signs a paper in, sends its requests, and disconnects. Returns what came back after the sign-in.
@@ -411,17 +406,17 @@ test "a holiday that's past is refused, unless there's another reason to refuse 
 test "a paper is told which packages a cancellation makes void, and then gets the new ones" {
   with_server(() => {
     _ = set_up(lead_hours: 48)
-    expect send("times", "FOLLOW\nCONFIRM 1") == "OK\n{first_package}\nOK\n{second_package}"
-    expect send("desk", "CANCEL times 2030-01-02") == "ERR ask_paper"
-    expect send("times", "CANCEL 2030-01-02")
-      == "OK\n" + `WITHDRAWN 3 {"issues":["2030-01-02","2030-01-03"]}`
-    expect send("times", "CONFIRM 2") == "OK"
-    shifted = first_package.replace("PACKAGE 1", "PACKAGE 4").replace("01-02", "01-03")
-    expect send("times", "CONFIRM 3") == "OK\n{shifted}"
+    expect send("p", "FOLLOW\nCONFIRM 1") == "OK\n{first_package}\nOK\n{second_package}"
+    expect send("desk", "CANCEL p 2030-01-05") == "ERR ask_paper"
+    expect send("p", "CANCEL 2030-01-05")
+      == "OK\n" + `WITHDRAWN 3 {"issues":["2030-01-05","2030-01-06"]}`
+    expect send("p", "CONFIRM 2") == "OK"
+    shifted = first_package.replace("PACKAGE 1", "PACKAGE 4").replace("01-05", "01-06")
+    expect send("p", "CONFIRM 3") == "OK\n{shifted}"
 
-    expect send("desk", "CANCEL times 2030-01-04") == "OK"
-    expect send("desk", "STATUS times")
-      .contains(`"canceled":["2030-01-02","2030-01-04"],"next_issue":"2030-01-05"`)
+    expect send("desk", "CANCEL p 2030-01-07") == "OK"
+    expect send("desk", "STATUS p")
+      .contains(`"canceled":["2030-01-05","2030-01-07"],"next_issue":"2030-01-08"`)
   })
 }
 
@@ -475,9 +470,9 @@ test "a cancellation that races a release leaves no package for the issue" {
     token = set_up(lead_hours: 24)
     simulate(only: [], () => {
       (feed, reply) =
-        tasks.all(() => send("times", "FOLLOW"), () => send("desk", "CANCEL times 2030-01-02"))
+        tasks.all(() => send("p", "FOLLOW"), () => send("desk", "CANCEL p 2030-01-05"))
       expect reply == "OK"
-      withdrawal = `WITHDRAWN 2 {"issues":["2030-01-02"]}`
+      withdrawal = `WITHDRAWN 2 {"issues":["2030-01-05"]}`
       held = follow_again("again", token)
       expect held == withdrawal or (held == "" and feed == "OK")
     })
@@ -486,29 +481,31 @@ test "a cancellation that races a release leaves no package for the issue" {
 
 // ## Correcting
 
-const notice =
-  `CORRECTION 2 {"series":"crossword","number":1,"part":"body","version":2,"text":"A2"}`
+const notice = `CORRECTION 2 {"series":"x","number":1,"part":"body","version":2,"text":"B1"}`
 
 fn with_corrected_body(package: Str) -> Text {
-  package.replace(`"version":1,"difficulty":1,"text":"A"`, `"version":2,"difficulty":1,"text":"A2"`)
+  package.replace(
+    `"version":1,"difficulty":1,"text":"b1"`,
+    `"version":2,"difficulty":1,"text":"B1"`,
+  )
 }
 
 test "a correction replaces what's waiting, and follows what was sent" {
   with_server(() => {
     token = set_up(lead_hours: 48)
-    expect send("times", "FOLLOW") == "OK\n{first_package}"
-    expect send("desk", `CORRECT crossword 1 {"body":"A2","solution":"A2!"}`) == "OK 1"
-    expect receive("times") == notice
+    expect send("p", "FOLLOW") == "OK\n{first_package}"
+    expect send("desk", `CORRECT x 1 {"body":"B1","solution":"S1"}`) == "OK 1"
+    expect receive("p") == notice
     expect follow_again("again", token) == "{with_corrected_body(first_package)}\n{notice}"
 
     expect send("again", "CONFIRM 1") == "OK"
     expect send("again", "CONFIRM 2")
-      .ends_with(`"solution":{"number":1,"version":2,"text":"A2!"}}]}`)
-    expect send("desk", `CORRECT crossword 1 {"solution":"A3!","note":"See 1 Down."}`) == "OK 1"
+      .ends_with(`"solution":{"number":1,"version":2,"text":"S1"}}]}`)
+    expect send("desk", `CORRECT x 1 {"solution":"S1a","note":"See 1 Down."}`) == "OK 1"
     expect receive("again")
-      == `CORRECTION 4 {"series":"crossword","number":1,"part":"solution","version":3,`
-        + `"text":"A3!","note":"See 1 Down."}`
-    expect send("desk", `CORRECT crossword 1 {"note":"Oops."}`).starts_with("ERR bad json ")
+      == `CORRECTION 4 {"series":"x","number":1,"part":"solution","version":3,`
+        + `"text":"S1a","note":"See 1 Down."}`
+    expect send("desk", `CORRECT x 1 {"note":"Oops."}`).starts_with("ERR bad json ")
   })
 }
 
@@ -541,10 +538,9 @@ test "the note of a correction that changes both texts goes with the solution al
 // So p has confirmed the first body, and q the first two and the first solution.
 fn with_two_dailies(scenario: fn(Str)) {
   with_server(() => {
-    set_clock("2030-01-04T12:00:00Z")
     expect send("desk", "SERIES x") == "OK"
     for n in 1..=6 {
-      object = `{"difficulty":1,"body":"body #","solution":"solution #"}`.replace("#", "{n}")
+      object = `{"difficulty":1,"body":"b#","solution":"s#"}`.replace("#", "{n}")
       expect send("desk", "QUEUE x {object}") == "OK {n}"
     }
 
@@ -556,7 +552,7 @@ fn with_two_dailies(scenario: fn(Str)) {
 
 // Enrolls a daily that takes x, has it confirm all that's due, and returns its token.
 fn follow_daily(paper: Str, days_ahead: Int) -> Text {
-  token = enroll_with(paper, terms(24 * days_ahead).replace("crossword", "x"))
+  token = enroll_with(paper, terms(24 * days_ahead))
   expect send(paper, "PAPER {paper} {token}") == "OK"
   confirmations = List.filled_by(days_ahead, i => "\nCONFIRM {i + 1}").join("")
   expect send(paper, "FOLLOW{confirmations}").count("PACKAGE") == days_ahead
@@ -571,23 +567,23 @@ fn notice_of(id: Int, part: Str, version: Int, text: Str, note: Str? = none) -> 
 
 test "a correction that's repeated after another keeps its note with the solution" {
   with_two_dailies(_ => {
-    first = `CORRECT x 1 {"body":"b2","solution":"PIANO","note":"The answer is PIANO"}`
+    first = `CORRECT x 1 {"body":"B2","solution":"PIANO","note":"The answer is PIANO"}`
     expect send("desk", first) == "OK 2"
-    expect receive("p") == notice_of(2, "body", 2, "b2")
+    expect receive("p") == notice_of(2, "body", 2, "B2")
     expect receive("q").lines() == [
-      notice_of(3, "body", 2, "b2"),
+      notice_of(3, "body", 2, "B2"),
       notice_of(4, "solution", 2, "PIANO", "The answer is PIANO"),
     ]
 
-    expect send("desk", `CORRECT x 1 {"body":"b3"}`) == "OK 2"
-    expect receive("p") == notice_of(3, "body", 3, "b3")
-    expect receive("q") == notice_of(5, "body", 3, "b3")
+    expect send("desk", `CORRECT x 1 {"body":"B3"}`) == "OK 2"
+    expect receive("p") == notice_of(3, "body", 3, "B3")
+    expect receive("q") == notice_of(5, "body", 3, "B3")
 
     expect send("desk", first) == "OK 2"
-    expect receive("p") == notice_of(4, "body", 4, "b2")
-    expect receive("q") == notice_of(6, "body", 4, "b2")
+    expect receive("p") == notice_of(4, "body", 4, "B2")
+    expect receive("q") == notice_of(6, "body", 4, "B2")
     expect send("desk", "SHOW x 1")
-      == `OK {"difficulty":1,"body":{"text":"b2","version":4},`
+      == `OK {"difficulty":1,"body":{"text":"B2","version":4},`
         + `"solution":{"text":"PIANO","version":2,"note":"The answer is PIANO"}}`
 
     expect send("desk", first) == "OK 0"
@@ -597,28 +593,27 @@ test "a correction that's repeated after another keeps its note with the solutio
 
 test "a note is dropped if its correction gives the solution that the puzzle already has" {
   with_two_dailies(_ => {
-    expect send("desk", `CORRECT x 1 {"body":"b2","solution":"solution 1","note":"n"}`) == "OK 2"
-    expect receive("p") == notice_of(2, "body", 2, "b2")
-    expect receive("q") == notice_of(3, "body", 2, "b2")
+    expect send("desk", `CORRECT x 1 {"body":"B2","solution":"s1","note":"n"}`) == "OK 2"
+    expect receive("p") == notice_of(2, "body", 2, "B2")
+    expect receive("q") == notice_of(3, "body", 2, "B2")
     expect send("desk", "SHOW x 1")
-      == `OK {"difficulty":1,"body":{"text":"b2","version":2},`
-        + `"solution":{"text":"solution 1","version":1}}`
+      == `OK {"difficulty":1,"body":{"text":"B2","version":2},`
+        + `"solution":{"text":"s1","version":1}}`
 
-    expect send("desk", `CORRECT x 1 {"body":"b4","note":"A typo."}`) == "OK 2"
-    expect receive("p") == notice_of(3, "body", 3, "b4", "A typo.")
-    expect receive("q") == notice_of(4, "body", 3, "b4", "A typo.")
+    expect send("desk", `CORRECT x 1 {"body":"B4","note":"A typo."}`) == "OK 2"
+    expect receive("p") == notice_of(3, "body", 3, "B4", "A typo.")
+    expect receive("q") == notice_of(4, "body", 3, "B4", "A typo.")
   })
 }
 
 test "a correction that's sent under the wrong number is refused, and gives nothing away" {
   with_server(() => {
     _ = set_up(lead_hours: 24)
-    expect send("times", "FOLLOW") == "OK\n{first_package}"
-    expect send("desk", `CORRECT crossword 1 {"body":"C","solution":"C!"}`)
-      == "ERR duplicate crossword 3"
-    expect receive("times") == ""
-    expect send("desk", "SHOW crossword 1")
-      .ends_with(`"body":{"text":"A","version":1},"solution":{"text":"A!","version":1}}`)
+    expect send("p", "FOLLOW") == "OK\n{first_package}"
+    expect send("desk", `CORRECT x 1 {"body":"b3","solution":"s3"}`) == "ERR duplicate x 3"
+    expect receive("p") == ""
+    expect send("desk", "SHOW x 1")
+      .ends_with(`"body":{"text":"b1","version":1},"solution":{"text":"s1","version":1}}`)
   })
 }
 
@@ -626,11 +621,9 @@ test "a correction that races a release reaches the paper one way or the other" 
   with_server(() => {
     _ = set_up(lead_hours: 24)
     simulate(only: [], () => {
-      (feed, reply) = tasks.all(
-        () => send("times", "FOLLOW"),
-        () => send("desk", `CORRECT crossword 1 {"body":"A2"}`),
-      )
-      lines = "{feed}\n{receive("times")}"
+      (feed, reply) =
+        tasks.all(() => send("p", "FOLLOW"), () => send("desk", `CORRECT x 1 {"body":"B1"}`))
+      lines = "{feed}\n{receive("p")}"
       corrected = with_corrected_body(first_package)
       if reply == "OK 0" {
         expect lines.trim_end() == "OK\n{corrected}"
@@ -857,7 +850,6 @@ test "editors may have any number of connections" {
 // the second is harder, and a fifth for 01-13.
 fn with_twice_weekly_paper(scenario: fn(Str)) {
   with_server(() => {
-    set_clock("2030-01-04T12:00:00Z")
     expect send("desk", "SERIES x") == "OK"
     for i, difficulty in [1, 3, 1, 1] { queue_in_x(i + 1, difficulty) }
 
@@ -1133,7 +1125,6 @@ test "a paper can't ask for a report" {
 // seventh for Saturday 01-12, which may run three days early.
 fn with_early_holiday(scenario: fn()) {
   with_server(() => {
-    set_clock("2030-01-04T12:00:00Z")
     expect send("desk", "SERIES x") == "OK"
     for number in 1..=6 { queue_in_x(number, difficulty: 1) }
 
@@ -1301,10 +1292,6 @@ test "early days have to be a whole number from 1 to 14, and need a holiday" {
 
 // ## PING
 
-const sundays_package = `PACKAGE 2 {"issue":"2030-01-06","late":false,"items":[{"series":"x",`
-  + `"puzzle":{"number":2,"version":1,"difficulty":1,"text":"body 2"},`
-  + `"solution":{"number":1,"version":1,"text":"solution 1"}}]}`
-
 // Setting the clock leaves a follower's timer to run on. That's how a busy server sees a release
 // time: a PING is there to be read before the timer has had its turn.
 test "a PING at the release time is answered after the package, and one before it has none" {
@@ -1316,7 +1303,7 @@ test "a PING at the release time is answered after the package, and one before i
 
   with_two_dailies(_ => {
     set_clock(now)
-    expect send("p", "PING") == if is_due { "{sundays_package}\nOK" } else { "OK" }
+    expect send("p", "PING") == if is_due { "{second_package}\nOK" } else { "OK" }
   })
 }
 
@@ -1328,9 +1315,9 @@ test "whatever comes due while a PING is on its way is sent before the reply" {
     expect write_bytes("p", start, 1ms).bytes().is_empty()
     if cause == "a slow release" { set_disk_fault(:slow(2s)) }
     match cause {
-      "a correction" => _ = send("desk", `CORRECT x 1 {"body":"b2"}`)
+      "a correction" => _ = send("desk", `CORRECT x 1 {"body":"B1"}`)
       "a cancellation" => _ = send("desk", "CANCEL p 2030-01-05")
-      "new terms" => _ = send("desk", "ENROLL p {terms(48).replace("crossword", "x")}")
+      "new terms" => _ = send("desk", "ENROLL p {terms(48)}")
       else => set_clock("2030-01-05T00:00:00Z")
     }
 
@@ -1349,7 +1336,7 @@ test "papers that send PING together each get the package first" {
 
     set_clock("2030-01-05T00:00:00.2Z")
     replies = tasks.map(papers, paper => send(paper, "PING"))
-    expect replies.all(reply => reply == "{sundays_package}\nOK")
+    expect replies.all(reply => reply == "{second_package}\nOK")
   })
 }
 
@@ -1383,10 +1370,9 @@ test "a puzzle is sent at once to followers that it suits, and the others cost i
   canceled: DayOfMonth,
 ) {
   with_server(() => {
-    set_clock("2030-01-04T12:00:00Z")
     expect send("desk", "SERIES x\nSERIES y") == "OK\nOK"
     days = if is_daily { every_day } else { `["sat","mon","tue","fri"]` }
-    wanted = terms(4 * 24, days).replace("crossword", "x").replace(`1,"hardest":5`, `2,"hardest":4`)
+    wanted = terms(4 * 24, days).replace(`1,"hardest":5`, `2,"hardest":4`)
     token = enroll_with("p", wanted)
     for i in 0..8 { expect send("p{i}", "PAPER p {token}\nFOLLOW") == "OK\nOK" }
 
@@ -1408,25 +1394,25 @@ test "a paper reads the same lines, whatever the desk and another paper do out o
   is_busy = each(false, true)
   with_server(() => {
     token = set_up(lead_hours: 24)
-    expect send("times", "FOLLOW") == "OK\n{first_package}"
+    expect send("p", "FOLLOW") == "OK\n{first_package}"
     if is_busy {
       _ = enroll("post", 72)
-      expect send("post", "FOLLOW\nCONFIRM 1\nCONFIRM 2\nCANCEL 2030-01-03").contains("WITHDRAWN 4")
-      expect queue("desk", "D") == "OK 4"
-      expect send("desk", `CORRECT crossword 1 {"solution":"Z!","note":"It's Z."}`) == "OK 1"
-      expect send("desk", `CORRECT crossword 2 {"body":"Y","solution":"Y!"}`) == "OK 1"
+      expect send("post", "FOLLOW\nCONFIRM 1\nCONFIRM 2\nCANCEL 2030-01-06").contains("WITHDRAWN 4")
+      expect queue("desk", 4) == "OK 4"
+      expect send("desk", `CORRECT x 1 {"solution":"Z!","note":"It's Z."}`) == "OK 1"
+      expect send("desk", `CORRECT x 2 {"body":"Y","solution":"Y!"}`) == "OK 1"
     }
 
-    expect receive("times") == ""
+    expect receive("p") == ""
     expect follow_again("again", token) == first_package
-    expect send("times", "CONFIRM 2\nCANCEL 2030-01-01\nCONFIRM 1\nSTATUS").lines() == [
+    expect send("p", "CONFIRM 2\nCANCEL 2030-01-04\nCONFIRM 1\nSTATUS").lines() == [
       "ERR missing delivery",
       "ERR too_late",
       "OK",
       `OK {"terms":`
         + terms(24)
-        + `,"canceled":[],"next_issue":"2030-01-03",`
-        + `"release_time":"2030-01-02T00:00:00Z","unconfirmed":[]}`,
+        + `,"canceled":[],"next_issue":"2030-01-06",`
+        + `"release_time":"2030-01-05T00:00:00Z","unconfirmed":[]}`,
     ]
 
     expect_cut_off("prober", "PAPER post {token}", "ERR denied")
@@ -1446,10 +1432,10 @@ fn send_with_faults(connection: Str, request: Str) -> Text {
 test "whatever fails, a paper that may have been sent a puzzle gets its correction" {
   with_server(() => {
     token = set_up(lead_hours: 24)
-    feed = send_with_faults("times", "FOLLOW")
+    feed = send_with_faults("p", "FOLLOW")
 
     sign_in_editor("after")
-    reply = send("after", `CORRECT crossword 1 {"body":"A2"}`)
+    reply = send("after", `CORRECT x 1 {"body":"B1"}`)
     held = follow_again("again", token)
     corrected = with_corrected_body(first_package)
     was_saved = reply == "OK 1" and held == "{corrected}\n{notice}"
@@ -1461,8 +1447,8 @@ test "whatever fails, a paper that may have been sent a puzzle gets its correcti
 test "whatever fails, a correction is saved with its notice or not at all" {
   with_server(() => {
     token = set_up(lead_hours: 24)
-    expect send("times", "FOLLOW") == "OK\n{first_package}"
-    reply = send_with_faults("desk", `CORRECT crossword 1 {"body":"A2"}`)
+    expect send("p", "FOLLOW") == "OK\n{first_package}"
+    reply = send_with_faults("desk", `CORRECT x 1 {"body":"B1"}`)
 
     held = follow_again("again", token)
     was_saved = held == "{with_corrected_body(first_package)}\n{notice}"
@@ -1473,8 +1459,8 @@ test "whatever fails, a correction is saved with its notice or not at all" {
 test "whatever fails, a package is held until its confirmation is saved" {
   with_server(() => {
     token = set_up(lead_hours: 48)
-    expect send("times", "FOLLOW") == "OK\n{first_package}"
-    reply = send_with_faults("times", "CONFIRM 1")
+    expect send("p", "FOLLOW") == "OK\n{first_package}"
+    reply = send_with_faults("p", "CONFIRM 1")
 
     held = follow_again("again", token)
     expect held == second_package or (held == first_package and not reply.starts_with("OK"))
@@ -1484,12 +1470,12 @@ test "whatever fails, a package is held until its confirmation is saved" {
 test "whatever fails, a cancellation that's repeated shifts the sequence once" {
   with_server(() => {
     token = set_up(lead_hours: 48)
-    expect send("times", "FOLLOW") == "OK\n{first_package}"
-    _ = send_with_faults("times", "CANCEL 2030-01-02")
+    expect send("p", "FOLLOW") == "OK\n{first_package}"
+    _ = send_with_faults("p", "CANCEL 2030-01-05")
 
-    expect send("again", "PAPER times {token}\nCANCEL 2030-01-02") == "OK\nOK"
-    expect send("again", "FOLLOW") == "OK\n" + `WITHDRAWN 2 {"issues":["2030-01-02"]}`
-    shifted = first_package.replace("PACKAGE 1", "PACKAGE 3").replace("01-02", "01-03")
+    expect send("again", "PAPER p {token}\nCANCEL 2030-01-05") == "OK\nOK"
+    expect send("again", "FOLLOW") == "OK\n" + `WITHDRAWN 2 {"issues":["2030-01-05"]}`
+    shifted = first_package.replace("PACKAGE 1", "PACKAGE 3").replace("01-05", "01-06")
     expect send("again", "CONFIRM 2") == "OK\n{shifted}"
   })
 }
