@@ -23,6 +23,8 @@ fn with_server(scenario: fn()) {
   })
 }
 
+fn january(day: Int) -> Text { "2030-01-{day.zero_pad(2)}" }
+
 fn set_clock(to: Str) {
   moment = time.parse(to) else panic("not a time")
   move_clock(moment - Moment.from_ms(checkpoint().at))
@@ -76,16 +78,43 @@ test "a shutdown doesn't wait for an idle client" {
 
 // ## Queuing
 
-// Queues the easy puzzle whose body is "b1" and whose solution is "s1", or the like.
-fn queue(connection: Str, n: Int) -> Text {
-  send(connection, `QUEUE x {"difficulty":1,"body":"b#","solution":"s#"}`.replace("#", "{n}"))
+data Submission is json.Json {
+  difficulty: Int,
+  holiday: Text?,
+  early_days: Int?,
+  body: Text,
+  solution: Text,
+}
+
+// Asks to queue a puzzle, and returns the reply. If `n` is 1, its body is "b1" and its solution
+// "s1".
+fn queue(
+  n: Int,
+  difficulty: Int = 1,
+  holiday: Text? = none,
+  early_days: Int? = none,
+  series: Str = "x",
+  connection: Str = "desk",
+) -> Text {
+  submission = Submission { difficulty, holiday, early_days, body: "b{n}", solution: "s{n}" }
+  send(connection, "QUEUE {series} {json.encode(submission)}")
+}
+
+// As `with_server`, with that many easy ordinary puzzles in the series x.
+fn with_series(puzzles: Int, scenario: fn()) {
+  with_server(() => {
+    expect send("desk", "SERIES x") == "OK"
+    for n in 1..=puzzles { expect queue(n) == "OK {n}" }
+
+    scenario()
+  })
 }
 
 test "puzzles are numbered in the order that they're queued, and survive a power failure" {
   with_server(() => {
-    expect queue("desk", 1) == "ERR missing series"
+    expect queue(1) == "ERR missing series"
     expect send("desk", "SERIES x") == "OK"
-    expect queue("desk", 1) == "OK 1"
+    expect queue(1) == "OK 1"
     yule = `{"difficulty":5,"holiday":"2030-12-25","body":"é\n#","solution":"s2"}`
     expect send("desk", "QUEUE x {yule}") == "OK 2"
 
@@ -100,8 +129,7 @@ test "puzzles are numbered in the order that they're queued, and survive a power
 }
 
 test "a malformed puzzle is refused with one line" {
-  with_server(() => {
-    expect send("desk", "SERIES x") == "OK"
+  with_series(puzzles: 0, () => {
     for object in [
       "",
       `{"difficulty":6,"body":"b1","solution":"a"}`,
@@ -120,10 +148,10 @@ test "a malformed puzzle is refused with one line" {
 }
 
 test "when two editors queue the same puzzle at once, it's queued once" {
-  with_server(() => {
+  with_series(puzzles: 0, () => {
     sign_in_editor("other")
-    expect send("desk", "SERIES x") == "OK"
-    replies = simulate(only: [], () => tasks.map(["desk", "other"], editor => queue(editor, 1)))
+    replies =
+      simulate(only: [], () => tasks.map(["desk", "other"], editor => queue(1, connection: editor)))
     expect replies.sorted() == ["ERR duplicate x 1", "OK 1"]
   })
 }
@@ -204,7 +232,7 @@ const second_package = `PACKAGE 2 {"issue":"2030-01-06","late":false,"items":[{"
 // Enrolls "p", queues three puzzles, and returns the paper's token.
 fn set_up(lead_hours: Int) -> Text {
   token = enroll("p", lead_hours)
-  for n in 1..=3 { expect queue("desk", n) == "OK {n}" }
+  for n in 1..=3 { expect queue(n) == "OK {n}" }
 
   token
 }
@@ -283,7 +311,7 @@ test "a puzzle that's queued after the release time is sent at once" {
   with_server(() => {
     _ = enroll("p", 24)
     expect send("p", "FOLLOW") == "OK"
-    expect queue("desk", 1) == "OK 1"
+    expect queue(1) == "OK 1"
     expect receive("p") == first_package
   })
 }
@@ -331,7 +359,7 @@ test "a follower whose token is replaced is cut off without another package" {
     _ = enroll("p", 24)
     expect send("p", "FOLLOW") == "OK"
     expect send("desk", "TOKEN p").starts_with("OK ")
-    expect queue("desk", 1) == "OK 1"
+    expect queue(1) == "OK 1"
     expect receive("p") == "ERR denied"
   })
 }
@@ -352,13 +380,7 @@ test "a package that can't be saved isn't sent" {
 // three puzzles, and p has been sent the first for 2030-01-06. It hasn't confirmed that, and has
 // disconnected.
 fn with_sunday_paper(scenario: fn(Str)) {
-  with_server(() => {
-    expect send("desk", "SERIES x") == "OK"
-    for n in 1..=3 {
-      object = `{"difficulty":1,"body":"b#","solution":"s#"}`.replace("#", "{n}")
-      expect send("desk", "QUEUE x {object}") == "OK {n}"
-    }
-
+  with_series(puzzles: 3, () => {
     token = enroll_for_sundays("p", lead_hours: 48)
     expect visit("p", token, "FOLLOW") == "OK\n{first_sunday}"
     scenario(token)
@@ -380,24 +402,19 @@ fn visit(paper: Str, token: Str, requests: Str) -> Text {
 const first_sunday = `PACKAGE 1 {"issue":"2030-01-06","late":false,"items":[{"series":"x",`
   + `"puzzle":{"number":1,"version":1,"difficulty":1,"text":"b1"}}]}`
 
-fn queue_for_holiday(connection: Str, series: Str, holiday: Str) -> Text {
-  object = `{"difficulty":1,"body":"h","solution":"s","holiday":"` + holiday + `"}`
-  send(connection, "QUEUE {series} {object}")
-}
-
 test "a holiday that's past is refused, unless there's another reason to refuse it" {
   with_sunday_paper(_ => {
-    expect queue_for_holiday("desk", "x", "2030-01-03") == "ERR bad holiday"
-    expect queue_for_holiday("desk", "y", "2030-01-03") == "ERR missing series"
-    expect queue_for_holiday("desk", "x", "2030-01-04") == "OK 4"
+    expect queue(4, holiday: "2030-01-03") == "ERR bad holiday"
+    expect queue(4, holiday: "2030-01-03", series: "y") == "ERR missing series"
+    expect queue(4, holiday: "2030-01-04") == "OK 4"
     set_clock("2030-01-05T12:00:00Z")
-    expect queue_for_holiday("desk", "x", "2030-01-04") == "ERR duplicate x 4"
+    expect queue(4, holiday: "2030-01-04") == "ERR duplicate x 4"
 
     power_loss()
     start([])
     sign_in_editor("after")
     expect send("after", "SHOW x 4").contains(`"holiday":"2030-01-04"`)
-    expect send("after", `QUEUE x {"difficulty":1,"body":"b5","solution":"s5"}`) == "OK 5"
+    expect queue(5, connection: "after") == "OK 5"
   })
 }
 
@@ -537,13 +554,7 @@ test "the note of a correction that changes both texts goes with the solution al
 // The dailies p and q follow it on connections of their own names, with leads of 24 and 48 hours.
 // So p has confirmed the first body, and q the first two and the first solution.
 fn with_two_dailies(scenario: fn(Str)) {
-  with_server(() => {
-    expect send("desk", "SERIES x") == "OK"
-    for n in 1..=6 {
-      object = `{"difficulty":1,"body":"b#","solution":"s#"}`.replace("#", "{n}")
-      expect send("desk", "QUEUE x {object}") == "OK {n}"
-    }
-
+  with_series(puzzles: 6, () => {
     token = follow_daily("p", days_ahead: 1)
     _ = follow_daily("q", days_ahead: 2)
     scenario(token)
@@ -849,22 +860,16 @@ test "editors may have any number of connections" {
 // Wednesdays and Sundays and hasn't followed yet. The series x has four ordinary puzzles, of which
 // the second is harder, and a fifth for 01-13.
 fn with_twice_weekly_paper(scenario: fn(Str)) {
-  with_server(() => {
-    expect send("desk", "SERIES x") == "OK"
-    for i, difficulty in [1, 3, 1, 1] { queue_in_x(i + 1, difficulty) }
-
-    expect queue_for_holiday("desk", "x", "2030-01-13") == "OK 5"
+  with_series(puzzles: 1, () => {
+    expect queue(2, difficulty: 3) == "OK 2"
+    expect queue(3) == "OK 3" and queue(4) == "OK 4"
+    expect queue(5, holiday: "2030-01-13") == "OK 5"
     scenario(enroll_with("p", twice_weekly))
   })
 }
 
 const twice_weekly =
   `{"calendar":{"zone":"UTC","days":["wed","sun"],"lead_hours":48},"series":{"x":{}}}`
-
-fn queue_in_x(number: Int, difficulty: Int) {
-  object = `{"difficulty":%,"body":"b#","solution":"s#"}`.replace("#", "{number}")
-  expect send("desk", "QUEUE x {object.replace("%", "{difficulty}")}") == "OK {number}"
-}
 
 fn enroll_with(paper: Str, object: Str) -> Text {
   expect send("desk", "ENROLL {paper} {object}") == "OK"
@@ -913,7 +918,7 @@ test "a schedule shows what a paper will be sent, and looking sends nothing" {
     expect send("p", "PAPER p {token}") == "OK"
     var received = List<Text>()
     for day in 4..=28 {
-      set_clock("2030-01-{day.zero_pad(2)}T13:00:00Z")
+      set_clock("{january(day)}T13:00:00Z")
       wait(1m)
       line = if day == 4 { send("p", "FOLLOW").trim_prefix("OK\n") } else { receive("p") }
       id = received.size + 1
@@ -966,8 +971,7 @@ test "a schedule has the last solution of a series that the paper has dropped" {
 test "issues stay empty when a later one is sent ahead of them, and are then no shortage" {
   with_twice_weekly_paper(_ => {
     expect send("desk", "SERIES y") == "OK"
-    expect send("desk", `QUEUE y {"difficulty":1,"body":"y","solution":"s","holiday":"2030-01-13"}`)
-      == "OK 1"
+    expect queue(6, holiday: "2030-01-13", series: "y") == "OK 1"
     token = enroll_with("r", twice_weekly.replace("48", "240").replace(`"x"`, `"y"`))
     expect schedule_to("r", "01-16")
       == ["01-06 empty", "01-09 empty", "01-13 planned 1/-", "01-16 planned -/1"]
@@ -1010,7 +1014,7 @@ test "shortages are listed by deadline, and only puzzles in a paper's range clea
       + `"needed":2,"easiest":1,"hardest":5}`
     expect send("desk", "SHORTAGES 21") == "OK [{of_q},{of_p}]"
 
-    for number in 6..=7 { queue_in_x(number, difficulty: 3) }
+    for n in 6..=7 { expect queue(n, difficulty: 3) == "OK {n}" }
 
     expect send("desk", "SHORTAGES 21") == "OK [{of_q}]"
   })
@@ -1021,9 +1025,9 @@ test "a follower is sent its overdue issues as puzzles are queued, which also cl
     token = enroll_with("r", twice_weekly.replace("48", "120").replace(`{}`, `{"easiest":4}`))
     expect send("r", "PAPER r {token}\nFOLLOW") == "OK\nOK"
     expect send("desk", "SHORTAGES 1").contains(`"needed":2,`)
-    queue_in_x(6, difficulty: 4)
+    expect queue(6, difficulty: 4) == "OK 6"
     expect send("r", "CONFIRM 1").count("PACKAGE") == 2
-    queue_in_x(7, difficulty: 4)
+    expect queue(7, difficulty: 4) == "OK 7"
     expect send("desk", "SHORTAGES 1") == "OK []"
     expect schedule_to("r", "01-13")
       == ["01-06 confirmed 6/-", "01-09 sent -/6", "01-13 planned 7/-"]
@@ -1124,17 +1128,10 @@ test "a paper can't ask for a report" {
 // Runs `scenario` at noon on Friday 2030-01-04. The series x has six easy ordinary puzzles, and a
 // seventh for Saturday 01-12, which may run three days early.
 fn with_early_holiday(scenario: fn()) {
-  with_server(() => {
-    expect send("desk", "SERIES x") == "OK"
-    for number in 1..=6 { queue_in_x(number, difficulty: 1) }
-
-    expect queue_with("b7", `"difficulty":3,"holiday":"2030-01-12","early_days":3`) == "OK 7"
+  with_series(puzzles: 6, () => {
+    expect queue(7, difficulty: 3, holiday: "2030-01-12", early_days: 3) == "OK 7"
     scenario()
   })
-}
-
-fn queue_with(body: Str, fields: Str) -> Text {
-  send("desk", `QUEUE x {"solution":"s","body":"` + body + `",` + fields + "}")
 }
 
 // Enrolls the paper p, which takes x with a lead of 48 hours, and returns its token.
@@ -1148,7 +1145,7 @@ fn enroll_on(days: Str, hardest: Int = 5) -> Text {
 fn follow_from(token: Str, first: Int, last: Int) -> List<Text> {
   var received = List<Text>()
   for day in first..=last {
-    set_clock("2030-01-{day.zero_pad(2)}T12:00:00Z")
+    set_clock("{january(day)}T12:00:00Z")
     connection = "day {day}"
     expect send(connection, "PAPER p {token}") == "OK"
     var reply = send(connection, "FOLLOW")
@@ -1208,7 +1205,7 @@ test "a package that has been made stays as it is when the holiday's issue is ca
 
 test "a paper that adds a day may get a second puzzle for one holiday" {
   with_early_holiday(() => {
-    expect queue_with("b8", `"difficulty":1,"holiday":"2030-01-12","early_days":3`) == "OK 8"
+    expect queue(8, holiday: "2030-01-12", early_days: 3) == "OK 8"
     expect follow_from(enroll_on(wed_and_sun), 4, 7) == ["01-06 1/-", "01-09 7/1"]
     expect follow_from(enroll_on(wed_and_sun + `,"sat"`), 8, 11) == ["01-12 8/7", "01-13 2/8"]
   })
@@ -1222,8 +1219,8 @@ test "of the puzzles in a paper's range, an issue takes the first of the earlies
     (2, "01-06 1/-, 01-09 2/1, 01-13 3/2, 01-16 4/3"),
   )
   with_early_holiday(() => {
-    expect queue_with("b8", `"difficulty":5,"holiday":"2030-01-11","early_days":5`) == "OK 8"
-    expect queue_with("b9", `"difficulty":4,"holiday":"2030-01-11","early_days":2`) == "OK 9"
+    expect queue(8, difficulty: 5, holiday: "2030-01-11", early_days: 5) == "OK 8"
+    expect queue(9, difficulty: 4, holiday: "2030-01-11", early_days: 2) == "OK 9"
     expect_packages(enroll_on(wed_and_sun, hardest), packages)
   })
 }
@@ -1234,7 +1231,7 @@ test "a puzzle with no early days runs on its day alone, ahead of a later holida
     ("2030-01-08", "01-06 1/-, 01-09 7/1, 01-13 2/7, 01-16 3/2"),
   )
   with_early_holiday(() => {
-    expect queue_with("b8", `"difficulty":1,"holiday":"` + holiday + `"`) == "OK 8"
+    expect queue(8, holiday: holiday) == "OK 8"
     expect_packages(enroll_on(wed_and_sun), packages)
   })
 }
@@ -1264,7 +1261,7 @@ test "a waiting follower is sent a holiday's puzzle once a cancellation makes it
 test "SHOW gives early days just for a puzzle that has them, after a restart too" {
   with_early_holiday(() => {
     seventh = `OK {"difficulty":3,"holiday":"2030-01-12","early_days":3,`
-      + `"body":{"text":"b7","version":1},"solution":{"text":"s","version":1}}`
+      + `"body":{"text":"b7","version":1},"solution":{"text":"s7","version":1}}`
     expect send("desk", "SHOW x 7") == seventh
     power_loss()
     start([])
@@ -1277,16 +1274,17 @@ test "SHOW gives early days just for a puzzle that has them, after a restart too
 
 test "early days have to be a whole number from 1 to 14, and need a holiday" {
   with_early_holiday(() => {
-    with_holiday = `"difficulty":1,"holiday":"2030-01-12","early_days":`
     for days in ["0", "15", "1.5", "-1", `"3"`] {
-      expect queue_with("b8", with_holiday + days).starts_with("ERR bad json ")
+      object = `{"difficulty":1,"body":"b8","solution":"s8","holiday":"2030-01-12","early_days":`
+      expect send("desk", "QUEUE x {object}{days}}").starts_with("ERR bad json ")
     }
 
-    expect queue_with("b8", `"difficulty":1,"early_days":3`) == "ERR bad holiday"
-    expect queue_with("b7", `"difficulty":1,"early_days":3`) == "ERR duplicate x 7"
-    expect queue_with("b8", with_holiday + "14") == "OK 8"
-    expect queue_with("b9", with_holiday + "1") == "OK 9"
-    expect queue_with("b10", `"difficulty":1,"early_days":null`) == "OK 10"
+    expect queue(8, early_days: 3) == "ERR bad holiday"
+    expect queue(7, early_days: 3) == "ERR duplicate x 7"
+    expect queue(8, holiday: "2030-01-12", early_days: 14) == "OK 8"
+    expect queue(9, holiday: "2030-01-12", early_days: 1) == "OK 9"
+    expect send("desk", `QUEUE x {"difficulty":1,"body":"b10","solution":"s10","early_days":null}`)
+      == "OK 10"
   })
 }
 
@@ -1347,20 +1345,13 @@ type DayOfMonth = Int where 4 <= it <= 12
 type Earliness = Int where 1 <= it <= 4
 data Arrival { difficulty: Level, holiday: (DayOfMonth, Earliness?)? }
 
-fn Arrival.fields(self) -> Text {
-  var fields = `"difficulty":` + "{@difficulty}"
-  if @holiday is some((day, early_days)) {
-    fields.add(`,"holiday":"2030-01-` + "{day.zero_pad(2)}\"")
-    if early_days is some(days) { fields.add(`,"early_days":` + "{days}") }
-  }
-
-  fields
-}
-
 // Whatever the server does allocates, so bytes stand in for its work here.
-fn cost_of_queuing(series: Str, body: Str, arrival: Arrival) -> Int {
-  request = "QUEUE {series} " + `{"solution":"s","body":"` + body + `",` + arrival.fields() + "}"
-  sim.bytes_allocated(() => { expect send("desk", request).starts_with("OK ") })
+fn cost_of_queuing(n: Int, arrival: Arrival, series: Str) -> Int {
+  holiday = arrival.holiday.map(((day, _)) => january(day))
+  early_days = arrival.holiday?.1
+  sim.bytes_allocated(() => {
+    expect queue(n, arrival.difficulty, holiday, early_days, series).starts_with("OK ")
+  })
 }
 
 // The paper has three or four issues open, and follows on eight connections. Nobody takes y.
@@ -1369,17 +1360,17 @@ test "a puzzle is sent at once to followers that it suits, and the others cost i
   is_daily: Bool,
   canceled: DayOfMonth,
 ) {
-  with_server(() => {
-    expect send("desk", "SERIES x\nSERIES y") == "OK\nOK"
+  with_series(puzzles: 0, () => {
+    expect send("desk", "SERIES y") == "OK"
     days = if is_daily { every_day } else { `["sat","mon","tue","fri"]` }
     wanted = terms(4 * 24, days).replace(`1,"hardest":5`, `2,"hardest":4`)
     token = enroll_with("p", wanted)
     for i in 0..8 { expect send("p{i}", "PAPER p {token}\nFOLLOW") == "OK\nOK" }
 
-    _ = send("desk", "CANCEL p 2030-01-{canceled.zero_pad(2)}")
+    _ = send("desk", "CANCEL p {january(canceled)}")
     for i, arrival in arrivals {
-      unwatched = cost_of_queuing("y", "y{i}", arrival)
-      watched = cost_of_queuing("x", "x{i}", arrival)
+      unwatched = cost_of_queuing(2 * i, arrival, "y")
+      watched = cost_of_queuing(2 * i + 1, arrival, "x")
       if receive("p0").starts_with("PACKAGE 1 ") { return }
       expect watched <= unwatched + 8_000  // One follower that looks at its feed takes about 3,000.
       expect send("p1", "PING") == "OK"
@@ -1398,7 +1389,7 @@ test "a paper reads the same lines, whatever the desk and another paper do out o
     if is_busy {
       _ = enroll("post", 72)
       expect send("post", "FOLLOW\nCONFIRM 1\nCONFIRM 2\nCANCEL 2030-01-06").contains("WITHDRAWN 4")
-      expect queue("desk", 4) == "OK 4"
+      expect queue(4) == "OK 4"
       expect send("desk", `CORRECT x 1 {"solution":"Z!","note":"It's Z."}`) == "OK 1"
       expect send("desk", `CORRECT x 2 {"body":"Y","solution":"Y!"}`) == "OK 1"
     }
