@@ -158,30 +158,52 @@ test "when two editors queue the same puzzle at once, it's queued once" {
 
 // ## Papers
 
-const every_day = `["mon","tue","wed","thu","fri","sat","sun"]`
+const every_day: List<Text> = ["mon", "tue", "wed", "thu", "fri", "sat", "sun"]
+const wed_and_sun: List<Text> = ["wed", "sun"]
 
-fn terms(lead_hours: Int, days: Str = every_day) -> Text {
-  `{"calendar":{"zone":"UTC","days":`
-    + days
-    + `,"lead_hours":`
-    + "{lead_hours}"
-    + `},"series":{"x":{"easiest":1,"hardest":5}}}`
+data Calendar is json.Json { zone: Text, days: List<Text>, lead_hours: Int }
+data Range is json.Json { easiest: Int?, hardest: Int? }
+data Terms is json.Json { calendar: Calendar, series: Map<Text, Range> }
+
+// The JSON for `ENROLL`. By default it's that of a daily in UTC that takes all of x.
+fn terms(
+  lead_hours: Int,
+  days: List<Text> = every_day,
+  zone: Str = "UTC",
+  series: List<Text> = ["x"],
+  easiest: Int? = none,
+  hardest: Int? = none,
+) -> Text {
+  json.encode(Terms {
+    calendar: Calendar { zone, days, lead_hours },
+    series: Map.of(series, name => (name, Range { easiest, hardest })),
+  })
 }
 
-// Enrolls a daily paper, signs it in on a connection with its own name, and returns its token.
-fn enroll(paper: Str, lead_hours: Int) -> Text {
-  expect send("desk", "SERIES x") == "OK"
-  expect send("desk", "ENROLL {paper} {terms(lead_hours)}") == "OK"
-  token: Text = send("desk", "TOKEN {paper}").trim_prefix("OK ")
-  expect send(paper, "PAPER {paper} {token}") == "OK"
-  token
+// Returns the paper's new token.
+fn enroll(paper: Str, its_terms: Str) -> Text {
+  expect send("desk", "ENROLL {paper} {its_terms}") == "OK"
+  send("desk", "TOKEN {paper}").trim_prefix("OK ")
+}
+
+fn sign_in(connection: Str, paper: Str, token: Str) {
+  expect send(connection, "PAPER {paper} {token}") == "OK"
+}
+
+// As `with_series`, with the token of the daily p. That has signed in on the connection "p", and
+// hasn't followed yet.
+fn with_daily(lead_hours: Int, puzzles: Int = 3, scenario: fn(Str)) {
+  with_series(puzzles, () => {
+    token = enroll("p", terms(lead_hours))
+    sign_in("p", "p", token)
+    scenario(token)
+  })
 }
 
 test "a paper signs in with its own token alone, and can't act as an editor" {
-  with_server(() => {
-    token = enroll("p", 24)
-    _ = enroll("post", 24)
-    expect send("desk", "ENROLL globe {terms(24)}") == "OK"
+  with_daily(lead_hours: 24, puzzles: 0, token => {
+    sign_in("post", "post", enroll("post", terms(lead_hours: 24)))
+    expect send("desk", "ENROLL globe {terms(lead_hours: 24)}") == "OK"
     expect send("desk", "PAPERS") == `OK ["globe","p","post"]`
     expect_cut_off("a", "PAPER post {token}", "ERR denied")
     expect_cut_off("b", "PAPER globe {token}", "ERR denied")
@@ -193,10 +215,10 @@ test "a paper signs in with its own token alone, and can't act as an editor" {
 }
 
 test "new terms keep a paper signed in, and a new token cuts it off" {
-  with_server(() => {
-    _ = enroll("p", 24)
-    expect send("desk", "ENROLL p {terms(48, `["sun"]`)}") == "OK"
-    expect send("p", "STATUS").contains(terms(48, `["sun"]`))
+  with_daily(lead_hours: 24, puzzles: 0, _ => {
+    sundays = terms(lead_hours: 48, days: ["sun"], easiest: 1, hardest: 5)
+    expect send("desk", "ENROLL p {sundays}") == "OK"
+    expect send("p", "STATUS").contains(sundays)
     expect send("desk", "TOKEN p").starts_with("OK ")
     expect_cut_off("p", "STATUS", "ERR denied")
   })
@@ -204,14 +226,14 @@ test "new terms keep a paper signed in, and a new token cuts it off" {
 
 test "terms that can't be met are refused" {
   with_server(() => {
-    expect send("desk", "ENROLL p {terms(24)}") == "ERR missing series"
+    expect send("desk", "ENROLL p {terms(lead_hours: 24)}") == "ERR missing series"
     expect send("desk", "SERIES x") == "OK"
     for object in [
-      terms(0),
-      terms(2161),
-      terms(24, "[]"),
-      terms(24).replace("UTC", "Mars/Olympus"),
-      terms(24).replace(`"easiest":1,"hardest":5`, `"easiest":3,"hardest":2`),
+      terms(lead_hours: 0),
+      terms(lead_hours: 2161),
+      terms(lead_hours: 24, days: []),
+      terms(lead_hours: 24, zone: "Mars/Olympus"),
+      terms(lead_hours: 24, easiest: 3, hardest: 2),
     ] {
       expect send("desk", "ENROLL p {object}").starts_with("ERR bad json ")
     }
@@ -229,25 +251,16 @@ const second_package = `PACKAGE 2 {"issue":"2030-01-06","late":false,"items":[{"
   + `"puzzle":{"number":2,"version":1,"difficulty":1,"text":"b2"},`
   + `"solution":{"number":1,"version":1,"text":"s1"}}]}`
 
-// Enrolls "p", queues three puzzles, and returns the paper's token.
-fn set_up(lead_hours: Int) -> Text {
-  token = enroll("p", lead_hours)
-  for n in 1..=3 { expect queue(n) == "OK {n}" }
-
-  token
-}
-
 // Signs "p" in on a new connection, and returns what it's sent when it follows.
 fn follow_again(connection: Str, token: Str) -> Text {
-  expect send(connection, "PAPER p {token}") == "OK"
+  sign_in(connection, "p", token)
   reply = send(connection, "FOLLOW")
   expect reply.starts_with("OK")
   reply.trim_prefix("OK").trim_start()
 }
 
 test "a waiting paper is sent its package at the release time, and not before" {
-  with_server(() => {
-    _ = set_up(lead_hours: 11)
+  with_daily(lead_hours: 11, _ => {
     expect send("p", "STATUS").ends_with(
       `"next_issue":"2030-01-05","release_time":"2030-01-04T13:00:00Z","unconfirmed":[]}`
     )
@@ -262,8 +275,7 @@ test "a waiting paper is sent its package at the release time, and not before" {
 }
 
 test "a waiting paper notices within a minute that the clock has been set forward" {
-  with_server(() => {
-    _ = set_up(lead_hours: 1)
+  with_daily(lead_hours: 1, _ => {
     expect send("p", "FOLLOW") == "OK"
     set_clock("2030-01-04T23:30:00Z")
     wait(1m)
@@ -272,8 +284,7 @@ test "a waiting paper notices within a minute that the clock has been set forwar
 }
 
 test "a follower keeps its connection when a slow save runs into the next minute" {
-  with_server(() => {
-    _ = set_up(lead_hours: 24)
+  with_daily(lead_hours: 24, _ => {
     set_clock("2030-01-04T12:30:59Z")
     set_disk_fault(:slow(2s))
     reply = send("p", "FOLLOW")
@@ -284,8 +295,7 @@ test "a follower keeps its connection when a slow save runs into the next minute
 }
 
 test "a new follower is sent a package that's being saved once it's on disk, and no sooner" {
-  with_server(() => {
-    token = set_up(lead_hours: 48)
+  with_daily(lead_hours: 48, token => {
     expect send("p", "FOLLOW") == "OK\n{first_package}"
     set_disk_fault(:slow(700ms))
     expect send("p", "CONFIRM 1") == "OK"
@@ -295,8 +305,7 @@ test "a new follower is sent a package that's being saved once it's on disk, and
 }
 
 test "a delivery is sent again until its confirmation is on disk" {
-  with_server(() => {
-    token = set_up(lead_hours: 48)
+  with_daily(lead_hours: 48, token => {
     expect send("p", "FOLLOW") == "OK\n{first_package}"
     set_disk_fault(:slow(700ms))
     expect write_bytes("p", "CONFIRM 1\n", 1ms).bytes().is_empty()
@@ -308,8 +317,7 @@ test "a delivery is sent again until its confirmation is on disk" {
 }
 
 test "a puzzle that's queued after the release time is sent at once" {
-  with_server(() => {
-    _ = enroll("p", 24)
+  with_daily(lead_hours: 24, puzzles: 0, _ => {
     expect send("p", "FOLLOW") == "OK"
     expect queue(1) == "OK 1"
     expect receive("p") == first_package
@@ -317,8 +325,7 @@ test "a puzzle that's queued after the release time is sent at once" {
 }
 
 test "a package is sent again on each new connection until it's confirmed" {
-  with_server(() => {
-    token = set_up(lead_hours: 48)
+  with_daily(lead_hours: 48, token => {
     expect send("p", "FOLLOW") == "OK\n{first_package}"
     close("p")
     expect follow_again("second", token) == first_package
@@ -333,8 +340,7 @@ test "a package is sent again on each new connection until it's confirmed" {
 }
 
 test "a package that's still unconfirmed at press time is marked late" {
-  with_server(() => {
-    token = set_up(lead_hours: 24)
+  with_daily(lead_hours: 24, token => {
     expect send("p", "FOLLOW") == "OK\n{first_package}"
     set_clock("2030-01-05T00:00:00Z")
     expect follow_again("again", token) == first_package.replace("false", "true")
@@ -342,9 +348,8 @@ test "a package that's still unconfirmed at press time is marked late" {
 }
 
 test "two connections of one paper share one feed" {
-  with_server(() => {
-    token = set_up(lead_hours: 48)
-    expect send("backup", "PAPER p {token}") == "OK"
+  with_daily(lead_hours: 48, token => {
+    sign_in("backup", "p", token)
     simulate(only: [], () => {
       replies = tasks.map(["p", "backup"], connection => send(connection, "FOLLOW"))
       expect replies.all(reply => reply == "OK\n{first_package}")
@@ -355,8 +360,7 @@ test "two connections of one paper share one feed" {
 }
 
 test "a follower whose token is replaced is cut off without another package" {
-  with_server(() => {
-    _ = enroll("p", 24)
+  with_daily(lead_hours: 24, puzzles: 0, _ => {
     expect send("p", "FOLLOW") == "OK"
     expect send("desk", "TOKEN p").starts_with("OK ")
     expect queue(1) == "OK 1"
@@ -365,8 +369,7 @@ test "a follower whose token is replaced is cut off without another package" {
 }
 
 test "a package that can't be saved isn't sent" {
-  with_server(() => {
-    token = set_up(lead_hours: 24)
+  with_daily(lead_hours: 24, token => {
     set_disk_fault(:full)
     expect send("p", "FOLLOW") == "OK\nERR down"
     set_disk_fault(:ok)
@@ -381,19 +384,15 @@ test "a package that can't be saved isn't sent" {
 // disconnected.
 fn with_sunday_paper(scenario: fn(Str)) {
   with_series(puzzles: 3, () => {
-    token = enroll_for_sundays("p", lead_hours: 48)
+    token = enroll("p", terms(lead_hours: 48, days: ["sun"]))
     expect visit("p", token, "FOLLOW") == "OK\n{first_sunday}"
     scenario(token)
   })
 }
 
-fn enroll_for_sundays(paper: Str, lead_hours: Int) -> Text {
-  enroll_with(paper, terms(lead_hours, `["sun"]`))
-}
-
 // Signs a paper in, sends its requests, and disconnects. Returns what came back after the sign-in.
 fn visit(paper: Str, token: Str, requests: Str) -> Text {
-  expect send("visit", "PAPER {paper} {token}") == "OK"
+  sign_in("visit", paper, token)
   replies = send("visit", requests)
   close("visit")
   replies
@@ -421,8 +420,7 @@ test "a holiday that's past is refused, unless there's another reason to refuse 
 // ## Canceling
 
 test "a paper is told which packages a cancellation makes void, and then gets the new ones" {
-  with_server(() => {
-    _ = set_up(lead_hours: 48)
+  with_daily(lead_hours: 48, _ => {
     expect send("p", "FOLLOW\nCONFIRM 1") == "OK\n{first_package}\nOK\n{second_package}"
     expect send("desk", "CANCEL p 2030-01-05") == "ERR ask_paper"
     expect send("p", "CANCEL 2030-01-05")
@@ -483,8 +481,7 @@ test "an editor can cancel an issue that hasn't gone to press, or wasn't confirm
 }
 
 test "a cancellation that races a release leaves no package for the issue" {
-  with_server(() => {
-    token = set_up(lead_hours: 24)
+  with_daily(lead_hours: 24, token => {
     simulate(only: [], () => {
       (feed, reply) =
         tasks.all(() => send("p", "FOLLOW"), () => send("desk", "CANCEL p 2030-01-05"))
@@ -508,8 +505,7 @@ fn with_corrected_body(package: Str) -> Text {
 }
 
 test "a correction replaces what's waiting, and follows what was sent" {
-  with_server(() => {
-    token = set_up(lead_hours: 48)
+  with_daily(lead_hours: 48, token => {
     expect send("p", "FOLLOW") == "OK\n{first_package}"
     expect send("desk", `CORRECT x 1 {"body":"B1","solution":"S1"}`) == "OK 1"
     expect receive("p") == notice
@@ -531,7 +527,7 @@ const body_notice = `CORRECTION 2 {"series":"x","number":1,"part":"body","versio
 test "the note of a correction that changes both texts goes with the solution alone" {
   with_sunday_paper(token => {
     expect visit("p", token, "CONFIRM 1") == "OK"
-    early_token = enroll_for_sundays("q", lead_hours: 240)
+    early_token = enroll("q", terms(lead_hours: 240, days: ["sun"]))
     expect visit("q", early_token, "FOLLOW\nCONFIRM 1\nCONFIRM 2").ends_with(`"s1"}}]}` + "\nOK")
     correction = `{"body":"B1","solution":"S1","note":"the answer is now S1"}`
     expect send("desk", "CORRECT x 1 {correction}") == "OK 2"
@@ -555,19 +551,19 @@ test "the note of a correction that changes both texts goes with the solution al
 // So p has confirmed the first body, and q the first two and the first solution.
 fn with_two_dailies(scenario: fn(Str)) {
   with_series(puzzles: 6, () => {
-    token = follow_daily("p", days_ahead: 1)
-    _ = follow_daily("q", days_ahead: 2)
+    token = enroll("p", terms(lead_hours: 24))
+    follow_and_confirm("p", token, packages: 1)
+    follow_and_confirm("q", enroll("q", terms(lead_hours: 48)), packages: 2)
     scenario(token)
   })
 }
 
-// Enrolls a daily that takes x, has it confirm all that's due, and returns its token.
-fn follow_daily(paper: Str, days_ahead: Int) -> Text {
-  token = enroll_with(paper, terms(24 * days_ahead))
-  expect send(paper, "PAPER {paper} {token}") == "OK"
-  confirmations = List.filled_by(days_ahead, i => "\nCONFIRM {i + 1}").join("")
-  expect send(paper, "FOLLOW{confirmations}").count("PACKAGE") == days_ahead
-  token
+// The paper follows on a connection of its own name, and confirms its first packages, which have
+// to be all that are due.
+fn follow_and_confirm(paper: Str, token: Str, packages: Int) {
+  sign_in(paper, paper, token)
+  confirmations = List.filled_by(packages, i => "\nCONFIRM {i + 1}").join("")
+  expect send(paper, "FOLLOW{confirmations}").count("PACKAGE") == packages
 }
 
 fn notice_of(id: Int, part: Str, version: Int, text: Str, note: Str? = none) -> Text {
@@ -618,8 +614,7 @@ test "a note is dropped if its correction gives the solution that the puzzle alr
 }
 
 test "a correction that's sent under the wrong number is refused, and gives nothing away" {
-  with_server(() => {
-    _ = set_up(lead_hours: 24)
+  with_daily(lead_hours: 24, _ => {
     expect send("p", "FOLLOW") == "OK\n{first_package}"
     expect send("desk", `CORRECT x 1 {"body":"b3","solution":"s3"}`) == "ERR duplicate x 3"
     expect receive("p") == ""
@@ -629,8 +624,7 @@ test "a correction that's sent under the wrong number is refused, and gives noth
 }
 
 test "a correction that races a release reaches the paper one way or the other" {
-  with_server(() => {
-    _ = set_up(lead_hours: 24)
+  with_daily(lead_hours: 24, _ => {
     simulate(only: [], () => {
       (feed, reply) =
         tasks.all(() => send("p", "FOLLOW"), () => send("desk", `CORRECT x 1 {"body":"B1"}`))
@@ -650,7 +644,7 @@ test "a correction that races a release reaches the paper one way or the other" 
 
 // Signs p in on the connections "p0", "p1" and so on, from `first` up to `end`.
 fn sign_in_many(token: Str, first: Int, end: Int) {
-  for i in first..end { expect send("p{i}", "PAPER p {token}") == "OK" }
+  for i in first..end { sign_in("p{i}", "p", token) }
 }
 
 fn expect_served(first: Int, end: Int) {
@@ -670,7 +664,7 @@ test "a paper's 17th sign-in closes its oldest connection, and a failed one clos
     expect_cut_off("guesser", "PAPER p wrong", "ERR denied")
     expect_served(0, 16)
 
-    expect send("new", "PAPER p {token}") == "OK"
+    sign_in("new", "p", token)
     expect_closed("p0", "ERR busy\n")
     expect_served(1, 16)
     expect send("new", "FOLLOW") == "OK\n{first_sunday}"
@@ -700,13 +694,16 @@ test "however papers come and go, each keeps just its 16 newest connections" (
   steps: List<ConnectionStep>,
 ) {
   with_sunday_paper(token => {
-    tokens = Map.of_pairs([(Visitor.p, "{token}"), (Visitor.q, enroll_for_sundays("q", 1))])
+    tokens = Map.of_pairs([
+      (Visitor.p, "{token}"),
+      (Visitor.q, enroll("q", terms(lead_hours: 1, days: ["sun"]))),
+    ])
     var open = Map<Visitor, List<Text>>()
     fill = Visitor.all.flat_map(paper => List.filled(16, ConnectionStep.sign_in(paper)))
     for i, step in fill + steps {
       match step {
         :sign_in(paper) => {
-          expect send("c{i}", "PAPER {paper.name} {tokens[paper]}") == "OK"
+          sign_in("c{i}", paper.name, tokens[paper])
           edit own = open.get_or_insert(paper, [])
           own.push("c{i}")
           if own.size > 16 { expect_closed(own.remove(0), "ERR busy\n") }
@@ -864,16 +861,8 @@ fn with_twice_weekly_paper(scenario: fn(Str)) {
     expect queue(2, difficulty: 3) == "OK 2"
     expect queue(3) == "OK 3" and queue(4) == "OK 4"
     expect queue(5, holiday: "2030-01-13") == "OK 5"
-    scenario(enroll_with("p", twice_weekly))
+    scenario(enroll("p", terms(lead_hours: 48, days: wed_and_sun)))
   })
-}
-
-const twice_weekly =
-  `{"calendar":{"zone":"UTC","days":["wed","sun"],"lead_hours":48},"series":{"x":{}}}`
-
-fn enroll_with(paper: Str, object: Str) -> Text {
-  expect send("desk", "ENROLL {paper} {object}") == "OK"
-  send("desk", "TOKEN {paper}").trim_prefix("OK ")
 }
 
 // Each of the paper's issues from 01-01 on, as "day state puzzle/solution", with "-" for none.
@@ -915,7 +904,7 @@ test "a schedule shows what a paper will be sent, and looking sends nothing" {
     expect send("desk", "TRACE x 1") == "OK []"
     expect send("desk", `CORRECT x 1 {"body":"b"}`) == "OK 0"
 
-    expect send("p", "PAPER p {token}") == "OK"
+    sign_in("p", "p", token)
     var received = List<Text>()
     for day in 4..=28 {
       set_clock("{january(day)}T13:00:00Z")
@@ -962,7 +951,7 @@ test "a schedule leaves out an issue that went to press with no package" {
 test "a schedule has the last solution of a series that the paper has dropped" {
   with_twice_weekly_paper(token => {
     expect visit("p", token, "FOLLOW\nCONFIRM 1").count("PACKAGE") == 1
-    _ = enroll_with("p", twice_weekly.replace(`"x":{}`, ""))
+    _ = enroll("p", terms(lead_hours: 48, days: wed_and_sun, series: []))
     expect schedule_to("p", "01-13") == ["01-06 confirmed 1/-", "01-09 planned -/1", "01-13 empty"]
     expect send("desk", "SHORTAGES 30") == "OK []"
   })
@@ -972,7 +961,7 @@ test "issues stay empty when a later one is sent ahead of them, and are then no 
   with_twice_weekly_paper(_ => {
     expect send("desk", "SERIES y") == "OK"
     expect queue(6, holiday: "2030-01-13", series: "y") == "OK 1"
-    token = enroll_with("r", twice_weekly.replace("48", "240").replace(`"x"`, `"y"`))
+    token = enroll("r", terms(lead_hours: 240, days: wed_and_sun, series: ["y"]))
     expect schedule_to("r", "01-16")
       == ["01-06 empty", "01-09 empty", "01-13 planned 1/-", "01-16 planned -/1"]
     expect send("desk", "SHORTAGES 7")
@@ -1005,8 +994,7 @@ test "a schedule may start at any date, and end up to 366 days ahead" {
 
 test "shortages are listed by deadline, and only puzzles in a paper's range clear them" {
   with_twice_weekly_paper(_ => {
-    gentle = twice_weekly.replace("UTC", "America/Chicago").replace(`{}`, `{"hardest":1}`)
-    _ = enroll_with("q", gentle)
+    _ = enroll("q", terms(lead_hours: 48, days: wed_and_sun, zone: "America/Chicago", hardest: 1))
     expect send("desk", "SHORTAGES 13") == "OK []"
     of_q = `{"paper":"q","series":"x","issue":"2030-01-20","deadline":"2030-01-18T06:00:00Z",`
       + `"needed":3,"easiest":1,"hardest":1}`
@@ -1022,7 +1010,7 @@ test "shortages are listed by deadline, and only puzzles in a paper's range clea
 
 test "a follower is sent its overdue issues as puzzles are queued, which also clears its shortage" {
   with_twice_weekly_paper(_ => {
-    token = enroll_with("r", twice_weekly.replace("48", "120").replace(`{}`, `{"easiest":4}`))
+    token = enroll("r", terms(lead_hours: 120, days: wed_and_sun, easiest: 4))
     expect send("r", "PAPER r {token}\nFOLLOW") == "OK\nOK"
     expect send("desk", "SHORTAGES 1").contains(`"needed":2,`)
     expect queue(6, difficulty: 4) == "OK 6"
@@ -1053,7 +1041,7 @@ test "shortages look 1 to 366 days ahead, to the very moment" {
 
 test "a trace says who was sent a puzzle, in which issues, and who hasn't confirmed a notice" {
   with_twice_weekly_paper(p => {
-    q = enroll_with("q", twice_weekly.replace("48", "120"))
+    q = enroll("q", terms(lead_hours: 120, days: wed_and_sun))
     expect send("desk", "TRACE x 1") == "OK []"
     expect visit("p", p, "FOLLOW\nCONFIRM 1").count("PACKAGE") == 1
     expect visit("q", q, "FOLLOW\nCONFIRM 1\nCONFIRM 2").count("PACKAGE") == 2
@@ -1092,7 +1080,7 @@ test "reports that race a release each show the desk before it, or after it" {
   with_twice_weekly_paper(token => {
     for editor in ["second", "third"] { sign_in_editor(editor) }
 
-    expect send("p", "PAPER p {token}") == "OK"
+    sign_in("p", "p", token)
     planned = send("desk", "SCHEDULE p 2030-01-06 2030-01-06")
     short = send("desk", "SHORTAGES 21")
     (feed, schedule, shortages, holders) = simulate(
@@ -1114,7 +1102,7 @@ test "reports that race a release each show the desk before it, or after it" {
 
 test "a paper can't ask for a report" {
   with_twice_weekly_paper(token => {
-    expect send("p", "PAPER p {token}") == "OK"
+    sign_in("p", "p", token)
     expect_cut_off(
       "p",
       each("SCHEDULE p 2030-01-01 2030-01-27", "SHORTAGES 21", "TRACE x 1"),
@@ -1134,12 +1122,6 @@ fn with_early_holiday(scenario: fn()) {
   })
 }
 
-// Enrolls the paper p, which takes x with a lead of 48 hours, and returns its token.
-fn enroll_on(days: Str, hardest: Int = 5) -> Text {
-  range = `{"hardest":` + "{hardest}}"
-  enroll_with("p", twice_weekly.replace(`"wed","sun"`, days).replace(`{}`, range))
-}
-
 // The paper p follows at noon on each of those days of January, and confirms at once. Returns its
 // packages, as "day puzzle/solution".
 fn follow_from(token: Str, first: Int, last: Int) -> List<Text> {
@@ -1147,7 +1129,7 @@ fn follow_from(token: Str, first: Int, last: Int) -> List<Text> {
   for day in first..=last {
     set_clock("{january(day)}T12:00:00Z")
     connection = "day {day}"
-    expect send(connection, "PAPER p {token}") == "OK"
+    sign_in(connection, "p", token)
     var reply = send(connection, "FOLLOW")
     while reply != "OK" {
       (id, object) = reply.trim_prefix("OK\nPACKAGE ").cut(' ')
@@ -1174,21 +1156,22 @@ fn expect_packages(token: Str, packages: Str) {
   expect follow_from(token, 4, 15).join(", ") == packages
 }
 
-const wed_and_sun = `"wed","sun"`
-const thu_to_sat = `"thu","fri","sat"`
+const thu_to_sat: List<Text> = ["thu", "fri", "sat"]
 
 test "a holiday's puzzle runs in the last issue on or before its day, if that's near enough" {
   (days, packages) = each(
     (wed_and_sun, "01-06 1/-, 01-09 7/1, 01-13 2/7, 01-16 3/2"),
-    (`"tue"`, "01-08 1/-, 01-15 2/1"),
+    (["tue"], "01-08 1/-, 01-15 2/1"),
     (thu_to_sat, "01-05 1/-, 01-10 2/1, 01-11 3/2, 01-12 7/3, 01-17 4/7"),
   )
-  with_early_holiday(() => expect_packages(enroll_on(days), packages))
+  with_early_holiday(
+    () => expect_packages(enroll("p", terms(lead_hours: 48, days: days)), packages)
+  )
 }
 
 test "a paper that cancels the holiday's issue gets its puzzle in the one before" {
   with_early_holiday(() => {
-    token = enroll_on(thu_to_sat)
+    token = enroll("p", terms(lead_hours: 48, days: thu_to_sat))
     expect visit("p", token, "CANCEL 2030-01-12") == "OK"
     expect_packages(token, "01-05 1/-, 01-10 2/1, 01-11 7/2, 01-17 3/7")
   })
@@ -1196,7 +1179,7 @@ test "a paper that cancels the holiday's issue gets its puzzle in the one before
 
 test "a package that has been made stays as it is when the holiday's issue is canceled" {
   with_early_holiday(() => {
-    token = enroll_on(thu_to_sat)
+    token = enroll("p", terms(lead_hours: 48, days: thu_to_sat))
     expect follow_from(token, 4, 9) == ["01-05 1/-", "01-10 2/1", "01-11 3/2"]
     expect visit("p", token, "FOLLOW\nCANCEL 2030-01-12\nPING") == "OK\nOK\nOK"
     expect follow_from(token, 10, 15) == ["01-17 4/3"]
@@ -1206,8 +1189,10 @@ test "a package that has been made stays as it is when the holiday's issue is ca
 test "a paper that adds a day may get a second puzzle for one holiday" {
   with_early_holiday(() => {
     expect queue(8, holiday: "2030-01-12", early_days: 3) == "OK 8"
-    expect follow_from(enroll_on(wed_and_sun), 4, 7) == ["01-06 1/-", "01-09 7/1"]
-    expect follow_from(enroll_on(wed_and_sun + `,"sat"`), 8, 11) == ["01-12 8/7", "01-13 2/8"]
+    token = enroll("p", terms(lead_hours: 48, days: wed_and_sun))
+    expect follow_from(token, 4, 7) == ["01-06 1/-", "01-09 7/1"]
+    new_token = enroll("p", terms(lead_hours: 48, days: ["wed", "sun", "sat"]))
+    expect follow_from(new_token, 8, 11) == ["01-12 8/7", "01-13 2/8"]
   })
 }
 
@@ -1221,7 +1206,10 @@ test "of the puzzles in a paper's range, an issue takes the first of the earlies
   with_early_holiday(() => {
     expect queue(8, difficulty: 5, holiday: "2030-01-11", early_days: 5) == "OK 8"
     expect queue(9, difficulty: 4, holiday: "2030-01-11", early_days: 2) == "OK 9"
-    expect_packages(enroll_on(wed_and_sun, hardest), packages)
+    expect_packages(
+      enroll("p", terms(lead_hours: 48, days: wed_and_sun, hardest: hardest)),
+      packages,
+    )
   })
 }
 
@@ -1232,13 +1220,13 @@ test "a puzzle with no early days runs on its day alone, ahead of a later holida
   )
   with_early_holiday(() => {
     expect queue(8, holiday: holiday) == "OK 8"
-    expect_packages(enroll_on(wed_and_sun), packages)
+    expect_packages(enroll("p", terms(lead_hours: 48, days: wed_and_sun)), packages)
   })
 }
 
 test "a schedule that ends before a holiday still knows which issue is the last" {
   with_early_holiday(() => {
-    _ = enroll_on(thu_to_sat)
+    _ = enroll("p", terms(lead_hours: 48, days: thu_to_sat))
     expect schedule_to("p", "01-11").last() == "01-11 planned 3/2"
     expect send("desk", "CANCEL p 2030-01-12") == "OK"
     expect schedule_to("p", "01-11").last() == "01-11 planned 7/2"
@@ -1247,8 +1235,7 @@ test "a schedule that ends before a holiday still knows which issue is the last"
 
 test "a waiting follower is sent a holiday's puzzle once a cancellation makes its issue the last" {
   with_early_holiday(() => {
-    only_hard = twice_weekly.replace(wed_and_sun, thu_to_sat).replace(`{}`, `{"easiest":3}`)
-    token = enroll_with("p", only_hard)
+    token = enroll("p", terms(lead_hours: 48, days: thu_to_sat, easiest: 3))
     set_clock("2030-01-09T12:00:00Z")
     expect send("p", "PAPER p {token}\nFOLLOW") == "OK\nOK"
     expect send("desk", "CANCEL p 2030-01-12") == "OK"
@@ -1315,7 +1302,7 @@ test "whatever comes due while a PING is on its way is sent before the reply" {
     match cause {
       "a correction" => _ = send("desk", `CORRECT x 1 {"body":"B1"}`)
       "a cancellation" => _ = send("desk", "CANCEL p 2030-01-05")
-      "new terms" => _ = send("desk", "ENROLL p {terms(48)}")
+      "new terms" => _ = send("desk", "ENROLL p {terms(lead_hours: 48)}")
       else => set_clock("2030-01-05T00:00:00Z")
     }
 
@@ -1330,7 +1317,9 @@ test "whatever comes due while a PING is on its way is sent before the reply" {
 test "papers that send PING together each get the package first" {
   with_two_dailies(_ => {
     papers = List.filled_by(200, i => "daily{i}")
-    for paper in papers { _ = follow_daily(paper, days_ahead: 1) }
+    for paper in papers {
+      follow_and_confirm(paper, enroll(paper, terms(lead_hours: 24)), packages: 1)
+    }
 
     set_clock("2030-01-05T00:00:00.2Z")
     replies = tasks.map(papers, paper => send(paper, "PING"))
@@ -1362,9 +1351,8 @@ test "a puzzle is sent at once to followers that it suits, and the others cost i
 ) {
   with_series(puzzles: 0, () => {
     expect send("desk", "SERIES y") == "OK"
-    days = if is_daily { every_day } else { `["sat","mon","tue","fri"]` }
-    wanted = terms(4 * 24, days).replace(`1,"hardest":5`, `2,"hardest":4`)
-    token = enroll_with("p", wanted)
+    days: List<Text> = if is_daily { every_day } else { ["sat", "mon", "tue", "fri"] }
+    token = enroll("p", terms(lead_hours: 96, days: days, easiest: 2, hardest: 4))
     for i in 0..8 { expect send("p{i}", "PAPER p {token}\nFOLLOW") == "OK\nOK" }
 
     _ = send("desk", "CANCEL p {january(canceled)}")
@@ -1383,11 +1371,10 @@ test "a puzzle is sent at once to followers that it suits, and the others cost i
 // privacy.stet proves this of the functions. Here it's checked on the wire, sign-in included.
 test "a paper reads the same lines, whatever the desk and another paper do out of its sight" {
   is_busy = each(false, true)
-  with_server(() => {
-    token = set_up(lead_hours: 24)
+  with_daily(lead_hours: 24, token => {
     expect send("p", "FOLLOW") == "OK\n{first_package}"
     if is_busy {
-      _ = enroll("post", 72)
+      sign_in("post", "post", enroll("post", terms(lead_hours: 72)))
       expect send("post", "FOLLOW\nCONFIRM 1\nCONFIRM 2\nCANCEL 2030-01-06").contains("WITHDRAWN 4")
       expect queue(4) == "OK 4"
       expect send("desk", `CORRECT x 1 {"solution":"Z!","note":"It's Z."}`) == "OK 1"
@@ -1401,7 +1388,7 @@ test "a paper reads the same lines, whatever the desk and another paper do out o
       "ERR too_late",
       "OK",
       `OK {"terms":`
-        + terms(24)
+        + terms(lead_hours: 24, easiest: 1, hardest: 5)
         + `,"canceled":[],"next_issue":"2030-01-06",`
         + `"release_time":"2030-01-05T00:00:00Z","unconfirmed":[]}`,
     ]
@@ -1421,8 +1408,7 @@ fn send_with_faults(connection: Str, request: Str) -> Text {
 }
 
 test "whatever fails, a paper that may have been sent a puzzle gets its correction" {
-  with_server(() => {
-    token = set_up(lead_hours: 24)
+  with_daily(lead_hours: 24, token => {
     feed = send_with_faults("p", "FOLLOW")
 
     sign_in_editor("after")
@@ -1436,8 +1422,7 @@ test "whatever fails, a paper that may have been sent a puzzle gets its correcti
 }
 
 test "whatever fails, a correction is saved with its notice or not at all" {
-  with_server(() => {
-    token = set_up(lead_hours: 24)
+  with_daily(lead_hours: 24, token => {
     expect send("p", "FOLLOW") == "OK\n{first_package}"
     reply = send_with_faults("desk", `CORRECT x 1 {"body":"B1"}`)
 
@@ -1448,8 +1433,7 @@ test "whatever fails, a correction is saved with its notice or not at all" {
 }
 
 test "whatever fails, a package is held until its confirmation is saved" {
-  with_server(() => {
-    token = set_up(lead_hours: 48)
+  with_daily(lead_hours: 48, token => {
     expect send("p", "FOLLOW") == "OK\n{first_package}"
     reply = send_with_faults("p", "CONFIRM 1")
 
@@ -1459,8 +1443,7 @@ test "whatever fails, a package is held until its confirmation is saved" {
 }
 
 test "whatever fails, a cancellation that's repeated shifts the sequence once" {
-  with_server(() => {
-    token = set_up(lead_hours: 48)
+  with_daily(lead_hours: 48, token => {
     expect send("p", "FOLLOW") == "OK\n{first_package}"
     _ = send_with_faults("p", "CANCEL 2030-01-05")
 
