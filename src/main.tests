@@ -244,12 +244,46 @@ test "terms that can't be met are refused" {
 
 // ## Following
 
-const first_package = `PACKAGE 1 {"issue":"2030-01-05","late":false,"items":[{"series":"x",`
-  + `"puzzle":{"number":1,"version":1,"difficulty":1,"text":"b1"}}]}`
+// These spell out each line by hand, so that they share nothing with the server's JSON.
 
-const second_package = `PACKAGE 2 {"issue":"2030-01-06","late":false,"items":[{"series":"x",`
-  + `"puzzle":{"number":2,"version":1,"difficulty":1,"text":"b2"},`
-  + `"solution":{"number":1,"version":1,"text":"s1"}}]}`
+// A package of x with an easy puzzle from `queue`, whose body may have been corrected once.
+fn package_line(
+  id: Int,
+  issue: Str,
+  puzzle: Int,
+  solution: Int? = none,
+  late: Bool = false,
+  corrected_to: Text? = none,
+) -> Text {
+  version = if corrected_to is none { 1 } else { 2 }
+  body = corrected_to else "b{puzzle}"
+  var line = "PACKAGE {id} \{\"issue\":\"{issue}\",\"late\":{late},\"items\":[\{\"series\":\"x\","
+  line.add("\"puzzle\":\{\"number\":{puzzle},\"version\":{version},")
+  line.add("\"difficulty\":1,\"text\":\"{body}\"}")
+  if solution is some(n) {
+    line.add(",\"solution\":\{\"number\":{n},\"version\":1,\"text\":\"s{n}\"}")
+  }
+
+  line + "}]}"
+}
+
+// A notice about the first puzzle of x.
+fn notice_line(id: Int, part: Str, version: Int, text: Str, note: Str? = none) -> Text {
+  ending = if note is some(words) { ",\"note\":\"{words}\"}" } else { "}" }
+  "CORRECTION {id} \{\"series\":\"x\",\"number\":1,\"part\":\"{part}\",\"version\":{version},"
+    + "\"text\":\"{text}\"{ending}"
+}
+
+const first_daily_package: Text = package_line(1, "2030-01-05", puzzle: 1)
+const second_daily_package: Text = package_line(2, "2030-01-06", puzzle: 2, solution: 1)
+const daily_withdrawal = `WITHDRAWN 2 {"issues":["2030-01-05"]}`
+
+// What a daily is sent once the first body has been corrected to "B1".
+const corrected_daily_package: Text = package_line(1, "2030-01-05", puzzle: 1, corrected_to: "B1")
+const body_notice: Text = notice_line(2, "body", 2, "B1")
+
+const first_sunday_package: Text = package_line(1, "2030-01-06", puzzle: 1)
+const sunday_withdrawal = `WITHDRAWN 2 {"issues":["2030-01-06"]}`
 
 // Signs "p" in on a new connection, and returns what it's sent when it follows.
 fn follow_again(connection: Str, token: Str) -> Text {
@@ -269,7 +303,7 @@ test "a waiting paper is sent its package at the release time, and not before" {
     wait(10m + 27s)  // That's longer than a connection that isn't following may be idle.
     expect receive("p") == ""
     wait(2s)
-    expect receive("p") == first_package
+    expect receive("p") == first_daily_package
     expect send("p", "STATUS").ends_with(`"2030-01-05T13:00:00Z","unconfirmed":[1]}`)
   })
 }
@@ -279,7 +313,7 @@ test "a waiting paper notices within a minute that the clock has been set forwar
     expect send("p", "FOLLOW") == "OK"
     set_clock("2030-01-04T23:30:00Z")
     wait(1m)
-    expect receive("p") == first_package
+    expect receive("p") == first_daily_package
   })
 }
 
@@ -289,30 +323,30 @@ test "a follower keeps its connection when a slow save runs into the next minute
     set_disk_fault(:slow(2s))
     reply = send("p", "FOLLOW")
     wait(10s)
-    expect "{reply}\n{receive("p")}".trim_end() == "OK\n{first_package}"
+    expect "{reply}\n{receive("p")}".trim_end() == "OK\n{first_daily_package}"
     expect send("p", "PING") == "OK"
   })
 }
 
 test "a new follower is sent a package that's being saved once it's on disk, and no sooner" {
   with_daily(lead_hours: 48, token => {
-    expect send("p", "FOLLOW") == "OK\n{first_package}"
+    expect send("p", "FOLLOW") == "OK\n{first_daily_package}"
     set_disk_fault(:slow(700ms))
     expect send("p", "CONFIRM 1") == "OK"
     expect follow_again("again", token) == ""
-    expect send("again", "PING") == "{second_package}\nOK"
+    expect send("again", "PING") == "{second_daily_package}\nOK"
   })
 }
 
 test "a delivery is sent again until its confirmation is on disk" {
   with_daily(lead_hours: 48, token => {
-    expect send("p", "FOLLOW") == "OK\n{first_package}"
+    expect send("p", "FOLLOW") == "OK\n{first_daily_package}"
     set_disk_fault(:slow(700ms))
     expect write_bytes("p", "CONFIRM 1\n", 1ms).bytes().is_empty()
     close("p")
-    expect follow_again("again", token) == first_package
+    expect follow_again("again", token) == first_daily_package
     wait(2s)
-    expect receive("again") == second_package
+    expect receive("again") == second_daily_package
   })
 }
 
@@ -320,20 +354,20 @@ test "a puzzle that's queued after the release time is sent at once" {
   with_daily(lead_hours: 24, puzzles: 0, _ => {
     expect send("p", "FOLLOW") == "OK"
     expect queue(1) == "OK 1"
-    expect receive("p") == first_package
+    expect receive("p") == first_daily_package
   })
 }
 
 test "a package is sent again on each new connection until it's confirmed" {
   with_daily(lead_hours: 48, token => {
-    expect send("p", "FOLLOW") == "OK\n{first_package}"
+    expect send("p", "FOLLOW") == "OK\n{first_daily_package}"
     close("p")
-    expect follow_again("second", token) == first_package
+    expect follow_again("second", token) == first_daily_package
     power_loss()
     start([])
-    expect follow_again("third", token) == first_package
+    expect follow_again("third", token) == first_daily_package
     expect send("third", "CONFIRM 2") == "ERR missing delivery"
-    expect send("third", "CONFIRM 1\nPING") == "OK\n{second_package}\nOK"
+    expect send("third", "CONFIRM 1\nPING") == "OK\n{second_daily_package}\nOK"
     expect send("third", "CONFIRM 2") == "OK"
     expect follow_again("fourth", token) == ""
   })
@@ -341,9 +375,9 @@ test "a package is sent again on each new connection until it's confirmed" {
 
 test "a package that's still unconfirmed at press time is marked late" {
   with_daily(lead_hours: 24, token => {
-    expect send("p", "FOLLOW") == "OK\n{first_package}"
+    expect send("p", "FOLLOW") == "OK\n{first_daily_package}"
     set_clock("2030-01-05T00:00:00Z")
-    expect follow_again("again", token) == first_package.replace("false", "true")
+    expect follow_again("again", token) == package_line(1, "2030-01-05", puzzle: 1, late: true)
   })
 }
 
@@ -352,9 +386,9 @@ test "two connections of one paper share one feed" {
     sign_in("backup", "p", token)
     simulate(only: [], () => {
       replies = tasks.map(["p", "backup"], connection => send(connection, "FOLLOW"))
-      expect replies.all(reply => reply == "OK\n{first_package}")
+      expect replies.all(reply => reply == "OK\n{first_daily_package}")
       confirmed = tasks.map(["p", "backup"], connection => send(connection, "CONFIRM 1"))
-      expect confirmed.all(reply => reply.lines().sorted() == ["OK", second_package])
+      expect confirmed.all(reply => reply.lines().sorted() == ["OK", second_daily_package])
     })
   })
 }
@@ -373,7 +407,7 @@ test "a package that can't be saved isn't sent" {
     set_disk_fault(:full)
     expect send("p", "FOLLOW") == "OK\nERR down"
     set_disk_fault(:ok)
-    expect follow_again("again", token) == first_package
+    expect follow_again("again", token) == first_daily_package
   })
 }
 
@@ -385,7 +419,7 @@ test "a package that can't be saved isn't sent" {
 fn with_sunday_paper(scenario: fn(Str)) {
   with_series(puzzles: 3, () => {
     token = enroll("p", terms(lead_hours: 48, days: ["sun"]))
-    expect visit("p", token, "FOLLOW") == "OK\n{first_sunday}"
+    expect visit("p", token, "FOLLOW") == "OK\n{first_sunday_package}"
     scenario(token)
   })
 }
@@ -397,9 +431,6 @@ fn visit(paper: Str, token: Str, requests: Str) -> Text {
   close("visit")
   replies
 }
-
-const first_sunday = `PACKAGE 1 {"issue":"2030-01-06","late":false,"items":[{"series":"x",`
-  + `"puzzle":{"number":1,"version":1,"difficulty":1,"text":"b1"}}]}`
 
 test "a holiday that's past is refused, unless there's another reason to refuse it" {
   with_sunday_paper(_ => {
@@ -421,12 +452,12 @@ test "a holiday that's past is refused, unless there's another reason to refuse 
 
 test "a paper is told which packages a cancellation makes void, and then gets the new ones" {
   with_daily(lead_hours: 48, _ => {
-    expect send("p", "FOLLOW\nCONFIRM 1") == "OK\n{first_package}\nOK\n{second_package}"
+    expect send("p", "FOLLOW\nCONFIRM 1") == "OK\n{first_daily_package}\nOK\n{second_daily_package}"
     expect send("desk", "CANCEL p 2030-01-05") == "ERR ask_paper"
     expect send("p", "CANCEL 2030-01-05")
       == "OK\n" + `WITHDRAWN 3 {"issues":["2030-01-05","2030-01-06"]}`
     expect send("p", "CONFIRM 2") == "OK"
-    shifted = first_package.replace("PACKAGE 1", "PACKAGE 4").replace("01-05", "01-06")
+    shifted = package_line(4, "2030-01-06", puzzle: 1)
     expect send("p", "CONFIRM 3") == "OK\n{shifted}"
 
     expect send("desk", "CANCEL p 2030-01-07") == "OK"
@@ -446,15 +477,10 @@ test "an editor can't cancel an issue that was confirmed and has gone to press" 
     expect send("after", "CANCEL p 2030-01-06") == "ERR ask_paper"
 
     set_clock("2030-01-11T12:00:00Z")
-    expect visit("p", token, "FOLLOW")
-      == "OK\n"
-        + `PACKAGE 2 {"issue":"2030-01-13","late":false,"items":[{"series":"x",`
-        + `"puzzle":{"number":2,"version":1,"difficulty":1,"text":"b2"},`
-        + `"solution":{"number":1,"version":1,"text":"s1"}}]}`
+    next = package_line(2, "2030-01-13", puzzle: 2, solution: 1)
+    expect visit("p", token, "FOLLOW") == "OK\n{next}"
   })
 }
-
-const sunday_withdrawal = `WITHDRAWN 2 {"issues":["2030-01-06"]}`
 
 test "a paper can cancel an issue that it confirmed, after its day, and an editor can repeat that" {
   with_sunday_paper(token => {
@@ -475,7 +501,7 @@ test "an editor can cancel an issue that hasn't gone to press, or wasn't confirm
     expect visit("p", token, "FOLLOW\nCONFIRM 2") == "OK\n{sunday_withdrawal}\nOK"
 
     set_clock("2030-01-11T12:00:00Z")
-    shifted = first_sunday.replace("PACKAGE 1", "PACKAGE 3").replace("01-06", "01-13")
+    shifted = package_line(3, "2030-01-13", puzzle: 1)
     expect visit("p", token, "FOLLOW") == "OK\n{shifted}"
   })
 }
@@ -486,30 +512,20 @@ test "a cancellation that races a release leaves no package for the issue" {
       (feed, reply) =
         tasks.all(() => send("p", "FOLLOW"), () => send("desk", "CANCEL p 2030-01-05"))
       expect reply == "OK"
-      withdrawal = `WITHDRAWN 2 {"issues":["2030-01-05"]}`
       held = follow_again("again", token)
-      expect held == withdrawal or (held == "" and feed == "OK")
+      expect held == daily_withdrawal or (held == "" and feed == "OK")
     })
   })
 }
 
 // ## Correcting
 
-const notice = `CORRECTION 2 {"series":"x","number":1,"part":"body","version":2,"text":"B1"}`
-
-fn with_corrected_body(package: Str) -> Text {
-  package.replace(
-    `"version":1,"difficulty":1,"text":"b1"`,
-    `"version":2,"difficulty":1,"text":"B1"`,
-  )
-}
-
 test "a correction replaces what's waiting, and follows what was sent" {
   with_daily(lead_hours: 48, token => {
-    expect send("p", "FOLLOW") == "OK\n{first_package}"
+    expect send("p", "FOLLOW") == "OK\n{first_daily_package}"
     expect send("desk", `CORRECT x 1 {"body":"B1","solution":"S1"}`) == "OK 1"
-    expect receive("p") == notice
-    expect follow_again("again", token) == "{with_corrected_body(first_package)}\n{notice}"
+    expect receive("p") == body_notice
+    expect follow_again("again", token) == "{corrected_daily_package}\n{body_notice}"
 
     expect send("again", "CONFIRM 1") == "OK"
     expect send("again", "CONFIRM 2")
@@ -522,8 +538,6 @@ test "a correction replaces what's waiting, and follows what was sent" {
   })
 }
 
-const body_notice = `CORRECTION 2 {"series":"x","number":1,"part":"body","version":2,"text":"B1"}`
-
 test "the note of a correction that changes both texts goes with the solution alone" {
   with_sunday_paper(token => {
     expect visit("p", token, "CONFIRM 1") == "OK"
@@ -535,9 +549,8 @@ test "the note of a correction that changes both texts goes with the solution al
     expect visit("p", token, "FOLLOW") == "OK\n{body_notice}"
     expect visit("q", early_token, "FOLLOW").lines() == [
       "OK",
-      body_notice.replace("CORRECTION 2", "CORRECTION 3"),
-      `CORRECTION 4 {"series":"x","number":1,"part":"solution","version":2,"text":"S1",`
-        + `"note":"the answer is now S1"}`,
+      notice_line(3, "body", 2, "B1"),
+      notice_line(4, "solution", 2, "S1", "the answer is now S1"),
     ]
 
     expect send("desk", "SHOW x 1")
@@ -566,29 +579,23 @@ fn follow_and_confirm(paper: Str, token: Str, packages: Int) {
   expect send(paper, "FOLLOW{confirmations}").count("PACKAGE") == packages
 }
 
-fn notice_of(id: Int, part: Str, version: Int, text: Str, note: Str? = none) -> Text {
-  ending = if note is some(words) { ",\"note\":\"{words}\"}" } else { "}" }
-  "CORRECTION {id} \{\"series\":\"x\",\"number\":1,\"part\":\"{part}\",\"version\":{version},"
-    + "\"text\":\"{text}\"{ending}"
-}
-
 test "a correction that's repeated after another keeps its note with the solution" {
   with_two_dailies(_ => {
     first = `CORRECT x 1 {"body":"B2","solution":"PIANO","note":"The answer is PIANO"}`
     expect send("desk", first) == "OK 2"
-    expect receive("p") == notice_of(2, "body", 2, "B2")
+    expect receive("p") == notice_line(2, "body", 2, "B2")
     expect receive("q").lines() == [
-      notice_of(3, "body", 2, "B2"),
-      notice_of(4, "solution", 2, "PIANO", "The answer is PIANO"),
+      notice_line(3, "body", 2, "B2"),
+      notice_line(4, "solution", 2, "PIANO", "The answer is PIANO"),
     ]
 
     expect send("desk", `CORRECT x 1 {"body":"B3"}`) == "OK 2"
-    expect receive("p") == notice_of(3, "body", 3, "B3")
-    expect receive("q") == notice_of(5, "body", 3, "B3")
+    expect receive("p") == notice_line(3, "body", 3, "B3")
+    expect receive("q") == notice_line(5, "body", 3, "B3")
 
     expect send("desk", first) == "OK 2"
-    expect receive("p") == notice_of(4, "body", 4, "B2")
-    expect receive("q") == notice_of(6, "body", 4, "B2")
+    expect receive("p") == notice_line(4, "body", 4, "B2")
+    expect receive("q") == notice_line(6, "body", 4, "B2")
     expect send("desk", "SHOW x 1")
       == `OK {"difficulty":1,"body":{"text":"B2","version":4},`
         + `"solution":{"text":"PIANO","version":2,"note":"The answer is PIANO"}}`
@@ -601,21 +608,21 @@ test "a correction that's repeated after another keeps its note with the solutio
 test "a note is dropped if its correction gives the solution that the puzzle already has" {
   with_two_dailies(_ => {
     expect send("desk", `CORRECT x 1 {"body":"B2","solution":"s1","note":"n"}`) == "OK 2"
-    expect receive("p") == notice_of(2, "body", 2, "B2")
-    expect receive("q") == notice_of(3, "body", 2, "B2")
+    expect receive("p") == notice_line(2, "body", 2, "B2")
+    expect receive("q") == notice_line(3, "body", 2, "B2")
     expect send("desk", "SHOW x 1")
       == `OK {"difficulty":1,"body":{"text":"B2","version":2},`
         + `"solution":{"text":"s1","version":1}}`
 
     expect send("desk", `CORRECT x 1 {"body":"B4","note":"A typo."}`) == "OK 2"
-    expect receive("p") == notice_of(3, "body", 3, "B4", "A typo.")
-    expect receive("q") == notice_of(4, "body", 3, "B4", "A typo.")
+    expect receive("p") == notice_line(3, "body", 3, "B4", "A typo.")
+    expect receive("q") == notice_line(4, "body", 3, "B4", "A typo.")
   })
 }
 
 test "a correction that's sent under the wrong number is refused, and gives nothing away" {
   with_daily(lead_hours: 24, _ => {
-    expect send("p", "FOLLOW") == "OK\n{first_package}"
+    expect send("p", "FOLLOW") == "OK\n{first_daily_package}"
     expect send("desk", `CORRECT x 1 {"body":"b3","solution":"s3"}`) == "ERR duplicate x 3"
     expect receive("p") == ""
     expect send("desk", "SHOW x 1")
@@ -629,12 +636,13 @@ test "a correction that races a release reaches the paper one way or the other" 
       (feed, reply) =
         tasks.all(() => send("p", "FOLLOW"), () => send("desk", `CORRECT x 1 {"body":"B1"}`))
       lines = "{feed}\n{receive("p")}"
-      corrected = with_corrected_body(first_package)
       if reply == "OK 0" {
-        expect lines.trim_end() == "OK\n{corrected}"
+        expect lines.trim_end() == "OK\n{corrected_daily_package}"
       } else {
         expect reply == "OK 1"
-        expect lines.trim_end().replace(corrected, first_package) == "OK\n{first_package}\n{notice}"
+        expect [first_daily_package, corrected_daily_package].any(package => {
+          lines.trim_end() == "OK\n{package}\n{body_notice}"
+        })
       }
     })
   })
@@ -667,7 +675,7 @@ test "a paper's 17th sign-in closes its oldest connection, and a failed one clos
     sign_in("new", "p", token)
     expect_closed("p0", "ERR busy\n")
     expect_served(1, 16)
-    expect send("new", "FOLLOW") == "OK\n{first_sunday}"
+    expect send("new", "FOLLOW") == "OK\n{first_sunday_package}"
   })
 }
 
@@ -726,7 +734,7 @@ test "however papers come and go, each keeps just its 16 newest connections" (
 
     for connection in open.values().flat_map(own => own) { expect send(connection, "PING") == "OK" }
     expect send("desk", "PING") == "OK"
-    expect visit("p", token, "FOLLOW") == "OK\n{first_sunday}"
+    expect visit("p", token, "FOLLOW") == "OK\n{first_sunday_package}"
   })
 }
 
@@ -738,8 +746,8 @@ test "the oldest connection is closed, whatever it's in the middle of" {
   (said, heard) = each(
     ("", ""),
     ("CONF", ""),
-    ("FOLLOW\n", "OK\n{first_sunday}\n"),
-    ("FOLLOW\nCONF", "OK\n{first_sunday}\n"),
+    ("FOLLOW\n", "OK\n{first_sunday_package}\n"),
+    ("FOLLOW\nCONF", "OK\n{first_sunday_package}\n"),
   )
 
   with_sunday_paper(token => {
@@ -747,7 +755,7 @@ test "the oldest connection is closed, whatever it's in the middle of" {
     expect write_bytes("p0", said, 1s).bytes().utf8_lossy() == heard
     sign_in_many(token, 16, 17)
     expect_closed("p0", "ERR busy\n")
-    expect send("p16", "FOLLOW") == "OK\n{first_sunday}"
+    expect send("p16", "FOLLOW") == "OK\n{first_sunday_package}"
   })
 }
 
@@ -1093,7 +1101,7 @@ test "reports that race a release each show the desk before it, or after it" {
       ),
     )
 
-    expect feed == "OK\n{first_sunday}"
+    expect feed == "OK\n{first_sunday_package}"
     expect schedule == planned or schedule == planned.replace("planned", "sent")
     expect shortages == short
     expect holders is "OK []" | `OK [{"paper":"p","issue":"2030-01-06","unconfirmed":[]}]`
@@ -1288,7 +1296,7 @@ test "a PING at the release time is answered after the package, and one before i
 
   with_two_dailies(_ => {
     set_clock(now)
-    expect send("p", "PING") == if is_due { "{second_package}\nOK" } else { "OK" }
+    expect send("p", "PING") == if is_due { "{second_daily_package}\nOK" } else { "OK" }
   })
 }
 
@@ -1323,7 +1331,7 @@ test "papers that send PING together each get the package first" {
 
     set_clock("2030-01-05T00:00:00.2Z")
     replies = tasks.map(papers, paper => send(paper, "PING"))
-    expect replies.all(reply => reply == "{second_package}\nOK")
+    expect replies.all(reply => reply == "{second_daily_package}\nOK")
   })
 }
 
@@ -1372,7 +1380,7 @@ test "a puzzle is sent at once to followers that it suits, and the others cost i
 test "a paper reads the same lines, whatever the desk and another paper do out of its sight" {
   is_busy = each(false, true)
   with_daily(lead_hours: 24, token => {
-    expect send("p", "FOLLOW") == "OK\n{first_package}"
+    expect send("p", "FOLLOW") == "OK\n{first_daily_package}"
     if is_busy {
       sign_in("post", "post", enroll("post", terms(lead_hours: 72)))
       expect send("post", "FOLLOW\nCONFIRM 1\nCONFIRM 2\nCANCEL 2030-01-06").contains("WITHDRAWN 4")
@@ -1382,7 +1390,7 @@ test "a paper reads the same lines, whatever the desk and another paper do out o
     }
 
     expect receive("p") == ""
-    expect follow_again("again", token) == first_package
+    expect follow_again("again", token) == first_daily_package
     expect send("p", "CONFIRM 2\nCANCEL 2030-01-04\nCONFIRM 1\nSTATUS").lines() == [
       "ERR missing delivery",
       "ERR too_late",
@@ -1414,42 +1422,42 @@ test "whatever fails, a paper that may have been sent a puzzle gets its correcti
     sign_in_editor("after")
     reply = send("after", `CORRECT x 1 {"body":"B1"}`)
     held = follow_again("again", token)
-    corrected = with_corrected_body(first_package)
-    was_saved = reply == "OK 1" and held == "{corrected}\n{notice}"
-    was_dropped = reply == "OK 0" and held == corrected
+    was_saved = reply == "OK 1" and held == "{corrected_daily_package}\n{body_notice}"
+    was_dropped = reply == "OK 0" and held == corrected_daily_package
     expect was_saved or (was_dropped and not feed.contains("PACKAGE"))
   })
 }
 
 test "whatever fails, a correction is saved with its notice or not at all" {
   with_daily(lead_hours: 24, token => {
-    expect send("p", "FOLLOW") == "OK\n{first_package}"
+    expect send("p", "FOLLOW") == "OK\n{first_daily_package}"
     reply = send_with_faults("desk", `CORRECT x 1 {"body":"B1"}`)
 
     held = follow_again("again", token)
-    was_saved = held == "{with_corrected_body(first_package)}\n{notice}"
-    expect was_saved or (held == first_package and reply != "OK 1")
+    was_saved = held == "{corrected_daily_package}\n{body_notice}"
+    expect was_saved or (held == first_daily_package and reply != "OK 1")
   })
 }
 
 test "whatever fails, a package is held until its confirmation is saved" {
   with_daily(lead_hours: 48, token => {
-    expect send("p", "FOLLOW") == "OK\n{first_package}"
+    expect send("p", "FOLLOW") == "OK\n{first_daily_package}"
     reply = send_with_faults("p", "CONFIRM 1")
 
     held = follow_again("again", token)
-    expect held == second_package or (held == first_package and not reply.starts_with("OK"))
+    expect held == second_daily_package
+      or (held == first_daily_package and not reply.starts_with("OK"))
   })
 }
 
 test "whatever fails, a cancellation that's repeated shifts the sequence once" {
   with_daily(lead_hours: 48, token => {
-    expect send("p", "FOLLOW") == "OK\n{first_package}"
+    expect send("p", "FOLLOW") == "OK\n{first_daily_package}"
     _ = send_with_faults("p", "CANCEL 2030-01-05")
 
     expect send("again", "PAPER p {token}\nCANCEL 2030-01-05") == "OK\nOK"
-    expect send("again", "FOLLOW") == "OK\n" + `WITHDRAWN 2 {"issues":["2030-01-05"]}`
-    shifted = first_package.replace("PACKAGE 1", "PACKAGE 3").replace("01-05", "01-06")
+    expect send("again", "FOLLOW") == "OK\n{daily_withdrawal}"
+    shifted = package_line(3, "2030-01-06", puzzle: 1)
     expect send("again", "CONFIRM 2") == "OK\n{shifted}"
   })
 }
