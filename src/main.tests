@@ -2,51 +2,22 @@
 import json
 import sim
 import tasks
-import time
 import server/scenarios {
-  checkpoint, close, move_clock, power_loss, send_sigterm, set_disk_fault, start, wait, write_bytes,
+  checkpoint, close, power_loss, send_sigterm, set_disk_fault, start, wait, write_bytes,
   write_bytes_until,
 }
+import ./scenes/client {
+  enroll, every_day, expect_closed, expect_cut_off, follow_again, follow_and_confirm, january,
+  queue, receive, send, set_clock, sign_in, sign_in_editor, terms, visit, wed_and_sun,
+}
+import ./scenes/lines {
+  body_notice, corrected_daily_package, daily_withdrawal, first_daily_package, first_sunday_package,
+  notice_line, package_line, second_daily_package, sunday_withdrawal,
+}
+import ./scenes/setups { with_daily, with_series, with_server, with_sunday_paper, with_two_dailies }
+import ./scenes/summaries { describe_package, schedule_to }
 
 with scenarios
-
-const editor_token = "an-editors-test-token"
-
-// Runs `scenario` against a new server, at noon on Friday 2030-01-04, with an editor signed in on
-// the connection "desk".
-fn with_server(scenario: fn()) {
-  settings = ["--listen", "127.0.0.1:8090", "EDITOR_TOKENS=eve:{editor_token}"]
-  scenarios.run(main, settings: settings, () => {
-    set_clock("2030-01-04T12:00:00Z")
-    sign_in_editor("desk")
-    scenario()
-  })
-}
-
-fn january(day: Int) -> Text { "2030-01-{day.zero_pad(2)}" }
-
-fn set_clock(to: Str) {
-  moment = time.parse(to) else panic("not a time")
-  move_clock(moment - Moment.from_ms(checkpoint().at))
-}
-
-fn sign_in_editor(connection: Str) { expect send(connection, "EDITOR {editor_token}") == "OK" }
-
-// Sends a line on the named connection, which stays open, and returns the lines that come back.
-fn send(connection: Str, request: Str) -> Text {
-  write_bytes(connection, "{request}\n", 10s).bytes().utf8_lossy().trim_end()
-}
-
-fn receive(connection: Str) -> Text {
-  write_bytes(connection, "", 1s).bytes().utf8_lossy().trim_end()
-}
-
-// Expects one last reply, after which the server closes the connection and runs no more lines.
-fn expect_cut_off(connection: Str, request: Str, reply: Str) {
-  last = write_bytes(connection, "{request}\nPING\n", 10s)
-  expect last.bytes().utf8_lossy() == "{reply}\n"
-  expect last.is_closed()
-}
 
 // ## Connections
 
@@ -77,38 +48,6 @@ test "a shutdown doesn't wait for an idle client" {
 }
 
 // ## Queuing
-
-data Submission is json.Json {
-  difficulty: Int,
-  holiday: Text?,
-  early_days: Int?,
-  body: Text,
-  solution: Text,
-}
-
-// Asks to queue a puzzle, and returns the reply. If `n` is 1, its body is "b1" and its solution
-// "s1".
-fn queue(
-  n: Int,
-  difficulty: Int = 1,
-  holiday: Text? = none,
-  early_days: Int? = none,
-  series: Str = "x",
-  connection: Str = "desk",
-) -> Text {
-  submission = Submission { difficulty, holiday, early_days, body: "b{n}", solution: "s{n}" }
-  send(connection, "QUEUE {series} {json.encode(submission)}")
-}
-
-// As `with_server`, with that many easy ordinary puzzles in the series x.
-fn with_series(puzzles: Int, scenario: fn()) {
-  with_server(() => {
-    expect send("desk", "SERIES x") == "OK"
-    for n in 1..=puzzles { expect queue(n) == "OK {n}" }
-
-    scenario()
-  })
-}
 
 test "puzzles are numbered in the order that they're queued, and survive a power failure" {
   with_server(() => {
@@ -158,48 +97,6 @@ test "when two editors queue the same puzzle at once, it's queued once" {
 
 // ## Papers
 
-const every_day: List<Text> = ["mon", "tue", "wed", "thu", "fri", "sat", "sun"]
-const wed_and_sun: List<Text> = ["wed", "sun"]
-
-data Calendar is json.Json { zone: Text, days: List<Text>, lead_hours: Int }
-data Range is json.Json { easiest: Int?, hardest: Int? }
-data Terms is json.Json { calendar: Calendar, series: Map<Text, Range> }
-
-// The JSON for `ENROLL`. By default it's that of a daily in UTC that takes all of x.
-fn terms(
-  lead_hours: Int,
-  days: List<Text> = every_day,
-  zone: Str = "UTC",
-  series: List<Text> = ["x"],
-  easiest: Int? = none,
-  hardest: Int? = none,
-) -> Text {
-  json.encode(Terms {
-    calendar: Calendar { zone, days, lead_hours },
-    series: Map.of(series, name => (name, Range { easiest, hardest })),
-  })
-}
-
-// Returns the paper's new token.
-fn enroll(paper: Str, its_terms: Str) -> Text {
-  expect send("desk", "ENROLL {paper} {its_terms}") == "OK"
-  send("desk", "TOKEN {paper}").trim_prefix("OK ")
-}
-
-fn sign_in(connection: Str, paper: Str, token: Str) {
-  expect send(connection, "PAPER {paper} {token}") == "OK"
-}
-
-// As `with_series`, with the token of the daily p. That has signed in on the connection "p", and
-// hasn't followed yet.
-fn with_daily(lead_hours: Int, puzzles: Int = 3, scenario: fn(Str)) {
-  with_series(puzzles, () => {
-    token = enroll("p", terms(lead_hours))
-    sign_in("p", "p", token)
-    scenario(token)
-  })
-}
-
 test "a paper signs in with its own token alone, and can't act as an editor" {
   with_daily(lead_hours: 24, puzzles: 0, token => {
     sign_in("post", "post", enroll("post", terms(lead_hours: 24)))
@@ -243,55 +140,6 @@ test "terms that can't be met are refused" {
 }
 
 // ## Following
-
-// These spell out each line by hand, so that they share nothing with the server's JSON.
-
-// A package of x with an easy puzzle from `queue`, whose body may have been corrected once.
-fn package_line(
-  id: Int,
-  issue: Str,
-  puzzle: Int,
-  solution: Int? = none,
-  late: Bool = false,
-  corrected_to: Text? = none,
-) -> Text {
-  version = if corrected_to is none { 1 } else { 2 }
-  body = corrected_to else "b{puzzle}"
-  var line = "PACKAGE {id} \{\"issue\":\"{issue}\",\"late\":{late},\"items\":[\{\"series\":\"x\","
-  line.add("\"puzzle\":\{\"number\":{puzzle},\"version\":{version},")
-  line.add("\"difficulty\":1,\"text\":\"{body}\"}")
-  if solution is some(n) {
-    line.add(",\"solution\":\{\"number\":{n},\"version\":1,\"text\":\"s{n}\"}")
-  }
-
-  line + "}]}"
-}
-
-// A notice about the first puzzle of x.
-fn notice_line(id: Int, part: Str, version: Int, text: Str, note: Str? = none) -> Text {
-  ending = if note is some(words) { ",\"note\":\"{words}\"}" } else { "}" }
-  "CORRECTION {id} \{\"series\":\"x\",\"number\":1,\"part\":\"{part}\",\"version\":{version},"
-    + "\"text\":\"{text}\"{ending}"
-}
-
-const first_daily_package: Text = package_line(1, "2030-01-05", puzzle: 1)
-const second_daily_package: Text = package_line(2, "2030-01-06", puzzle: 2, solution: 1)
-const daily_withdrawal = `WITHDRAWN 2 {"issues":["2030-01-05"]}`
-
-// What a daily is sent once the first body has been corrected to "B1".
-const corrected_daily_package: Text = package_line(1, "2030-01-05", puzzle: 1, corrected_to: "B1")
-const body_notice: Text = notice_line(2, "body", 2, "B1")
-
-const first_sunday_package: Text = package_line(1, "2030-01-06", puzzle: 1)
-const sunday_withdrawal = `WITHDRAWN 2 {"issues":["2030-01-06"]}`
-
-// Signs "p" in on a new connection, and returns what it's sent when it follows.
-fn follow_again(connection: Str, token: Str) -> Text {
-  sign_in(connection, "p", token)
-  reply = send(connection, "FOLLOW")
-  expect reply.starts_with("OK")
-  reply.trim_prefix("OK").trim_start()
-}
 
 test "a waiting paper is sent its package at the release time, and not before" {
   with_daily(lead_hours: 11, _ => {
@@ -412,25 +260,6 @@ test "a package that can't be saved isn't sent" {
 }
 
 // ## A Sunday paper
-
-// Runs `scenario` at noon on 2030-01-04, with the token of the Sunday paper p. The series x has
-// three puzzles, and p has been sent the first for 2030-01-06. It hasn't confirmed that, and has
-// disconnected.
-fn with_sunday_paper(scenario: fn(Str)) {
-  with_series(puzzles: 3, () => {
-    token = enroll("p", terms(lead_hours: 48, days: ["sun"]))
-    expect visit("p", token, "FOLLOW") == "OK\n{first_sunday_package}"
-    scenario(token)
-  })
-}
-
-// Signs a paper in, sends its requests, and disconnects. Returns what came back after the sign-in.
-fn visit(paper: Str, token: Str, requests: Str) -> Text {
-  sign_in("visit", paper, token)
-  replies = send("visit", requests)
-  close("visit")
-  replies
-}
 
 test "a holiday that's past is refused, unless there's another reason to refuse it" {
   with_sunday_paper(_ => {
@@ -559,26 +388,6 @@ test "the note of a correction that changes both texts goes with the solution al
   })
 }
 
-// Runs `scenario` at noon on Friday 2030-01-04, with p's token. The series x has six easy puzzles.
-// The dailies p and q follow it on connections of their own names, with leads of 24 and 48 hours.
-// So p has confirmed the first body, and q the first two and the first solution.
-fn with_two_dailies(scenario: fn(Str)) {
-  with_series(puzzles: 6, () => {
-    token = enroll("p", terms(lead_hours: 24))
-    follow_and_confirm("p", token, packages: 1)
-    follow_and_confirm("q", enroll("q", terms(lead_hours: 48)), packages: 2)
-    scenario(token)
-  })
-}
-
-// The paper follows on a connection of its own name, and confirms its first packages, which have
-// to be all that are due.
-fn follow_and_confirm(paper: Str, token: Str, packages: Int) {
-  sign_in(paper, paper, token)
-  confirmations = List.filled_by(packages, i => "\nCONFIRM {i + 1}").join("")
-  expect send(paper, "FOLLOW{confirmations}").count("PACKAGE") == packages
-}
-
 test "a correction that's repeated after another keeps its note with the solution" {
   with_two_dailies(_ => {
     first = `CORRECT x 1 {"body":"B2","solution":"PIANO","note":"The answer is PIANO"}`
@@ -657,13 +466,6 @@ fn sign_in_many(token: Str, first: Int, end: Int) {
 
 fn expect_served(first: Int, end: Int) {
   for i in first..end { expect send("p{i}", "PING") == "OK" }
-}
-
-// Listens without speaking, and expects `last_words` and then the connection's end.
-fn expect_closed(connection: Str, last_words: Str) {
-  last = write_bytes(connection, "", 1s)
-  expect last.bytes().utf8_lossy() == last_words
-  expect last.is_closed()
 }
 
 test "a paper's 17th sign-in closes its oldest connection, and a failed one closes none" {
@@ -873,27 +675,6 @@ fn with_twice_weekly_paper(scenario: fn(Str)) {
   })
 }
 
-// Each of the paper's issues from 01-01 on, as "day state puzzle/solution", with "-" for none.
-fn schedule_to(paper: Str, last: Str, connection: Str = "desk") -> List<Text> {
-  reply = send(connection, "SCHEDULE {paper} 2030-01-01 2030-{last}")
-  json.parse(reply.trim_prefix("OK ")).root().items().map(issue => {
-    describe(issue, issue.at("state").text(), part => part.opt_int())
-  })
-}
-
-fn describe(
-  issue: json.Node,
-  state: Str,
-  number_in: fn(json.Node) -> Int? fails json.Error,
-) -> Text {
-  items = issue.at("items").items().map(item => {
-    numbers = ["puzzle", "solution"].map(part => number_in(item.at(part)).map(n => "{n}") else "-")
-    " {numbers.join("/")}"
-  })
-
-  "{issue.at("issue").text().trim_prefix("2030-")} {state}{items.join("")}"
-}
-
 test "a schedule shows what a paper will be sent, and looking sends nothing" {
   with_twice_weekly_paper(token => {
     planned: List<Text> = [
@@ -921,7 +702,7 @@ test "a schedule shows what a paper will be sent, and looking sends nothing" {
       id = received.size + 1
       if line.is_empty() { continue }
       package = json.parse(line.trim_prefix("PACKAGE {id} "))
-      received.push(describe(package.root(), "planned", part => part.at("number").opt_int()))
+      received.push(describe_package(package.root(), "planned"))
       expect send("p", "CONFIRM {id}") == "OK"
     }
 
@@ -1142,8 +923,7 @@ fn follow_from(token: Str, first: Int, last: Int) -> List<Text> {
     while reply != "OK" {
       (id, object) = reply.trim_prefix("OK\nPACKAGE ").cut(' ')
       package = json.parse(object else panic("not a package"))
-      described = describe(package.root(), "got", part => part.at("number").opt_int())
-      received.push(described.replace(" got", ""))
+      received.push(describe_package(package.root()))
       reply = send(connection, "CONFIRM {id}")
     }
 
