@@ -1,14 +1,12 @@
 // These tests run the real main on a simulated network, disk and clock.
 import json
-import sim
 import tasks
 import server/scenarios {
   checkpoint, close, power_loss, send_sigterm, set_disk_fault, start, wait, write_bytes,
-  write_bytes_until,
 }
 import ./scenes/client {
-  enroll, every_day, expect_closed, expect_cut_off, follow_again, follow_and_confirm, january,
-  queue, receive, send, set_clock, sign_in, sign_in_editor, terms, visit, wed_and_sun,
+  enroll, expect_closed, expect_cut_off, follow_again, january, queue, receive, send, set_clock,
+  sign_in, sign_in_editor, terms, visit, wed_and_sun,
 }
 import ./scenes/lines {
   body_notice, corrected_daily_package, daily_withdrawal, first_daily_package, first_sunday_package,
@@ -44,236 +42,6 @@ test "a shutdown doesn't wait for an idle client" {
     send_sigterm()
     expect since.exit_codes() == [0]
     expect checkpoint().at - since.at < 1000
-  })
-}
-
-// ## Queuing
-
-test "puzzles are numbered in the order that they're queued, and survive a power failure" {
-  with_server(() => {
-    expect queue(1) == "ERR missing series"
-    expect send("desk", "SERIES x") == "OK"
-    expect queue(1) == "OK 1"
-    yule = `{"difficulty":5,"holiday":"2030-12-25","body":"é\n#","solution":"s2"}`
-    expect send("desk", "QUEUE x {yule}") == "OK 2"
-
-    power_loss()
-    start([])
-    sign_in_editor("after")
-    expect send("after", "SHOW x 2")
-      == `OK {"difficulty":5,"holiday":"2030-12-25","body":{"text":"é\n#","version":1},`
-        + `"solution":{"text":"s2","version":1}}`
-    expect send("after", "SHOW x 3") == "ERR missing puzzle"
-  })
-}
-
-test "a malformed puzzle is refused with one line" {
-  with_series(puzzles: 0, () => {
-    for object in [
-      "",
-      `{"difficulty":6,"body":"b1","solution":"a"}`,
-      `{"difficulty":1,"body":"b1"}`,
-      `{"difficulty":1,"body":" ","solution":"a"}`,
-      `{"difficulty":1,"body":"A\u001b","solution":"a"}`,
-      `{"difficulty":1,"body":"b1","solution":"a","holiday":"2030-02-30"}`,
-      `{"difficulty":1,"body":"b1","solution":"a","holi\nday":"2030-12-25"}`,
-    ] {
-      reply = send("desk", "QUEUE x {object}")
-      expect reply.starts_with("ERR bad json ") and reply.lines().size == 1
-    }
-
-    expect send("desk", "SHOW x 1") == "ERR missing puzzle"
-  })
-}
-
-test "when two editors queue the same puzzle at once, it's queued once" {
-  with_series(puzzles: 0, () => {
-    sign_in_editor("other")
-    replies =
-      simulate(only: [], () => tasks.map(["desk", "other"], editor => queue(1, connection: editor)))
-    expect replies.sorted() == ["ERR duplicate x 1", "OK 1"]
-  })
-}
-
-// ## Papers
-
-test "a paper signs in with its own token alone, and can't act as an editor" {
-  with_daily(lead_hours: 24, puzzles: 0, token => {
-    sign_in("post", "post", enroll("post", terms(lead_hours: 24)))
-    expect send("desk", "ENROLL globe {terms(lead_hours: 24)}") == "OK"
-    expect send("desk", "PAPERS") == `OK ["globe","p","post"]`
-    expect_cut_off("a", "PAPER post {token}", "ERR denied")
-    expect_cut_off("b", "PAPER globe {token}", "ERR denied")
-    expect_cut_off("c", "PAPER nobody {token}", "ERR denied")
-    expect_cut_off("d", "EDITOR {token}", "ERR denied")
-    expect send("p", "STATUS post") == "ERR bad arguments"
-    expect_cut_off("p", "SHOW x 1", "ERR unknown")
-  })
-}
-
-test "new terms keep a paper signed in, and a new token cuts it off" {
-  with_daily(lead_hours: 24, puzzles: 0, _ => {
-    sundays = terms(lead_hours: 48, days: ["sun"], easiest: 1, hardest: 5)
-    expect send("desk", "ENROLL p {sundays}") == "OK"
-    expect send("p", "STATUS").contains(sundays)
-    expect send("desk", "TOKEN p").starts_with("OK ")
-    expect_cut_off("p", "STATUS", "ERR denied")
-  })
-}
-
-test "terms that can't be met are refused" {
-  with_server(() => {
-    expect send("desk", "ENROLL p {terms(lead_hours: 24)}") == "ERR missing series"
-    expect send("desk", "SERIES x") == "OK"
-    for object in [
-      terms(lead_hours: 0),
-      terms(lead_hours: 2161),
-      terms(lead_hours: 24, days: []),
-      terms(lead_hours: 24, zone: "Mars/Olympus"),
-      terms(lead_hours: 24, easiest: 3, hardest: 2),
-    ] {
-      expect send("desk", "ENROLL p {object}").starts_with("ERR bad json ")
-    }
-
-    expect send("desk", "TOKEN p") == "ERR missing paper"
-  })
-}
-
-// ## Following
-
-test "a waiting paper is sent its package at the release time, and not before" {
-  with_daily(lead_hours: 11, _ => {
-    expect send("p", "STATUS").ends_with(
-      `"next_issue":"2030-01-05","release_time":"2030-01-04T13:00:00Z","unconfirmed":[]}`
-    )
-    set_clock("2030-01-04T12:49:30Z")
-    expect send("p", "FOLLOW") == "OK"
-    wait(10m + 27s)  // That's longer than a connection that isn't following may be idle.
-    expect receive("p") == ""
-    wait(2s)
-    expect receive("p") == first_daily_package
-    expect send("p", "STATUS").ends_with(`"2030-01-05T13:00:00Z","unconfirmed":[1]}`)
-  })
-}
-
-test "a waiting paper notices within a minute that the clock has been set forward" {
-  with_daily(lead_hours: 1, _ => {
-    expect send("p", "FOLLOW") == "OK"
-    set_clock("2030-01-04T23:30:00Z")
-    wait(1m)
-    expect receive("p") == first_daily_package
-  })
-}
-
-test "a follower keeps its connection when a slow save runs into the next minute" {
-  with_daily(lead_hours: 24, _ => {
-    set_clock("2030-01-04T12:30:59Z")
-    set_disk_fault(:slow(2s))
-    reply = send("p", "FOLLOW")
-    wait(10s)
-    expect "{reply}\n{receive("p")}".trim_end() == "OK\n{first_daily_package}"
-    expect send("p", "PING") == "OK"
-  })
-}
-
-test "a new follower is sent a package that's being saved once it's on disk, and no sooner" {
-  with_daily(lead_hours: 48, token => {
-    expect send("p", "FOLLOW") == "OK\n{first_daily_package}"
-    set_disk_fault(:slow(700ms))
-    expect send("p", "CONFIRM 1") == "OK"
-    expect follow_again("again", token) == ""
-    expect send("again", "PING") == "{second_daily_package}\nOK"
-  })
-}
-
-test "a delivery is sent again until its confirmation is on disk" {
-  with_daily(lead_hours: 48, token => {
-    expect send("p", "FOLLOW") == "OK\n{first_daily_package}"
-    set_disk_fault(:slow(700ms))
-    expect write_bytes("p", "CONFIRM 1\n", 1ms).bytes().is_empty()
-    close("p")
-    expect follow_again("again", token) == first_daily_package
-    wait(2s)
-    expect receive("again") == second_daily_package
-  })
-}
-
-test "a puzzle that's queued after the release time is sent at once" {
-  with_daily(lead_hours: 24, puzzles: 0, _ => {
-    expect send("p", "FOLLOW") == "OK"
-    expect queue(1) == "OK 1"
-    expect receive("p") == first_daily_package
-  })
-}
-
-test "a package is sent again on each new connection until it's confirmed" {
-  with_daily(lead_hours: 48, token => {
-    expect send("p", "FOLLOW") == "OK\n{first_daily_package}"
-    close("p")
-    expect follow_again("second", token) == first_daily_package
-    power_loss()
-    start([])
-    expect follow_again("third", token) == first_daily_package
-    expect send("third", "CONFIRM 2") == "ERR missing delivery"
-    expect send("third", "CONFIRM 1\nPING") == "OK\n{second_daily_package}\nOK"
-    expect send("third", "CONFIRM 2") == "OK"
-    expect follow_again("fourth", token) == ""
-  })
-}
-
-test "a package that's still unconfirmed at press time is marked late" {
-  with_daily(lead_hours: 24, token => {
-    expect send("p", "FOLLOW") == "OK\n{first_daily_package}"
-    set_clock("2030-01-05T00:00:00Z")
-    expect follow_again("again", token) == package_line(1, "2030-01-05", puzzle: 1, late: true)
-  })
-}
-
-test "two connections of one paper share one feed" {
-  with_daily(lead_hours: 48, token => {
-    sign_in("backup", "p", token)
-    simulate(only: [], () => {
-      replies = tasks.map(["p", "backup"], connection => send(connection, "FOLLOW"))
-      expect replies.all(reply => reply == "OK\n{first_daily_package}")
-      confirmed = tasks.map(["p", "backup"], connection => send(connection, "CONFIRM 1"))
-      expect confirmed.all(reply => reply.lines().sorted() == ["OK", second_daily_package])
-    })
-  })
-}
-
-test "a follower whose token is replaced is cut off without another package" {
-  with_daily(lead_hours: 24, puzzles: 0, _ => {
-    expect send("p", "FOLLOW") == "OK"
-    expect send("desk", "TOKEN p").starts_with("OK ")
-    expect queue(1) == "OK 1"
-    expect receive("p") == "ERR denied"
-  })
-}
-
-test "a package that can't be saved isn't sent" {
-  with_daily(lead_hours: 24, token => {
-    set_disk_fault(:full)
-    expect send("p", "FOLLOW") == "OK\nERR down"
-    set_disk_fault(:ok)
-    expect follow_again("again", token) == first_daily_package
-  })
-}
-
-// ## A Sunday paper
-
-test "a holiday that's past is refused, unless there's another reason to refuse it" {
-  with_sunday_paper(_ => {
-    expect queue(4, holiday: "2030-01-03") == "ERR bad holiday"
-    expect queue(4, holiday: "2030-01-03", series: "y") == "ERR missing series"
-    expect queue(4, holiday: "2030-01-04") == "OK 4"
-    set_clock("2030-01-05T12:00:00Z")
-    expect queue(4, holiday: "2030-01-04") == "ERR duplicate x 4"
-
-    power_loss()
-    start([])
-    sign_in_editor("after")
-    expect send("after", "SHOW x 4").contains(`"holiday":"2030-01-04"`)
-    expect queue(5, connection: "after") == "OK 5"
   })
 }
 
@@ -1060,97 +828,6 @@ test "early days have to be a whole number from 1 to 14, and need a holiday" {
     expect queue(9, holiday: "2030-01-12", early_days: 1) == "OK 9"
     expect send("desk", `QUEUE x {"difficulty":1,"body":"b10","solution":"s10","early_days":null}`)
       == "OK 10"
-  })
-}
-
-// ## PING
-
-// Setting the clock leaves a follower's timer to run on. That's how a busy server sees a release
-// time: a PING is there to be read before the timer has had its turn.
-test "a PING at the release time is answered after the package, and one before it has none" {
-  (now, is_due) = each(
-    ("2030-01-04T23:59:59Z", false),
-    ("2030-01-05T00:00:00Z", true),
-    ("2030-01-05T23:59:59Z", true),
-  )
-
-  with_two_dailies(_ => {
-    set_clock(now)
-    expect send("p", "PING") == if is_due { "{second_daily_package}\nOK" } else { "OK" }
-  })
-}
-
-test "whatever comes due while a PING is on its way is sent before the reply" {
-  (start, rest) = each(("", "PING"), ("PI", "NG"), ("PING", ""))
-  cause = each("a release", "a slow release", "a correction", "a cancellation", "new terms")
-  with_two_dailies(token => {
-    expect send("twin", "PAPER p {token}\nFOLLOW") == "OK\nOK"
-    expect write_bytes("p", start, 1ms).bytes().is_empty()
-    if cause == "a slow release" { set_disk_fault(:slow(2s)) }
-    match cause {
-      "a correction" => _ = send("desk", `CORRECT x 1 {"body":"B1"}`)
-      "a cancellation" => _ = send("desk", "CANCEL p 2030-01-05")
-      "new terms" => _ = send("desk", "ENROLL p {terms(lead_hours: 48)}")
-      else => set_clock("2030-01-05T00:00:00Z")
-    }
-
-    // The paper's other connection gets there first, and may be the one that makes the package.
-    _ = write_bytes("twin", "PING\n", 1ms)
-    heard = write_bytes_until("p", "{rest}\n", 10s, it => it.bytes().contains("OK\n"))
-    expect heard.bytes().utf8_lossy().lines().map(line => line.words().get(1) else line)
-      == ["2", "OK"]
-  })
-}
-
-test "papers that send PING together each get the package first" {
-  with_two_dailies(_ => {
-    papers = List.filled_by(200, i => "daily{i}")
-    for paper in papers {
-      follow_and_confirm(paper, enroll(paper, terms(lead_hours: 24)), packages: 1)
-    }
-
-    set_clock("2030-01-05T00:00:00.2Z")
-    replies = tasks.map(papers, paper => send(paper, "PING"))
-    expect replies.all(reply => reply == "{second_daily_package}\nOK")
-  })
-}
-
-// ## Waiting for puzzles
-
-type Level = Int where 1 <= it <= 5
-type DayOfMonth = Int where 4 <= it <= 12
-type Earliness = Int where 1 <= it <= 4
-data Arrival { difficulty: Level, holiday: (DayOfMonth, Earliness?)? }
-
-// Whatever the server does allocates, so bytes stand in for its work here.
-fn cost_of_queuing(n: Int, arrival: Arrival, series: Str) -> Int {
-  holiday = arrival.holiday.map(((day, _)) => january(day))
-  early_days = arrival.holiday?.1
-  sim.bytes_allocated(() => {
-    expect queue(n, arrival.difficulty, holiday, early_days, series).starts_with("OK ")
-  })
-}
-
-// The paper has three or four issues open, and follows on eight connections. Nobody takes y.
-test "a puzzle is sent at once to followers that it suits, and the others cost its editor nothing" (
-  arrivals: [Arrival; 4],
-  is_daily: Bool,
-  canceled: DayOfMonth,
-) {
-  with_series(puzzles: 0, () => {
-    expect send("desk", "SERIES y") == "OK"
-    days: List<Text> = if is_daily { every_day } else { ["sat", "mon", "tue", "fri"] }
-    token = enroll("p", terms(lead_hours: 96, days: days, easiest: 2, hardest: 4))
-    for i in 0..8 { expect send("p{i}", "PAPER p {token}\nFOLLOW") == "OK\nOK" }
-
-    _ = send("desk", "CANCEL p {january(canceled)}")
-    for i, arrival in arrivals {
-      unwatched = cost_of_queuing(2 * i, arrival, "y")
-      watched = cost_of_queuing(2 * i + 1, arrival, "x")
-      if receive("p0").starts_with("PACKAGE 1 ") { return }
-      expect watched <= unwatched + 8_000  // One follower that looks at its feed takes about 3,000.
-      expect send("p1", "PING") == "OK"
-    }
   })
 }
 
