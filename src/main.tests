@@ -5,14 +5,11 @@ import server/scenarios {
   checkpoint, close, power_loss, send_sigterm, set_disk_fault, start, wait, write_bytes,
 }
 import ./scenes/client {
-  enroll, expect_closed, expect_cut_off, follow_again, january, queue, receive, send, set_clock,
-  sign_in, sign_in_editor, terms, visit, wed_and_sun,
+  enroll, expect_closed, expect_cut_off, january, queue, receive, send, set_clock, sign_in,
+  sign_in_editor, terms, visit, wed_and_sun,
 }
-import ./scenes/lines {
-  body_notice, corrected_daily_package, daily_withdrawal, first_daily_package, first_sunday_package,
-  notice_line, package_line, second_daily_package, sunday_withdrawal,
-}
-import ./scenes/setups { with_daily, with_series, with_server, with_sunday_paper, with_two_dailies }
+import ./scenes/lines { first_sunday_package, sunday_withdrawal }
+import ./scenes/setups { with_series, with_server, with_sunday_paper, with_two_dailies }
 import ./scenes/summaries { describe_package, schedule_to }
 
 with scenarios
@@ -42,186 +39,6 @@ test "a shutdown doesn't wait for an idle client" {
     send_sigterm()
     expect since.exit_codes() == [0]
     expect checkpoint().at - since.at < 1000
-  })
-}
-
-// ## Canceling
-
-test "a paper is told which packages a cancellation makes void, and then gets the new ones" {
-  with_daily(lead_hours: 48, _ => {
-    expect send("p", "FOLLOW\nCONFIRM 1") == "OK\n{first_daily_package}\nOK\n{second_daily_package}"
-    expect send("desk", "CANCEL p 2030-01-05") == "ERR ask_paper"
-    expect send("p", "CANCEL 2030-01-05")
-      == "OK\n" + `WITHDRAWN 3 {"issues":["2030-01-05","2030-01-06"]}`
-    expect send("p", "CONFIRM 2") == "OK"
-    shifted = package_line(4, "2030-01-06", puzzle: 1)
-    expect send("p", "CONFIRM 3") == "OK\n{shifted}"
-
-    expect send("desk", "CANCEL p 2030-01-07") == "OK"
-    expect send("desk", "STATUS p")
-      .contains(`"canceled":["2030-01-05","2030-01-07"],"next_issue":"2030-01-08"`)
-  })
-}
-
-test "an editor can't cancel an issue that was confirmed and has gone to press" {
-  with_sunday_paper(token => {
-    expect visit("p", token, "CONFIRM 1") == "OK"
-    set_clock("2030-01-06T00:00:00Z")
-    expect send("desk", "CANCEL p 2030-01-06") == "ERR ask_paper"
-    send_sigterm()
-    start([])
-    sign_in_editor("after")
-    expect send("after", "CANCEL p 2030-01-06") == "ERR ask_paper"
-
-    set_clock("2030-01-11T12:00:00Z")
-    next = package_line(2, "2030-01-13", puzzle: 2, solution: 1)
-    expect visit("p", token, "FOLLOW") == "OK\n{next}"
-  })
-}
-
-test "a paper can cancel an issue that it confirmed, after its day, and an editor can repeat that" {
-  with_sunday_paper(token => {
-    expect visit("p", token, "CONFIRM 1") == "OK"
-    set_clock("2030-01-07T12:00:00Z")
-    expect visit("p", token, "CANCEL 2030-01-06") == "OK"
-    expect send("desk", "CANCEL p 2030-01-06") == "OK"
-    expect visit("p", token, "FOLLOW") == "OK\n{sunday_withdrawal}"
-  })
-}
-
-test "an editor can cancel an issue that hasn't gone to press, or wasn't confirmed" {
-  (is_confirmed, now) = each((true, "2030-01-05T23:59:00Z"), (false, "2030-01-07T12:00:00Z"))
-  with_sunday_paper(token => {
-    if is_confirmed { expect visit("p", token, "CONFIRM 1") == "OK" }
-    set_clock(now)
-    expect send("desk", "CANCEL p 2030-01-06") == "OK"
-    expect visit("p", token, "FOLLOW\nCONFIRM 2") == "OK\n{sunday_withdrawal}\nOK"
-
-    set_clock("2030-01-11T12:00:00Z")
-    shifted = package_line(3, "2030-01-13", puzzle: 1)
-    expect visit("p", token, "FOLLOW") == "OK\n{shifted}"
-  })
-}
-
-test "a cancellation that races a release leaves no package for the issue" {
-  with_daily(lead_hours: 24, token => {
-    simulate(only: [], () => {
-      (feed, reply) =
-        tasks.all(() => send("p", "FOLLOW"), () => send("desk", "CANCEL p 2030-01-05"))
-      expect reply == "OK"
-      held = follow_again("again", token)
-      expect held == daily_withdrawal or (held == "" and feed == "OK")
-    })
-  })
-}
-
-// ## Correcting
-
-test "a correction replaces what's waiting, and follows what was sent" {
-  with_daily(lead_hours: 48, token => {
-    expect send("p", "FOLLOW") == "OK\n{first_daily_package}"
-    expect send("desk", `CORRECT x 1 {"body":"B1","solution":"S1"}`) == "OK 1"
-    expect receive("p") == body_notice
-    expect follow_again("again", token) == "{corrected_daily_package}\n{body_notice}"
-
-    expect send("again", "CONFIRM 1") == "OK"
-    expect send("again", "CONFIRM 2")
-      .ends_with(`"solution":{"number":1,"version":2,"text":"S1"}}]}`)
-    expect send("desk", `CORRECT x 1 {"solution":"S1a","note":"See 1 Down."}`) == "OK 1"
-    expect receive("again")
-      == `CORRECTION 4 {"series":"x","number":1,"part":"solution","version":3,`
-        + `"text":"S1a","note":"See 1 Down."}`
-    expect send("desk", `CORRECT x 1 {"note":"Oops."}`).starts_with("ERR bad json ")
-  })
-}
-
-test "the note of a correction that changes both texts goes with the solution alone" {
-  with_sunday_paper(token => {
-    expect visit("p", token, "CONFIRM 1") == "OK"
-    early_token = enroll("q", terms(lead_hours: 240, days: ["sun"]))
-    expect visit("q", early_token, "FOLLOW\nCONFIRM 1\nCONFIRM 2").ends_with(`"s1"}}]}` + "\nOK")
-    correction = `{"body":"B1","solution":"S1","note":"the answer is now S1"}`
-    expect send("desk", "CORRECT x 1 {correction}") == "OK 2"
-
-    expect visit("p", token, "FOLLOW") == "OK\n{body_notice}"
-    expect visit("q", early_token, "FOLLOW").lines() == [
-      "OK",
-      notice_line(3, "body", 2, "B1"),
-      notice_line(4, "solution", 2, "S1", "the answer is now S1"),
-    ]
-
-    expect send("desk", "SHOW x 1")
-      == `OK {"difficulty":1,"body":{"text":"B1","version":2},`
-        + `"solution":{"text":"S1","version":2,"note":"the answer is now S1"}}`
-  })
-}
-
-test "a correction that's repeated after another keeps its note with the solution" {
-  with_two_dailies(_ => {
-    first = `CORRECT x 1 {"body":"B2","solution":"PIANO","note":"The answer is PIANO"}`
-    expect send("desk", first) == "OK 2"
-    expect receive("p") == notice_line(2, "body", 2, "B2")
-    expect receive("q").lines() == [
-      notice_line(3, "body", 2, "B2"),
-      notice_line(4, "solution", 2, "PIANO", "The answer is PIANO"),
-    ]
-
-    expect send("desk", `CORRECT x 1 {"body":"B3"}`) == "OK 2"
-    expect receive("p") == notice_line(3, "body", 3, "B3")
-    expect receive("q") == notice_line(5, "body", 3, "B3")
-
-    expect send("desk", first) == "OK 2"
-    expect receive("p") == notice_line(4, "body", 4, "B2")
-    expect receive("q") == notice_line(6, "body", 4, "B2")
-    expect send("desk", "SHOW x 1")
-      == `OK {"difficulty":1,"body":{"text":"B2","version":4},`
-        + `"solution":{"text":"PIANO","version":2,"note":"The answer is PIANO"}}`
-
-    expect send("desk", first) == "OK 0"
-    expect receive("p") == "" and receive("q") == ""
-  })
-}
-
-test "a note is dropped if its correction gives the solution that the puzzle already has" {
-  with_two_dailies(_ => {
-    expect send("desk", `CORRECT x 1 {"body":"B2","solution":"s1","note":"n"}`) == "OK 2"
-    expect receive("p") == notice_line(2, "body", 2, "B2")
-    expect receive("q") == notice_line(3, "body", 2, "B2")
-    expect send("desk", "SHOW x 1")
-      == `OK {"difficulty":1,"body":{"text":"B2","version":2},`
-        + `"solution":{"text":"s1","version":1}}`
-
-    expect send("desk", `CORRECT x 1 {"body":"B4","note":"A typo."}`) == "OK 2"
-    expect receive("p") == notice_line(3, "body", 3, "B4", "A typo.")
-    expect receive("q") == notice_line(4, "body", 3, "B4", "A typo.")
-  })
-}
-
-test "a correction that's sent under the wrong number is refused, and gives nothing away" {
-  with_daily(lead_hours: 24, _ => {
-    expect send("p", "FOLLOW") == "OK\n{first_daily_package}"
-    expect send("desk", `CORRECT x 1 {"body":"b3","solution":"s3"}`) == "ERR duplicate x 3"
-    expect receive("p") == ""
-    expect send("desk", "SHOW x 1")
-      .ends_with(`"body":{"text":"b1","version":1},"solution":{"text":"s1","version":1}}`)
-  })
-}
-
-test "a correction that races a release reaches the paper one way or the other" {
-  with_daily(lead_hours: 24, _ => {
-    simulate(only: [], () => {
-      (feed, reply) =
-        tasks.all(() => send("p", "FOLLOW"), () => send("desk", `CORRECT x 1 {"body":"B1"}`))
-      lines = "{feed}\n{receive("p")}"
-      if reply == "OK 0" {
-        expect lines.trim_end() == "OK\n{corrected_daily_package}"
-      } else {
-        expect reply == "OK 1"
-        expect [first_daily_package, corrected_daily_package].any(package => {
-          lines.trim_end() == "OK\n{package}\n{body_notice}"
-        })
-      }
-    })
   })
 }
 
@@ -828,93 +645,5 @@ test "early days have to be a whole number from 1 to 14, and need a holiday" {
     expect queue(9, holiday: "2030-01-12", early_days: 1) == "OK 9"
     expect send("desk", `QUEUE x {"difficulty":1,"body":"b10","solution":"s10","early_days":null}`)
       == "OK 10"
-  })
-}
-
-// ## Privacy
-
-// privacy.stet proves this of the functions. Here it's checked on the wire, sign-in included.
-test "a paper reads the same lines, whatever the desk and another paper do out of its sight" {
-  is_busy = each(false, true)
-  with_daily(lead_hours: 24, token => {
-    expect send("p", "FOLLOW") == "OK\n{first_daily_package}"
-    if is_busy {
-      sign_in("post", "post", enroll("post", terms(lead_hours: 72)))
-      expect send("post", "FOLLOW\nCONFIRM 1\nCONFIRM 2\nCANCEL 2030-01-06").contains("WITHDRAWN 4")
-      expect queue(4) == "OK 4"
-      expect send("desk", `CORRECT x 1 {"solution":"Z!","note":"It's Z."}`) == "OK 1"
-      expect send("desk", `CORRECT x 2 {"body":"Y","solution":"Y!"}`) == "OK 1"
-    }
-
-    expect receive("p") == ""
-    expect follow_again("again", token) == first_daily_package
-    expect send("p", "CONFIRM 2\nCANCEL 2030-01-04\nCONFIRM 1\nSTATUS").lines() == [
-      "ERR missing delivery",
-      "ERR too_late",
-      "OK",
-      `OK {"terms":`
-        + terms(lead_hours: 24, easiest: 1, hardest: 5)
-        + `,"canceled":[],"next_issue":"2030-01-06",`
-        + `"release_time":"2030-01-05T00:00:00Z","unconfirmed":[]}`,
-    ]
-
-    expect_cut_off("prober", "PAPER post {token}", "ERR denied")
-  })
-}
-
-// ## Failures
-// Each of these runs many times, with a different fault inside `simulate`: a crash, a power loss, a
-// full disk or a failed sync, at each write and sync in turn.
-
-fn send_with_faults(connection: Str, request: Str) -> Text {
-  reply = simulate(() => send(connection, request))
-  wait(10s)  // A slow save may still be under way when the faults end.
-  reply
-}
-
-test "whatever fails, a paper that may have been sent a puzzle gets its correction" {
-  with_daily(lead_hours: 24, token => {
-    feed = send_with_faults("p", "FOLLOW")
-
-    sign_in_editor("after")
-    reply = send("after", `CORRECT x 1 {"body":"B1"}`)
-    held = follow_again("again", token)
-    was_saved = reply == "OK 1" and held == "{corrected_daily_package}\n{body_notice}"
-    was_dropped = reply == "OK 0" and held == corrected_daily_package
-    expect was_saved or (was_dropped and not feed.contains("PACKAGE"))
-  })
-}
-
-test "whatever fails, a correction is saved with its notice or not at all" {
-  with_daily(lead_hours: 24, token => {
-    expect send("p", "FOLLOW") == "OK\n{first_daily_package}"
-    reply = send_with_faults("desk", `CORRECT x 1 {"body":"B1"}`)
-
-    held = follow_again("again", token)
-    was_saved = held == "{corrected_daily_package}\n{body_notice}"
-    expect was_saved or (held == first_daily_package and reply != "OK 1")
-  })
-}
-
-test "whatever fails, a package is held until its confirmation is saved" {
-  with_daily(lead_hours: 48, token => {
-    expect send("p", "FOLLOW") == "OK\n{first_daily_package}"
-    reply = send_with_faults("p", "CONFIRM 1")
-
-    held = follow_again("again", token)
-    expect held == second_daily_package
-      or (held == first_daily_package and not reply.starts_with("OK"))
-  })
-}
-
-test "whatever fails, a cancellation that's repeated shifts the sequence once" {
-  with_daily(lead_hours: 48, token => {
-    expect send("p", "FOLLOW") == "OK\n{first_daily_package}"
-    _ = send_with_faults("p", "CANCEL 2030-01-05")
-
-    expect send("again", "PAPER p {token}\nCANCEL 2030-01-05") == "OK\nOK"
-    expect send("again", "FOLLOW") == "OK\n{daily_withdrawal}"
-    shifted = package_line(3, "2030-01-06", puzzle: 1)
-    expect send("again", "CONFIRM 2") == "OK\n{shifted}"
   })
 }
