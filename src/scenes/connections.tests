@@ -5,7 +5,7 @@ import ./client {
   enroll, expect_closed, expect_cut_off, receive, send, sign_in, sign_in_editor, terms, visit,
 }
 import ./lines { first_sunday_package, sunday_withdrawal }
-import ./setups { with_server, with_sunday_paper, with_two_dailies }
+import ./setups { with_following_daily, with_server, with_sunday_paper, with_two_dailies }
 
 with scenarios
 
@@ -208,5 +208,19 @@ test "editors may have any number of connections" {
     for i in 0..20 { sign_in_editor("desk{i}") }
 
     expect send("desk", "PING") == "OK"
+  })
+}
+
+test "a connection that's silent for five minutes is closed with no line, unless it's following" {
+  with_following_daily(token => {
+    sign_in("idle", "p", token)
+    wait(4m + 50s)
+    for connection in ["idle", "desk"] { expect not write_bytes(connection, "", 1s).is_closed() }
+
+    wait(10s)
+    for connection in ["idle", "desk"] { expect_closed(connection, "") }
+
+    wait(1m)
+    expect send("p", "PING") == "OK"
   })
 }

@@ -1,9 +1,9 @@
 // Corrections, their notices and their notes.
 import tasks
-import server/scenarios
-import ./client { enroll, follow_again, receive, send, terms, visit }
+import server/scenarios { close }
+import ./client { enroll, follow_again, receive, send, sign_in, terms, visit }
 import ./lines { body_notice, corrected_daily_package, first_daily_package, notice_line }
-import ./setups { with_daily, with_sunday_paper, with_two_dailies }
+import ./setups { with_daily, with_following_daily, with_sunday_paper, with_two_dailies }
 
 with scenarios
 
@@ -84,6 +84,40 @@ test "a note is dropped if its correction gives the solution that the puzzle alr
     expect send("desk", `CORRECT x 1 {"body":"B4","note":"A typo."}`) == "OK 2"
     expect receive("p") == notice_line(3, "body", 3, "B4", "A typo.")
     expect receive("q") == notice_line(4, "body", 3, "B4", "A typo.")
+  })
+}
+
+test "a note may have 500 bytes, and goes with the body if the solution is null" {
+  with_following_daily(_ => {
+    note = "n".repeat(500)
+    expect send("desk", `CORRECT x 1 {"body":"B","note":"` + note + `n"}`)
+      .starts_with("ERR bad json ")
+    expect receive("p") == ""
+    expect send("desk", `CORRECT x 1 {"body":"B","solution":null,"note":"` + note + `"}`) == "OK 1"
+    expect receive("p") == notice_line(2, "body", 2, "B", note)
+  })
+}
+
+test "a note can't be changed or removed without changing its text" {
+  with_following_daily(_ => {
+    expect send("desk", `CORRECT x 1 {"body":"B","note":"one"}`) == "OK 1"
+    expect receive("p") == notice_line(2, "body", 2, "B", "one")
+    expect send("desk", `CORRECT x 1 {"body":"B","note":"two"}`) == "OK 0"
+    expect send("desk", `CORRECT x 1 {"body":"B"}`) == "OK 0"
+    expect receive("p") == ""
+    expect send("desk", "SHOW x 1").contains(`"body":{"text":"B","version":2,"note":"one"}`)
+  })
+}
+
+test "a paper that confirms a notice before it's sent is taken at its word" {
+  with_following_daily(token => {
+    close("p")
+    expect send("desk", `CORRECT x 1 {"body":"B"}`) == "OK 1"
+    sign_in("again", "p", token)
+    expect send("again", "STATUS").ends_with(`"unconfirmed":[2]}`)
+    expect send("again", "CONFIRM 2\nFOLLOW") == "OK\nOK"
+    expect receive("again") == ""
+    expect send("desk", "TRACE x 1") == `OK [{"paper":"p","issue":"2030-01-05","unconfirmed":[]}]`
   })
 }
 

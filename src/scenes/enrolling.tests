@@ -1,7 +1,7 @@
 // A paper's terms and its token.
 import server/scenarios
-import ./client { enroll, expect_cut_off, send, sign_in, terms }
-import ./setups { with_daily, with_server }
+import ./client { enroll, expect_cut_off, follow_and_confirm, queue, receive, send, sign_in, terms }
+import ./setups { with_daily, with_series, with_server }
 
 with scenarios
 
@@ -26,6 +26,24 @@ test "new terms keep a paper signed in, and a new token cuts it off" {
     expect send("p", "STATUS").contains(sundays)
     expect send("desk", "TOKEN p").starts_with("OK ")
     expect_cut_off("p", "STATUS", "ERR denied")
+  })
+}
+
+test "a puzzle that was passed over comes back if the range is widened before a later one runs" {
+  with_series(puzzles: 1, () => {
+    expect queue(2, difficulty: 5) == "OK 2"
+    follow_and_confirm("p", enroll("p", terms(lead_hours: 24, hardest: 2)), packages: 1)
+
+    expect send("desk", "ENROLL p {terms(lead_hours: 48, hardest: 2)}") == "OK"
+    expect receive("p")
+      == `PACKAGE 2 {"issue":"2030-01-06","late":false,"items":[{"series":"x",`
+        + `"solution":{"number":1,"version":1,"text":"s1"}}]}`
+    expect send("p", "CONFIRM 2") == "OK"
+
+    expect send("desk", "ENROLL p {terms(lead_hours: 72)}") == "OK"
+    expect receive("p")
+      == `PACKAGE 3 {"issue":"2030-01-07","late":false,"items":[{"series":"x",`
+        + `"puzzle":{"number":2,"version":1,"difficulty":5,"text":"b2"}}]}`
   })
 }
 

@@ -2,7 +2,7 @@
 import tasks
 import server/scenarios { power_loss, start }
 import ./client { queue, send, set_clock, sign_in_editor }
-import ./setups { with_series, with_server, with_sunday_paper }
+import ./setups { with_following_daily, with_series, with_server, with_sunday_paper }
 
 with scenarios
 
@@ -40,6 +40,14 @@ test "a malformed puzzle is refused with one line" {
     }
 
     expect send("desk", "SHOW x 1") == "ERR missing puzzle"
+  })
+}
+
+test "a body is a duplicate only if it matches byte for byte" {
+  with_following_daily(_ => {
+    for (body, reply) in [(`"b1"`, "ERR duplicate x 1"), (`"b1 "`, "OK 4"), (`"b1\n"`, "OK 5")] {
+      expect send("desk", `QUEUE x {"difficulty":1,"solution":"s","body":` + body + "}") == reply
+    }
   })
 }
 

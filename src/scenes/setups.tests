@@ -5,7 +5,7 @@ import ./client {
   editor_token, enroll, follow_and_confirm, queue, send, set_clock, sign_in, sign_in_editor, terms,
   visit,
 }
-import ./lines { first_sunday_package }
+import ./lines { first_daily_package, first_sunday_package }
 
 // Runs `scenario` against a new server, at noon on Friday 2030-01-04, with an editor signed in on
 // the connection "desk".
@@ -34,6 +34,14 @@ pub fn with_daily(lead_hours: Int, puzzles: Int = 3, scenario: fn(Str)) {
   with_series(puzzles, () => {
     token = enroll("p", terms(lead_hours))
     sign_in("p", "p", token)
+    scenario(token)
+  })
+}
+
+// As `with_daily`, with a lead of 24 hours. p is following, and has confirmed its first package.
+pub fn with_following_daily(scenario: fn(Str)) {
+  with_daily(lead_hours: 24, token => {
+    expect send("p", "FOLLOW\nCONFIRM 1") == "OK\n{first_daily_package}\nOK"
     scenario(token)
   })
 }
