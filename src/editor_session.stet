@@ -10,6 +10,7 @@ import server/saved_state
 import ./cancellations
 import ./corrections
 import ./desk
+import ./endings
 import ./messages
 import ./names { Name }
 import ./papers
@@ -31,13 +32,16 @@ pub fn serve(edit connection: listener.Connection) {
   // An editor never cancels with a paper's rights.
   claim before cancellations.cancel(_, _, _, by, _) { by is :editor }
 
+  endings.run_editor_session(edit connection, it => converse(edit it))
+}
+
+fn converse(edit connection: listener.Connection) -> never {
   connection.send("OK\n")
   loop {
     connection.mark_idle()
     line = connection.read_line(max_line_size)
     reply = respond(protocol.parse_editor_request(line)) catch Rejection(reason) {
-      if reason.ends_connection() { fail reason }
-      reason.reply()
+      endings.reply_or_end(reason)
     }
 
     connection.send("{reply}\n")

@@ -9,6 +9,7 @@ import server/config
 import server/listener
 import server/saved_state
 import ./cancellations
+import ./endings
 import ./feed
 import ./paper_session
 import ./privacy
@@ -36,7 +37,7 @@ fn run_listener(address: net.Address, editors: config.Tokens) {
     talk.options,
     port => Console.line("listening on {address.line_with_port(port)}"),
     connection => talk.handle_connection(edit connection, editors),
-    talk.send_goodbye,
+    endings.send_goodbye,
   )
   if not has_listened { tasks.quit(1) }
 }

@@ -4,14 +4,13 @@ import server/rules
 import server/saved_state
 import ./cancellations
 import ./deliveries { DeliveryId }
+import ./endings
 import ./feed
 import ./messages
 import ./names { Name }
 import ./papers { TokenHash }
 import ./protocol { PaperRequest }
-import ./refusals
 import ./rejection { Rejection }
-import ./roster
 import ./state { database, State }
 import ./waiting
 
@@ -67,21 +66,21 @@ pub fn serve(edit connection: listener.Connection, name: Name, token: Str) {
   }
 
   var session = Session { caller: Caller { name, token_hash: papers.hash_token(token) } }
-  _ = session.caller.paper(database.state())
-  roster.hold_place(:paper(name), () => {
-    refusals.explain(edit connection, it => session.converse(edit it))
-  })
+  if not session.caller.is_valid(database.state()) {
+    return endings.refuse(edit connection, :rejected(:denied))
+  }
+
+  endings.run_paper_session(edit connection, name, it => session.converse(edit it))
 }
 
-fn Session.converse(edit self, edit connection: listener.Connection) {
+fn Session.converse(edit self, edit connection: listener.Connection) -> never {
   connection.send("OK\n")
   loop {
     if @is_following { @push_until_input(edit connection) }
     connection.mark_idle()
     line = connection.read_line(max_line_size)
     reply = @respond(edit connection, protocol.parse_paper_request(line)) catch Rejection(reason) {
-      if reason.ends_connection() { fail reason }
-      reason.reply()
+      endings.reply_or_end(reason)
     }
 
     connection.send("{reply}\n")

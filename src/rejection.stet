@@ -21,6 +21,3 @@ pub fn Rejection.reply(self) -> Text {
     :full(what) => "ERR full {what}"
   }
 }
-
-// After `unknown`, the client may be speaking another protocol, so its later lines mustn't run.
-pub fn Rejection.ends_connection(self) -> Bool { self is :unknown | :denied }

@@ -46,11 +46,17 @@ fn Places.has(self, group: Group, id: Int) -> Bool {
 }
 
 // One connection's place. It's given up however that connection ends.
-unique type Place { group: Group, id: Int } cleanup Roster.remove(group, id)
+pub unique type Place { group: Group, id: Int } cleanup Roster.remove(group, id)
+
+// This alone decides that a connection was displaced.
+pub fn Place.check_is_held(self) {
+  if not Roster.has(@group, @id) { fail Displaced {} }
+}
 
 // Runs a session in one of the group's places. Losing the place cancels whatever the session is
-// waiting for, even a peer that has stopped reading.
-pub fn hold_place<E>(group: Group, session: fn() fails E) {
+// waiting for, even a peer that has stopped reading, and whatever failure that causes becomes
+// `Displaced`.
+pub fn hold_place<E>(group: Group, session: fn(Place) fails E) {
   // If a paper closed a connection just before it opened this one, that session ends meanwhile.
   _ = tasks.sleep(100us)
 
@@ -58,8 +64,8 @@ pub fn hold_place<E>(group: Group, session: fn() fails E) {
   tasks.cancel_when(
     () => {
       place = Place { group, id }  // Here it's dropped with no wait for the other task to end.
-      session() catch e {
-        if not Roster.has(place.group, place.id) { fail Displaced {} }
+      session(place) catch e {
+        place.check_is_held()
         fail e
       }
     },
