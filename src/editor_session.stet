@@ -1,9 +1,7 @@
 // An editor's connection, after sign-in. A change gets its reply only once it's on disk.
 import codec
 import cores
-import error
 import json
-import server/config
 import server/listener
 import server/rules
 import server/saved_state
@@ -11,6 +9,7 @@ import ./cancellations
 import ./corrections
 import ./desk
 import ./endings
+import ./memory
 import ./messages
 import ./names { Name }
 import ./papers
@@ -25,8 +24,6 @@ import ./waiting
 
 // A line has room for a body and a solution, even if JSON spends six bytes on each of theirs.
 const max_line_size = 2 * 6 * puzzles.max_content_size + 4_096
-
-const memory_per_follower = 32 << 10  // That was measured, with its first packages.
 
 pub fn serve(edit connection: listener.Connection) {
   // An editor never cancels with a paper's rights.
@@ -60,11 +57,7 @@ fn respond(request: EditorRequest) -> Text {
       database.change(rules.no_caller(), (state, _) => desk.add_series(edit state, name))
       "OK"
     }
-    :queue(series, submission) => {
-      number = queue(series, submission)
-      waiting.announce(series, submission.entry())
-      "OK {number}"
-    }
+    :queue(series, submission) => "OK {queue(series, submission)}"
     :show(series, number) => "OK {messages.puzzle(database.state(), series, number)}"
     :correct(series, number, correction) => {
       notified = database.change(rules.no_caller(), (state, _) => {
@@ -105,23 +98,17 @@ fn respond(request: EditorRequest) -> Text {
   }
 }
 
-// The store refuses every change that adds data once memory is nearly full, and a package is such
-// a change. So QUEUE is refused well before that.
+// Saves the puzzle, and wakes the followers that were waiting for one like it.
 fn queue(series: Name, submission: desk.Submission) -> Number {
-  has_room = config.has_memory_for_growth(memory_for_feeds(database.state().papers.size()))
-  database.change(rules.no_caller(), (state, tx) => {
-    number = desk.queue(edit state, series, submission, tx.now)
+  has_room = memory.has_room_for_feeds(database.state().papers.size())
+  number = database.change(rules.no_caller(), (state, tx) => {
+    added = desk.queue(edit state, series, submission, tx.now)
 
     // This comes last, so that a repeated request still learns that it's a duplicate.
-    if not has_room {
-      fail error.new(507, "the rest of memory is kept for the papers' feeds")
-    }
-
-    number
+    if not has_room { fail memory.no_room_error() }
+    added
   })
-}
 
-// Enough for every paper to connect, and for two of the largest packages to be sent at once.
-fn memory_for_feeds(paper_count: Size) -> Int {
-  paper_count * memory_per_follower + 2 * messages.memory_for_texts(2 * papers.max_subscriptions)
+  waiting.announce(series, submission.entry())
+  number
 }

@@ -4,7 +4,7 @@ import time
 import ./deliveries { Delivery, DeliveryId, Item, Notice }
 import ./names { Name }
 import ./papers { Terms }
-import ./puzzles { Content, Difficulty, EarlyDays, Edition, max_content_size, Note, Number, Part }
+import ./puzzles { Content, Difficulty, EarlyDays, Edition, Note, Number, Part }
 import ./rejection { Rejection }
 import ./state { State }
 
@@ -138,15 +138,3 @@ fn item_view(state: State, item: Item) -> ItemView {
     }),
   }
 }
-
-pub fn memory_for(held: Delivery) -> Int {
-  match held {
-    :package(package) => memory_for_texts(2 * package.items.size)
-    :withdrawal(_) => 0
-    :correction(_) => memory_for_texts(1)
-  }
-}
-
-// Roughly the most memory that it takes to send that many texts in a line. JSON may double a text's
-// size, and the line is copied as it's built.
-pub fn memory_for_texts(count: Int) -> Int { count * 5 * max_content_size }

@@ -6,6 +6,7 @@ import ./cancellations
 import ./deliveries { DeliveryId }
 import ./endings
 import ./feed
+import ./memory
 import ./messages
 import ./names { Name }
 import ./papers { TokenHash }
@@ -188,7 +189,7 @@ fn Session.send_outbox(edit self, edit connection: listener.Connection) {
     state = database.state()
     name = @caller.paper(state)
     (id, delivery) = feed.next_unsent(state, name, @last_sent) else return
-    connection.reserve_memory(messages.memory_for(delivery))
+    connection.reserve_memory(memory.to_send(delivery))
     connection.send("{messages.delivery(state, name, id, delivery, Clock.now())}\n")
     @last_sent = id
   }
