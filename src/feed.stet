@@ -30,7 +30,7 @@ pub fn due_issue(state: State, name: Name, now: Moment) -> Date? {
     }
 
   paper = try state.papers.get(name)
-  if not is_caught_up(state, name) { return none }
+  if not has_confirmed_all(state, name) { return none }
   issues = paper.open_issues(now)
   if issues.is_empty() { return none }
   fillable = fillable_issues(state, name, paper, issues)
@@ -65,7 +65,7 @@ fn fillable_issues(state: State, name: Name, paper: Paper, issues: [Date]) -> Se
   fillable
 }
 
-pub fn is_caught_up(state: State, name: Name) -> Bool {
+pub fn has_confirmed_all(state: State, name: Name) -> Bool {
   claim result == has_empty_outbox(state, name)
 
   state.outbox.count_under(name) == 0

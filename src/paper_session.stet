@@ -1,4 +1,5 @@
 // A paper's connection, after sign-in. A change gets its reply only once it's on disk.
+import tasks
 import server/listener
 import server/rules
 import server/saved_state
@@ -109,7 +110,8 @@ fn Session.respond(edit self, edit connection: listener.Connection, request: Pap
   latest = database.state()
   name = caller.paper(latest)
   match request {
-    :ping => if @is_following { @catch_up(edit connection) }
+    // A release time can pass before a busy server gets to its timer, so a PING looks again.
+    :ping => if @is_following { _ = @send_all_due(edit connection) }
     :status => return "OK {messages.status(latest, name, Clock.now())}"
     :follow => @is_following = true
     :confirm(id) => database.change(rules.no_caller(), (state, _) => {
@@ -125,49 +127,55 @@ fn Session.respond(edit self, edit connection: listener.Connection, request: Pap
 
 // ## Following
 
-// Sends all that's due now. What `push_until_input` last saw may be old by the time that a request
-// has been read, since a release time can pass before a busy server gets to its timer.
-fn Session.catch_up(edit self, edit connection: listener.Connection) {
-  loop {
-    @send_outbox(edit connection)
-    if not @release_if_due(Clock.now()) { return }
-  }
-}
-
 // Sends each delivery as it comes due, until there's a request to read.
 fn Session.push_until_input(edit self, edit connection: listener.Connection) {
-  name = @caller.name
   loop {
-    @send_outbox(edit connection)
-    was_caught_up = feed.is_caught_up(database.state(), name)
-    news = database.watch(state => @has_news(state, was_caught_up))
-    now = Clock.now()
-    if @release_if_due(now) { continue }
-
-    // Nothing has waited since that check, so no puzzle can have been queued unseen.
-    paper = database.state().paper_named(name)
-    issues = if was_caught_up { paper.open_issues(now) } else { [] }
-    puzzle = waiting.for_puzzle(paper, issues, news.key)
+    // Other tasks may run while a watch is made, so it comes before the look at the feed. Nothing
+    // waits between that look and `wait_for_puzzle`, so no change or puzzle can go unseen.
+    feed_change = @watch_feed()
+    looked_at = @send_all_due(edit connection)
+    puzzle = @wait_for_puzzle(looked_at, feed_change.key)
 
     // Release times fall on whole minutes. Waking for each also catches a clock that has been set.
-    next_minute = now.round_down(1m) + 1m
+    timeout = looked_at.round_down(1m) + 1m - Clock.now()
     connection.mark_idle()
     woken_by =
-      connection.wait_for_input_or(news.key, next_minute - Clock.now(), () => is_due(news, puzzle))
-    if woken_by is :input and not is_due(news, puzzle) { return }
+      connection.wait_for_input_or(feed_change.key, timeout, () => is_woken(feed_change, puzzle))
+    if woken_by is :input and not is_woken(feed_change, puzzle) { return }
   }
 }
 
-fn is_due(news: saved_state.Watch, puzzle: waiting.Wait?) -> Bool {
-  news.is_due() or (puzzle is some(wait) and wait.is_over())
+fn is_woken(feed_change: saved_state.Watch, puzzle: waiting.Wait?) -> Bool {
+  feed_change.is_due() or (puzzle is some(wait) and wait.is_over())
 }
 
-// A watch on this is due at any change to the paper's own row or outbox. It mustn't read a series,
-// or each puzzle that's queued there would wake all of its followers.
-fn Session.has_news(self, state: State, was_caught_up: Bool) -> Bool {
-  not @caller.is_valid(state)
-    or feed.next_unsent(state, @caller.name, @last_sent) is not none
-    or feed.is_caught_up(state, @caller.name) != was_caught_up
+// A watch goes off at any change to what its test reads, which here is the paper's own row and its
+// outbox. It mustn't read a series, or each puzzle that's queued there would wake all its
+// followers.
+fn Session.watch_feed(self) -> saved_state.Watch {
+  had_confirmed_all = feed.has_confirmed_all(database.state(), @caller.name)
+  database.watch(state => {
+    not @caller.is_valid(state) or feed.has_confirmed_all(state, @caller.name) != had_confirmed_all
+  })
+}
+
+// Has `key` woken when a puzzle is queued for one of the paper's open issues. A paper that has
+// something to confirm can't get a package whatever is queued, so it waits only for its feed.
+fn Session.wait_for_puzzle(self, now: Moment, key: tasks.Notify) -> waiting.Wait? {
+  state = database.state()
+  if not feed.has_confirmed_all(state, @caller.name) { return none }
+  paper = state.paper_named(@caller.name)
+  issues = paper.open_issues(now)
+  waiting.for_puzzle(paper, issues, key)
+}
+
+// Sends all that's held or due, and returns the time at which it found nothing more.
+fn Session.send_all_due(edit self, edit connection: listener.Connection) -> Moment {
+  loop {
+    @send_outbox(edit connection)
+    now = Clock.now()
+    if not @release_if_due(now) { return now }
+  }
 }
 
 // Returns whether a package was due. It's saved before it's sent, so the desk never forgets what a
