@@ -61,7 +61,7 @@ data Stock { series: read Series, wanted: Subscription?, has_run: List<Bool> }
 fn Stock.has(self, number: Number) -> Bool {
   @series.queue.get(number - 1) is some(entry)
     and @wanted is some(range)
-    and range.easiest <= entry.difficulty <= range.hardest
+    and range.allows(entry.difficulty)
     and @has_run.get(number) == false
 }
 

@@ -13,6 +13,10 @@ pub const max_subscriptions = 20
 pub data Subscription is Json { easiest: Difficulty = 1, hardest: Difficulty = 5 }
   where easiest <= hardest, "easiest can't be above hardest"
 
+pub fn Subscription.allows(self, difficulty: Difficulty) -> Bool {
+  @easiest <= difficulty <= @hardest
+}
+
 pub data Terms is Json { calendar: Calendar, series: Map<Name, Subscription> }
   where series.size <= max_subscriptions, "can't have more than 20 series"
 
@@ -82,7 +86,7 @@ pub fn Paper.day_for(self, entry: Entry) -> Date? {
 // Whether a puzzle that the paper hasn't run could go in one of these issues.
 pub fn Paper.can_use(self, series: Name, entry: Entry, issues: [Date]) -> Bool {
   @terms.series.get(series) is some(range)
-    and range.easiest <= entry.difficulty <= range.hardest
+    and range.allows(entry.difficulty)
     and (entry.holiday is none or (@day_for(entry) is some(day) and issues.has(day)))
 }
 

@@ -115,7 +115,7 @@ fn Run.has_run(self, number: Int) -> Bool {
 
 // Whether the puzzle is in the paper's range, and hasn't run.
 fn Run.can_take(self, entry: Entry, number: Int, wanted: Subscription) -> Bool {
-  wanted.easiest <= entry.difficulty <= wanted.hardest and not @has_run(number)
+  wanted.allows(entry.difficulty) and not @has_run(number)
 }
 
 fn Run.can_take_ordinary(self, entry: Entry, number: Int, wanted: Subscription) -> Bool {
