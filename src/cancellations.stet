@@ -129,19 +129,9 @@ fn check_can_shift(paper: Paper, later: [Date], by: Requester, now: Moment) {
 // Only the paper knows whether it printed a package that it confirmed. The desk can still act for
 // one that's cut off with its package unconfirmed.
 fn check_is_unprinted(state: State, name: Name, paper: Paper, issue: Date, now: Moment) {
-  if now >= paper.terms.calendar.press_time(issue) and not is_held(state, name, issue) {
+  if now >= paper.terms.calendar.press_time(issue) and not state.held_issues(name).has(issue) {
     fail Rejection.ask_paper
   }
-}
-
-fn is_held(state: State, name: Name, issue: Date) -> Bool {
-  claim result == any id: DeliveryId {
-    state.outbox.row((name, id)) is some(:package(package)) and package.issue == issue
-  }
-
-  state.outbox.keys_in(:under(name)).any(key => {
-    state.outbox.get(key) is some(:package(package)) and package.issue == issue
-  })
 }
 
 fn withdraw_slots(edit state: State, name: Name, first: Date) {

@@ -4,7 +4,7 @@ import json { Json }
 import time { Date }
 import ./calendar { days_after }
 import ./cancellations { stands }
-import ./deliveries { DeliveryId, Item }
+import ./deliveries { Item }
 import ./names { Name }
 import ./papers { Paper }
 import ./rejection { Rejection }
@@ -34,7 +34,9 @@ pub fn schedule(state: State, name: Name, from: Date, to: Date, now: Moment) -> 
   // No package is called confirmed while it's held.
   claim if succeeds {
     every it in result {
-      if it.state is :sent | :confirmed { (it.state is :sent) == is_held(state, name, it.issue) }
+      if it.state is :sent | :confirmed {
+        (it.state is :sent) == state.holds_package(name, it.issue)
+      }
     }
   }
 
@@ -43,7 +45,7 @@ pub fn schedule(state: State, name: Name, from: Date, to: Date, now: Moment) -> 
   upcoming = paper.terms.calendar.upcoming_issues(now, to)
   unsent = upcoming.filter(issue => paper.needs_package(issue))
   packages = packages_by_issue(state, name, paper, unsent)
-  held = held_issues(state, name)
+  held = state.held_issues(name)
 
   dates = in_order(packages.keys() + paper.canceled.keys() + upcoming, from, to)
   issues = dates.map(issue => {
@@ -121,28 +123,4 @@ fn packages_by_issue(
   }
 
   packages
-}
-
-// The issues whose packages are unconfirmed.
-fn held_issues(state: State, name: Name) -> Set<Date> {
-  claim every issue: Date { result.has(issue) == is_held(state, name, issue) }
-
-  var held = Set<Date>()
-  keys = state.outbox.keys_in(:under(name))
-  for done, key in keys {
-    invariant every issue in held { is_held(state, name, issue) }
-    invariant every i in 0..done {
-      if state.outbox.row(keys[i]) is some(:package(package)) { held.has(package.issue) }
-    }
-
-    if state.outbox.get(key) is some(:package(package)) { held.add(package.issue) }
-  }
-
-  held
-}
-
-spec fn is_held(state: State, name: Name, issue: Date) -> Bool {
-  any id: DeliveryId {
-    state.outbox.row((name, id)) is some(:package(package)) and package.issue == issue
-  }
 }

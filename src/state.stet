@@ -109,3 +109,27 @@ pub fn State.deliver(edit self, name: Name, delivery: Delivery) {
   @outbox.insert((name, paper.last_delivery), delivery)
   @papers.put(name, paper)
 }
+
+// The issues whose packages the paper hasn't confirmed.
+pub fn State.held_issues(self, name: Name) -> Set<Date> {
+  claim every issue: Date { result.has(issue) == @holds_package(name, issue) }
+
+  var held = Set<Date>()
+  rows = @outbox.all().under(name).to_list()
+  for done, (_, delivery) in rows {
+    invariant every issue in held { @holds_package(name, issue) }
+    invariant every i in 0..done {
+      if rows[i].1 is :package(package) { held.has(package.issue) }
+    }
+
+    if delivery is :package(package) { held.add(package.issue) }
+  }
+
+  held
+}
+
+pub spec fn State.holds_package(self, name: Name, issue: Date) -> Bool {
+  any id: DeliveryId {
+    @outbox.row((name, id)) is some(:package(package)) and package.issue == issue
+  }
+}

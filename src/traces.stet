@@ -45,11 +45,15 @@ fn holder(state: State, paper: Name, series: Name, number: Number) -> Holder? {
     paper,
     issue: run.issue_with(number, :body),
     solution_issue: run.issue_with(number, :solution),
-    unconfirmed: Part.all.filter(part => is_held(state, paper, Notice { series, number, part })),
+    unconfirmed: Part.all.filter(part => is_unconfirmed(state, paper, Notice {
+      series,
+      number,
+      part,
+    })),
   }
 }
 
-fn is_held(state: State, paper: Name, notice: Notice) -> Bool {
+fn is_unconfirmed(state: State, paper: Name, notice: Notice) -> Bool {
   claim result == has_notice(state, paper, notice)
 
   state.outbox.find(it => it.notices, notice.key_for(paper)) is not none
