@@ -79,7 +79,7 @@ fn bodies_are_owned(before: State, after: State) -> Bool {
   owners_stay and after.puzzles.all_changes(before.puzzles, ((series, number), was, is_now) => {
     puzzle = is_now else return true
     was?.body.text == puzzle.body.text
-      or after.owner_of(puzzle.body.text) == PuzzleId { series, number }
+      or after.owner_of(sha256.sha256(puzzle.body.text)) == PuzzleId { series, number }
   })
 }
 

@@ -1,13 +1,12 @@
 // Corrects a puzzle. The new text replaces the old wherever it's still waiting, and a notice
 // follows it to each paper that may have seen the old.
 import json { Json }
-import sha256
 import ./deliveries { DeliveryId, Notice }
 import ./names { Name }
 import ./papers { Paper }
 import ./puzzles { Content, Note, Number }
 import ./rejection { Rejection }
-import ./state { PuzzleId, State }
+import ./state { fingerprint_of, PuzzleId, State }
 
 pub data Correction is Json { body: Content? = none, solution: Content? = none, note: Note? = none }
   where body is not none or solution is not none, "needs a body or a solution"
@@ -23,7 +22,9 @@ pub fn correct(edit state: State, series: Name, number: Number, correction: Corr
   body_note = if correction.solution is none { correction.note } else { none }
   var notified = Set<Name>()
   if puzzle.body.revise(correction.body, body_note) {
-    record_body(edit state, PuzzleId { series, number }, puzzle.body.text)
+    body = fingerprint_of(puzzle.body.text)
+    state.check_is_free(body, PuzzleId { series, number })
+    state.record_owner(body, PuzzleId { series, number })
     notified.extend(notify_holders(edit state, Notice { series, number, part: :body }))
   }
 
@@ -33,15 +34,6 @@ pub fn correct(edit state: State, series: Name, number: Number, correction: Corr
 
   state.puzzles.put((series, number), puzzle)
   notified.size
-}
-
-// Another puzzle's body is refused, since a paper would get that puzzle twice, or early.
-fn record_body(edit state: State, id: PuzzleId, body: Content) {
-  if state.owner_of(body) is some(owner) {
-    if owner != id { fail Rejection.duplicate(owner.series, owner.number) }
-  } else {
-    state.fingerprints.insert(sha256.sha256(body), id)
-  }
 }
 
 // A paper that has only the body gets no notice of the solution, which would give it away early.

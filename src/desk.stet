@@ -1,12 +1,11 @@
 // What editors do. Each change edits a draft of the State, which is discarded if it's rejected.
 import json { Json }
-import sha256
 import time
 import ./names { Name }
 import ./papers { Paper, Terms, TokenHash }
 import ./puzzles { Content, Difficulty, EarlyDays, Edition, Entry, Number, Puzzle, Series }
 import ./rejection { Rejection }
-import ./state { max_papers, max_series, PuzzleId, State }
+import ./state { fingerprint_of, max_papers, max_series, PuzzleId, State }
 
 // Does nothing if the series exists, so it's safe to repeat.
 pub fn add_series(edit state: State, name: Name) {
@@ -31,10 +30,8 @@ pub fn Submission.entry(self) -> Entry {
 // the desk already has is refused, which also makes it safe to repeat a request after a lost reply.
 pub fn queue(edit state: State, name: Name, submission: Submission, now: Moment) -> Number {
   var series = state.series_named(name)
-  fingerprint = sha256.sha256(submission.body)
-  if state.fingerprints.get(fingerprint) is some(first) {
-    fail Rejection.duplicate(first.series, first.number)
-  }
+  body = fingerprint_of(submission.body)
+  state.check_is_free(body, none)
 
   Submission { holiday, early_days, .. } = submission
   number = series.add(submission.entry())
@@ -44,7 +41,7 @@ pub fn queue(edit state: State, name: Name, submission: Submission, now: Moment)
   if holiday is none and early_days is not none { fail Rejection.bad("holiday") }
 
   state.series.put(name, series)
-  state.fingerprints.insert(fingerprint, PuzzleId { series: name, number })
+  state.record_owner(body, PuzzleId { series: name, number })
   state.puzzles.insert((name, number), Puzzle {
     body: Edition { text: submission.body },
     solution: Edition { text: submission.solution },

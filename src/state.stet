@@ -16,6 +16,7 @@ pub const max_series = 200
 pub const max_papers = 5_000
 
 pub data PuzzleId { series: Name, number: Number }
+pub type Fingerprint = [u8; 32]
 
 pub data OutboxIndexes { notices: store.Index<NoticeKey> }
 
@@ -29,7 +30,7 @@ pub data State {
   series: store.Table<Name, Series> = store.Table(),
   puzzles: store.Table<(Name, Number), Puzzle> = store.Table(),
   // The SHA-256 of every body that a puzzle has had, so that no other puzzle is given it.
-  fingerprints: store.Table<[u8; 32], PuzzleId> = store.Table(),
+  fingerprints: store.Table<Fingerprint, PuzzleId> = store.Table(),
   papers: store.Table<Name, Paper> = store.Table(),
   runs: store.Table<(Name, Name), Run> = store.Table(),  // by paper, and then by series
   outbox: store.Table<(Name, DeliveryId), Delivery, store.InMemory, OutboxIndexes> = store.Table(),
@@ -92,12 +93,29 @@ pub fn series_for(state: State, name: Name, paper: Paper) -> List<Name> {
   all.sorted()
 }
 
-// The puzzle that has this body, or once had it.
-pub fn State.owner_of(self, body: Content) -> PuzzleId? { @fingerprints.get(sha256.sha256(body)) }
-
 // Whether there's such a paper, and it was sent the text that the notice is about.
 pub spec fn State.is_holder(self, paper: Name, notice: Notice) -> Bool {
   @papers.row(paper) is not none and @run(paper, notice.series).was_sent(notice.number, notice.part)
+}
+
+// ## The owners of bodies
+
+pub fn fingerprint_of(body: Content) -> Fingerprint { sha256.sha256(body) }
+
+// The puzzle that has this body, or once had it.
+pub fn State.owner_of(self, body: Fingerprint) -> PuzzleId? { @fingerprints.get(body) }
+
+// Refuses another puzzle's body, since a paper would get that puzzle twice, or early. `puzzle` is
+// none if it's a new one.
+pub fn State.check_is_free(self, body: Fingerprint, puzzle: PuzzleId?) {
+  if @owner_of(body) is some(owner) and owner != puzzle {
+    fail Rejection.duplicate(owner.series, owner.number)
+  }
+}
+
+// A body stays with its first owner, which may go back to it.
+pub fn State.record_owner(edit self, body: Fingerprint, puzzle: PuzzleId) {
+  if @owner_of(body) is none { @fingerprints.insert(body, puzzle) }
 }
 
 // ## Outboxes

@@ -23,7 +23,7 @@ spec fn State.has_no_repeats(self) -> Bool {
 spec fn State.knows_every_body(self) -> Bool {
   every key: (Name, Number) {
     if @puzzles.row(key) is some(puzzle) {
-      @owner_of(puzzle.body.text) == PuzzleId { series: key.0, number: key.1 }
+      @owner_of(sha256.sha256(puzzle.body.text)) == PuzzleId { series: key.0, number: key.1 }
     }
   }
 }
