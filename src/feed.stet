@@ -116,7 +116,7 @@ fn assign_slots(edit state: State, name: Name, paper: Paper, issue: Date) -> Lis
     prove every item in items { item.series < series }
     var run = state.run(name, series)
     wanted = paper.terms.series.get(series)
-    slot = run.assign(state.known_series(series), wanted, paper, issue) else continue
+    slot = state.read_series(series, it => run.assign(it, wanted, paper, issue)) else continue
     state.runs.put((name, series), run)
     items.push(Item { series, puzzle: slot.puzzle, solution: slot.solution })
   }

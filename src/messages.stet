@@ -19,7 +19,7 @@ data PuzzleView is Json {
 // All of a puzzle, for an editor.
 pub fn puzzle(state: State, name: Name, number: Number) -> Text {
   found = state.puzzles.get((name, number)) else fail Rejection.missing("puzzle")
-  entry = state.series_named(name).entry(number)
+  entry = state.known_entry(name, number)
   json.encode(PuzzleView {
     difficulty: entry.difficulty,
     holiday: entry.holiday,
@@ -129,7 +129,7 @@ fn item_view(state: State, item: Item) -> ItemView {
     series: item.series,
     puzzle: item.puzzle.map(number => {
       body = state.known_puzzle(item.series, number).body
-      difficulty = state.known_series(item.series).entry(number).difficulty
+      difficulty = state.known_entry(item.series, number).difficulty
       BodyView { number, version: body.version, difficulty, text: body.text }
     }),
     solution: item.solution.map(number => {

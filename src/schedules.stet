@@ -115,7 +115,7 @@ fn packages_by_issue(
 
     run = state.run(name, series)
     wanted = paper.terms.series.get(series)
-    planned = run.forecast(state.known_series(series), wanted, paper, unsent)
+    planned = state.read_series(series, it => run.forecast(it, wanted, paper, unsent))
     for slot in run.slots + planned.filter(it => not it.is_empty()) {
       item = Item { series, puzzle: slot.puzzle, solution: slot.solution }
       packages.get_or_insert(slot.issue, []).push(item)

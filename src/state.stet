@@ -8,7 +8,7 @@ import server/store
 import ./deliveries { Delivery, DeliveryId, Item, Notice, NoticeKey, Package }
 import ./names { Name }
 import ./papers { Paper }
-import ./puzzles { Content, Number, Part, Puzzle, Series }
+import ./puzzles { Content, Entry, Number, Part, Puzzle, Series }
 import ./rejection { Rejection }
 import ./runs { Run }
 
@@ -52,14 +52,13 @@ pub fn State.paper_named(self, name: Name) -> Paper {
   @papers.get(name) else fail Rejection.missing("paper")
 }
 
-// For a name that came from the State itself.
-pub fn State.known_series(self, name: Name) -> Series {
-  @series.get(name) else panic("a series is never removed")
-}
-
-// Like `known_series`, but doesn't copy the queue.
+// For a name that came from the State itself. It doesn't copy the queue.
 pub fn State.read_series<R: Owned>(self, name: Name, look: fn(Series) -> R) -> R {
   @series.read(name, look) else panic("a series is never removed")
+}
+
+pub fn State.known_entry(self, series: Name, number: Number) -> Entry {
+  @read_series(series, it => it.entry(number))
 }
 
 pub fn State.known_puzzle(self, series: Name, number: Number) -> Puzzle {

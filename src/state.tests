@@ -74,7 +74,7 @@ const unannounced = "a run changes only as its paper is told"
 // Gives "times" its next slot of the series, for day 3.
 fn assign(edit state: State, series: Name) {
   var run = state.run("times", series)
-  _ = run.assign(state.known_series(series), Subscription {}, state.paper_named("times"), day(3))
+  _ = run.assign(state.series_named(series), Subscription {}, state.paper_named("times"), day(3))
   state.runs.put(("times", series), run)
 }
 
