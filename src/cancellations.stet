@@ -112,10 +112,10 @@ spec fn was_printed(state: State, name: Name, issue: Date, now: Moment) -> Bool 
 }
 
 fn check_is_upcoming(paper: Paper, issue: Date, now: Moment) {
-  schedule = paper.terms.calendar
-  if issue > days_after(schedule.today(now), max_days_ahead) { fail Rejection.bad("date") }
-  if not schedule.publishes_on(issue) { fail Rejection.missing("issue") }
-  if now >= schedule.press_time(issue) { fail Rejection.too_late }
+  calendar = paper.terms.calendar
+  if issue > days_after(calendar.today(now), max_days_ahead) { fail Rejection.bad("date") }
+  if not calendar.publishes_on(issue) { fail Rejection.missing("issue") }
+  if now >= calendar.press_time(issue) { fail Rejection.too_late }
 }
 
 // The later packages have to be made again, since each has the wrong solution once the sequence

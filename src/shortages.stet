@@ -27,8 +27,8 @@ pub fn shortages(state: State, days: DaysAhead, now: Moment) -> List<Shortage> {
 
 fn shortages_of(state: State, name: Name, now: Moment, cutoff: Moment) -> List<Shortage> {
   paper = state.papers.get(name) else panic("a paper is never removed")
-  schedule = paper.terms.calendar
-  issues = schedule.issues_released_by(now, cutoff).filter(issue => paper.needs_package(issue))
+  calendar = paper.terms.calendar
+  issues = calendar.issues_released_by(now, cutoff).filter(issue => paper.needs_package(issue))
   paper.terms.series.filter_map((series, range) => {
     run = state.run(name, series)
     planned = state.read_series(series, it => run.forecast(it, range, paper, issues))
@@ -38,7 +38,7 @@ fn shortages_of(state: State, name: Name, now: Moment, cutoff: Moment) -> List<S
       paper: name,
       series,
       issue,
-      deadline: Timestamp.of(schedule.release_time(issue)),
+      deadline: Timestamp.of(calendar.release_time(issue)),
       needed: short.size,
       easiest: range.easiest,
       hardest: range.hardest,
