@@ -30,7 +30,7 @@ pub data State {
   series: store.Table<Name, Series> = store.Table(),
   puzzles: store.Table<(Name, Number), Puzzle> = store.Table(),
   // The SHA-256 of every body that a puzzle has had, so that no other puzzle is given it.
-  fingerprints: store.Table<Fingerprint, PuzzleId> = store.Table(),
+  fingerprints: store.Table<[u8; 32], PuzzleId> = store.Table(),
   papers: store.Table<Name, Paper> = store.Table(),
   runs: store.Table<(Name, Name), Run> = store.Table(),  // by paper, and then by series
   outbox: store.Table<(Name, DeliveryId), Delivery, store.InMemory, OutboxIndexes> = store.Table(),
@@ -133,12 +133,13 @@ pub fn State.held_issues(self, name: Name) -> Set<Date> {
 
   var held = Set<Date>()
   rows = @outbox.all().under(name).to_list()
-  for done, (_, delivery) in rows {
+  for done, (key, delivery) in rows {
     invariant every issue in held { @holds_package(name, issue) }
     invariant every i in 0..done {
       if rows[i].1 is :package(package) { held.has(package.issue) }
     }
 
+    prove @outbox.row((name, key.1)) == delivery
     if delivery is :package(package) { held.add(package.issue) }
   }
 
