@@ -1,25 +1,16 @@
 // Checks that followers who wait for puzzles don't slow down a batch that has none for them.
-import net
-import ./harness { check, Client, connect, connect_editor, enroll, free_port, start_server }
+import ./harness { check, Client, connect, connect_editor, enroll, follow, free_port, start_server }
 
 fn queue(edit desk: Client, number: Int, difficulty: Int) {
-  object = `{"difficulty":%,"body":"b#","solution":"s"}`.replace("#", "{number}")
-  reply = desk.ask("QUEUE x {object.replace("%", "{difficulty}")}")
-  check(reply == "OK {number}", "a puzzle wasn't queued")
+  harness.queue(edit desk, "x", number, body: "\"b{number}\"", difficulty: difficulty)
 }
 
 // Queues 3,000 hard puzzles, and returns the sign-ins of 500 papers that want easy ones.
 fn set_up(edit desk: Client) -> List<Text> {
-  check(desk.ask("SERIES x") == "OK", "a series wasn't added")
+  harness.add_series(edit desk, "x")
   for number in 1..=3_000 { queue(edit desk, number, difficulty: 5) }
 
   List.filled_by(500, i => enroll(edit desk, "p{i}", `"x":{"hardest":2}`, lead_hours: 48))
-}
-
-fn follow(port: net.Port, sign_in: Str) -> Client {
-  var paper = connect(port, sign_in)
-  check(paper.ask("FOLLOW") == "OK", "a paper couldn't follow")
-  paper
 }
 
 fn time_hundred(edit desk: Client, first: Int) -> Duration {

@@ -56,6 +56,47 @@ pub fn Client.ask(edit self, request: Str) -> Text {
   @read()
 }
 
+pub fn add_series(edit desk: Client, name: Str) {
+  check(desk.ask("SERIES {name}") == "OK", "a series wasn't added")
+}
+
+// Queues a puzzle whose texts are given as JSON strings, and expects it to get that number.
+pub fn queue(
+  edit desk: Client,
+  series: Str,
+  number: Int,
+  body: Str,
+  solution: Str = `"s"`,
+  difficulty: Int = 3,
+) {
+  object = "\{\"difficulty\":{difficulty},\"body\":{body},\"solution\":{solution}}"
+  check(desk.ask("QUEUE {series} {object}") == "OK {number}", "a puzzle wasn't queued")
+}
+
+pub const largest_text_size = 32 << 10
+
+// The largest text, in its longest spelling in JSON. Its first character is `mark`, from 0 to 63.
+fn largest_text(mark: Int) -> Text {
+  `"\u` + (48 + mark).hex(4) + `\u0022`.repeat(largest_text_size - 1) + `"`
+}
+
+// Adds the series s0, s1 and so on, each with two of the largest puzzles.
+pub fn add_largest_puzzles(edit desk: Client, series_count: Int) {
+  for i in 0..series_count {
+    add_series(edit desk, "s{i}")
+    for n in 1..=2 {
+      text = largest_text(2 * i + n)
+      queue(edit desk, "s{i}", n, body: text, solution: text)
+    }
+  }
+}
+
+pub fn follow(port: net.Port, sign_in: Str) -> Client {
+  var paper = connect(port, sign_in)
+  check(paper.ask("FOLLOW") == "OK", "a paper couldn't follow")
+  paper
+}
+
 // Enrolls a daily paper, by default with the longest lead, and returns the line that signs it in.
 pub fn enroll(edit desk: Client, name: Str, taken: Str, lead_hours: Int = 2160) -> Text {
   days = `["mon","tue","wed","thu","fri","sat","sun"]`

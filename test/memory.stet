@@ -14,9 +14,7 @@ data Desk { memory: Setting, editors: Size, small_papers: Size, large_papers: Si
 // Returns the papers' sign-ins.
 fn set_up(port: net.Port, desk: Desk) -> List<Text> {
   var editor = connect_editor(port)
-  for i in 0..series_count {
-    check(editor.ask("SERIES s{i}") == "OK", "a series wasn't added")
-  }
+  for i in 0..series_count { harness.add_series(edit editor, "s{i}") }
 
   List.filled_by(desk.small_papers + desk.large_papers, i => {
     taken = first_series(if i < desk.small_papers { 1 } else { series_count })
