@@ -18,8 +18,20 @@ pub fn free_port(index: Int) -> net.Port {
 
 // Each port has a data folder of its own.
 pub fn start_server(port: net.Port, open_files: Int, memory: Setting = "8G") -> exec.Child {
+  server = launch(port, data_of: port, open_files, memory)
+  check(Exec.stream(server, :output)?.next() is not none, "the server didn't listen")
+  server
+}
+
+// Starts a server on the data folder of any port, and doesn't wait for it to listen.
+pub fn launch(
+  port: net.Port,
+  data_of: net.Port,
+  open_files: Int,
+  memory: Setting = "8G",
+) -> exec.Child {
   program = Env.get("PROGRAM") else panic("PROGRAM isn't set")
-  script = "ulimit -n {open_files} && exec \"$0\" --listen 127.0.0.1:{port} --data data{port}"
+  script = "ulimit -n {open_files} && exec \"$0\" --listen 127.0.0.1:{port} --data data{data_of}"
   command = exec.any_program("/bin/sh", ["-c", script, "{program}"])
   tokens = exec.EnvVar { name: "EDITOR_TOKENS", value: "eve:{editor_token}" }
   :started(server) = exec.start(command, exec.Start {
@@ -28,7 +40,6 @@ pub fn start_server(port: net.Port, open_files: Int, memory: Setting = "8G") -> 
     settings: [tokens, exec.EnvVar { name: "STET_MEMORY", value: memory }],
   }) else panic("the server didn't start")
 
-  check(Exec.stream(server, :output)?.next() is not none, "the server didn't listen")
   server
 }
 
