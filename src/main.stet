@@ -12,7 +12,7 @@ import ./cancellations
 import ./endings
 import ./feed
 import ./paper_session
-import ./privacy
+import ./privacy  // Nothing calls it. This makes its proofs part of the server's own.
 import ./roster
 import ./runs
 import ./state { database }

@@ -1,7 +1,6 @@
 import ./calendar { Calendar, Weekday, Weekdays }
+import ./fixtures { day }
 import ./papers { Terms }
-
-fn day(n: Int) -> Date { Date.of(2030, 1, n) else panic("not a day in January") }
 
 fn series_of(entries: [Entry]) -> Series {
   var series = Series.new()
@@ -102,7 +101,7 @@ test "a paper that has run a puzzle early doesn't get it again if it adds the ho
   var with_second = copy run
   expect assign_days(edit run, series, Subscription {}, [12], [:wed, :sat]) == "1/2"
 
-  // NOTES.md asks whether this is wanted.
+  // It does get a second puzzle for that holiday, if there is one.
   longer = series_of([easy, early, early])
   expect assign_days(edit with_second, longer, Subscription {}, [12], [:wed, :sat]) == "3/2"
 }
