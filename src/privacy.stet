@@ -190,6 +190,7 @@ pub fn same_cancellation(
   )
   prove cancellations.sent_issue_before(a, name, issue)
     == cancellations.sent_issue_before(b, name, issue)
+  prove a.held_issues(name).has(issue) == b.held_issues(name).has(issue)
   spec was = a
   in_a = refusal(() => cancellations.cancel(edit a, name, issue, by, now))
   in_b = refusal(() => cancellations.cancel(edit b, name, issue, by, now))
