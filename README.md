@@ -1,16 +1,24 @@
 # Embargoed puzzle syndication
 
-A puzzle desk's TCP feed to its newspapers. Editors queue puzzles in series. Each paper is sent a package for each of its issues, on its own calendar and with its own lead time, that has its next puzzles and the solutions to its last. A package is held until it's confirmed. Canceling an issue shifts the sequence, and a correction is sent to just the papers that had the faulty text. NOTES.md has the finer rules.
+This is a TCP server that feeds a puzzle desk's puzzles to its newspapers. Editors queue puzzles in series. Each paper is sent a *package* for each of its issues, which has its next puzzles and the solutions to its last ones. The server holds a package until the paper confirms it. Canceling an issue shifts the sequence, and a correction is sent to just the papers that had the faulty text.
+
+Each paper has its own calendar. An issue *goes to press* as its day begins in the paper's time zone. Its *release time* is the paper's lead before that, in elapsed hours, and there's no national embargo on top. The package is made between those two times, while the paper is connected and *following*. An issue that's missed gets no package, and costs the paper no ordinary puzzle. NOTES.md has the finer rules.
 
 ## Running it
+
+Build the server and start it:
 
     stet build
     export EDITOR_TOKENS=eve:use-32-random-hex-digits-instead
     tmp/main --listen 127.0.0.1:7400 --data data
 
-EDITOR_TOKENS is a comma-separated list of `name:token`. All that the server has replied to or sent is saved in the data folder first. Once a puzzle has `early_days`, a build from before that option won't start on the data. It speaks plain TCP, so put it behind a TLS proxy or on a private network.
+EDITOR_TOKENS is a comma-separated list of `name:token`. The server saves each change in the data folder before it replies or sends anything about it. It speaks plain TCP, so put it behind a TLS proxy or on a private network.
 
-To try it, run this in bash from another terminal:
+## Feeding a paper
+
+Run these examples in order, in bash, from another terminal. Each is followed by all that it prints, starting with the `OK` for the sign-in. They were run on 2027-01-07, so your dates will differ.
+
+First, an editor adds a series, queues two riddles, and enrolls a paper that comes out twice a week and wants its puzzles a week ahead:
 
 ```bash
 talk() { exec 3<> /dev/tcp/127.0.0.1/7400; printf '%s\n' "$@" >&3; timeout 1 cat <&3; exec 3>&-; }
@@ -19,42 +27,55 @@ desk() { talk 'EDITOR use-32-random-hex-digits-instead' "$@"; }
 desk 'SERIES riddles' \
   'QUEUE riddles {"difficulty":1,"body":"What has keys but no lock?","solution":"A piano"}' \
   'QUEUE riddles {"difficulty":2,"body":"What has a neck but no haed?","solution":"A bottle"}' \
-  'ENROLL herald {"calendar":{"zone":"America/Chicago","days":["wed","sun"],"lead_hours":170},"series":{"riddles":{}}}'
+  'ENROLL herald {"calendar":{"zone":"America/Chicago","days":["wed","sun"],"lead_hours":168},"series":{"riddles":{}}}'
 token=$(desk 'TOKEN herald' | tail -1 | cut -c4-)
+```
 
+    OK
+    OK
+    OK 1
+    OK 2
+    OK
+
+The paper signs in with its token and follows. It's sent the packages for its next two issues, and confirms each:
+
+```bash
 talk "PAPER herald $token" FOLLOW 'CONFIRM 1' 'CONFIRM 2'
+```
+
+    OK
+    OK
+    PACKAGE 1 {"issue":"2027-01-10","late":false,"items":[{"series":"riddles","puzzle":{"number":1,"version":1,"difficulty":1,"text":"What has keys but no lock?"}}]}
+    OK
+    PACKAGE 2 {"issue":"2027-01-13","late":false,"items":[{"series":"riddles","puzzle":{"number":2,"version":1,"difficulty":2,"text":"What has a neck but no haed?"},"solution":{"number":1,"version":1,"text":"A piano"}}]}
+    OK
+
+The editor corrects the typo, and learns that one paper had it. That paper gets a notice when it next follows:
+
+```bash
 desk 'CORRECT riddles 2 {"body":"What has a neck but no head?","note":"A typo."}'
 talk "PAPER herald $token" FOLLOW
 ```
 
-The paper gets these, with the dates of its next two issues:
-
-    PACKAGE 1 {"issue":"2027-01-10","late":false,"items":[{"series":"riddles","puzzle":{"number":1,"version":1,"difficulty":1,"text":"What has keys but no lock?"}}]}
-    PACKAGE 2 {"issue":"2027-01-13","late":false,"items":[{"series":"riddles","puzzle":{"number":2,"version":1,"difficulty":2,"text":"What has a neck but no haed?"},"solution":{"number":1,"version":1,"text":"A piano"}}]}
+    OK
+    OK 1
+    OK
+    OK
     CORRECTION 3 {"series":"riddles","number":2,"part":"body","version":2,"text":"What has a neck but no head?","note":"A typo."}
-
-## Memory
-
-All of the data has to fit in memory, and no command frees any. The limit is the container's or the machine's, unless `STET_MEMORY` sets it. **To give the server more, restart it on the same data with a higher limit,** such as `STET_MEMORY=4G`, on a machine that has that much. Its log warns when half is used.
-
-- **`QUEUE` is refused first,** with `ERR down`, to leave room for the feeds. That's at 70% of the limit, less 13 MB for the largest packages and 32 KB for each paper. With 256 MB and a few papers, about 2,600 of the largest puzzles fit. Papers are still sent their deliveries, and can confirm and cancel. The editors' other commands work too, so `ENROLL`, or a `CORRECT` that lengthens a text, can use some of that room. A desk that an older build filled has none, and needs a higher limit.
-- **The papers' history grows too,** by 50 to 120 bytes for each series in each issue. That's up to 1 MB a day for 1,000 dailies with 10 series, and 2 to 4 GB a year at the limits. With 256 MB, those dailies would use up the room in a few weeks, so add memory as soon as `QUEUE` is refused.
-- **When the room is gone,** at 75% of the limit, any change that adds data gets `ERR down`. Followers get that in place of their packages, and a little earlier, a large package may end in `ERR busy` or a reset. Nothing that was saved is lost, but an issue that goes to press meanwhile gets no package.
 
 ## An editor's morning check
 
-Ask who will run short in the next week, and look at that paper's issues. With the desk above, on 2027-01-07:
+Ask who will run short in the next week, and look at that paper's issues:
 
 ```bash
 desk 'SHORTAGES 7' "SCHEDULE herald $(date +%F) $(date -d '+14 days' +%F)"
 ```
 
-After the sign-in's `OK`, the replies are:
-
-    OK [{"paper":"herald","series":"riddles","issue":"2027-01-17","deadline":"2027-01-10T04:00:00Z","needed":2,"easiest":1,"hardest":5}]
+    OK
+    OK [{"paper":"herald","series":"riddles","issue":"2027-01-17","deadline":"2027-01-10T06:00:00Z","needed":2,"easiest":1,"hardest":5}]
     OK [{"issue":"2027-01-10","state":"confirmed","items":[{"series":"riddles","puzzle":1}]},{"issue":"2027-01-13","state":"confirmed","items":[{"series":"riddles","puzzle":2,"solution":1}]},{"issue":"2027-01-17","state":"planned","items":[{"series":"riddles","solution":2}]},{"issue":"2027-01-20","state":"empty","items":[]}]
 
-So the herald needs two more riddles, and the first by 04:00 UTC on January 10. Queue them, and check again. Then see who still has to be phoned about the typo:
+So the herald needs two more riddles, and the first by 06:00 UTC on January 10. Queue them, and check again. Then see who still has to be phoned about the typo:
 
 ```bash
 desk 'QUEUE riddles {"difficulty":1,"body":"What gets wetter as it dries?","solution":"A towel"}' \
@@ -62,12 +83,13 @@ desk 'QUEUE riddles {"difficulty":1,"body":"What gets wetter as it dries?","solu
   'SHORTAGES 7' 'TRACE riddles 2'
 ```
 
-Nobody is short now, but the herald has that riddle in its issue of January 13, and hasn't confirmed the correction:
-
+    OK
     OK 3
     OK 4
     OK []
     OK [{"paper":"herald","issue":"2027-01-13","unconfirmed":["body"]}]
+
+Nobody is short now, but the herald has that riddle in its issue of January 13, and hasn't confirmed the correction.
 
 **Queue before the deadline.** After it, a paper that's following is sent each issue as soon as it has anything to carry, even just a solution, and a package is never added to.
 
@@ -78,6 +100,9 @@ A puzzle with a `"holiday"` takes an ordinary puzzle's place in the issue of tha
 ```bash
 desk 'QUEUE riddles {"difficulty":1,"holiday":"2027-12-25","early_days":6,"body":"What do elves learn at school?","solution":"The elf-abet"}'
 ```
+
+    OK
+    OK 5
 
 Each paper then gets it in its **last issue on or before the holiday**, not counting canceled issues, if that issue is at most `early_days` calendar days before. Otherwise that paper doesn't get it. Christmas 2027 is a Saturday, so the herald gets this one on Wednesday the 22nd. A daily gets it on the day, or on the 24th if it cancels the 25th.
 
@@ -105,11 +130,11 @@ A request is one line of UTF-8: some words, and for three commands a JSON object
 
 **A body's note is read by papers that don't have the solution yet,** so keep the answer out of it.
 
-The three reports change nothing, and are never cut short. A *forecast* is what a paper would be sent if it followed from now on, confirmed each delivery at once, and nothing else changed.
+The three reports change nothing, and are never cut short. Each shows the saved data as it was when its request was read. A *forecast* is what a paper would be sent if it followed from now on, confirmed each delivery at once, and nothing else changed. A package *stands* from when it's made until a cancellation withdraws it.
 
-- `SCHEDULE` lists the issues between the two dates, inclusive, with the numbers of their puzzles and solutions. An issue is `sent` if its package stands and is unconfirmed, `confirmed`, `canceled`, `planned` if the forecast gives it a package, or `empty` if it hasn't gone to press and will get none. `to` can't be before `from`, or over 366 days after today in UTC.
-- `SHORTAGES` looks at the issues that can still get a package, and whose release time is past or within `days`, from 1 to 366. It lists each paper and series that it takes, where the forecast leaves any of those without a puzzle, in order of deadline, paper and series. An entry has the first such `issue`, its release time as the `deadline`, how many puzzles are `needed`, and the paper's range. One puzzle can serve every paper that it suits. That takes about 0.2 s for 500 papers with 10 series of 4,000 puzzles, and about 10 s at the limits below, or 90 s if all of those puzzles are for the coming year's holidays, with `early_days`.
-- `TRACE` lists each paper that counts as having been sent the puzzle's body or solution, by name. It has the `issue` and the `solution_issue` whose packages stand with them, if any, and the parts of which the paper has an `unconfirmed` notice.
+- `SCHEDULE` lists the issues between the two dates, inclusive, with the numbers of their puzzles and solutions. An issue is `sent` if its package stands and is unconfirmed, `confirmed`, `canceled`, `planned` if the forecast gives it a package, or `empty` if it hasn't gone to press and will get none. A canceled issue is shown whatever its date, even on a day that the paper has since dropped, and one that went to press with no package is left out. `to` can't be before `from`, or over 366 days after today in UTC.
+- `SHORTAGES` looks at the issues that can still get a package, and whose release time is past or within `days`, from 1 to 366. Those are on the paper's calendar, aren't canceled, haven't gone to press, and are later than every issue whose package stands. It lists each paper and series that it takes, where the forecast leaves any of those without a puzzle, in order of deadline, paper and series. An entry has the first such `issue`, its release time as the `deadline`, how many puzzles are `needed`, and the paper's range. One puzzle can serve every paper that it suits. The report takes about 0.2 s for 500 papers with 10 series of 4,000 puzzles, and about 10 s at the limits below, or 90 s if all of those puzzles are for the coming year's holidays, with `early_days`. Other connections are served meanwhile, and if the server stops first, the connection is closed with no reply.
+- `TRACE` lists each paper that counts as having been sent the puzzle's body or solution, by name, even if its package was withdrawn. It has the `issue` and the `solution_issue` whose packages stand with them, if any, and the parts of which the paper has an `unconfirmed` notice.
 
 | A paper sends | What it does |
 |-|-|
@@ -128,7 +153,7 @@ After `FOLLOW`, deliveries arrive between the replies, as `KIND id {…}`. Each 
 | `ERR` | Means |
 |-|-|
 | `bad …`, `missing …`, `full …` | An argument is malformed, names nothing, or is over a quota |
-| `duplicate series number` | That puzzle already has, or had, this body |
+| `duplicate series number` | That puzzle already has, or had, this body, byte for byte. A copy with one more space is a new puzzle |
 | `too_late` | The issue can't be canceled, since it, or a later one that would shift, has gone to press |
 | `ask_paper` | The paper has later packages, or it confirmed this one and the issue has gone to press. So it has to cancel the issue itself |
 | `unknown`, `denied`, `too_long`, `busy` | The command or token is wrong, the line is too long, or try later. `busy` also ends a paper's oldest connection. The connection is closed |
@@ -142,7 +167,25 @@ A paper may be signed in on 16 connections, following or not. A further sign-in 
 
 When a refusal closes a connection, a client that stops at its bad line and reads gets its earlier replies and the `ERR` line. One that keeps writing may be reset instead. The server discards what such clients send for up to 8 s, and for only the 16 that were refused last, so they can't fill it.
 
+## Memory
+
+All of the data has to fit in memory, and no command frees any. The limit is the container's or the machine's, unless `STET_MEMORY` sets it. **To give the server more, restart it on the same data with a higher limit,** such as `STET_MEMORY=4G`, on a machine that has that much. Its log warns when half is used.
+
+- **`QUEUE` is refused first,** with `ERR down`, to leave room for the feeds. That's at 70% of the limit, less 13 MB for the largest packages and 32 KB for each paper. With 256 MB and a few papers, about 2,600 of the largest puzzles fit. Papers are still sent their deliveries, and can confirm and cancel. The editors' other commands work too, so `ENROLL`, or a `CORRECT` that lengthens a text, can use some of that room. A desk that an older build filled has none, and needs a higher limit.
+- **The papers' history grows too,** by 50 to 120 bytes for each series in each issue. That's up to 1 MB a day for 1,000 dailies with 10 series, and 2 to 4 GB a year at the limits. With 256 MB, those dailies would use up the room in a few weeks, so add memory as soon as `QUEUE` is refused.
+- **When the room is gone,** at 75% of the limit, any change that adds data gets `ERR down`. Followers get that in place of their packages, and a little earlier, a large package may end in `ERR busy` or a reset. Nothing that was saved is lost, but an issue that goes to press meanwhile gets no package.
+
+## Known limits
+
+**A clock that's briefly ahead can stop a follower's feed until that date.** The follower is sent a package for a far-off issue, and no earlier issue can get one after it. `SHORTAGES` doesn't list those issues either. Canceling the issue that it was sent brings the feed back, though a cancellation can't be undone.
+
+**Going back to a copy of the data uses delivery ids again, and sends puzzles again.** The server forgets all that it sent after the copy was made. So a paper that ignores repeated ids may miss new deliveries, and may not be told of a correction to a puzzle that it has.
+
+**A note can't be changed or removed without changing its text.** A `CORRECT` with the same text and another note, or none, gets `OK 0`, and the first note stays.
+
 **A flood of strangers can still slow the server,** since it has to accept and refuse each one, and nothing limits their rate. Strangers that never finish a first line can also take every free connection. Newcomers then push them out, but a client that's slow to sign in may be pushed out too, and in a fast enough flood a new one may have to wait, get `ERR busy` or be reset. Those that are signed in keep their connections. If strangers can reach the port, limit them at a firewall or the proxy.
+
+**Only one server can use a data folder.** A second one exits with code 3. Once a puzzle has `early_days`, a build from before that option won't start on the data.
 
 ## What's proved
 
