@@ -189,71 +189,75 @@ All of the data has to fit in memory, and no command frees any. The limit is the
 
 ## What's proved
 
-These rules are about the packages that the server makes, and it can't know what a paper prints. A package *stands* from when it's made until a cancellation withdraws it. So if a paper prints one that's withdrawn, its puzzles may run twice.
+`stet prove` proves the rules in the next four lists for every input. They are about the packages that the server makes, since it can't know what a paper prints. If a paper prints a package that was withdrawn, its puzzles may run twice.
 
-A rule goes by the paper's terms and cancellations at the time. A package that has been made is still sent after its paper's lead is shortened, and a move west can put an issue back before its press time.
+Each rule goes by the paper's terms and cancellations at the time. So a package that has been made is still sent after its paper's lead is shortened, and a move west can put an issue back before its press time.
 
-**Of every change to the stored data,** including those of commands that are added later:
+**Every change to the stored data keeps these rules,** even one by a command that's added later:
 
 - No package is made before its issue's release time, or for a canceled issue. Each is for a later issue than all that stand, and none is empty.
 - No paper has a puzzle in two packages that stand. Each solution is to the puzzle before it in that paper's packages, in that series.
 - No two puzzles have the same body, byte for byte, and none is given a body that another once had.
 - No puzzle is queued for a holiday that's already past in UTC.
-- The server's record of what a paper has gains just what a new package carries, and loses only issues that a `WITHDRAWN` lists. After that, no package stands or is held from the canceled issue on.
-- A delivery is held until its paper confirms it, unless it's a package that's withdrawn, or a notice that's replaced by a newer one of the same text. A paper's ids are never used twice.
-- A text counts as sent to a paper just when a package for it has carried that text, even one that was withdrawn. When a text changes, a notice is held for exactly those papers.
+- The server's record of what a paper has gains just what a new package carries, and loses only the issues that a `WITHDRAWN` lists. After a withdrawal, no package stands or is held from the canceled issue on.
+- A delivery is held until its paper confirms it, unless it's a package that's withdrawn, or a notice that's replaced by a newer one of the same text. A paper's ids are never used twice, unless you go back to a copy of the data.
+- A text counts as sent to a paper once a package for that paper has carried it, even one that was withdrawn, and in no other way. When a text changes, a notice is held for exactly those papers.
 
-**Of what a paper can see or do:**
+**A paper can see and change only its own feed:**
 
-- Nothing that it's told depends on a text that it hasn't been sent, or on another paper's feed. That covers its deliveries, `STATUS` and refusals, but not timing, a panic or `ERR down`. It can learn how many puzzles were queued before one of its own, that none suited an issue, and that a correction with a note on the body gave no solution.
-- It can't read the note of a correction that gives a solution, changed or not, unless it was sent that solution.
-- Its commands change no puzzle, and no other paper's feed. It can't use the editors' commands, which need a token that the library has accepted as an editor's.
+- Nothing that a paper is told depends on a text that it hasn't been sent, or on another paper's feed. That covers its deliveries, `STATUS` and refusals, but not timing, a panic or `ERR down`. It can learn how many puzzles were queued before one of its own, that none suited an issue, and that a correction with a note on the body gave no solution.
+- A paper can't read the note of a correction that gives a solution, changed or not, unless it was sent that solution.
+- A paper's commands change no puzzle, and no other paper's feed. It can't use the editors' commands, which need a token that the library has accepted as an editor's.
 - A connection acts only for the paper that it signed in as, and only while its token is the current one.
-- A delivery counts as confirmed only if its paper sent `CONFIRM` with that id. The paper is taken at its word, even for one that it hasn't been sent yet.
+- A delivery counts as confirmed only if its paper sent `CONFIRM` with that id. The paper is taken at its word, even for a delivery that it hasn't been sent yet.
 
-**Of today's commands:**
+**Today's commands choose and send puzzles by these rules:**
 
-- Press time is the first moment at which the paper's clocks reach the issue's day, and release time is exactly its lead before that. That trusts the time zone database that's built in, and covers the years 1 to 9998.
+- Press time is the first moment at which the paper's clocks reach the issue's day, and release time is exactly its lead before that. The proof trusts the time zone database that's built in, and covers the years 1 to 9998.
 - A puzzle that's chosen for a paper is within its range of difficulties.
-- A holiday's puzzle is never chosen for an issue after its holiday, or more than its `early_days` before it. With `early_days`, it's chosen only for the paper's last issue on or before the holiday that isn't canceled. Without, it's chosen only for the day itself.
-- If any holidays' puzzles suit an issue and haven't run, it gets the one with the earliest holiday, and of those the first that was queued. Otherwise it gets the next ordinary puzzle that suits.
+- A holiday's puzzle is never chosen for an issue after its holiday, or more than its `early_days` before it. If it has `early_days`, it's chosen only for the paper's last issue on or before the holiday that isn't canceled. Otherwise it's chosen only for the day itself.
+- If any holidays' puzzles suit an issue and haven't run, the issue gets the one with the earliest holiday, and of those the first that was queued. Otherwise it gets the next ordinary puzzle that suits.
 - Neither a holiday's puzzle nor a withdrawn package moves a paper on among the ordinary puzzles.
-- If a paper's open issues have nothing from a series, and a puzzle is queued there that the server wouldn't wake that paper for, they still have nothing.
+- If a series has nothing for a paper's open issues, a new puzzle can fill one of them only if it passes the server's test for waking that paper.
 - No editor's command takes back a confirmed package whose issue has gone to press.
 - A package has every series that has something for its issue, including each solution that's owed. Each puzzle and solution is filled in with its own latest text and version.
 - A follower's `PING` gets `OK` only after the server has read the clock again, found no package due by it, and found no held delivery later than the last that it sent on that connection.
 - The server's list of a paper's connections never has more than 16. A sign-in always joins it, and pushes out only the oldest of that paper's 16. Refused connections that are closing have one such list between them.
 
-**Of the desk's reports:**
+**The desk's reports agree with the feed in these ways:**
 
 - Given one series and a list of issues, the forecast gives each issue just what the feed would, if the feed took those issues in turn.
-- If that forecast leaves some issues without a puzzle, queuing that many suitable ordinary puzzles leaves none without. That assumes that a paper's packages have only puzzles that were queued.
+- If that forecast leaves some issues without a puzzle, queuing that many suitable ordinary puzzles leaves none without. The proof assumes that a paper's packages have only puzzles that were queued.
 - A schedule is in date order, and within its dates. It calls an issue `sent` exactly when its package stands and is unconfirmed, and `confirmed` exactly when it stands and is confirmed.
 - A trace lists just the papers that count as having been sent either text, with the issues that stand, and just the notices that are unconfirmed.
 - No report changes the stored data.
 
-**What the proofs assume.** They trust the store, the listener and the other libraries to do what they say. They also trust that data from an older build keeps the rules, and it may not: it can have two puzzles with one body, or a body with a note that came with a solution. The rules in src/change_rules.stet are checked at run time as well, and a change that broke one wouldn't be saved. Those in src/valid_states.stet aren't. A server that refused every command would keep most of these rules, so it's tests that show that it doesn't.
+**The proofs trust the store, the listener and the other libraries** to do what they say. They also trust that data from an older build keeps the rules, and it may not: it can have two puzzles with one body, or a body with a note that came with a solution. The rules in src/change_rules.stet are checked at run time as well, and a change that broke one wouldn't be saved. Those in src/valid_states.stet aren't checked then. A server that refused every command would keep most of the proved rules, so it's the tests that show that this one doesn't.
 
-**Only tested:**
+## What's only tested
 
-- That a paper gets each package when its release time comes, that a follower is sent all that's held for it, including corrections, and that nothing is lost in a crash or a race.
-- That a cancellation shifts no later issue that has gone to press, and which other cancellations are refused.
-- That `QUEUE` and `CORRECT` store what they're given, that `early_days` with no holiday is refused, the count that `CORRECT` returns, and the quotas on series and papers.
-- Parsing, and the JSON on the wire, including `late` and a notice's text and note.
-- That a paper's 17th sign-in really closes its oldest connection, and that one that has ended no longer counts.
-- That papers are fed once `QUEUE` is refused for lack of memory.
-- That refused connections keep nobody out, and that a refused client gets its last lines.
-- That the feed takes the same issues as the forecast, so that the forecast comes true as a whole.
-- A schedule's items and its other states, the entries of `SHORTAGES`, the order of a trace, and the reports' refusals.
-- That a waiting follower really is woken for a puzzle that suits it, and for no other.
-- The reports' speed, and what it costs the server to check on a waiting paper.
+`stet test --scripts` checks these, and no proof covers them:
 
-src/messages.tests runs generated histories in five time zones against a model of a newsroom, which checks every delivery, every cancellation's reply, `STATUS` and the three reports. It also has a paper follow for three weeks after each history, to see its schedule come true. src/state.tests breaks each run-time rule on purpose, src/main.tests runs the server under simulated faults, and the scripts in test/ run the real build.
+- A paper gets each package when its release time comes, and a follower is sent all that's held for it, including corrections. Nothing is lost in a crash or a race.
+- A waiting follower is woken for a puzzle that suits it, and for no other.
+- A cancellation shifts no later issue that has gone to press, and the other cancellations that should be refused are.
+- `QUEUE` and `CORRECT` store what they're given, and `CORRECT` returns the right count. `early_days` with no holiday is refused, and so is a series or a paper that's over the quota.
+- Requests are parsed correctly, and the JSON on the wire is right, including `late` and a notice's text and note.
+- A paper's 17th sign-in closes its oldest connection, and a connection that has ended no longer counts.
+- Refused connections keep nobody out, and a refused client gets its last lines.
+- Papers are still fed once `QUEUE` is refused for lack of memory.
+- The feed takes the same issues as the forecast, so the forecast comes true as a whole.
+- A schedule's items and its other states are right, and so are the entries of `SHORTAGES`, the order of a trace and the reports' refusals.
+- The reports are quick on a large desk, and it costs the server little to check on a waiting paper.
+
+src/messages.tests runs generated histories in five time zones against the model in src/newsroom.tests, which checks every delivery, every cancellation's reply, `STATUS` and the three reports. It also has a paper follow for three weeks after each history, to see its schedule come true. src/state.tests breaks each run-time rule on purpose. src/main.tests and the files in src/scenes run the whole server on a simulated network, disk and clock, some of them with faults. The scripts in test/ run the real build.
 
 ## The code
 
 - **calendar**, **puzzles**, **papers**, **runs** and **deliveries** are the plain values and their rules. **state** stores them, and its parts **change_rules** and **valid_states** say what every change has to keep true. The rules learn of a confirmation from the table `confirmed`, so only `feed.confirm` should write that.
 - **desk**, **feed**, **cancellations** and **corrections** are the changes. Nothing in them waits.
-- **schedules**, **shortages** and **traces** are the editors' reports, which only read. The first two use **forecasts**, a part of runs, which has to choose as the feed does.
-- **protocol** reads requests and **messages** writes JSON. **talk** signs a caller in, and hands over to **editor_session** or **paper_session**. **refusals** ends a connection that's refused, and **roster** limits those, and each paper's. **waiting** wakes a follower for a puzzle that suits it, so any new way to add a puzzle has to call `waiting.announce`.
+- **schedules**, **shortages** and **traces** are the editors' reports, which only read. The first two use **forecasts**, a part of runs. It's proved to choose as the feed does, so keep the two apart.
+- **protocol** reads requests and **messages** writes JSON. **talk** signs a caller in, and hands over to **editor_session** or **paper_session**.
+- **endings** has the ways in which a connection ends. **roster** limits how many each paper has, and how many refused ones are closing.
+- **waiting** wakes a follower for a puzzle that suits it, and **memory** works out the room that's kept for the feeds. `editor_session.queue` uses both, so add puzzles only through that.
 - **privacy** has only proofs, which compare what a paper is told in two states. A new command or line for papers needs a proof there.
