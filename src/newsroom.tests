@@ -256,7 +256,7 @@ fn Newsroom.standing_days(self) -> List<Int> {
   copy days[..days.find_where(day => @canceled.has(day)) else days.size]
 }
 
-// Cancels an issue if NOTES.md allows that, and returns the reply that's expected.
+// Cancels an issue if NOTES.md and README.md allow that, and returns the reply that's expected.
 pub fn Newsroom.cancel(edit self, day: Int, by_editor: Bool, now: Int) -> Text {
   if @canceled.has(day) { return "OK" }
   if @standing_days().has(day) {
