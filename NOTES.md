@@ -13,7 +13,7 @@ None.
 7. A holiday's puzzle never runs after its holiday, or more than its `early_days` before it, which is no days if it has none.
 8. Only editors change the puzzles, and a paper sees and changes only its own feed. Nothing that it's told depends on a text that it hasn't been sent, with one exception: the note of a correction that gives a solution reaches only papers that were sent that solution, so a note on a body shows that its correction gave none.
 9. No editor's command takes back an issue that the paper confirmed and that has gone to press, by the paper's current zone.
-10. No client keeps the others from being served, whether it's a paper that signs in on any number of connections, a refused one that goes on sending, or an editor who queues until memory is short. Papers still get their deliveries, and can confirm and cancel.
+10. Editors and other papers are served however many connections one paper signs in on, and whatever refused connections go on sending. Nor does an editor's queuing stop a feed: when `QUEUE` is refused for lack of memory, papers still get their deliveries, and can confirm and cancel.
 11. A follower is sent all that was due when its `PING` arrived, before that `PING`'s reply.
 12. The forecast comes true. A paper that follows, and confirms at once, gets exactly the packages that `SCHEDULE` calls planned, and none for an empty issue, unless an editor or the paper changes something.
 13. `SHORTAGES` agrees with `SCHEDULE`, and queuing `needed` ordinary puzzles in an entry's range clears that entry, if the series has room for them.

@@ -240,7 +240,7 @@ Each rule goes by the paper's terms and cancellations at the time. So a package 
 
 - A paper gets each package when its release time comes, and a follower is sent all that's held for it, including corrections. Nothing is lost in a crash or a race.
 - A waiting follower is woken for a puzzle that suits it, and for no other.
-- A cancellation shifts no later issue that has gone to press, and the other cancellations that should be refused are.
+- A cancellation shifts no later issue that has gone to press, and each cancellation gets the reply that the rules call for.
 - `QUEUE` and `CORRECT` store what they're given, and `CORRECT` returns the right count. `early_days` with no holiday is refused, and so is a series or a paper that's over the quota.
 - Requests are parsed correctly, and the JSON on the wire is right, including `late` and a notice's text and note.
 - A paper's 17th sign-in closes its oldest connection, and a connection that has ended no longer counts.
