@@ -49,6 +49,8 @@ pub fn run_paper_session(
 }
 
 fn run_until_refused(session: fn() -> never fails EndReason | Rejection | error.Error) -> Refusal {
+  claim never fails :too_long
+
   session() catch e {
     match e {
       Rejection(reason) => :rejected(reason)
